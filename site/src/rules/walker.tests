@@ -1,0 +1,54 @@
+const standing = Walker { feet: 10_000 }
+
+fn slope(top: Int) -> Piece { Piece { bottom: top, top, is_gentle: true, material: :ink } }
+
+fn wall(bottom: Int, top: Int) -> Piece { Piece { bottom, top, is_gentle: false, material: :ink } }
+
+test "7 in 10 is gentle, uphill or down, and anything more is steep" {
+  expect is_gentle(7, 10) and is_gentle(-7, 10) and is_gentle(7, -10) and is_gentle(0, 1)
+  expect not is_gentle(71, 100) and not is_gentle(-71, 100) and not is_gentle(5, 0)
+}
+
+test "he takes the highest footing that is within a step" {
+  expect stride(standing, [slope(10_000), slope(10_600), slope(10_300)])
+    == :on(Walker { feet: 10_600 })
+}
+
+test "a ledge that is just over a step high stops him" {
+  expect stride(standing, [slope(10_000), slope(10_601)]) == :stopped(:blocked(slope(10_601)))
+}
+
+test "he passes under a line that just clears his hat" {
+  expect stride(standing, [slope(10_000), slope(13_600)]) == :on(standing)
+  expect stride(standing, [slope(10_000), slope(13_599)]) == :stopped(:blocked(slope(13_599)))
+}
+
+test "he stays on the steepest gentle slope going down" {
+  expect stride(standing, [slope(9930)]) == :on(Walker { feet: 9930 })
+}
+
+test "a steep line stops him, whether it goes up or down" {
+  up = wall(10_000, 10_080)
+  down = wall(9920, 10_000)
+  expect stride(standing, [slope(10_000), up]) == :stopped(:blocked(up))
+  expect stride(standing, [down]) == :stopped(:blocked(down))
+}
+
+test "a steep line that is buried doesn't trouble him" {
+  expect stride(standing, [slope(10_000), wall(5000, 10_000)]) == :on(standing)
+}
+
+test "he drops off an end, faster and faster" {
+  expect stride(standing, []) == :on(Walker { feet: 9900, fallen: 100 })
+  expect stride(Walker { feet: 7600, fallen: 2400 }, []) == :on(Walker { feet: 7300, fallen: 2700 })
+}
+
+test "he walks away from a drop of exactly the limit, and crumples after a longer one" {
+  falling = Walker { feet: 4200, fallen: 5800 }
+  expect stride(falling, [slope(4000)]) == :on(Walker { feet: 4000 })
+  expect stride(falling, [slope(3999)]) == :stopped(:crumpled(3999, 6001))
+}
+
+test "with nothing below, he is lost" {
+  expect stride(Walker { feet: -3500, fallen: 9000 }, []) == :stopped(:lost)
+}

@@ -1,0 +1,80 @@
+// The transparent belt, and the ink on it. A stroke is kept once, and its copies are worked out
+// from it wherever they're needed, so there is no copy that an edit could miss.
+import ./line { Line, Point }
+import ./walker { Piece }
+
+pub const length = 480
+pub const height = 270
+const most_points = 200
+
+// A stroke may run over the seam, so its points may lie a little before or after the first lap.
+fn is_on_belt(point: Point) -> Bool {
+  -2 * length <= point.x <= 3 * length and 0 <= point.y <= height
+}
+
+// No straight piece of a stroke is long enough to reach its own next copy.
+pub type Stroke { pub readonly points: List<Point> }
+  claim 2 <= @points.size <= most_points and @points.all(is_on_belt)
+  claim lines_through(@points).all(line => line.run() < length)
+
+fn lines_through(points: [Point]) -> List<Line> {
+  List.filled_by(max(points.size - 1, 0), i => Line(points[i], points[i + 1]))
+}
+
+// Returns none if these points don't make a stroke.
+pub fn stroke_of(take points: List<Point>) -> Stroke? {
+  if not (2 <= points.size <= most_points and points.all(is_on_belt)) { return none }
+  if not lines_through(points).all(line => line.run() < length) { return none }
+  Stroke { points }
+}
+
+// The same, for points that were drawn on any lap.
+pub fn stroke_through(points: [Point]) -> Stroke? {
+  shift = (try points.first()).x.round_down(length)
+  stroke_of(points.map(point => point.moved(-shift, 0)))
+}
+
+pub fn Stroke.lines(self) -> List<Line> { lines_through(@points) }
+pub fn Stroke.ink(self) -> Int { @lines().sum(line => line.ink()) }
+
+pub type Belt { pub readonly strokes: List<Stroke>, pub readonly inkwell: Size }
+  claim @strokes.sum(stroke => stroke.ink()) <= @inkwell
+
+pub fn Belt.new(inkwell: Size) -> Belt { Belt { strokes: [], inkwell } }
+
+// Returns none if the strokes need more ink than there is.
+pub fn Belt.with_strokes(self, take strokes: List<Stroke>) -> Belt? {
+  claim (result is not none) == (strokes.sum(stroke => stroke.ink()) <= @inkwell)
+  claim if result is some(belt) { belt.strokes == strokes and belt.inkwell == @inkwell }
+
+  if strokes.sum(stroke => stroke.ink()) > @inkwell { return none }
+  Belt { strokes, inkwell: @inkwell }
+}
+
+pub fn Belt.ink_used(self) -> Int { @strokes.sum(stroke => stroke.ink()) }
+pub fn Belt.lines(self) -> List<Line> { @strokes.flat_map(stroke => stroke.lines()) }
+
+// What these lines and all their copies take up in the column at x, anywhere along the scroll.
+pub fn ink_at(lines: [Line], x: Int) -> List<Piece> {
+  on_belt = x.floor_mod(length)
+  lines.filter_map(line => copy_at(line, on_belt))
+}
+
+fn copy_at(line: Line, x: Int) -> Piece? {
+  line.piece_at(line.left.x + (x - line.left.x).floor_mod(length), :ink)
+}
+
+// The ink that the walker meets is the same on every lap.
+pub proof fn ink_repeats(lines: [Line], x: Int, later_x: Int) {
+  require (later_x - x) % length == 0
+  claim ink_at(lines, later_x) == ink_at(lines, x)
+
+  prove later_x.floor_mod(length) == x.floor_mod(length)
+}
+
+// There is a copy of a line at each whole number of belt lengths from it, and nowhere else.
+pub proof fn copies_are_a_belt_apart(line: Line, x: Int, later_x: Int) {
+  require line.run() < length and line.left.x <= x < line.left.x + length
+  require (later_x - x) % length == 0
+  claim copy_at(line, later_x.floor_mod(length)) == line.piece_at(x, :ink)
+}

@@ -1,0 +1,48 @@
+import ./walker
+
+type Across = Int where -480 <= it <= 960
+type Up = Int where 0 <= it <= 270
+type Run = Int where 0 <= it < 480
+
+fn point(x: Int, y: Int) -> Point { Point { x, y } }
+
+fn level(from: Int, to: Int) -> Stroke { Stroke { points: [point(from, 100), point(to, 100)] } }
+
+test "a stroke over the seam comes round at the start of every lap" {
+  lines = level(450, 500).lines()
+  inked = List.filled_by(1000, x => x).filter(x => not ink_at(lines, x).is_empty())
+  expect inked.size == 21 + 51 + 51
+  expect [0, 20, 450, 500, 930, 980].all(x => inked.has(x))
+}
+
+test "the ink matches copies laid out by hand" (x: Across, y: Up, run: Run, end_y: Up, at: Across) {
+  copies =
+    List.filled_by(9, i => Line(point(x + (i - 4) * 480, y), point(x + run + (i - 4) * 480, end_y)))
+  expect ink_at([copies[4]], at) == copies.filter_map(line => line.piece_at(at, :ink))
+}
+
+test "a stroke is the same whichever lap it's drawn on" {
+  expect stroke_through([point(1460, 100), point(1500, 100)]) == level(20, 60)
+  expect stroke_through([point(-10, 100), point(30, 100)]) == level(470, 510)
+}
+
+test "a dot, a line off the belt and a line a whole belt long aren't strokes" {
+  expect stroke_through([]) is none and stroke_through([point(1, 1)]) is none
+  expect stroke_through([point(0, 0), point(9, 271)]) is none
+  expect stroke_through([point(0, 0), point(480, 0)]) is none
+  expect stroke_through([point(0, 0), point(479, 270)]) is not none
+}
+
+test "the inkwell can be emptied, but not overdrawn" {
+  expect Belt(100).with_strokes([level(0, 60), level(0, 40)])?.ink_used() == 100
+  expect Belt(100).with_strokes([level(0, 60), level(0, 41)]) is none
+}
+
+test "every line that fits the belt is gentle just when its displayed angle is within the limit" {
+  for run in 1..length {
+    for rise in 0..=height {
+      line = Line(point(0, 0), point(run, rise))
+      expect line.is_gentle() == (line.degrees() <= walker.steepest_degrees)
+    }
+  }
+}

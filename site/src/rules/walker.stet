@@ -16,7 +16,7 @@ const pit = -height * fine
 // He climbs 7 in 10, which is just under `steepest_degrees`.
 pub fn is_gentle(rise: Int, run: Int) -> Bool { run != 0 and rise.abs() * 10 <= run.abs() * 7 }
 
-pub type Material = ink | ground | masonry | brambles
+pub type Material = ink | ground | doorway | crag | brambles
 
 // What one solid thing takes up in a column that is one unit wide. He can stand on a gentle one.
 pub data Piece { bottom: Int, top: Int, is_gentle: Bool, material: Material } where bottom <= top

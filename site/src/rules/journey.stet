@@ -1,0 +1,56 @@
+// The walker's whole journey, worked out in advance. The show and the light table both draw this
+// one answer, so what is rehearsed is what is played.
+import ./belt { Belt }
+import ./landscape { Landscape }
+import ./line { Line, Point }
+import ./walker { Mishap, Piece, Walker, fine, stride }
+
+// He lights a lantern that passes between his feet and this far above his hat.
+const lantern_reach = 6
+
+// `path[x]` is where he is at each x. If there's no mishap, he got home.
+pub data Journey { path: List<Walker>, mishap: Mishap? } where path.size > 0
+
+fn column(land: Landscape, lines: [Line], x: Int) -> List<Piece> {
+  land.pieces_at(x) + belt.ink_at(lines, x)
+}
+
+pub fn travel(land: Landscape, inked: Belt) -> Journey {
+  // Every stride of every lap follows the one rule, over that spot's land and the belt's ink.
+  claim every x in 1..result.path.size {
+    stride(result.path[x - 1], column(land, inked.lines(), x)) == :on(result.path[x])
+  }
+
+  // He goes on until that rule stops him, or until he's home.
+  claim match result.mishap {
+    some(mishap) => result.path.size <= land.home()
+      and stride(result.path[result.path.size - 1], column(land, inked.lines(), result.path.size))
+        == :stopped(mishap)
+    none => result.path.size == max(land.home(), 0) + 1
+  }
+
+  lines = inked.lines()
+  start = land.ground_at(0) else panic("every landscape starts on the ground")
+  var path: List<Walker> = [Walker { feet: start * fine }]
+  while path.size <= land.home() {
+    match stride(path[path.size - 1], column(land, lines, path.size)) {
+      :on(next) => path.push(next)
+      :stopped(mishap) => return Journey { path, mishap }
+    }
+  }
+
+  Journey { path, mishap: none }
+}
+
+pub fn Journey.is_home(self) -> Bool { @mishap is none }
+
+// The furthest x that he reaches.
+pub fn Journey.end(self) -> Int { @path.size - 1 }
+
+// The lap on which he stops, counted from 0.
+pub fn Journey.last_lap(self) -> Int { @end() / belt.length }
+
+pub fn Journey.lights(self, lantern: Point) -> Bool {
+  feet = (@path.get(lantern.x) else return false).feet
+  feet <= lantern.y * fine <= feet + (walker.height + lantern_reach) * fine
+}

@@ -1,0 +1,71 @@
+import ./landscape { Feature }
+
+fn inked(strokes: [List<(Int, Int)>]) -> Belt {
+  drawn = strokes.map(points => {
+    belt.stroke_through(points.map(((x, y)) => Point { x, y })) else panic("not a stroke")
+  })
+
+  Belt(5000).with_strokes(drawn) else panic("too much ink")
+}
+
+fn obstacle(journey: Journey) -> walker.Material? {
+  if journey.mishap is some(:blocked(piece)) { piece.material } else { none }
+}
+
+const meadow: List<Feature> = [:flat(0, 480, 100)]
+const ravine: List<Feature> = [:flat(0, 100, 100), :flat(300, 480, 100)]
+
+test "on open ground he walks all the way home" {
+  journey = travel(Landscape([meadow, meadow]), inked([]))
+  expect journey.is_home() and journey.end() == 910 and journey.last_lap() == 1
+}
+
+test "a ravine takes him, until it's bridged" {
+  land = Landscape([ravine, ravine])
+  expect travel(land, inked([])).mishap == some(:lost)
+  expect travel(land, inked([[(100, 100), (300, 100)]])).is_home()
+}
+
+test "the bridge for the first ravine comes back as a wall across a doorway" {
+  land = Landscape([ravine, [:flat(0, 480, 80), :doorway(100, 140, 130)]])
+  journey = travel(land, inked([[(100, 100), (300, 100)]]))
+  expect journey.end() == 480 + 99 and obstacle(journey) == some(:ink)
+  expect travel(land, inked([[(100, 80), (200, 80), (300, 100)]])).is_home()
+}
+
+test "he climbs a gentle ramp, and stops at the foot of a steep one" {
+  land = Landscape([[:flat(0, 200, 100), :flat(200, 480, 170)]])
+  expect obstacle(travel(land, inked([]))) == some(:ground)
+  expect travel(land, inked([[(100, 100), (200, 170)]])).is_home()
+  expect travel(land, inked([[(101, 100), (200, 170)]])).end() == 101
+}
+
+test "he drops off the end of a line, and is hurt only by more than the longest drop" {
+  land = Landscape([meadow])
+  expect travel(land, inked([[(50, 100), (200, 160)]])).is_home()
+  expect travel(land, inked([[(50, 100), (200, 161)]])).mishap == some(:crumpled(10_000, 6100))
+}
+
+test "brambles stop him, even from above" {
+  land = Landscape([[:flat(0, 480, 100), :brambles(200, 260, 100)]])
+  expect obstacle(travel(land, inked([]))) == some(:brambles)
+  expect obstacle(travel(land, inked([[(150, 100), (210, 125)]]))) == some(:brambles)
+  expect travel(land, inked([[(150, 100), (200, 125), (260, 125)]])).is_home()
+}
+
+test "he lights only the lanterns that he passes" {
+  journey = travel(Landscape([ravine]), inked([]))
+  expect [100, 142].all(y => journey.lights(Point { x: 50, y }))
+  expect not [99, 143].any(y => journey.lights(Point { x: 50, y }))
+  expect not journey.lights(Point { x: 400, y: 120 })
+}
+
+type Across = Int where 10 <= it <= 400
+type Up = Int where 60 <= it <= 160
+
+test "over the same land, every lap is walked the same way" (ends: List<(Across, Up, Across, Up)>) {
+  strokes: List<List<(Int, Int)>> = ends.map(((x1, y1, x2, y2)) => [(x1, y1), (x2, y2)])
+  journey = travel(Landscape([meadow, meadow, meadow]), inked(strokes[..min(strokes.size, 5)]))
+  expect journey.is_home() or journey.last_lap() == 0
+  for x in 480..journey.path.size { expect journey.path[x] == journey.path[x - 480] }
+}

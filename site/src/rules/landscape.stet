@@ -1,0 +1,75 @@
+// The long painted scroll that passes behind the belt.
+import ./belt
+import ./line { Line, Point }
+import ./walker { Material, Piece, fine }
+
+// The ground goes down, and gatehouses and crags go up, further than anyone can see or walk.
+const bedrock = -100
+const sky = 400
+const bramble_height = 18
+
+// His cottage is this far before the end of the last lap.
+const garden = 50
+
+// A solid shape, which fills everything from `bottom` up to its top edge.
+pub data Block { top: Line, bottom: Int, material: Material }
+
+pub fn Block.left(self) -> Int { @top.left.x }
+pub fn Block.right(self) -> Int { @top.right.x }
+
+fn Block.piece_at(self, x: Int) -> Piece? {
+  edge = try @top.piece_at(x, @material)
+  Piece {
+    ..edge,
+    bottom: min(@bottom * fine, edge.bottom),
+    is_gentle: edge.is_gentle and @material != :brambles,
+  }
+}
+
+// What a lap is made of. Each x is measured from the start of that lap.
+pub type Feature =
+  | flat(from: Int, to: Int, height: Int)
+  | hill(from: Int, to: Int, from_height: Int, to_height: Int)
+  | doorway(from: Int, to: Int, lintel: Int)
+  | crag(from: Int, to: Int, underside: Int)
+  | brambles(from: Int, to: Int, roots: Int)
+  | lantern(x: Int, y: Int)
+
+pub data Landscape { laps: Int, blocks: List<Block> = [], lanterns: List<Point> = [] }
+
+pub fn Landscape.new(laps: [List<Feature>]) -> Landscape {
+  var landscape = Landscape { laps: laps.size }
+  for lap, features in laps {
+    for feature in features { landscape.add(feature, lap * belt.length) }
+  }
+
+  landscape
+}
+
+fn Landscape.add(edit self, feature: Feature, start: Int) {
+  (from, to, from_height, to_height, bottom, material) = match feature {
+    :flat(a, b, height) => (a, b, height, height, bedrock, Material.ground)
+    :hill(a, b, first, last) => (a, b, first, last, bedrock, Material.ground)
+    :doorway(a, b, lintel) => (a, b, sky, sky, lintel, Material.doorway)
+    :crag(a, b, underside) => (a, b, sky, sky, underside, Material.crag)
+    :brambles(a, b, roots) => {
+      (a, b, roots + bramble_height, roots + bramble_height, roots, Material.brambles)
+    }
+    :lantern(x, y) => return @lanterns.push(Point { x: start + x, y })
+  }
+
+  top = Line(Point { x: start + from, y: from_height }, Point { x: start + to, y: to_height })
+  @blocks.push(Block { top, bottom, material })
+}
+
+// The x at which the journey ends.
+pub fn Landscape.home(self) -> Int { @laps * belt.length - garden }
+
+pub fn Landscape.pieces_at(self, x: Int) -> List<Piece> {
+  @blocks.filter_map(block => block.piece_at(x))
+}
+
+// The height of the ground at x, which is none over a ravine.
+pub fn Landscape.ground_at(self, x: Int) -> Int? {
+  @pieces_at(x).filter(piece => piece.material == :ground).map(piece => piece.top / fine).max()
+}

@@ -1,6 +1,5 @@
 import ./belt { Belt }
 import ./journey { Journey, travel }
-import ./line { Point }
 
 fn attempt(played: Scene, strokes: List<List<(Int, Int)>>) -> (Belt, Journey) {
   drawn = Scene { ..played, answer: strokes }.answer_strokes()

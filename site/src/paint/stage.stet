@@ -1,0 +1,26 @@
+// The picture of the theater, put together from the back to the front.
+import ./distance
+import ./land
+import ./papers { papers_for }
+import ./pen { Pen, rectangle }
+import ./playhouse { apron, opening, side }
+import ../rules/belt
+import ../rules/scene { Scene }
+
+// The walker keeps to this mark, measured from the left of the opening, while the scroll goes by.
+const mark = 190.0
+
+pub fn paint(pen: Pen, played: Scene, scrolled: F64) {
+  papers = papers_for(played.backdrop)
+  (left, right) = (scrolled - mark, scrolled - mark + opening)
+  pen.at(side, apron, () => {
+    pen.inside([rectangle(0.0, 0.0, opening, F64(belt.height))], () => {
+      distance.paint(pen, played.backdrop, left, opening)
+      pen.at(-left, 0.0, () => land.paint_behind(pen, played.land, left, right))
+      distance.paint_waves(pen, papers, left * 1.3, opening, 16.0)
+      pen.at(-left, 0.0, () => land.paint_solid(pen, played.land, papers, left, right))
+    })
+  })
+
+  playhouse.paint(pen, scrolled, "Lap 1 of {played.land.laps}")
+}

@@ -1,21 +1,9 @@
-import browser
-import ./paint/pen { pen_for }
-import ./paint/playhouse
-import ./paint/stage
-import ./rules/scenes
+import ./state/studio
+import ./views/theater { Theater }
 
 view Page() {
   <main>
-    <h1>{scenes.all[0].title}</h1>
-    <canvas
-      id="stage"
-      width="1500"
-      height="975"
-      role="img"
-      aria-label="The stage"
-      on.mount={
-        if pen_for(element, playhouse.width) is some(pen) { stage.paint(pen, scenes.all[0], 0.0) }
-      }
-    ></canvas>
+    <h1>{studio.scene.title}</h1>
+    <Theater/>
   </main>
 }

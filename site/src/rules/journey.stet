@@ -54,3 +54,9 @@ pub fn Journey.lights(self, lantern: Point) -> Bool {
   feet = (@path.get(lantern.x) else return false).feet
   feet <= lantern.y * fine <= feet + (walker.height + lantern_reach) * fine
 }
+
+// The height, in hundredths, of whatever is under him where he stops. It's none over a ravine.
+pub fn Journey.floor_at_end(self, land: Landscape, inked: Belt) -> Int? {
+  feet = @path[@end()].feet
+  column(land, inked.lines(), @end()).map(piece => piece.top).filter(top => top <= feet).max()
+}

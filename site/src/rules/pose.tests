@@ -1,0 +1,29 @@
+import ./belt { Belt }
+import ./landscape { Feature, Landscape }
+
+fn pose_over(lap: List<Feature>, position: F64) -> Pose {
+  (land, inked) = (Landscape([lap]), Belt(0))
+  walked = journey.travel(land, inked)
+  pose_at(walked, walked.floor_at_end(land, inked), min(position, show_length(walked)))
+}
+
+fn place(pose: Pose) -> (F64, F64, Manner) { (pose.x, pose.y.round_to(3), pose.manner) }
+
+test "between two strides he is drawn between their heights" {
+  expect place(pose_over([:hill(0, 480, 0, 240)], 10.5)) == (10.5, 5.25, :walking)
+}
+
+test "each ending leaves him where it should" {
+  expect place(pose_over([:flat(0, 480, 100)], 999.0)) == (430.0, 100.0, :cheering)
+  expect place(pose_over([:flat(0, 90, 100), :flat(90, 480, 150)], 999.0))
+    == (81.0, 100.0, :puzzled)
+  expect pose_over([:flat(0, 90, 100)], 999.0).y < -20.0
+
+  crumpled = pose_over([:flat(0, 90, 100), :flat(90, 480, 20)], 999.0)
+  expect crumpled.y == 20.0 and crumpled.manner == :flattened
+}
+
+test "if he hits a wall in the air, he slides down it to the floor" {
+  slid = pose_over([:flat(0, 90, 100), :flat(90, 105, 30), :flat(105, 480, 150)], 999.0)
+  expect place(slid) == (96.0, 30.0, :puzzled)
+}

@@ -1,0 +1,45 @@
+// Where the crank is, and the motor that turns it for those who'd rather watch.
+import ./studio
+import ../rules/pose
+
+const units_a_second = 105.0
+
+pub var position = 0.0
+pub var is_playing = false
+
+pub live length = pose.show_length(studio.walked)
+pub live is_over = @position >= @length
+pub live scrolled = pose.scrolled_at(studio.walked, @position)
+live floor = studio.walked.floor_at_end(studio.scene.land, studio.inked)
+pub live posed = pose.pose_at(studio.walked, @floor, @position)
+
+fn wind_to(wanted: F64) {
+  @position = wanted.clamp(0.0, @length)
+  if @is_over { @is_playing = false }
+}
+
+// A hand on the crank takes over from the motor.
+pub fn crank_by(units: F64) {
+  @is_playing = false
+  wind_to(@position + units)
+}
+
+pub fn rewind() { crank_by(-@position) }
+
+pub fn play_or_pause() {
+  if @is_over { rewind() }
+  @is_playing = not @is_playing
+}
+
+task motor {
+  run while @is_playing
+
+  var last_frame = await Window.next_frame()
+  loop {
+    now = await Window.next_frame()
+
+    // A hidden tab gets no frames, so a long gap counts as a short one.
+    wind_to(@position + units_a_second * min(now - last_frame, 250.0) / 1000.0)
+    last_frame = now
+  }
+}

@@ -4,10 +4,27 @@
 
 :root {
   color-scheme: dark;
+  --font-size: 15px;
   --font-heading: "Iowan Old Style", "Palatino Linotype", Palatino, Georgia, "Liberation Serif", serif;
 }
 
 canvas { display: block; width: 100% }
+
+body { min-height: 100dvh; background: radial-gradient(ellipse at 40% 35%, #33222b, #171117 75%) fixed }
+
+.house {
+  display: grid;
+  grid-template-columns: minmax(0, 1.538fr) minmax(0, 1.867fr);
+  gap: 0.9rem 1.5rem;
+  max-width: 100rem;
+  margin: 0 auto;
+  padding: 0.8rem 1.5rem 1.5rem;
+}
+.masthead, .unrolled { grid-column: 1 / -1 }
+.masthead { display: flex; flex-wrap: wrap; align-items: center; gap: 0.5rem 1.5rem }
+.masthead h1 { margin: 0; font-size: 1.6rem; font-style: italic; letter-spacing: 0; color: #f0cd86 }
+.billing h2 { margin: 0; font: bold 1.4rem var(--font-heading); letter-spacing: 0 }
+.billing p { margin: 0.1rem 0 0; color: #cdbfb4 }
 
 /* The theater */
 
@@ -28,3 +45,42 @@ canvas { display: block; width: 100% }
 }
 .crank:active { cursor: grabbing }
 .crank svg { display: block; width: 100%; filter: drop-shadow(0 3px 4px rgb(0 0 0 / 0.6)) }
+
+/* The light table */
+
+.desk { display: grid; gap: 0.7rem; align-content: start }
+.desk canvas { border-radius: 10px; box-shadow: 0 0 40px rgb(255 226 160 / 0.16) }
+
+.verdict {
+  align-self: end;
+  margin: 0;
+  padding: 0.45rem 0.9rem;
+  border-radius: 8px;
+  background: rgb(240 110 90 / 0.14);
+  color: #ffc0b0;
+  font: italic 1.15rem/1.4 var(--font-heading);
+}
+.verdict.is-home { background: rgb(120 200 130 / 0.15); color: #bfeac2 }
+
+/* The laps and the limits */
+
+.unrolled { display: flex; gap: 1rem 1.5rem; justify-content: space-between; align-items: start }
+.laps { flex: 1; display: grid; grid-auto-flow: column; grid-auto-columns: minmax(0, 17rem); gap: 0.5rem }
+
+.lap { display: block; padding: 0; overflow: hidden; border-radius: 8px; background: #2c2228; text-align: start }
+.lap:hover { background: #3b2e35 }
+.lap[aria-pressed="true"] { box-shadow: 0 0 0 3px var(--lap) }
+.lap.unreached canvas { opacity: 0.8 }
+.lap .played { display: block; height: 3px; margin-top: -3px; position: relative; background: #ffd76a }
+.lap .caption { display: flex; flex-wrap: wrap; align-items: center; gap: 0 0.5rem; padding: 0.35rem 0.5rem; font-size: 0.85rem }
+.lap b { padding: 0 0.45rem; border-radius: 1rem; background: color-mix(in srgb, var(--lap) 80%, black); color: white }
+.lap.clear .summary { color: #bfeac2 }
+.lap.stopped .summary { color: #ffc0b0 }
+.lap.unreached .summary { color: #b3a6a0 }
+
+.limits { flex: none; width: 12.5rem }
+.limits h3 { margin: 0 0 0.3rem; font: italic 1.1rem var(--font-heading); color: #f0cd86 }
+.limits dl { display: block; margin: 0 0 0.3rem }
+.limits dl div { display: flex; justify-content: space-between; border-bottom: 1px solid #3b2e35; line-height: 1.7 }
+.limits dt { color: #cdbfb4 }
+.limits dd { margin: 0; font-weight: bold }

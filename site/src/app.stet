@@ -1,9 +1,18 @@
 import ./state/studio
+import ./views/laps { Laps }
+import ./views/light_table { LightTable, Limits, Verdict }
 import ./views/theater { Theater }
 
 view Page() {
-  <main>
-    <h1>{studio.scene.title}</h1>
+  <main class="house">
+    <header class="masthead"><h1>"The Scroll Comes Around"</h1></header>
+    <div class="billing">
+      <h2>{studio.scene.title}</h2>
+      <p>{studio.scene.story}</p>
+    </div>
+    <Verdict/>
     <Theater/>
+    <LightTable/>
+    <div class="unrolled"><Laps/><Limits/></div>
   </main>
 }

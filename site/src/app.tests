@@ -54,3 +54,30 @@ test "the keys turn the crank, and stop the motor" with test_tabs {
   tab.press("left")
   expect position(tab) == 20 and tab.is_visible("Play")
 }
+
+test "an empty belt is reported lap by lap, beside the walker's limits" with test_tabs {
+  tab = open_tab("/")
+  expect tab.texts(css(".verdict")) == ["On lap 1, he falls into the ravine."]
+  expect tab.texts(css(".summary")) == ["Falls in", "Not reached", "Not reached"]
+  expect tab.texts(css(".limits dd")) == ["35°", "6", "60", "36"]
+}
+
+// How dark the light table is at a point of the belt.
+fn shade(tab: BrowserTab, x: F64, y: F64) -> Int {
+  scale = tab.bounding_box(css("#sheet")).width / 560.0
+  color = tab.color_at(css("#sheet"), (x + 40.0) * scale, (285.0 - y) * scale)
+  765 - color.r - color.g - color.b
+}
+
+test "the laps are stacked on the light table, and a card brings one to the front" with test_tabs {
+  tab = open_tab("/")
+
+  // The first ravine is from 170 to 270, and the second from 230 to 330.
+  expect shade(tab, 250.0, 75.0) < shade(tab, 315.0, 75.0) < shade(tab, 135.0, 75.0)
+  tab.click(css(".lap", showing: "Lap 2"))
+  expect shade(tab, 315.0, 75.0) + 25 < shade(tab, 220.0, 75.0)
+  tab.click(css(".lap", showing: "Lap 1"))
+  expect shade(tab, 315.0, 75.0) > shade(tab, 220.0, 75.0) + 25
+  tab.click(css(".lap", showing: "Lap 1"))
+  expect tab.count(css(".lap[aria-pressed=true]")) == 0
+}

@@ -38,3 +38,17 @@ pub fn paint(pen: Pen, played: Scene, walked: Journey, posed: Pose, scrolled: F6
     lanterns.paint(pen, 56.0 + 26.0 * F64(i), 34.0, is_lit)
   }
 }
+
+// One whole lap at a glance, as it lies on the scroll.
+pub fn paint_lap(pen: Pen, played: Scene, walked: Journey, lap: Int) {
+  papers = papers_for(played.backdrop)
+  width = F64(belt.length)
+  left = F64(lap) * width
+  pen.wash(0.0, 0.0, width, F64(belt.height), papers.horizon, papers.sky)
+  distance.paint_waves(pen, papers, left, width, 20.0)
+  pen.at(-left, 0.0, () => {
+    land.paint_behind(pen, played.land, left, left + width)
+    lanterns.paint_all(pen, played.land, walked, left + width)
+    land.paint_solid(pen, played.land, papers, left, left + width)
+  })
+}

@@ -1,0 +1,148 @@
+// The light table, on which every lap is traced in its own color and stacked on the others.
+import ./land { blocks_between, outline_of, paint_brambles }
+import ./lanterns
+import ./pen { Pen, rectangle, spot }
+import ./puppet
+import ../rules/belt
+import ../rules/journey { Journey }
+import ../rules/landscape { Block, Landscape }
+import ../rules/pose { Pose }
+import ../rules/walker { fine }
+
+// A little of the belt shows again beyond each side of the seam, so that a line can be drawn over
+// it.
+pub const margin = 40.0
+pub const rim = 15.0
+pub const grid = 30
+pub const width = length + 2.0 * margin
+pub const height = top + 2.0 * rim
+
+const length = F64(belt.length)
+const top = F64(belt.height)
+const paper = "#fdf6e3"
+
+pub table lap_color(lap: Int) -> Literal {
+  0    => "#2f8f4e"
+  1    => "#2f6fd0"
+  2    => "#d97a00"
+  3    => "#a347c4"
+  else => "#0b929c"
+}
+
+// If a lap is `in_front`, the others are only faint.
+pub fn paint(pen: Pen, land: Landscape, walked: Journey, ending: Pose, in_front: Int?) {
+  pen.box(0.0, 0.0, width, height, paper)
+  pen.at(margin, rim, () => {
+    paint_grid(pen)
+    pen.inside([rectangle(-margin, 0.0, length + margin, top)], () => {
+      for lap in 0..land.laps {
+        pen.at(-F64(lap) * length, 0.0, () => {
+          pen.faded(if (in_front else lap) == lap { 1.0 } else { 0.14 }, () => {
+            paint_lap(pen, land, walked, lap)
+            if lap == in_front { paint_headroom(pen, walked, lap) }
+            if lap == walked.last_lap() { paint_ending(pen, ending, lap, walked.is_home()) }
+          })
+        })
+      }
+    })
+
+    paint_margins(pen)
+  })
+}
+
+fn paint_grid(pen: Pen) {
+  for x in -grid..=belt.length + grid by grid {
+    pen.line([(F64(x), 0.0), (F64(x), top)], "#ece2c8", 0.6)
+  }
+
+  for y in 0..=belt.height by grid {
+    pen.line([(-margin, F64(y)), (length + margin, F64(y))], "#ece2c8", 0.6)
+  }
+}
+
+fn paint_margins(pen: Pen) {
+  for x in [-margin, length] { pen.box(x, 0.0, margin, top, "rgb(235 224 196 / 0.6)") }
+  for x in [0.0, length] { pen.dashes([(x, 0.0), (x, top)], "#8d7a55", 1.0, 5.0, 4.0) }
+  for y in [-rim, top] {
+    pen.box(-margin, y, width, rim, "#e2d3ab")
+    for x in -34..520 by 20 { pen.box(F64(x), y + 4.5, 8.0, 6.0, "#a08d63", radius: 1.5) }
+  }
+}
+
+fn paint_lap(pen: Pen, land: Landscape, walked: Journey, lap: Int) {
+  (start, color) = (F64(lap) * length, lap_color(lap))
+  blocks = blocks_between(land, start - margin, start + length + margin)
+  pen.faded(0.15, () => {
+    pen.shapes(blocks.filter(block => block.material != :brambles).map(outline_of), color)
+  })
+
+  for block in blocks { paint_edges(pen, land, block, lap) }
+
+  // Each lap's dots are offset from the others', so that all of them show where the paths agree.
+  for x in lap * belt.length + 3 * lap..min((lap + 1) * belt.length, walked.path.size) by 3
+      * land.laps {
+    pen.disc(F64(x), F64(walked.path[x].feet / fine) + 4.0, 1.3, color)
+  }
+
+  for lantern in land.lanterns.filter(at => at.x / belt.length == lap) {
+    (x, y) = spot(lantern)
+    lanterns.paint(pen, x, y, is_lit: walked.lights(lantern))
+    pen.ring(x, y, 8.5, color, 1.8)
+  }
+}
+
+fn paint_edges(pen: Pen, land: Landscape, block: Block, lap: Int) {
+  color = lap_color(lap)
+  (left, right) = (spot(block.top.left), spot(block.top.right))
+  match block.material {
+    :brambles => paint_brambles(pen, block, color)
+    :ground => {
+      before = min(F64(land.ground_at(block.left() - 1) else 0), left.1)
+      after = min(F64(land.ground_at(block.right() + 1) else 0), right.1)
+      pen.line([(left.0, before), left, right, (right.0, after)], color, 1.8)
+      paint_tag(pen, block, lap)
+    }
+    :doorway | :crag | :ink => {
+      lintel = F64(block.bottom)
+      pen.line([left, (left.0, lintel), (right.0, lintel), right], color, 1.8)
+      paint_number(pen, (left.0 + right.0) / 2.0, lintel + 12.0, lap)
+    }
+  }
+}
+
+// Numbers a stretch of level ground, for those who can't go by its color.
+fn paint_tag(pen: Pen, block: Block, lap: Int) {
+  start = lap * belt.length
+  x = max(block.left(), start) + 12 + 15 * lap
+  if block.top.rise() == 0 and x + 8 < min(block.right(), start + belt.length) {
+    paint_number(pen, F64(x), F64(block.top.left.y) - 10.0, lap)
+  }
+}
+
+fn paint_number(pen: Pen, x: F64, y: F64, lap: Int) {
+  pen.disc(x, y, 6.5, lap_color(lap))
+  pen.label("{lap + 1}", x, y - 0.6, 10.0, "#ffffff")
+}
+
+// The band that his body sweeps through, which has to be kept clear of ink.
+fn paint_headroom(pen: Pen, walked: Journey, lap: Int) {
+  start = lap * belt.length
+  strides = min(belt.length, walked.path.size - start)
+  feet = List.filled_by(max(strides, 0), i => {
+    (F64(start + i), F64(walked.path[start + i].feet) / F64(fine))
+  })
+
+  hat = feet.reversed().map(((x, y)) => (x, y + F64(walker.height)))
+  pen.shape(feet + hat, "rgb(255 200 40 / 0.22)")
+}
+
+// He is drawn where he ends up, or as low as can be seen if he falls out of the picture.
+fn paint_ending(pen: Pen, ending: Pose, lap: Int, is_home: Bool) {
+  shown = Pose { ..ending, y: max(ending.y, 8.0) }
+  if not is_home {
+    pen.disc(shown.x, shown.y + 18.0, 25.0, "rgb(255 255 255 / 0.6)")
+    pen.ring(shown.x, shown.y + 18.0, 25.0, lap_color(lap), 1.5)
+  }
+
+  puppet.paint(pen, shown)
+}

@@ -1,0 +1,56 @@
+// Says in words how a journey goes.
+import ./belt
+import ./journey { Journey }
+import ./scene { Scene }
+import ./walker { Mishap, Piece, fine }
+
+pub type Outcome = clear | stopped | unreached
+
+pub data LapReport { lap: Int, outcome: Outcome, summary: Text }
+
+pub fn lap_reports(played: Scene, walked: Journey) -> List<LapReport> {
+  List.filled_by(played.land.laps, lap => lap_report(played, walked, lap))
+}
+
+fn lap_report(played: Scene, walked: Journey, lap: Int) -> LapReport {
+  if lap > walked.last_lap() {
+    return LapReport { lap, outcome: :unreached, summary: "Not reached" }
+  }
+
+  if lap == walked.last_lap() and walked.mishap is some(mishap) {
+    return LapReport { lap, outcome: :stopped, summary: in_brief(mishap) }
+  }
+
+  is_missed = played.land.lanterns.any(at => at.x / belt.length == lap and not walked.lights(at))
+  LapReport { lap, outcome: :clear, summary: if is_missed { "Misses a lantern" } else { "Clear" } }
+}
+
+fn in_brief(mishap: Mishap) -> Text {
+  match mishap {
+    :lost => "Falls in"
+    :crumpled(_, _) => "Drops too far"
+    :blocked(piece) => if is_steep_ink(piece) { "Too steep" } else { "Blocked" }
+  }
+}
+
+fn is_steep_ink(piece: Piece) -> Bool { piece.material == :ink and not piece.is_gentle }
+
+pub fn verdict(played: Scene, walked: Journey) -> Text {
+  if walked.mishap is some(mishap) { return "On lap {walked.last_lap() + 1}, {in_full(mishap)}." }
+  "He gets home, with {played.lanterns_lit(walked)} of {played.land.lanterns.size} lanterns lit."
+}
+
+fn in_full(mishap: Mishap) -> Text {
+  match mishap {
+    :lost => "he falls into the ravine"
+    :crumpled(_, drop) => "he drops {drop.ceil_div(fine)}, and crumples"
+    :blocked(piece) => match piece.material {
+      :ink if not piece.is_gentle => "he stops at a line steeper than {walker.steepest_degrees}°"
+      :ink => "your ink is across his way"
+      :ground => "he runs into a cliff"
+      :doorway => "he is too high for the doorway"
+      :crag => "he is too high for the tunnel"
+      :brambles => "he meets the brambles"
+    }
+  }
+}

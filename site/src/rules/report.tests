@@ -1,0 +1,34 @@
+import ./belt { Belt }
+import ./scenes
+
+fn walk(played: Scene, strokes: List<List<(Int, Int)>>) -> Journey {
+  drawn = Scene { ..played, answer: strokes }.answer_strokes()
+  journey.travel(played.land, Belt(999).with_strokes(drawn) else panic("too much ink"))
+}
+
+fn verdict_on(number: Int, strokes: List<List<(Int, Int)>>) -> Text {
+  verdict(scenes.all[number - 1], walk(scenes.all[number - 1], strokes))
+}
+
+fn summaries(strokes: List<List<(Int, Int)>>) -> List<Text> {
+  lap_reports(scenes.all[0], walk(scenes.all[0], strokes)).map(report => report.summary)
+}
+
+test "the verdict names the lap and the cause" {
+  expect verdict_on(1, []) == "On lap 1, he falls into the ravine."
+  expect verdict_on(1, [[(50, 100), (80, 140)]]) == "On lap 1, he stops at a line steeper than 35°."
+  expect verdict_on(1, [[(20, 100), (120, 165)]]) == "On lap 1, he drops 65, and crumples."
+  expect verdict_on(2, [[(170, 130), (320, 130)]]) == "On lap 2, your ink is across his way."
+  expect verdict_on(2, [[(120, 105), (156, 130), (320, 130)]])
+    == "On lap 2, he is too high for the doorway."
+  expect verdict_on(4, []) == "On lap 1, he runs into a cliff."
+  expect verdict_on(4, [[(150, 60), (250, 125)]]) == "On lap 2, he meets the brambles."
+  expect verdict_on(5, [[(110, 150), (370, 150)]]) == "On lap 2, he is too high for the tunnel."
+}
+
+test "each lap is reported by itself" {
+  low = [(170, 70), (225, 70), (270, 100), (330, 100)]
+  expect summaries([[(170, 100), (270, 100)]]) == ["Clear", "Falls in", "Not reached"]
+  expect summaries([low]) == ["Misses a lantern", "Clear", "Clear"]
+  expect verdict_on(1, [low]) == "He gets home, with 2 of 3 lanterns lit."
+}

@@ -1,0 +1,48 @@
+// The scroll unrolled, a lap to a card.
+import browser
+import ../paint/pen { pen_for }
+import ../paint/stage
+import ../paint/tracing { lap_color }
+import ../rules/belt
+import ../rules/report { LapReport, lap_reports }
+import ../state/show
+import ../state/studio
+
+pub view Laps() {
+  <section class="laps" aria-label="Laps">
+    for report in lap_reports(studio.scene, studio.walked) key report.lap {
+      <LapCard report={report}/>
+    }
+  </section>
+}
+
+view LapCard(report: LapReport) {
+  live lap = report.lap
+  live percent_played = (show.scrolled / F64(belt.length) - F64(@lap)).clamp(0.0, 1.0) * 100.0
+
+  <button
+    class="plain lap {report.outcome.name}"
+    style.--lap={lap_color(@lap)}
+    aria-pressed={studio.lap_in_front == @lap}
+    on.click={studio.toggle_lap(@lap)}
+  >
+    <Thumbnail lap={@lap}/>
+    <span class="played" style.width="{@percent_played}%"></span>
+    <span class="caption">
+      <b>"Lap {@lap + 1}"</b>" "<span class="summary">{report.summary}</span>
+    </span>
+  </button>
+}
+
+view Thumbnail(lap: Int) {
+  var canvas: HTMLCanvasElement? = none
+
+  task repaint {
+    restart on @canvas is none, studio.scene.id, studio.inked
+
+    pen = pen_for(@canvas else return, F64(belt.length)) else return
+    stage.paint_lap(pen, studio.scene, studio.walked, lap)
+  }
+
+  <canvas width="640" height="360" aria-hidden="true" on.mount={@canvas = element}></canvas>
+}

@@ -1,0 +1,52 @@
+// The light table, where all the laps are studied at once.
+import browser
+import ../paint/pen { pen_for }
+import ../paint/tracing
+import ../rules/report
+import ../rules/walker
+import ../state/studio
+
+pub view LightTable() {
+  <section class="desk" aria-label="Light table">
+    <Sheet/>
+  </section>
+}
+
+view Sheet() {
+  var canvas: HTMLCanvasElement? = none
+
+  task repaint {
+    restart on @canvas is none, studio.scene.id, studio.inked, studio.lap_in_front
+
+    pen = pen_for(@canvas else return, tracing.width) else return
+    tracing.paint(pen, studio.scene.land, studio.walked, studio.ending, studio.lap_in_front)
+  }
+
+  <canvas
+    id="sheet"
+    width="1680"
+    height="900"
+    role="img"
+    aria-label="All the laps, stacked"
+    on.mount={@canvas = element}
+  ></canvas>
+}
+
+pub view Verdict() {
+  <p class="verdict" class.is-home={studio.walked.is_home()} role="status">
+    {report.verdict(studio.scene, studio.walked)}
+  </p>
+}
+
+pub view Limits() {
+  <section class="limits" aria-label="His limits">
+    <h3>"On every lap, he…"</h3>
+    <dl>
+      <div><dt>"walks slopes up to"</dt><dd>"{walker.steepest_degrees}°"</dd></div>
+      <div><dt>"steps up as much as"</dt><dd>{walker.highest_step}</dd></div>
+      <div><dt>"drops as far as"</dt><dd>{walker.longest_drop}</dd></div>
+      <div><dt>"needs headroom of"</dt><dd>{walker.height}</dd></div>
+    </dl>
+    <small class="muted">"A square of the grid is {tracing.grid}."</small>
+  </section>
+}

@@ -34,6 +34,11 @@ pub fn stroke_through(points: [Point]) -> Stroke? {
   stroke_of(points.map(point => point.moved(-shift, 0)))
 }
 
+// The same spot of the belt, on whichever lap brings it closest to x.
+pub fn copy_near(point: Point, x: Int) -> Point {
+  point.moved((x - point.x + length / 2).round_down(length), 0)
+}
+
 pub fn Stroke.lines(self) -> List<Line> { lines_through(@points) }
 pub fn Stroke.ink(self) -> Int { @lines().sum(line => line.ink()) }
 

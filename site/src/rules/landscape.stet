@@ -73,3 +73,11 @@ pub fn Landscape.pieces_at(self, x: Int) -> List<Piece> {
 pub fn Landscape.ground_at(self, x: Int) -> Int? {
   @pieces_at(x).filter(piece => piece.material == :ground).map(piece => piece.top / fine).max()
 }
+
+// The ends of each stretch of ground, which is where a line is most often wanted.
+pub fn Landscape.corners(self) -> List<Point> {
+  @blocks
+    .filter(block => block.material == :ground)
+    .flat_map(block => [block.top.left, block.top.right])
+    .filter(corner => 0 < corner.x < @home() and corner.x % belt.length != 0)
+}

@@ -1,0 +1,165 @@
+// One gesture with one tool, from the press to the release. A sketch only proposes a belt, so one
+// that is interrupted can be thrown away.
+import ./belt { Belt, Stroke, copy_near, stroke_through }
+import ./line { Point }
+import ./picking { knot_at, line_at, snapped }
+import ./smoothing { smoothed }
+
+pub type Tool = ruler | brush | move | bend | eraser
+
+// Anything shorter is taken for a slip of the hand.
+const least_ink = 6
+
+// What the pointer has hold of. A knot carries the points of its stroke, since bending adds one.
+type Hold =
+  | ruler(from: Point)
+  | brush(trail: List<Point>)
+  | knot(stroke: Int, points: List<Point>, knot: Int)
+  | whole(stroke: Int)
+  | eraser(reach: F64)
+
+pub type Sketch {
+  before: Belt,
+  pub readonly proposed: Belt,
+  hold: Hold,
+  press: Point,
+  pointer: Point,
+  magnets: List<Point>,
+  pub readonly is_dry: Bool = false,  // Whether the pointer has gone further than the ink can.
+}
+
+// Returns none if the tool needs a stroke, and there's none within `reach` of the press.
+pub fn begin(tool: Tool, inked: Belt, press: Point, reach: F64, corners: [Point]) -> Sketch? {
+  var magnets = corners + inked.strokes.flat_map(stroke => stroke.points)
+  hold: Hold = match tool {
+    :ruler => :ruler(snapped(on_belt(press), magnets))
+    :brush => :brush([snapped(on_belt(press), magnets)])
+    :move | :bend => try grab(inked, press, reach, adds_knot: tool == :bend)
+    :eraser => :eraser(reach)
+  }
+
+  // A knot that was its own magnet couldn't be nudged.
+  if hold is :knot(_, points, knot) {
+    magnets.retain(magnet => copy_near(magnet, points[knot].x) != points[knot])
+  }
+
+  var sketch = Sketch { before: inked, proposed: inked, hold, press, pointer: press, magnets }
+  sketch.follow(press)
+  sketch
+}
+
+fn on_belt(point: Point) -> Point { Point { ..point, y: point.y.clamp(0, belt.height) } }
+
+fn grab(inked: Belt, press: Point, reach: F64, adds_knot: Bool) -> Hold? {
+  if knot_at(inked, press, reach) is some(pick) {
+    return :knot(pick.stroke, inked.strokes[pick.stroke].points, pick.part)
+  }
+
+  pick = try line_at(inked, press, reach)
+  if not adds_knot { return :whole(pick.stroke) }
+  var points = inked.strokes[pick.stroke].points
+  points.insert(
+    pick.part + 1,
+    copy_near(press, (points[pick.part].x + points[pick.part + 1].x) / 2),
+  )
+  :knot(pick.stroke, points, pick.part + 1)
+}
+
+pub fn Sketch.follow(edit self, pointer: Point) {
+  match copy @hold {
+    :eraser(reach) => @erase_toward(pointer, reach)
+    :brush(trail) => {
+      last = trail[trail.size - 1]
+      reached = @stretch(last, pointer)
+      if last.distance_to(reached) >= 3.0 { @hold = :brush(trail + [on_belt(reached)]) }
+    }
+    else => _ = @stretch(@press, pointer)
+  }
+
+  @pointer = pointer
+}
+
+// Goes as far from `from` toward `to` as the ink and the belt allow, and returns where that is.
+fn Sketch.stretch(edit self, from: Point, to: Point) -> Point {
+  @is_dry = @strokes_with(to) is some(strokes) and @before.with_strokes(strokes) is none
+  var reached = from, share = 1.0, step = 1.0
+  for _ in 0..12 {
+    step /= 2.0
+    if @belt_with(from.toward(to, share)) is some(possible) {
+      @proposed = possible
+      reached = from.toward(to, share)
+      if share == 1.0 { break }
+      share += step
+    } else {
+      share -= step
+    }
+  }
+
+  reached
+}
+
+fn Sketch.belt_with(self, pointer: Point) -> Belt? {
+  @before.with_strokes(try @strokes_with(pointer))
+}
+
+// The strokes as they would be if the pointer were let go here.
+fn Sketch.strokes_with(self, pointer: Point) -> List<Stroke>? {
+  (dx, dy) = (pointer.x - @press.x, pointer.y - @press.y)
+  match @hold {
+    :ruler(from) => @adding([from, @settled(pointer, level_with: from)])
+    :brush(trail) => @adding(smoothed(trail + [snapped(on_belt(pointer), @magnets)]))
+    :knot(stroke, points, knot) => {
+      if pointer == @press { return @before.strokes }
+      var moved = points
+      neighbor = points[if knot == 0 { 1 } else { knot - 1 }]
+      moved[knot] = @settled(points[knot].moved(dx, dy), level_with: neighbor)
+      @replacing(stroke, moved)
+    }
+    :whole(stroke) => {
+      points = @before.strokes[stroke].points
+      heights = points.map(point => point.y)
+      lift = dy.clamp(-(heights.min() else 0), belt.height - (heights.max() else 0))
+      @replacing(stroke, points.map(point => point.moved(dx, lift)))
+    }
+    :eraser(_) => none
+  }
+}
+
+// An end settles on a magnet if it's near one, and otherwise a line that's nearly level is made so.
+fn Sketch.settled(self, point: Point, level_with: Point) -> Point {
+  is_nearly_level = (point.y - level_with.y).abs() <= 2
+  snapped(
+    if is_nearly_level { Point { ..point, y: level_with.y } } else { on_belt(point) },
+    @magnets,
+  )
+}
+
+fn Sketch.adding(self, points: [Point]) -> List<Stroke>? {
+  stroke = try stroke_through(points)
+  if stroke.ink() < least_ink { @before.strokes } else { @before.strokes + [stroke] }
+}
+
+// A knot that is dropped on its neighbor becomes one with it.
+fn Sketch.replacing(self, index: Int, points: [Point]) -> List<Stroke>? {
+  var distinct = List<Point>()
+  for point in points {
+    if distinct.last() != point { distinct.push(point) }
+  }
+
+  stroke = try stroke_through(distinct)
+  if stroke.ink() < least_ink { return none }
+  var strokes = @before.strokes
+  strokes[index] = stroke
+  strokes
+}
+
+// A quick sweep reports few positions, so this rubs all the way from the last one.
+fn Sketch.erase_toward(edit self, pointer: Point, reach: F64) {
+  rubs = line.nearest(@pointer.distance_to(pointer) / reach) + 1
+  for rub in 1..=rubs {
+    pick = line_at(@proposed, @pointer.toward(pointer, F64(rub) / F64(rubs)), reach) else continue
+    var kept = @proposed.strokes
+    _ = kept.remove(pick.stroke)
+    @proposed = @proposed.with_strokes(kept) else panic("erasing takes no ink")
+  }
+}

@@ -1,0 +1,80 @@
+type Path = List<(Int, Int)>
+
+fn point(at: (Int, Int)) -> Point { Point { x: at.0, y: at.1 } }
+
+fn belt_of(strokes: List<Path>, inkwell: Size = 500) -> Belt {
+  drawn = strokes.map(path => belt.stroke_of(path.map(point)) else panic("not a stroke"))
+  Belt(inkwell).with_strokes(drawn) else panic("too much ink")
+}
+
+// The land has one corner, at (170, 100).
+fn drag(tool: Tool, inked: Belt, path: Path) -> Belt {
+  var sketch = begin(tool, inked, point(path[0]), 8.0, [point((170, 100))]) else return inked
+  for at in path[1..] { sketch.follow(point(at)) }
+  sketch.proposed
+}
+
+const blank = belt_of([])
+const bridge = belt_of([[(200, 100), (300, 100)]])
+
+test "the ruler joins the press to the release, wherever the pointer went between" {
+  expect drag(:ruler, blank, [(10, 20), (90, 200), (60, 40)]) == belt_of([[(10, 20), (60, 40)]])
+}
+
+test "a click, or a line brought back to its start, leaves no ink" {
+  expect drag(:ruler, blank, [(10, 20)]) == blank and drag(:brush, blank, [(10, 20)]) == blank
+  expect drag(:ruler, blank, [(10, 20), (90, 20), (12, 21)]) == blank
+  expect drag(:bend, bridge, [(250, 103)]) == bridge
+}
+
+test "ends snap to corners and to other ends on any lap, and a nearly level line is leveled" {
+  expect drag(:ruler, blank, [(653, 102), (700, 98)]) == belt_of([[(170, 100), (220, 100)]])
+  expect drag(:ruler, bridge, [(350, 50), (302, 97)]).strokes[1].points[1] == point((300, 100))
+}
+
+test "a line stops where the ink runs out" {
+  expect drag(:ruler, belt_of([], 50), [(10, 10), (310, 410)]).ink_used() == 50
+  expect drag(:brush, belt_of([], 50), [(10, 10), (40, 10), (400, 10), (420, 10)])
+    == belt_of([[(10, 10), (60, 10)]], 50)
+}
+
+test "a line stops short of its own next copy, and at the belt's top" {
+  expect drag(:ruler, blank, [(0, 50), (900, 50)]) == belt_of([[(0, 50), (479, 50)]])
+  expect drag(:ruler, blank, [(0, 250), (90, 400)]) == belt_of([[(0, 250), (90, 270)]])
+}
+
+test "the brush keeps a corner and drops a wobble" {
+  expect drag(:brush, blank, [(0, 50), (20, 52), (40, 49), (60, 50), (80, 61), (100, 70)])
+    == belt_of([[(0, 50), (60, 50), (100, 70)]])
+}
+
+test "moving takes a knot or else the whole stroke, and bending adds a knot" {
+  expect drag(:move, bridge, [(302, 101), (322, 121)]) == belt_of([[(200, 100), (320, 120)]])
+  expect drag(:move, bridge, [(250, 101), (260, -400)]) == belt_of([[(210, 0), (310, 0)]])
+  expect drag(:bend, bridge, [(250, 101), (250, 80)])
+    == belt_of([[(200, 100), (250, 80), (300, 100)]])
+  expect drag(:move, bridge, [(250, 120), (250, 80)]) == bridge
+}
+
+test "a knot dropped on its neighbor is removed, but a stroke can't be shrunk to a dot" {
+  bent = belt_of([[(200, 100), (250, 80), (300, 100)]])
+  expect drag(:move, bent, [(250, 80), (298, 99)]) == bridge
+  expect drag(:move, bridge, [(300, 100), (200, 100)]).ink_used() >= 6
+}
+
+test "the eraser takes every stroke that it sweeps across" {
+  three = belt_of([[(200, 50), (300, 50)], [(200, 100), (300, 100)], [(200, 200), (300, 200)]])
+  expect drag(:eraser, three, [(250, 150), (250, 10)]) == belt_of([[(200, 200), (300, 200)]])
+}
+
+type Across = Int where 150 <= it <= 520
+type Up = Int where 60 <= it <= 140
+type Lap = Int where -2 <= it <= 6
+
+test "a gesture on any copy has the same effect" (tool: Tool, path: List<(Across, Up)>, lap: Lap) {
+  inked = belt_of([[(200, 100), (300, 100)], [(440, 80), (480, 100), (520, 90)]])
+  for press in [(200, 100), (250, 102), (500, 96)] {
+    here: Path = [press] + path.map(((x, y)) => (Int(x), Int(y)))
+    expect drag(tool, inked, here.map(((x, y)) => (x + 480 * lap, y))) == drag(tool, inked, here)
+  }
+}

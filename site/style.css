@@ -51,8 +51,27 @@ body { min-height: 100dvh; background: radial-gradient(ellipse at 40% 35%, #3322
 .desk { display: grid; gap: 0.7rem; align-content: start }
 .desk canvas { border-radius: 10px; box-shadow: 0 0 40px rgb(255 226 160 / 0.16) }
 
+.glass { position: relative }
+.advice { position: absolute; inset: 12% 0 auto; margin: 0; text-align: center; pointer-events: none; font: italic 1.15rem var(--font-heading); color: #6b5a38 }
+
+.drawable { cursor: crosshair; touch-action: none; user-select: none }
+.drawable.move, .drawable.bend { cursor: move }
+.drawable.eraser { cursor: pointer }
+/* A finger has to be able to scroll the page from somewhere. */
+.playhouse .drawable { touch-action: pan-y }
+
+.history { --gap: 0 }
+
+.outlook { display: flex; gap: 1rem; align-items: center; align-self: end }
+.inkwell { flex: none; display: grid; gap: 0.25rem; width: 8.5rem; font-variant-numeric: tabular-nums }
+.inkwell.dry { color: #ff9c86 }
+.gauge { position: relative; height: 0.55rem; border-radius: 1rem; background: #3b2e35 }
+.gauge .level { display: block; height: 100%; border-radius: inherit; background: #8f9bff }
+.dry .level { background: #ff9c86 }
+.gauge .notch { position: absolute; top: -3px; bottom: -3px; width: 2px; background: #ffd76a }
+
 .verdict {
-  align-self: end;
+  flex: 1;
   margin: 0;
   padding: 0.45rem 0.9rem;
   border-radius: 8px;

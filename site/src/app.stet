@@ -1,3 +1,4 @@
+import widgets/tooltips
 import ./state/studio
 import ./views/laps { Laps }
 import ./views/light_table { LightTable, Limits, Verdict }
@@ -14,5 +15,6 @@ view Page() {
     <Theater/>
     <LightTable/>
     <div class="unrolled"><Laps/><Limits/></div>
+    <tooltips.Tooltips/>
   </main>
 }

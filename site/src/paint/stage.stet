@@ -1,20 +1,21 @@
 // The picture of the theater, put together from the back to the front.
 import ./distance
+import ./ink
 import ./land
 import ./lanterns
 import ./papers { papers_for }
 import ./pen { Pen, rectangle }
 import ./playhouse { apron, opening, side }
-import ../rules/belt
+import ../rules/belt { Belt }
 import ./puppet
 import ../rules/journey { Journey }
 import ../rules/pose { Pose }
 import ../rules/scene { Scene }
 
 // The walker keeps to this mark, measured from the left of the opening, while the scroll goes by.
-const mark = 190.0
+pub const mark = 190.0
 
-pub fn paint(pen: Pen, played: Scene, walked: Journey, posed: Pose, scrolled: F64) {
+pub fn paint(pen: Pen, played: Scene, inked: Belt, walked: Journey, posed: Pose, scrolled: F64) {
   papers = papers_for(played.backdrop)
   (left, right) = (scrolled - mark, scrolled - mark + opening)
   pen.at(side, apron, () => {
@@ -27,7 +28,11 @@ pub fn paint(pen: Pen, played: Scene, walked: Journey, posed: Pose, scrolled: F6
       })
 
       distance.paint_waves(pen, papers, left * 1.3, opening, 16.0)
-      pen.at(-left, 0.0, () => land.paint_solid(pen, played.land, papers, left, right))
+      pen.at(-left, 0.0, () => {
+        land.paint_solid(pen, played.land, papers, left, right)
+        ink.paint_belt(pen, left, right)
+        ink.paint(pen, inked, left, right)
+      })
     })
   })
 
@@ -40,7 +45,7 @@ pub fn paint(pen: Pen, played: Scene, walked: Journey, posed: Pose, scrolled: F6
 }
 
 // One whole lap at a glance, as it lies on the scroll.
-pub fn paint_lap(pen: Pen, played: Scene, walked: Journey, lap: Int) {
+pub fn paint_lap(pen: Pen, played: Scene, inked: Belt, walked: Journey, lap: Int) {
   papers = papers_for(played.backdrop)
   width = F64(belt.length)
   left = F64(lap) * width
@@ -50,5 +55,6 @@ pub fn paint_lap(pen: Pen, played: Scene, walked: Journey, lap: Int) {
     land.paint_behind(pen, played.land, left, left + width)
     lanterns.paint_all(pen, played.land, walked, left + width)
     land.paint_solid(pen, played.land, papers, left, left + width)
+    ink.paint(pen, inked, left, left + width, weight: 5.0)
   })
 }

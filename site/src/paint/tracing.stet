@@ -1,9 +1,10 @@
 // The light table, on which every lap is traced in its own color and stacked on the others.
+import ./ink
 import ./land { blocks_between, outline_of, paint_brambles }
 import ./lanterns
 import ./pen { Pen, rectangle, spot }
 import ./puppet
-import ../rules/belt
+import ../rules/belt { Belt }
 import ../rules/journey { Journey }
 import ../rules/landscape { Block, Landscape }
 import ../rules/pose { Pose }
@@ -30,7 +31,14 @@ pub table lap_color(lap: Int) -> Literal {
 }
 
 // If a lap is `in_front`, the others are only faint.
-pub fn paint(pen: Pen, land: Landscape, walked: Journey, ending: Pose, in_front: Int?) {
+pub fn paint(
+  pen: Pen,
+  land: Landscape,
+  inked: Belt,
+  walked: Journey,
+  ending: Pose,
+  in_front: Int?,
+) {
   pen.box(0.0, 0.0, width, height, paper)
   pen.at(margin, rim, () => {
     paint_grid(pen)
@@ -47,6 +55,8 @@ pub fn paint(pen: Pen, land: Landscape, walked: Journey, ending: Pose, in_front:
     })
 
     paint_margins(pen)
+    ink.paint(pen, inked, -margin, length + margin)
+    ink.annotate(pen, inked, -margin, length + margin)
   })
 }
 
@@ -72,8 +82,8 @@ fn paint_margins(pen: Pen) {
 fn paint_lap(pen: Pen, land: Landscape, walked: Journey, lap: Int) {
   (start, color) = (F64(lap) * length, lap_color(lap))
   blocks = blocks_between(land, start - margin, start + length + margin)
-  pen.faded(0.15, () => {
-    pen.shapes(blocks.filter(block => block.material != :brambles).map(outline_of), color)
+  pen.inside(blocks.filter(block => block.material != :brambles).map(outline_of), () => {
+    paint_hatching(pen, lap, land.laps)
   })
 
   for block in blocks { paint_edges(pen, land, block, lap) }
@@ -89,6 +99,17 @@ fn paint_lap(pen: Pen, land: Landscape, walked: Journey, lap: Int) {
     lanterns.paint(pen, x, y, is_lit: walked.lights(lantern))
     pen.ring(x, y, 8.5, color, 1.8)
   }
+}
+
+// The laps' stripes take turns, so it's plain which of them have land at any spot.
+fn paint_hatching(pen: Pen, lap: Int, laps: Int) {
+  (start, color) = (F64(lap) * length, lap_color(lap))
+  pen.faded(0.09, () => pen.box(start - margin, 0.0, width, top, color))
+  pen.faded(0.3, () => {
+    for x in -320 + 4 * lap..520 by 4 * laps {
+      pen.line([(start + F64(x), 0.0), (start + F64(x) + top, top)], color, 1.1)
+    }
+  })
 }
 
 fn paint_edges(pen: Pen, land: Landscape, block: Block, lap: Int) {

@@ -37,7 +37,8 @@ const pull = 5.0
 // Moves a point onto the nearest copy of a magnet, if one is close.
 pub fn snapped(point: Point, magnets: [Point]) -> Point {
   magnets
-    .map(magnet => copy_near(magnet, point.x))
-    .filter(magnet => magnet.distance_to(point) <= pull)
-    .min_by(magnet => magnet.distance_to(point)) else point
+      .map(magnet => copy_near(magnet, point.x))
+      .filter(magnet => magnet.distance_to(point) <= pull)
+      .min_by(magnet => magnet.distance_to(point))
+    else point
 }

@@ -20,11 +20,19 @@ fn wind_to(wanted: F64) {
 
 // A hand on the crank takes over from the motor.
 pub fn crank_by(units: F64) {
-  @is_playing = false
+  pause()
   wind_to(@position + units)
 }
 
-pub fn rewind() { crank_by(-@position) }
+pub fn pause() { @is_playing = false }
+
+// Stops with this much of the scroll gone by, or else as far as the walker gets.
+pub fn stop_at(scrolled: F64) {
+  pause()
+  wind_to(pose.scrolled_at(studio.walked, scrolled))
+}
+
+pub fn rewind() { stop_at(0.0) }
 
 pub fn play_or_pause() {
   if @is_over { rewind() }

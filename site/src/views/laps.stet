@@ -5,12 +5,13 @@ import ../paint/stage
 import ../paint/tracing { lap_color }
 import ../rules/belt
 import ../rules/report { LapReport, lap_reports }
+import ../state/hand
 import ../state/show
 import ../state/studio
 
 pub view Laps() {
   <section class="laps" aria-label="Laps">
-    for report in lap_reports(studio.scene, studio.walked) key report.lap {
+    for report in lap_reports(studio.scene, hand.rehearsal) key report.lap {
       <LapCard report={report}/>
     }
   </section>
@@ -38,10 +39,10 @@ view Thumbnail(lap: Int) {
   var canvas: HTMLCanvasElement? = none
 
   task repaint {
-    restart on @canvas is none, studio.scene.id, studio.inked
+    restart on @canvas is none, studio.scene.id, hand.inked
 
     pen = pen_for(@canvas else return, F64(belt.length)) else return
-    stage.paint_lap(pen, studio.scene, studio.walked, lap)
+    stage.paint_lap(pen, studio.scene, hand.inked, hand.rehearsal, lap)
   }
 
   <canvas width="640" height="360" aria-hidden="true" on.mount={@canvas = element}></canvas>

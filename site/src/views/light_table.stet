@@ -1,14 +1,23 @@
 // The light table, where all the laps are studied at once.
 import browser
+import ./drawing { Drawable, Viewport }
+import ./toolbar { Inkwell, Toolbar, advice_on }
 import ../paint/pen { pen_for }
 import ../paint/tracing
 import ../rules/report
 import ../rules/walker
+import ../state/hand
 import ../state/studio
+
+const viewport = Viewport { left: -tracing.margin, bottom: -tracing.rim, width: tracing.width }
 
 pub view LightTable() {
   <section class="desk" aria-label="Light table">
-    <Sheet/>
+    <div class="glass">
+      <Drawable viewport={viewport}><Sheet/></Drawable>
+      if hand.inked.strokes.is_empty() { <p class="advice">{advice_on(hand.tool)}</p> }
+    </div>
+    <Toolbar/>
   </section>
 }
 
@@ -16,10 +25,12 @@ view Sheet() {
   var canvas: HTMLCanvasElement? = none
 
   task repaint {
-    restart on @canvas is none, studio.scene.id, studio.inked, studio.lap_in_front
+    restart on @canvas is none, studio.scene.id, hand.inked, studio.lap_in_front
 
     pen = pen_for(@canvas else return, tracing.width) else return
-    tracing.paint(pen, studio.scene.land, studio.walked, studio.ending, studio.lap_in_front)
+    tracing.paint(
+      pen, studio.scene.land, hand.inked, hand.rehearsal, hand.ending, studio.lap_in_front,
+    )
   }
 
   <canvas
@@ -33,9 +44,12 @@ view Sheet() {
 }
 
 pub view Verdict() {
-  <p class="verdict" class.is-home={studio.walked.is_home()} role="status">
-    {report.verdict(studio.scene, studio.walked)}
-  </p>
+  <div class="outlook">
+    <p class="verdict" class.is-home={hand.rehearsal.is_home()} role="status">
+      {report.verdict(studio.scene, hand.rehearsal)}
+    </p>
+    <Inkwell/>
+  </div>
 }
 
 pub view Limits() {

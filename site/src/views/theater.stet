@@ -2,15 +2,23 @@
 import browser
 import icons { Icon }
 import ./crank { Crank }
+import ./drawing { Drawable, Viewport }
 import ../paint/pen { pen_for }
 import ../paint/playhouse
 import ../paint/stage
+import ../state/hand
 import ../state/show
 import ../state/studio
 
+live viewport = Viewport {
+  left: show.scrolled - stage.mark - playhouse.side,
+  bottom: -playhouse.apron,
+  width: playhouse.width,
+}
+
 pub view Theater() {
   <section class="theater" aria-label="Theater">
-    <div class="playhouse"><Stage/><Crank/></div>
+    <div class="playhouse"><Drawable viewport={@viewport}><Stage/></Drawable><Crank/></div>
     <div class="row">
       <button class="primary play" on.click={show.play_or_pause()}>
         if show.is_playing {
@@ -31,10 +39,10 @@ view Stage() {
   var canvas: HTMLCanvasElement? = none
 
   task repaint {
-    restart on @canvas is none, studio.scene.id, studio.inked, show.position
+    restart on @canvas is none, studio.scene.id, studio.inked, hand.inked, show.position
 
     pen = pen_for(@canvas else return, playhouse.width) else return
-    stage.paint(pen, studio.scene, studio.walked, show.posed, show.scrolled)
+    stage.paint(pen, studio.scene, hand.inked, studio.walked, show.posed, show.scrolled)
   }
 
   <canvas

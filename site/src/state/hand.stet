@@ -1,0 +1,63 @@
+// The tool in the player's hand, and the gesture that it's in the middle of.
+import ./show
+import ./studio
+import ../rules/belt { Belt }
+import ../rules/journey { travel }
+import ../rules/line { Point }
+import ../rules/pose
+import ../rules/sketch { Sketch, Tool }
+
+// Only the pointer that began a gesture can go on with it, so a second finger does nothing.
+data Gesture { pointer: Int, sketch: Sketch }
+
+pub var tool = Tool.ruler
+var gesture: Gesture? = none
+
+pub live is_busy = @gesture is not none
+pub live is_dry = @gesture?.sketch.is_dry else false
+
+// The belt as it would be if the gesture ended now, and how the journey would then go.
+pub live inked: Belt = @gesture?.sketch.proposed else studio.inked
+pub live rehearsal = travel(studio.scene.land, @inked)
+live floor = @rehearsal.floor_at_end(studio.scene.land, @inked)
+pub live ending = pose.pose_at(@rehearsal, @floor, pose.show_length(@rehearsal))
+
+pub fn pick_up(chosen: Tool) {
+  cancel()
+  @tool = chosen
+}
+
+pub fn press(pointer: Int, at: Point, reach: F64) {
+  if @is_busy { return }
+  begun = sketch.begin(@tool, studio.inked, at, reach, studio.scene.land.corners()) else return
+  show.pause()
+  @gesture = Gesture { pointer, sketch: begun }
+}
+
+pub fn move(pointer: Int, to: Point) {
+  if edit @gesture is some(held) and held.pointer == pointer { held.sketch.follow(to) }
+}
+
+pub fn release(pointer: Int) {
+  if @gesture?.pointer != pointer { return }
+  finished = copy @inked
+  change_ink(() => studio.set_ink(finished))
+}
+
+pub fn interrupt(pointer: Int) {
+  if @gesture?.pointer == pointer { cancel() }
+}
+
+pub fn cancel() { @gesture = none }
+
+pub fn undo() { change_ink(() => studio.undo()) }
+pub fn redo() { change_ink(() => studio.redo()) }
+pub fn wipe() { change_ink(() => studio.set_ink(Belt(studio.scene.inkwell))) }
+
+// The scroll stays where it was, unless the walker can no longer get that far.
+fn change_ink(change: fn()) {
+  cancel()
+  (before, scrolled) = (copy studio.inked, show.scrolled)
+  change()
+  if studio.inked != before { show.stop_at(scrolled) }
+}

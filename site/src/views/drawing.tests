@@ -1,0 +1,99 @@
+import test_tabs { css, open_blank_tab, open_tab }
+import ../helpers { draw, ink, mark_at, on_sheet, on_stage, point_to, position, verdict }
+
+with test_tabs
+
+const bridge = [(170.0, 100.0), (330.0, 100.0)]
+const home = "He gets home, with 3 of 3 lanterns lit."
+
+test "the journey is rehearsed while a line is still being drawn" {
+  tab = open_tab("/")
+  point_to(tab, 171.0, 102.0)
+  tab.pointer_down()
+  point_to(tab, 270.0, 100.0)
+  expect verdict(tab) == "On lap 2, he falls into the ravine." and ink(tab) == "Ink 100 of 320"
+  expect tab.texts(css(".summary")) == ["Clear", "Falls in", "Not reached"]
+  point_to(tab, 330.0, 100.0)
+  tab.pointer_up()
+  expect verdict(tab) == home and ink(tab) == "Ink 160 of 320"
+}
+
+test "a stroke shows a belt's length apart everywhere, and is red only where it's steep" {
+  tab = open_tab("/")
+  draw(tab, [(-30.0, 200.0), (30.0, 200.0)])
+  draw(tab, [(100.0, 150.0), (120.0, 210.0)])
+  expect [-15.0, 465.0].all(x => mark_at(tab, "#sheet", on_sheet(tab, x, 200.0)) == :gentle)
+  expect mark_at(tab, "#sheet", on_sheet(tab, 440.0, 200.0)) == :blank
+  expect mark_at(tab, "#sheet", on_sheet(tab, 115.0, 195.0)) == :steep
+  expect mark_at(tab, "#stage", on_stage(tab, 115.0, 195.0)) == :steep
+  for lap in 1..=3 {
+    card = ".lap:nth-child({lap}) canvas"
+    scale = tab.bounding_box(css(card)).width / 480.0
+    expect [15.0, 465.0].all(x => mark_at(tab, card, (x * scale, 70.0 * scale)) == :gentle)
+    expect mark_at(tab, card, (45.0 * scale, 70.0 * scale)) == :blank
+  }
+}
+
+test "moving a later copy on the stage moves the stroke on every lap" {
+  tab = open_tab("/")
+  draw(tab, bridge)
+  tab.focus(css(".crank"))
+  for _ in 0..30 { tab.press("right") }
+  tab.click("Move")
+
+  // With 600 gone by, the second lap's copy runs from 50 to 210 ahead of the walker.
+  (from, to) = (on_stage(tab, 130.0, 100.0), on_stage(tab, 130.0, 160.0))
+  expect mark_at(tab, "#stage", from) == :gentle
+  tab.point_at(css("#stage"), from.0, from.1)
+  tab.pointer_down()
+  tab.point_at(css("#stage"), to.0, to.1)
+  tab.pointer_up()
+  expect mark_at(tab, "#sheet", on_sheet(tab, 200.0, 160.0)) == :gentle
+  expect mark_at(tab, "#sheet", on_sheet(tab, 200.0, 100.0)) == :blank
+  expect verdict(tab) == "On lap 1, he falls into the ravine."
+  expect 170 < (position(tab) else 0) < 230
+}
+
+test "the pen runs dry, and says so" {
+  tab = open_tab("/")
+  point_to(tab, 10.0, 200.0)
+  tab.pointer_down()
+  point_to(tab, 470.0, 200.0)
+  expect ink(tab) == "Out of ink"
+  tab.pointer_up()
+  expect ink(tab) == "Ink 320 of 320"
+}
+
+test "erasing and wiping can be undone, and a stray click isn't a step" {
+  tab = open_tab("/")
+  draw(tab, [(50.0, 200.0)])
+  expect tab.is_disabled("Undo") and tab.is_disabled("Wipe the belt")
+  draw(tab, bridge)
+  draw(tab, [(50.0, 200.0), (90.0, 200.0)])
+  tab.click("Erase")
+  draw(tab, [(250.0, 103.0)])
+  expect ink(tab) == "Ink 40 of 320"
+  tab.click("Wipe the belt")
+  expect ink(tab) == "Ink 0 of 320"
+  tab.click("Undo")
+  tab.click("Undo")
+  expect ink(tab) == "Ink 200 of 320" and verdict(tab) == home
+  tab.click("Redo")
+  expect ink(tab) == "Ink 40 of 320"
+}
+
+test "a second finger is ignored, and an interrupted touch leaves no ink" {
+  tab = open_blank_tab()
+  tab.add_touch_screen()
+  tab.visit("/")
+  (from, to, elsewhere) =
+    (on_sheet(tab, 170.0, 100.0), on_sheet(tab, 330.0, 100.0), on_sheet(tab, 50.0, 200.0))
+  tab.finger_down(css("#sheet"), from.0, from.1)
+  tab.finger_move(css("#sheet"), to.0, to.1)
+  tab.finger_down(css("#sheet"), elsewhere.0, elsewhere.1, finger: 2)
+  tab.finger_move(css("#sheet"), elsewhere.0 + 50.0, elsewhere.1, finger: 2)
+  tab.finger_up(finger: 2)
+  expect ink(tab) == "Ink 160 of 320" and tab.is_disabled("Undo")
+  tab.cancel_touch()
+  expect ink(tab) == "Ink 0 of 320"
+}

@@ -1,0 +1,50 @@
+import test_tabs { BrowserTab, css, open_tab, wait }
+import ../helpers { position }
+
+// Takes the crank's knob through these quarters of a turn, counted clockwise from three o'clock.
+fn turn_crank(tab: BrowserTab, quarters: [Int]) {
+  middle = tab.bounding_box(css(".crank")).width / 2.0
+  for i, quarter in quarters {
+    angle = F64(quarter * 90).to_radians()
+    tab.point_at(css(".crank"), middle + 30.0 * angle.cos(), middle + 30.0 * angle.sin())
+    if i == 0 { tab.pointer_down() }
+  }
+
+  tab.pointer_up()
+}
+
+test "a turn of the crank is a third of a lap, and it winds backward too" with test_tabs {
+  tab = open_tab("/")
+  turn_crank(tab, [0, 1, 2, 3, 4])
+  expect position(tab) == 160
+  turn_crank(tab, [0, -1])
+  expect position(tab) == 120
+  turn_crank(tab, [0, -1, -2, -3, -4])
+  expect position(tab) == 0 and tab.is_disabled("Rewind") and tab.is_visible("Play")
+}
+
+test "Play runs the show to its end, and then plays it again from the start" with test_tabs {
+  tab = open_tab("/")
+  tab.set_frame_rate(5)
+  tab.click("Play")
+  wait(1s)
+  tab.click("Pause")
+  paused = position(tab) else 0
+  expect 60 <= paused <= 110
+  wait(1s)
+  expect position(tab) == paused
+  tab.click(css(".crank"))
+  wait(4s)
+  expect tab.attribute(css(".crank"), "aria-valuemax")?.to_int() == position(tab)
+  tab.click("Play")
+  expect position(tab) == 0 and tab.is_visible("Pause")
+}
+
+test "the keys turn the crank, and stop the motor" with test_tabs {
+  tab = open_tab("/")
+  tab.click("Play")
+  tab.press_in(css(".crank"), "right")
+  tab.press("right")
+  tab.press("left")
+  expect position(tab) == 20 and tab.is_visible("Play")
+}

@@ -12,19 +12,52 @@ canvas { display: block; width: 100% }
 
 body { min-height: 100dvh; background: radial-gradient(ellipse at 40% 35%, #33222b, #171117 75%) fixed }
 
-.house {
+.house { background: none; max-width: 100rem; margin: 0 auto; padding: 0.6rem 1.5rem 1rem }
+.scene {
   display: grid;
   grid-template-columns: minmax(0, 1.538fr) minmax(0, 1.867fr);
   gap: 0.9rem 1.5rem;
-  max-width: 100rem;
-  margin: 0 auto;
-  padding: 0.8rem 1.5rem 1.5rem;
+  padding: 0.8rem 0 0;
 }
-.masthead, .unrolled { grid-column: 1 / -1 }
+.unrolled { grid-column: 1 / -1 }
 .masthead { display: flex; flex-wrap: wrap; align-items: center; gap: 0.5rem 1.5rem }
 .masthead h1 { margin: 0; font-size: 1.6rem; font-style: italic; letter-spacing: 0; color: #f0cd86 }
 .billing h2 { margin: 0; font: bold 1.4rem var(--font-heading); letter-spacing: 0 }
 .billing p { margin: 0.1rem 0 0; color: #cdbfb4 }
+
+/* The scenes and their stars */
+
+.masthead [role="tablist"] { margin-inline-start: auto; gap: 0; border: 0 }
+.masthead [role="tab"] { height: auto; padding: 0.2rem 0.6rem 0.35rem }
+.ticket { display: grid; justify-items: center; font: bold 1.1rem/1.2 var(--font-heading) }
+.stars { font-size: 0.65rem; color: #55454c; white-space: nowrap }
+.stars .earned { color: #ffd76a }
+
+.goals { grid-column: 1 / -1; display: flex; flex-wrap: wrap; gap: 0 1rem; margin: 0; padding: 0; list-style: none; color: #b3a6a0 }
+.goals li { margin: 0 }
+.goals .met { color: #ffd76a }
+
+.curtain-call {
+  position: absolute;
+  top: 17%;
+  right: 8%;
+  width: 38%;
+  min-width: 10.5rem;
+  padding: 0.6rem 0.8rem 0.9rem;
+  border: 3px double #a97c2c;
+  border-radius: 6px;
+  background: #fbf1dc;
+  color: #3a2118;
+  text-align: center;
+  box-shadow: 0 6px 18px rgb(0 0 0 / 0.4);
+  animation: lower 0.5s ease-out;
+}
+.curtain-call .stars { font-size: 1.7rem; line-height: 1; color: #dccfb4 }
+.curtain-call .earned { color: #e0951a }
+.curtain-call h3 { margin: 0; font: italic bold 1.4rem var(--font-heading) }
+.curtain-call p { margin: 0.1rem 0 0.5rem; font-size: 0.9rem }
+@keyframes lower { from { opacity: 0; translate: 0 -25% } }
+@media (prefers-reduced-motion) { .curtain-call { animation: none } }
 
 /* The theater */
 
@@ -62,8 +95,8 @@ body { min-height: 100dvh; background: radial-gradient(ellipse at 40% 35%, #3322
 
 .history { --gap: 0 }
 
-.outlook { display: flex; gap: 1rem; align-items: center; align-self: end }
-.inkwell { flex: none; display: grid; gap: 0.25rem; width: 8.5rem; font-variant-numeric: tabular-nums }
+.outlook { display: grid; grid-template-columns: 1fr auto; gap: 0.4rem 1rem; align-items: center; align-self: end }
+.inkwell { display: grid; gap: 0.25rem; width: 8.5rem; font-variant-numeric: tabular-nums }
 .inkwell.dry { color: #ff9c86 }
 .gauge { position: relative; height: 0.55rem; border-radius: 1rem; background: #3b2e35 }
 .gauge .level { display: block; height: 100%; border-radius: inherit; background: #8f9bff }
@@ -71,7 +104,6 @@ body { min-height: 100dvh; background: radial-gradient(ellipse at 40% 35%, #3322
 .gauge .notch { position: absolute; top: -3px; bottom: -3px; width: 2px; background: #ffd76a }
 
 .verdict {
-  flex: 1;
   margin: 0;
   padding: 0.45rem 0.9rem;
   border-radius: 8px;

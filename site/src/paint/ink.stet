@@ -47,8 +47,10 @@ fn paint_slope(pen: Pen, drawn: Line) {
     ("{drawn.degrees()}° steep", 48.0, vermilion)
   }
 
-  pen.box(x - width / 2.0, y - 19.0, width, 13.0, color, radius: 6.5)
-  pen.label(text, x, y - 13.0, 9.5, "#ffffff")
+  // The walker comes to a steep line from the left, so its label goes on the right.
+  middle = if drawn.is_gentle() { x } else { x + 30.0 }
+  pen.box(middle - width / 2.0, y - 19.0, width, 13.0, color, radius: 6.5)
+  pen.label(text, middle, y - 13.0, 9.5, "#ffffff")
 }
 
 // On stage the belt shows by its sprocket holes, a glint, and the tape that joins its ends.

@@ -38,7 +38,10 @@ pub fn paint_solid(pen: Pen, land: Landscape, papers: Papers, left: F64, right: 
     match block.material {
       :doorway => paint_gatehouse(pen, block)
       :crag => paint_earth(pen, [block], papers, left, right)
-      :brambles => paint_brambles(pen, block, "#4a2340")
+      :brambles => {
+        pen.at(-0.8, 0.8, () => paint_brambles(pen, block, "#e9c9d6"))
+        paint_brambles(pen, block, "#4a2340")
+      }
       :ground | :ink => {}
     }
   }

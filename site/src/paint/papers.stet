@@ -21,7 +21,7 @@ table swatches(backdrop: Backdrop) -> Str {
   :canyon  => "#f0a884 #fde6bd #fff6d8 #edb892 #dd9a78 #a24e36 #d98a4b #4c9d9a"
   :dusk    => "#7a6aa8 #f8bf9b #ffe0a3 #c79bb0 #a07fa6 #54405f #7d9463 #5a6fae"
   :winter  => "#a8bfdc #f3f1ee #fffbe8 #d3dceb #b4c5dc #66738f #ffffff #6f9fc4"
-  :night   => "#1d2450 #56649e #f8f0cf #46548c #37457a #6b5a7d #7fae98 #5c7fc0"
+  :night   => "#1d2450 #56649e #f8f0cf #46548c #37457a #8a7290 #7fae98 #5c7fc0"
 }
 
 pub fn papers_for(backdrop: Backdrop) -> Papers {

@@ -1,11 +1,12 @@
 // The paper walker, who is jointed with brass pins. He is drawn exactly as tall as the rules say.
-import ./pen { Pen }
+import ./pen { Pen, scatter }
 import ../rules/pose { Pose }
 
 const coat = "#d8402f"
 const trousers = "#2c3350"
 const skin = "#ffe3c2"
 const paper_edge = "#fffaf0"
+const confetti: List<Text> = ["#ffd76a", "#ef6048", "#fffaf0", "#6fb7e8"]
 
 // The angles of his front leg and his front arm, from hanging straight down.
 fn swing(posed: Pose) -> (F64, F64) {
@@ -66,4 +67,18 @@ fn paint_arm(pen: Pen, angle: F64, sleeve: Str) {
 fn paint_bubble(pen: Pen, mark: Str, height: F64) {
   pen.disc(-9.0, height, 7.5, paper_edge)
   pen.label(mark, -9.0, height - 0.7, 12.0, coat)
+}
+
+// Scraps of paper that flutter down on him as he cheers.
+pub fn paint_confetti(pen: Pen, posed: Pose) {
+  if posed.manner != :cheering { return }
+  for scrap in 1..90 {
+    x = posed.x - 190.0 + 530.0 * scatter(scrap) + 9.0 * (posed.beat * 9.0 + F64(scrap)).sin()
+    y = 275.0
+      + 150.0 * scatter(scrap + 100)
+      - 300.0 * posed.beat * (0.6 + 0.4 * scatter(scrap + 200))
+    pen.at(x, y, turn: F64(scrap) + posed.beat * 8.0, () => {
+      pen.box(-2.5, -1.5, 5.0, 3.0, confetti[scrap % confetti.size])
+    })
+  }
 }

@@ -32,6 +32,7 @@ pub fn paint(pen: Pen, played: Scene, inked: Belt, walked: Journey, posed: Pose,
         land.paint_solid(pen, played.land, papers, left, right)
         ink.paint_belt(pen, left, right)
         ink.paint(pen, inked, left, right)
+        puppet.paint_confetti(pen, posed)
       })
     })
   })

@@ -27,7 +27,7 @@ pub table lap_color(lap: Int) -> Literal {
   1    => "#2f6fd0"
   2    => "#d97a00"
   3    => "#a347c4"
-  else => "#0b929c"
+  else => "#566173"
 }
 
 // If a lap is `in_front`, the others are only faint.
@@ -45,7 +45,7 @@ pub fn paint(
     pen.inside([rectangle(-margin, 0.0, length + margin, top)], () => {
       for lap in 0..land.laps {
         pen.at(-F64(lap) * length, 0.0, () => {
-          pen.faded(if (in_front else lap) == lap { 1.0 } else { 0.14 }, () => {
+          pen.faded(if (in_front else lap) == lap { 1.0 } else { 0.22 }, () => {
             paint_lap(pen, land, walked, lap)
             if lap == in_front { paint_headroom(pen, walked, lap) }
             if lap == walked.last_lap() { paint_ending(pen, ending, lap, walked.is_home()) }

@@ -47,7 +47,7 @@ const seam = Scene {
   id: "seam",
   title: "Over the Seam",
   story: "This ravine falls where the belt's two ends are joined. The far half of your bridge is already waiting when he sets out.",
-  hint: "Draw straight off the right edge. Start low, and keep the rest above his hat on lap 1.",
+  hint: "Draw over the right-hand seam, and carry on from the left. Start low, and keep the rest above his hat on lap 1.",
   backdrop: :shore,
   inkwell: 300,
   thrifty_ink: 150,
@@ -62,7 +62,7 @@ const seam = Scene {
       :flat(280, 900, 50), :lantern(50, 140),
     ],
   ]),
-  answer: [[(405, 90), (440, 113), (540, 113)]],
+  answer: [[(405, 90), (440, 113), (500, 113)], [(20, 113), (60, 113)]],
 }
 
 const cliff = Scene {
@@ -175,6 +175,6 @@ const home = Scene {
   answer: [
     [(114, 60), (200, 118), (240, 120), (340, 160)],
     [(150, 160), (245, 165)],
-    [(385, 110), (450, 115)],
+    [(392, 108), (450, 115)],
   ],
 }

@@ -1,7 +1,7 @@
 // One gesture with one tool, from the press to the release. A sketch only proposes a belt, so one
 // that is interrupted can be thrown away.
 import ./belt { Belt, Stroke, copy_near, stroke_through }
-import ./line { Point }
+import ./line { Line, Point }
 import ./picking { knot_at, line_at, snapped }
 import ./smoothing { smoothed }
 
@@ -106,13 +106,13 @@ fn Sketch.belt_with(self, pointer: Point) -> Belt? {
 fn Sketch.strokes_with(self, pointer: Point) -> List<Stroke>? {
   (dx, dy) = (pointer.x - @press.x, pointer.y - @press.y)
   match @hold {
-    :ruler(from) => @adding([from, @settled(pointer, level_with: from)])
+    :ruler(from) => @adding([from, @settled(pointer, other_end: from)])
     :brush(trail) => @adding(smoothed(trail + [snapped(on_belt(pointer), @magnets)]))
     :knot(stroke, points, knot) => {
       if pointer == @press { return @before.strokes }
       var moved = points
       neighbor = points[if knot == 0 { 1 } else { knot - 1 }]
-      moved[knot] = @settled(points[knot].moved(dx, dy), level_with: neighbor)
+      moved[knot] = @settled(points[knot].moved(dx, dy), other_end: neighbor)
       @replacing(stroke, moved)
     }
     :whole(stroke) => {
@@ -125,13 +125,14 @@ fn Sketch.strokes_with(self, pointer: Point) -> List<Stroke>? {
   }
 }
 
-// An end settles on a magnet if it's near one, and otherwise a line that's nearly level is made so.
-fn Sketch.settled(self, point: Point, level_with: Point) -> Point {
-  is_nearly_level = (point.y - level_with.y).abs() <= 2
-  snapped(
-    if is_nearly_level { Point { ..point, y: level_with.y } } else { on_belt(point) },
-    @magnets,
-  )
+// A line that's nearly level is made so, and its end settles on a magnet if one is near. But a
+// magnet never pulls a gentle line into a steep one.
+fn Sketch.settled(self, end: Point, other_end: Point) -> Point {
+  is_nearly_level = (end.y - other_end.y).abs() <= 2
+  free = if is_nearly_level { Point { ..end, y: other_end.y } } else { on_belt(end) }
+  pulled = snapped(free, @magnets)
+  is_spoiled = pulled != other_end and not Line(other_end, pulled).is_gentle()
+  if is_spoiled and Line(other_end, free).is_gentle() { free } else { pulled }
 }
 
 fn Sketch.adding(self, points: [Point]) -> List<Stroke>? {

@@ -32,6 +32,11 @@ test "ends snap to corners and to other ends on any lap, and a nearly level line
   expect drag(:ruler, bridge, [(350, 50), (302, 97)]).strokes[1].points[1] == point((300, 100))
 }
 
+test "a corner doesn't pull a gentle line into a steep one" {
+  expect drag(:ruler, blank, [(80, 35), (175, 100)]) == belt_of([[(80, 35), (175, 100)]])
+  expect drag(:ruler, blank, [(70, 35), (175, 100)]) == belt_of([[(70, 35), (170, 100)]])
+}
+
 test "a line stops where the ink runs out" {
   expect drag(:ruler, belt_of([], 50), [(10, 10), (310, 410)]).ink_used() == 50
   expect drag(:brush, belt_of([], 50), [(10, 10), (40, 10), (400, 10), (420, 10)])

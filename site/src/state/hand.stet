@@ -50,6 +50,11 @@ pub fn interrupt(pointer: Int) {
 
 pub fn cancel() { @gesture = none }
 
+pub fn let_go_and_rewind() {
+  cancel()
+  show.rewind()
+}
+
 pub fn undo() { change_ink(() => studio.undo()) }
 pub fn redo() { change_ink(() => studio.redo()) }
 pub fn wipe() { change_ink(() => studio.set_ink(Belt(studio.scene.inkwell))) }

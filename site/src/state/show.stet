@@ -15,7 +15,10 @@ pub live posed = pose.pose_at(studio.walked, @floor, @position)
 
 fn wind_to(wanted: F64) {
   @position = wanted.clamp(0.0, @length)
-  if @is_over { @is_playing = false }
+  if @is_over {
+    pause()
+    studio.award_stars()
+  }
 }
 
 // A hand on the crank takes over from the motor.

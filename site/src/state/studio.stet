@@ -1,24 +1,72 @@
 // The scene that is on, the ink on its belt, and the journey that they make.
+import storage
 import extra/undo { History }
+import ./hand
 import ../rules/belt { Belt }
 import ../rules/journey { travel }
+import ../rules/progress { Progress }
 import ../rules/scenes
 
-pub live scene = scenes.all[0]
-pub var inked = Belt(scenes.all[0].inkwell)
+live saved = storage.slot("progress", Progress(), on.outside_change: start_afresh())
+live last_opened = storage.slot("scene", 0)
+
+// Each tab has its own scene, so this only starts from the saved one.
+pub var scene_index = @last_opened.value.clamp(0, scenes.all.size - 1)
+
+pub live scene = scenes.all[@scene_index]
+pub live inked = @saved.value.belt_for(@scene)
 pub live walked = travel(@scene.land, @inked)
+pub live stars = @scene.stars(@inked, @walked)
+pub live best_stars = scenes.all.map(played => @saved.value.stars_for(played.id))
 
 var history = History<Belt>.new()
 pub live can_undo = @history.can_undo()
 pub live can_redo = @history.can_redo()
-
-pub fn set_ink(changed: Belt) { @history.change(edit @inked, it => it = changed) }
-pub fn undo() { @history.undo(edit @inked) }
-pub fn redo() { @history.redo(edit @inked) }
 
 // The lap that has been brought to the front of the light table, if any.
 pub var lap_in_front: Int? = none
 
 pub fn toggle_lap(lap: Int) {
   @lap_in_front = if @lap_in_front == lap { none } else { lap }
+}
+
+pub fn open_scene(index: Int) {
+  if index == @scene_index { return }
+  @scene_index = index
+  @last_opened.set(index)
+  @lap_in_front = none
+  start_afresh()
+}
+
+// The belt has been swapped, here or by another tab, so nothing that was begun on the old one
+// applies.
+fn start_afresh() {
+  @history.clear()
+  hand.let_go_and_rewind()
+}
+
+pub fn set_ink(changed: Belt) {
+  if changed == @inked { return }
+  @history.record(@inked)
+  save(changed)
+}
+
+pub fn undo() {
+  var earlier = copy @inked
+  if @history.undo(edit earlier) { save(earlier) }
+}
+
+pub fn redo() {
+  var later = copy @inked
+  if @history.redo(edit later) { save(later) }
+}
+
+fn save(changed: Belt) {
+  id = copy @scene.id
+  @saved.change(it => it.keep(id, changed))
+}
+
+pub fn award_stars() {
+  (id, earned) = (copy @scene.id, @stars)
+  if earned > @best_stars[@scene_index] { @saved.change(it => it.award(id, earned)) }
 }

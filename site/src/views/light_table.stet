@@ -1,6 +1,7 @@
 // The light table, where all the laps are studied at once.
 import browser
 import ./drawing { Drawable, Viewport }
+import ./playbill { Goals }
 import ./toolbar { Inkwell, Toolbar, advice_on }
 import ../paint/pen { pen_for }
 import ../paint/tracing
@@ -45,6 +46,7 @@ view Sheet() {
 
 pub view Verdict() {
   <div class="outlook">
+    <Goals/>
     <p class="verdict" class.is-home={hand.rehearsal.is_home()} role="status">
       {report.verdict(studio.scene, hand.rehearsal)}
     </p>

@@ -3,6 +3,7 @@ import browser
 import icons { Icon }
 import ./crank { Crank }
 import ./drawing { Drawable, Viewport }
+import ./playbill { CurtainCall }
 import ../paint/pen { pen_for }
 import ../paint/playhouse
 import ../paint/stage
@@ -18,7 +19,9 @@ live viewport = Viewport {
 
 pub view Theater() {
   <section class="theater" aria-label="Theater">
-    <div class="playhouse"><Drawable viewport={@viewport}><Stage/></Drawable><Crank/></div>
+    <div class="playhouse">
+      <Drawable viewport={@viewport}><Stage/></Drawable><CurtainCall/><Crank/>
+    </div>
     <div class="row">
       <button class="primary play" on.click={show.play_or_pause()}>
         if show.is_playing {

@@ -1,0 +1,75 @@
+// The choice of scenes, and the stars that each can earn.
+import icons { Icon }
+import widgets/tabs
+import ../rules/scenes
+import ../state/hand
+import ../state/show
+import ../state/studio
+
+const scene_indexes: List<Int> = List.filled_by(scenes.all.size, index => index)
+
+pub view SceneTabs() {
+  <tabs.Tabs
+    id="scenes"
+    aria-label="Scenes"
+    items={scene_indexes}
+    selected={studio.scene_index}
+    on.select={studio.open_scene(value)}
+  >
+    view label(index) {
+      <span class="ticket" data-tip={scenes.all[index].title}>
+        <span class="sr-only">"Scene "</span>"{index + 1}"<Stars count={studio.best_stars[index]}/>
+      </span>
+    }
+  </tabs.Tabs>
+}
+
+view Stars(count: Int) {
+  <span class="stars" role="img" aria-label={count.with_noun("star", "stars")}>
+    for star in 1..=3 { <span class.earned={star <= count}>"★"</span> }
+  </span>
+}
+
+// What the belt would earn as it stands. Each star needs the ones before it.
+pub view Goals() {
+  live stars = studio.scene.stars(hand.inked, hand.rehearsal)
+
+  <ol class="goals" aria-label="Goals">
+    <Goal is_met={@stars >= 1}>"Get him home"</Goal>
+    <Goal is_met={@stars >= 2}>"with every lantern lit"</Goal>
+    <Goal is_met={@stars >= 3}>"on {studio.scene.thrifty_ink} ink or less"</Goal>
+  </ol>
+}
+
+view Goal(is_met: Bool, children: view()) {
+  <li class.met={is_met}>
+    if is_met { "★ " } else { "☆ " } children()
+  </li>
+}
+
+// The card that comes down over the stage once he has been cranked all the way home.
+pub view CurtainCall() {
+  live next = studio.scene_index + 1
+  live remark = match studio.stars {
+    3 => "Every lantern lit, and no ink wasted."
+    2 => "Could you do it on {studio.scene.thrifty_ink} ink?"
+    else => "He left a lantern dark."
+  }
+
+  if show.is_over and studio.walked.is_home() {
+    <div class="curtain-call" role="status">
+      <Stars count={studio.stars}/>
+      <h3>
+        if studio.stars == 3 { "Bravo!" } else { "Home at last" }
+      </h3>
+      <p>{@remark}</p>
+      if @next < scenes.all.size {
+        <button class="primary" on.click={studio.open_scene(@next)}>
+          "Next scene"<Icon name={icons.arrow_right}/>
+        </button>
+      } else {
+        <p><b>"The end. You have {studio.best_stars.sum()} of {3 * scenes.all.size} stars."</b></p>
+      }
+    </div>
+  }
+}

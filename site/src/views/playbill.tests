@@ -1,0 +1,75 @@
+import test_tabs { BrowserTab, css, open_blank_tab, open_tab, wait }
+import ../helpers { crank_to_end, draw, ink, open_scene, position }
+
+with test_tabs
+
+fn best_stars(tab: BrowserTab, number: Int) -> Int {
+  tab.count(css("[role=tab]:nth-child({number}) .earned"))
+}
+
+test "stars are earned by playing the show to its end, and the best is kept" {
+  tab = open_tab("/")
+  tab.set_frame_rate(4)
+  draw(tab, [(150.0, 100.0), (330.0, 100.0)])
+  expect tab.texts(css(".goals li"))
+    == ["★ Get him home", "★ with every lantern lit", "☆ on 170 ink or less"]
+  tab.click("Play")
+  wait(13s)
+  expect best_stars(tab, 1) == 0 and not tab.is_visible("Next scene")
+  wait(3s)
+  expect best_stars(tab, 1) == 2 and tab.is_visible("Could you do it on 170 ink?")
+
+  tab.click("Wipe the belt")
+  crank_to_end(tab)
+  expect best_stars(tab, 1) == 2 and not tab.is_visible("Next scene")
+}
+
+test "all eight scenes can be drawn by hand, for three stars each" {
+  set_time_limit(3m)
+  tab = open_tab("/")
+  for index, played in scenes.all {
+    expect tab.texts(css("h2")) == [played.title] and position(tab) == 0
+    for stroke in played.answer {
+      ends = stroke.map(((x, y)) => (F64(x), F64(y)))
+      for i in 1..ends.size { draw(tab, ends[i - 1..i + 1]) }
+    }
+
+    crank_to_end(tab)
+    expect tab.is_visible("Bravo!")
+    if index < 7 { tab.click("Next scene") }
+  }
+
+  expect tab.is_visible("The end. You have 24 of 24 stars.")
+}
+
+test "each scene keeps its own ink, through a reload, and Undo doesn't reach across them" {
+  tab = open_tab("/")
+  draw(tab, [(170.0, 100.0), (330.0, 100.0)])
+  crank_to_end(tab)
+  open_scene(tab, 4)
+  expect ink(tab) == "Ink 0 of 360" and tab.is_disabled("Undo") and position(tab) == 0
+  draw(tab, [(20.0, 200.0), (70.0, 200.0)])
+  tab.reload()
+  expect tab.texts(css("h2")) == ["What Goes Up"] and ink(tab) == "Ink 50 of 360"
+  open_scene(tab, 1)
+  expect ink(tab) == "Ink 160 of 320" and best_stars(tab, 1) == 3 and best_stars(tab, 4) == 0
+}
+
+test "two tabs share the ink, and neither can undo the other's work" {
+  (first, second) = (open_tab("/"), open_tab("/"))
+  draw(first, [(20.0, 200.0), (70.0, 200.0)])
+  draw(second, [(20.0, 230.0), (50.0, 230.0)])
+  expect ink(first) == "Ink 80 of 320" and first.is_disabled("Undo") and second.is_enabled("Undo")
+}
+
+test "the game can be played when what's saved is damaged, or nothing more can be saved" {
+  tab = open_blank_tab()
+  tab.store(:local, "scene", "-4")
+  tab.store(:local, "progress", `{"scenes":{"ravine":{"strokes":[[[0,0],[9000,0]]]}}}`)
+  tab.visit("/")
+  tab.set_storage_full(true)
+  expect ink(tab) == "Ink 0 of 320"
+  draw(tab, [(20.0, 200.0), (70.0, 200.0)])
+  draw(tab, [(20.0, 230.0), (50.0, 230.0)])
+  expect ink(tab) == "Ink 80 of 320"
+}

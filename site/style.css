@@ -27,7 +27,8 @@ body { min-height: 100dvh; background: radial-gradient(ellipse at 40% 35%, #3322
 
 /* The scenes and their stars */
 
-.masthead [role="tablist"] { margin-inline-start: auto; gap: 0; border: 0 }
+.extras { --gap: 0 }
+.masthead [role="tablist"] { margin-inline: auto; gap: 0; border: 0 }
 .masthead [role="tab"] { height: auto; padding: 0.2rem 0.6rem 0.35rem }
 .ticket { display: grid; justify-items: center; font: bold 1.1rem/1.2 var(--font-heading) }
 .stars { font-size: 0.65rem; color: #55454c; white-space: nowrap }
@@ -135,3 +136,10 @@ body { min-height: 100dvh; background: radial-gradient(ellipse at 40% 35%, #3322
 .limits dl div { display: flex; justify-content: space-between; border-bottom: 1px solid #3b2e35; line-height: 1.7 }
 .limits dt { color: #cdbfb4 }
 .limits dd { margin: 0; font-weight: bold }
+
+/* Dialogs */
+
+dialog h2 { font: italic bold 1.5rem var(--font-heading); color: #f0cd86 }
+dialog.help { width: 44rem }
+.help li { margin-bottom: 0.5rem }
+.help .shortcuts { display: block; columns: 12rem; column-gap: 2rem }

@@ -1,16 +1,18 @@
 import widgets/tabs
 import widgets/tooltips
 import ./state/studio
+import ./views/help { Help, Hint }
 import ./views/laps { Laps }
 import ./views/light_table { LightTable, Limits, Verdict }
 import ./views/playbill { SceneTabs }
 import ./views/theater { Theater }
 
 view Page() {
-  <main class="house dark">
+  <main class="house dark" on.keydown={help.press_key(event)}>
     <header class="masthead">
       <h1>"The Scroll Comes Around"</h1>
       <SceneTabs/>
+      <div class="row extras"><Hint/><Help/></div>
     </header>
     <tabs.Panel id="scenes" class="scene">
       <div class="billing">

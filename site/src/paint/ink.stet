@@ -1,6 +1,6 @@
 // The player's ink, and the clear belt that carries it.
 import ./pen { Pen, spot }
-import ../rules/belt { Belt }
+import ../rules/belt { Belt, Stroke }
 import ../rules/line { Line }
 
 const indigo = "#1b1f4b"
@@ -26,6 +26,16 @@ pub fn paint(pen: Pen, inked: Belt, left: F64, right: F64, weight: F64 = 3.0) {
 }
 
 fn ends_of(drawn: Line) -> List<(F64, F64)> { [spot(drawn.left), spot(drawn.right)] }
+
+// Strokes that are only a suggestion.
+pub fn pencil(pen: Pen, strokes: [Stroke], left: F64, right: F64) {
+  each_copy(pen, left, right, () => {
+    for stroke in strokes {
+      pen.line(stroke.points.map(spot), halo, 6.0)
+      pen.dashes(stroke.points.map(spot), "#5b5148", 2.0, 5.0, 5.0)
+    }
+  })
+}
 
 // Marks each knot, and each line's slope.
 pub fn annotate(pen: Pen, inked: Belt, left: F64, right: F64) {

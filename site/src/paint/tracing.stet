@@ -4,9 +4,10 @@ import ./land { blocks_between, outline_of, paint_brambles }
 import ./lanterns
 import ./pen { Pen, rectangle, spot }
 import ./puppet
-import ../rules/belt { Belt }
+import ../rules/belt { Belt, Stroke }
 import ../rules/journey { Journey }
 import ../rules/landscape { Block, Landscape }
+import ../rules/line { Point }
 import ../rules/pose { Pose }
 import ../rules/walker { fine }
 
@@ -31,14 +32,7 @@ pub table lap_color(lap: Int) -> Literal {
 }
 
 // If a lap is `in_front`, the others are only faint.
-pub fn paint(
-  pen: Pen,
-  land: Landscape,
-  inked: Belt,
-  walked: Journey,
-  ending: Pose,
-  in_front: Int?,
-) {
+pub fn paint(pen: Pen, land: Landscape, walked: Journey, ending: Pose, in_front: Int?) {
   pen.box(0.0, 0.0, width, height, paper)
   pen.at(margin, rim, () => {
     paint_grid(pen)
@@ -55,8 +49,21 @@ pub fn paint(
     })
 
     paint_margins(pen)
-    ink.paint(pen, inked, -margin, length + margin)
-    ink.annotate(pen, inked, -margin, length + margin)
+  })
+}
+
+// What lies on top of the laps: an answer in pencil, the ink, and the keyboard's nib.
+pub fn paint_marks(pen: Pen, penciled: [Stroke], inked: Belt, nib: Point?) {
+  (left, right) = (-margin, length + margin)
+  pen.at(margin, rim, () => {
+    ink.pencil(pen, penciled, left, right)
+    ink.paint(pen, inked, left, right)
+    ink.annotate(pen, inked, left, right)
+    if nib.map(spot) is some((x, y)) {
+      pen.ring(x, y, 7.0, "#111111", 1.2)
+      pen.line([(x - 12.0, y), (x + 12.0, y)], "#111111", 0.8)
+      pen.line([(x, y - 12.0), (x, y + 12.0)], "#111111", 0.8)
+    }
   })
 }
 

@@ -30,11 +30,16 @@ pub fn toggle_lap(lap: Int) {
   @lap_in_front = if @lap_in_front == lap { none } else { lap }
 }
 
+pub var is_answer_shown = false
+
+pub fn toggle_answer() { @is_answer_shown = not @is_answer_shown }
+
 pub fn open_scene(index: Int) {
   if index == @scene_index { return }
   @scene_index = index
   @last_opened.set(index)
   @lap_in_front = none
+  @is_answer_shown = false
   start_afresh()
 }
 

@@ -8,6 +8,7 @@ import ../paint/tracing
 import ../rules/report
 import ../rules/walker
 import ../state/hand
+import ../state/nib
 import ../state/studio
 
 const viewport = Viewport { left: -tracing.margin, bottom: -tracing.rim, width: tracing.width }
@@ -24,24 +25,35 @@ pub view LightTable() {
 
 view Sheet() {
   var canvas: HTMLCanvasElement? = none
+  live penciled = if studio.is_answer_shown { studio.scene.answer_strokes() } else { [] }
 
   task repaint {
-    restart on @canvas is none, studio.scene.id, hand.inked, studio.lap_in_front
+    restart on @canvas is none,
+      studio.scene.id,
+      studio.lap_in_front,
+      hand.inked,
+      @penciled,
+      nib.shown
 
     pen = pen_for(@canvas else return, tracing.width) else return
-    tracing.paint(
-      pen, studio.scene.land, hand.inked, hand.rehearsal, hand.ending, studio.lap_in_front,
-    )
+    tracing.paint(pen, studio.scene.land, hand.rehearsal, hand.ending, studio.lap_in_front)
+    tracing.paint_marks(pen, @penciled, hand.inked, nib.shown)
   }
 
   <canvas
     id="sheet"
     width="1680"
     height="900"
-    role="img"
-    aria-label="All the laps, stacked"
+    role="application"
+    tabindex="0"
+    aria-label="All the laps, stacked. The arrow keys move the nib, and Enter puts it down or lifts it."
     on.mount={@canvas = element}
+    on.keydown={nib.press_key(event)}
+    on.blur={nib.put_away()}
   ></canvas>
+  <span class="sr-only nib" aria-live="polite">
+    if nib.shown is some(at) { "{at.x} along, {at.y} up" }
+  </span>
 }
 
 pub view Verdict() {

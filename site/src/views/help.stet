@@ -1,0 +1,109 @@
+// The rules, the keyboard's shortcuts, and each scene's hint.
+import icons { Icon }
+import widgets/dialog
+import widgets/shortcuts { Command }
+import ./toolbar { label_of }
+import ../rules/belt
+import ../rules/sketch { Tool }
+import ../rules/walker
+import ../state/hand
+import ../state/show
+import ../state/studio
+
+type Action = pick_up(Tool) | play | rewind | undo | redo | cancel | help
+
+const commands: List<Command<Action>> = [
+  Command { id: :pick_up(:ruler), label: label_of(:ruler), keys: "1" },
+  Command { id: :pick_up(:brush), label: label_of(:brush), keys: "2" },
+  Command { id: :pick_up(:move), label: label_of(:move), keys: "3" },
+  Command { id: :pick_up(:bend), label: label_of(:bend), keys: "4" },
+  Command { id: :pick_up(:eraser), label: label_of(:eraser), keys: "5" },
+  Command { id: :cancel, label: "Drop the stroke", keys: "escape" },
+  Command { id: :play, label: "Play or pause", keys: "p" },
+  Command { id: :rewind, label: "Rewind", keys: "r" },
+  Command { id: :undo, label: "Undo", keys: "mod+z" },
+  Command { id: :redo, label: "Redo", keys: "mod+shift+z" },
+  Command { id: :help, label: "How to play", keys: "?" },
+]
+
+var listener = shortcuts.Listener()
+var is_help_open = false
+
+pub fn press_key(event: KeyEvent) {
+  action = @listener.press(event, commands) else return
+
+  // In the middle of a stroke, Undo takes back only that stroke.
+  was_busy = hand.is_busy
+  hand.cancel()
+  match action {
+    :pick_up(tool) => hand.pick_up(tool)
+    :play => show.play_or_pause()
+    :rewind => show.rewind()
+    :undo => if not was_busy { hand.undo() }
+    :redo => hand.redo()
+    :cancel => {}
+    :help => @is_help_open = true
+  }
+}
+
+pub view Help() {
+  <button class="ghost" on.click={@is_help_open = true}>
+    <Icon name={icons.book_open}/>"How to play"
+  </button>
+  if @is_help_open {
+    <dialog.Dialog class="help" aria-label="How to play" on.close={@is_help_open = false}>
+      <h2>"How to play"</h2>
+      <Rules/>
+      <shortcuts.Sheet commands={commands}/>
+      <p class="muted">
+        "To draw without a pointer, tab to the light table. The arrow keys move the nib, finely with "
+        "Shift, and Enter puts it down or lifts it."
+      </p>
+      <footer><button class="primary" on.click={@is_help_open = false}>"Close"</button></footer>
+    </dialog.Dialog>
+  }
+}
+
+view Rules() {
+  <ol>
+    <li>
+      <b>"The scroll is long, and your belt is short. "</b>
+      "Whatever you ink comes around again every {belt.length} units. Change any copy, and they all change."
+    </li>
+    <li>
+      <b>"Ink is solid. "</b>
+      "He walks on slopes of up to {walker.steepest_degrees}°, and drops off their ends. A steeper line "
+      "turns red, and stops him uphill or down. So does any line between his ankles and his hat. Ink "
+      "that is underground or overhead does no harm."
+    </li>
+    <li>
+      <b>"Study the laps together. "</b>
+      "The light table stacks them, each in its own color, and dots the way that he will go. Click a "
+      "lap's card to bring it to the front."
+    </li>
+    <li><b>"Then turn the crank. "</b>"Play the show to its end to earn your stars."</li>
+  </ol>
+}
+
+pub view Hint() {
+  var is_open = false
+
+  fn toggle_answer() {
+    studio.toggle_answer()
+    @is_open = false
+  }
+
+  <button class="ghost" on.click={@is_open = true}><Icon name={icons.lightbulb}/>"Hint"</button>
+  if @is_open {
+    <dialog.Dialog aria-label="Hint" on.close={@is_open = false}>
+      <h2>"From the prompter's box"</h2>
+      <p>{studio.scene.hint}</p>
+      <footer>
+        <button on.click={toggle_answer()}>
+          if studio.is_answer_shown { "Hide the answer" } else { "Pencil in an answer" }
+        </button>
+        <button class="primary" autofocus on.click={@is_open = false}>"Back to the belt"</button>
+      </footer>
+    </dialog.Dialog>
+  }
+}

@@ -1,6 +1,9 @@
 // Where the crank is, and the motor that turns it for those who'd rather watch.
+import ./music_box
 import ./studio
+import ../rules/line { nearest }
 import ../rules/pose
+import ../rules/tune
 
 const units_a_second = 105.0
 
@@ -13,8 +16,10 @@ pub live scrolled = pose.scrolled_at(studio.walked, @position)
 live floor = studio.walked.floor_at_end(studio.scene.land, studio.inked)
 pub live posed = pose.pose_at(studio.walked, @floor, @position)
 
-fn wind_to(wanted: F64) {
-  @position = wanted.clamp(0.0, @length)
+fn wind_by(units: F64) {
+  from = nearest(@position)
+  @position = (@position + units).clamp(0.0, @length)
+  music_box.play(tune.notes_between(studio.scene.land, studio.walked, from, nearest(@position)))
   if @is_over {
     pause()
     studio.award_stars()
@@ -24,7 +29,7 @@ fn wind_to(wanted: F64) {
 // A hand on the crank takes over from the motor.
 pub fn crank_by(units: F64) {
   pause()
-  wind_to(@position + units)
+  wind_by(units)
 }
 
 pub fn pause() { @is_playing = false }
@@ -32,7 +37,7 @@ pub fn pause() { @is_playing = false }
 // Stops with this much of the scroll gone by, or else as far as the walker gets.
 pub fn stop_at(scrolled: F64) {
   pause()
-  wind_to(pose.scrolled_at(studio.walked, scrolled))
+  @position = pose.scrolled_at(studio.walked, scrolled)
 }
 
 pub fn rewind() { stop_at(0.0) }
@@ -50,7 +55,7 @@ task motor {
     now = await Window.next_frame()
 
     // A hidden tab gets no frames, so a long gap counts as a short one.
-    wind_to(@position + units_a_second * min(now - last_frame, 250.0) / 1000.0)
+    wind_by(units_a_second * min(now - last_frame, 250.0) / 1000.0)
     last_frame = now
   }
 }

@@ -8,6 +8,7 @@ import ../paint/pen { pen_for }
 import ../paint/playhouse
 import ../paint/stage
 import ../state/hand
+import ../state/music_box
 import ../state/show
 import ../state/studio
 
@@ -32,6 +33,15 @@ pub view Theater() {
       </button>
       <button class="ghost" disabled={show.position == 0.0} on.click={show.rewind()}>
         <Icon name={icons.skip_back}/>"Rewind"
+      </button>
+      <button
+        class="ghost icon"
+        aria-label="Music"
+        data-tip="Music"
+        aria-pressed={music_box.is_on}
+        on.click={music_box.toggle()}
+      >
+        <Icon name={if music_box.is_on { icons.volume_2 } else { icons.volume_x }}/>
       </button>
       <small class="muted end">"or turn the crank by hand"</small>
     </div>

@@ -48,3 +48,11 @@ test "the keys turn the crank, and stop the motor" with test_tabs {
   tab.press("left")
   expect position(tab) == 20 and tab.is_visible("Play")
 }
+
+test "the music stays off once it's turned off" with test_tabs {
+  tab = open_tab("/")
+  expect tab.attribute("Music", "aria-pressed") == "true"
+  tab.click("Music")
+  tab.reload()
+  expect tab.attribute("Music", "aria-pressed") == "false"
+}

@@ -80,6 +80,12 @@ body { min-height: 100dvh; background: radial-gradient(ellipse at 40% 35%, #3322
 .crank:active { cursor: grabbing }
 .crank svg { display: block; width: 100%; filter: drop-shadow(0 3px 4px rgb(0 0 0 / 0.6)) }
 
+.lights-down .scene { grid-template-columns: minmax(0, max(30rem, (100dvh - 12rem) * 1.538)); justify-content: center }
+.lights-down :is(.outlook, .desk, .unrolled, .billing p) { display: none }
+.lights-down .billing { text-align: center }
+.lights-down .playhouse .drawable { cursor: default }
+.lights-down .curtain-call { width: 28% }
+
 /* The light table */
 
 .desk { display: grid; gap: 0.7rem; align-content: start }

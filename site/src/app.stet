@@ -1,18 +1,26 @@
+import widgets/dialog
 import widgets/tabs
+import widgets/toasts
 import widgets/tooltips
+import ./state/show
 import ./state/studio
 import ./views/help { Help, Hint }
 import ./views/laps { Laps }
 import ./views/light_table { LightTable, Limits, Verdict }
 import ./views/playbill { SceneTabs }
+import ./views/sharing { Share }
 import ./views/theater { Theater }
 
 view Page() {
-  <main class="house dark" on.keydown={help.press_key(event)}>
+  <main
+    class="house dark"
+    class.lights-down={not show.are_lights_up}
+    on.keydown={help.press_key(event)}
+  >
     <header class="masthead">
       <h1>"The Scroll Comes Around"</h1>
       <SceneTabs/>
-      <div class="row extras"><Hint/><Help/></div>
+      <div class="row extras"><Hint/><Share/><Help/></div>
     </header>
     <tabs.Panel id="scenes" class="scene">
       <div class="billing">
@@ -24,6 +32,8 @@ view Page() {
       <LightTable/>
       <div class="unrolled"><Laps/><Limits/></div>
     </tabs.Panel>
+    <dialog.ConfirmDialog/>
+    <toasts.ToastList/>
     <tooltips.Tooltips/>
   </main>
 }

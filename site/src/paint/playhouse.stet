@@ -94,5 +94,6 @@ fn paint_apron(pen: Pen, caption: Str) {
 
   pen.box(220.0, 18.0, 160.0, 32.0, gilt, radius: 5.0)
   pen.box(222.0, 20.0, 156.0, 28.0, "#f6e9c9", radius: 4.0)
+  pen.label("turn me  →", 432.0, 33.0, 12.0, gilt)
   pen.label(caption, width / 2.0, 33.0, 16.0, wood)
 }

@@ -10,6 +10,9 @@ const units_a_second = 105.0
 pub var position = 0.0
 pub var is_playing = false
 
+// With the house lights down, the theater fills the page and the drawing things are put away.
+pub var are_lights_up = true
+
 pub live length = pose.show_length(studio.walked)
 pub live is_over = @position >= @length
 pub live scrolled = pose.scrolled_at(studio.walked, @position)
@@ -31,6 +34,8 @@ pub fn crank_by(units: F64) {
   pause()
   wind_by(units)
 }
+
+pub fn set_house_lights(is_up: Bool) { @are_lights_up = is_up }
 
 pub fn pause() { @is_playing = false }
 

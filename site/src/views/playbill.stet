@@ -8,13 +8,19 @@ import ../state/studio
 
 const scene_indexes: List<Int> = List.filled_by(scenes.all.size, index => index)
 
+// A scene with no ink yet has nothing to watch, so the lights come up.
+fn go_to(index: Int) {
+  studio.open_scene(index)
+  if studio.inked.strokes.is_empty() { show.set_house_lights(is_up: true) }
+}
+
 pub view SceneTabs() {
   <tabs.Tabs
     id="scenes"
     aria-label="Scenes"
     items={scene_indexes}
     selected={studio.scene_index}
-    on.select={studio.open_scene(value)}
+    on.select={go_to(value)}
   >
     view label(index) {
       <span class="ticket" data-tip={scenes.all[index].title}>
@@ -64,7 +70,7 @@ pub view CurtainCall() {
       </h3>
       <p>{@remark}</p>
       if @next < scenes.all.size {
-        <button class="primary" on.click={studio.open_scene(@next)}>
+        <button class="primary" on.click={go_to(@next)}>
           "Next scene"<Icon name={icons.arrow_right}/>
         </button>
       } else {

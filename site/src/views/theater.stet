@@ -43,7 +43,13 @@ pub view Theater() {
       >
         <Icon name={if music_box.is_on { icons.volume_2 } else { icons.volume_x }}/>
       </button>
-      <small class="muted end">"or turn the crank by hand"</small>
+      <button class="ghost end" on.click={show.set_house_lights(not show.are_lights_up)}>
+        if show.are_lights_up {
+          <Icon name={icons.maximize_2}/>"Lights down"
+        } else {
+          <Icon name={icons.pencil}/>"Lights up"
+        }
+      </button>
     </div>
   </section>
 }
@@ -60,8 +66,8 @@ view Stage() {
 
   <canvas
     id="stage"
-    width="1400"
-    height="910"
+    width="1600"
+    height="1040"
     role="img"
     aria-label="The stage"
     on.mount={@canvas = element}

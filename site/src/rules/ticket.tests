@@ -1,0 +1,19 @@
+test "every scene's answer reads back from its ticket" {
+  for scene_index, played in scenes.all {
+    ticket = Ticket {
+      scene_index,
+      inked: belt_from(played.answer, played) else panic("an answer fits"),
+    }
+
+    expect read(ticket.code()) == ticket
+  }
+}
+
+test "a ticket can hold an empty belt, or a stroke that runs back over the seam" {
+  expect ["seam", "seam~20.100.-30.90~1.2.30.4"].all(code => read(code)?.code() == code)
+}
+
+test "a torn ticket is refused" {
+  expect read(each("", "nowhere", "ravine~", "ravine~1.2.3", "ravine~1.2.x.4", "ravine~0.9.400.9"))
+    is none
+}

@@ -2,6 +2,7 @@
 import ./papers { Papers }
 import ./pen { Pen, Spot, rectangle, scatter, spot, under_curve }
 import ../rules/landscape { Block, Landscape }
+import ../rules/line { nearest }
 
 const stone = "#cbbfae"
 const mortar = "#978a7c"
@@ -24,11 +25,21 @@ pub fn paint_behind(pen: Pen, land: Landscape, left: F64, right: F64) {
     pen.wash(from, floor, to - from, lintel - floor, "rgb(50 30 40 / 0.35)", "rgb(40 20 35 / 0.8)")
     if block.material == :doorway {
       for x in [from, to - 6.0] { pen.box(x, floor, 6.0, lintel - floor, mortar) }
+    } else {
+      paint_pit_props(pen, from, to, floor, lintel)
     }
   }
 
   door = land.home() + 24
   pen.at(F64(door), F64(land.ground_at(door) else 0), () => paint_cottage(pen))
+}
+
+fn paint_pit_props(pen: Pen, from: F64, to: F64, floor: F64, roof: F64) {
+  bays = ((to - from) / 50.0).ceil().to_int_clamped(1, 10)
+  for post in 0..=bays {
+    x = from + (to - from - 4.0) * F64(post) / F64(bays)
+    pen.box(x, floor, 4.0, roof - floor, "#6e4a34")
+  }
 }
 
 // What is solid.
@@ -37,7 +48,10 @@ pub fn paint_solid(pen: Pen, land: Landscape, papers: Papers, left: F64, right: 
   for block in blocks {
     match block.material {
       :doorway => paint_gatehouse(pen, block)
-      :crag => paint_earth(pen, [block], papers, left, right)
+      :crag => {
+        paint_earth(pen, [block], papers, left, right)
+        paint_boulders(pen, block)
+      }
       :brambles => {
         pen.at(-0.8, 0.8, () => paint_brambles(pen, block, "#e9c9d6"))
         paint_brambles(pen, block, "#4a2340")
@@ -48,7 +62,10 @@ pub fn paint_solid(pen: Pen, land: Landscape, papers: Papers, left: F64, right: 
 
   ground = blocks.filter(block => block.material == :ground)
   paint_earth(pen, ground, papers, left, right)
-  for block in ground { paint_turf(pen, block, papers) }
+  for block in ground {
+    paint_turf(pen, block, papers)
+    paint_flowers(pen, block, papers)
+  }
 }
 
 fn paint_earth(pen: Pen, blocks: [Block], papers: Papers, left: F64, right: F64) {
@@ -63,7 +80,50 @@ fn paint_earth(pen: Pen, blocks: [Block], papers: Papers, left: F64, right: F64)
 
       pen.shape(stratum, "rgb(45 20 25 / 0.06)")
     }
+
+    for seed in nearest(left / 7.0) - 2..=nearest(right / 7.0) { paint_pebble(pen, seed) }
   })
+}
+
+fn paint_pebble(pen: Pen, seed: Int) {
+  size = 1.5 + 3.5 * scatter(seed + 17).powi(3)
+  pen.box(
+    F64(seed) * 7.0,
+    260.0 * scatter(seed),
+    1.7 * size,
+    size,
+    "rgb(255 235 205 / 0.2)",
+    radius: size,
+  )
+}
+
+fn paint_boulders(pen: Pen, crag: Block) {
+  pen.inside([outline_of(crag)], () => {
+    for row in 0..6 {
+      for x in crag.left() - 17 * (row % 2)..crag.right() by 34 {
+        shine = 0.05 + 0.17 * scatter(x + row)
+        y = F64(crag.bottom + 6 + 24 * row)
+        pen.box(F64(x) + 1.0, y, 32.0, 22.0, "rgb(255 230 205 / {shine})", radius: 8.0)
+      }
+    }
+  })
+
+  pen.box(F64(crag.left()), F64(crag.bottom), F64(crag.top.run()), 5.0, "#5a3626")
+}
+
+// The flowers are kept below the height of a step, so that they don't look like something in his
+// way.
+fn paint_flowers(pen: Pen, block: Block, papers: Papers) {
+  for x in block.left() + 6..block.right() - 6 by 11 {
+    if scatter(x) < 0.55 { continue }
+    root = block.top.left.toward(block.top.right, F64(x - block.left()) / F64(block.top.run()))
+    pen.at(F64(x), F64(root.y), () => {
+      pen.line([(-2.0, 3.0), (0.0, -1.0), (1.5, 4.0)], papers.turf, 1.0)
+      if scatter(x) > 0.8 {
+        pen.disc(1.5, 4.5, 1.4, if x % 2 == 0 { "#fffaf0" } else { papers.sun })
+      }
+    })
+  }
 }
 
 fn paint_turf(pen: Pen, block: Block, papers: Papers) {

@@ -1,8 +1,9 @@
 // The paper walker, who is jointed with brass pins. He is drawn exactly as tall as the rules say.
-import ./pen { Pen, scatter }
+import ./pen { Pen, Spot, scatter }
 import ../rules/pose { Pose }
 
 const coat = "#d8402f"
+const coat_outline: List<Spot> = [(-6.0, 9.5), (-3.2, 24.0), (3.2, 24.0), (6.0, 9.5)]
 const trousers = "#2c3350"
 const skin = "#ffe3c2"
 const paper_edge = "#fffaf0"
@@ -30,18 +31,19 @@ pub fn paint(pen: Pen, posed: Pose) {
 
 fn paint_body(pen: Pen, posed: Pose) {
   (leg, arm) = swing(posed)
-  pen.line([(0.0, 14.0), (0.5, 29.0)], paper_edge, 11.0)
   paint_arm(pen, if posed.manner == :puzzled { 0.2 } else { -arm }, "#a32b22")
   paint_leg(pen, -leg)
   paint_leg(pen, leg)
   pen.box(-9.0, 14.5, 6.0, 9.0, "#c9963f", radius: 2.0)
-  pen.shape([(-6.0, 9.5), (-3.2, 24.0), (3.2, 24.0), (6.0, 9.5)], coat)
+  pen.line(coat_outline + [coat_outline[0]], paper_edge, 1.4)
+  pen.shape(coat_outline, coat)
   paint_head(pen)
   paint_arm(pen, arm, "#ef6048")
   pen.disc(0.0, 21.5, 0.9, "#ffd76a")
 }
 
 fn paint_head(pen: Pen) {
+  pen.disc(0.5, 27.5, 4.9, "#a8744f")
   pen.disc(0.5, 27.5, 4.3, skin)
   pen.shape([(4.0, 28.5), (7.2, 26.6), (4.0, 25.8)], skin)
   pen.disc(2.5, 28.3, 0.7, trousers)

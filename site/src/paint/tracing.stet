@@ -2,7 +2,7 @@
 import ./ink
 import ./land { blocks_between, outline_of, paint_brambles }
 import ./lanterns
-import ./pen { Pen, rectangle, spot }
+import ./pen { Pen, spot }
 import ./puppet
 import ../rules/belt { Belt, Stroke }
 import ../rules/journey { Journey }
@@ -36,20 +36,32 @@ pub fn paint(pen: Pen, land: Landscape, walked: Journey, ending: Pose, in_front:
   pen.box(0.0, 0.0, width, height, paper)
   pen.at(margin, rim, () => {
     paint_grid(pen)
-    pen.inside([rectangle(-margin, 0.0, length + margin, top)], () => {
-      for lap in 0..land.laps {
-        pen.at(-F64(lap) * length, 0.0, () => {
-          pen.faded(if (in_front else lap) == lap { 1.0 } else { 0.22 }, () => {
-            paint_lap(pen, land, walked, lap)
-            if lap == in_front { paint_headroom(pen, walked, lap) }
-            if lap == walked.last_lap() { paint_ending(pen, ending, lap, walked.is_home()) }
-          })
-        })
-      }
+    each_lap(pen, land, in_front, lap => paint_hatching(pen, land, lap))
+    each_lap(pen, land, in_front, lap => {
+      for block in blocks_of(land, lap) { paint_edges(pen, land, block, lap) }
+    })
+
+    each_lap(pen, land, in_front, lap => {
+      if lap == in_front { paint_headroom(pen, walked, lap) }
+      paint_way(pen, land, walked, lap)
+      if lap == walked.last_lap() { paint_ending(pen, ending, lap, walked.is_home()) }
     })
 
     paint_margins(pen)
   })
+}
+
+// Slides each lap back under the belt in turn. It's done a layer at a time, so that one lap's land
+// can't bury another's lines.
+fn each_lap(pen: Pen, land: Landscape, in_front: Int?, paint_layer: fn(Int)) {
+  for lap in 0..land.laps {
+    opacity = if (in_front else lap) == lap { 1.0 } else { 0.22 }
+    pen.at(-F64(lap) * length, 0.0, () => pen.faded(opacity, () => paint_layer(lap)))
+  }
+}
+
+fn blocks_of(land: Landscape, lap: Int) -> List<Block> {
+  blocks_between(land, F64(lap) * length - margin, F64(lap + 1) * length + margin)
 }
 
 // What lies on top of the laps: an answer in pencil, the ink, and the keyboard's nib.
@@ -86,14 +98,8 @@ fn paint_margins(pen: Pen) {
   }
 }
 
-fn paint_lap(pen: Pen, land: Landscape, walked: Journey, lap: Int) {
-  (start, color) = (F64(lap) * length, lap_color(lap))
-  blocks = blocks_between(land, start - margin, start + length + margin)
-  pen.inside(blocks.filter(block => block.material != :brambles).map(outline_of), () => {
-    paint_hatching(pen, lap, land.laps)
-  })
-
-  for block in blocks { paint_edges(pen, land, block, lap) }
+fn paint_way(pen: Pen, land: Landscape, walked: Journey, lap: Int) {
+  color = lap_color(lap)
 
   // Each lap's dots are offset from the others', so that all of them show where the paths agree.
   for x in lap * belt.length + 3 * lap..min((lap + 1) * belt.length, walked.path.size) by 3
@@ -109,13 +115,16 @@ fn paint_lap(pen: Pen, land: Landscape, walked: Journey, lap: Int) {
 }
 
 // The laps' stripes take turns, so it's plain which of them have land at any spot.
-fn paint_hatching(pen: Pen, lap: Int, laps: Int) {
+fn paint_hatching(pen: Pen, land: Landscape, lap: Int) {
   (start, color) = (F64(lap) * length, lap_color(lap))
-  pen.faded(0.09, () => pen.box(start - margin, 0.0, width, top, color))
-  pen.faded(0.3, () => {
-    for x in -320 + 4 * lap..520 by 4 * laps {
-      pen.line([(start + F64(x), 0.0), (start + F64(x) + top, top)], color, 1.1)
-    }
+  solids = blocks_of(land, lap).filter(block => block.material != :brambles)
+  pen.inside(solids.map(outline_of), () => {
+    pen.faded(0.08, () => pen.box(start - margin, 0.0, width, top, color))
+    pen.faded(0.28, () => {
+      for x in -320 + 4 * lap..520 by 4 * land.laps {
+        pen.line([(start + F64(x), 0.0), (start + F64(x) + top, top)], color, 1.1)
+      }
+    })
   })
 }
 

@@ -3,7 +3,7 @@
 import ./belt { Belt, Stroke, copy_near, stroke_through }
 import ./line { Line, Point }
 import ./picking { knot_at, line_at, snapped }
-import ./smoothing { smoothed }
+import ./smoothing { brushed }
 
 pub type Tool = ruler | brush | move | bend | eraser
 
@@ -107,7 +107,7 @@ fn Sketch.strokes_with(self, pointer: Point) -> List<Stroke>? {
   (dx, dy) = (pointer.x - @press.x, pointer.y - @press.y)
   match @hold {
     :ruler(from) => @adding([from, @settled(pointer, other_end: from)])
-    :brush(trail) => @adding(smoothed(trail + [snapped(on_belt(pointer), @magnets)]))
+    :brush(trail) => @adding(brushed(trail, snapped(on_belt(pointer), @magnets)))
     :knot(stroke, points, knot) => {
       if pointer == @press { return @before.strokes }
       var moved = points

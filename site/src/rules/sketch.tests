@@ -53,6 +53,11 @@ test "the brush keeps a corner and drops a wobble" {
     == belt_of([[(0, 50), (60, 50), (100, 70)]])
 }
 
+test "the brush leaves no hook where it lands or lifts" {
+  expect drag(:brush, blank, [(20, 100), (21, 105), (60, 101), (170, 105), (170, 104)])
+    == belt_of([[(20, 100), (170, 100)]])
+}
+
 test "moving takes a knot or else the whole stroke, and bending adds a knot" {
   expect drag(:move, bridge, [(302, 101), (322, 121)]) == belt_of([[(200, 100), (320, 120)]])
   expect drag(:move, bridge, [(250, 101), (260, -400)]) == belt_of([[(210, 0), (310, 0)]])

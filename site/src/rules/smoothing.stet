@@ -2,9 +2,18 @@
 import ./line { Line, Point }
 
 const wobble = 3.0
+const hook = 9.0
+
+// A hand flicks as it lands and lifts, and an end may have jumped to a magnet. Either would leave a
+// tiny steep hook, so the trail is ignored close to its ends.
+pub fn brushed(trail: [Point], end: Point) -> List<Point> {
+  start = trail[0]
+  middle = trail.filter(point => point.distance_to(start) > hook and point.distance_to(end) > hook)
+  smoothed([start] + middle + [end])
+}
 
 // Keeps the ends, and as few points between as leave the whole trail within `wobble` of the result.
-pub fn smoothed(trail: [Point]) -> List<Point> {
+fn smoothed(trail: [Point]) -> List<Point> {
   if trail.size <= 2 { return trail }
   chord = Line(trail[0], trail[trail.size - 1])
   var furthest = 1

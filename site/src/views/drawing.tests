@@ -54,6 +54,17 @@ test "moving a later copy on the stage moves the stroke on every lap" {
   expect 170 < (position(tab) else 0) < 230
 }
 
+test "a brushed bridge is smoothed, and can then be bent" {
+  tab = open_tab("/")
+  tab.click("Brush")
+  draw(tab, [(170.0, 100.0), (210.0, 102.0), (260.0, 98.0), (300.0, 101.0), (330.0, 100.0)])
+  expect ink(tab) == "Ink 160 of 320"
+  tab.click("Bend")
+  draw(tab, [(250.0, 100.0), (250.0, 160.0)])
+  expect ink(tab) == "Ink 200 of 320"
+  expect verdict(tab) == "On lap 1, he stops at a line steeper than 35°."
+}
+
 test "the pen runs dry, and says so" {
   tab = open_tab("/")
   point_to(tab, 10.0, 200.0)

@@ -125,7 +125,7 @@ body { min-height: 100dvh; background: radial-gradient(ellipse at 40% 35%, #3322
 .unrolled { display: flex; gap: 1rem 1.5rem; justify-content: space-between; align-items: start }
 .laps { flex: 1; display: grid; grid-auto-flow: column; grid-auto-columns: minmax(0, 17rem); gap: 0.5rem }
 
-.lap { display: block; padding: 0; overflow: hidden; border-radius: 8px; background: #2c2228; text-align: start }
+.lap { display: flex; flex-direction: column; align-items: stretch; justify-content: start; gap: 0; padding: 0; overflow: hidden; border-radius: 8px; background: #2c2228; text-align: start }
 .lap:hover { background: #3b2e35 }
 .lap[aria-pressed="true"] { box-shadow: 0 0 0 3px var(--lap) }
 .lap.unreached canvas { opacity: 0.8 }
@@ -149,3 +149,39 @@ dialog h2 { font: italic bold 1.5rem var(--font-heading); color: #f0cd86 }
 dialog.help { width: 44rem }
 .help li { margin-bottom: 0.5rem }
 .help .shortcuts { display: block; columns: 12rem; column-gap: 2rem }
+
+/* Smaller screens */
+
+/* The verdict changes while a line is being drawn, and mustn't push the belt from under the pointer. */
+@media (max-width: 75rem) {
+  .masthead { column-gap: 0.5rem }
+  .masthead [role="tab"] { padding-inline: 0.35rem }
+  .verdict { display: flex; align-items: center; height: 3.4rem; font-size: 1.05rem; line-height: 1.2 }
+}
+
+@media (max-width: 62rem) {
+  .house { max-width: 46rem; padding-inline: 0.75rem }
+  .masthead { gap: 0.2rem; justify-content: space-between }
+  .masthead [role="tablist"] { order: 1; width: 100% }
+  .masthead [role="tab"] { flex: 1; min-width: 0; padding-inline: 0; justify-content: center }
+  .scene { grid-template-columns: minmax(0, 1fr) }
+  .outlook, .desk, .unrolled { order: 1 }
+  .unrolled { display: grid; justify-content: stretch }
+  .laps { grid-auto-flow: row; grid-template-columns: repeat(auto-fit, minmax(8.5rem, 1fr)) }
+  .limits { width: auto }
+}
+
+@media (max-width: 34rem) {
+  .masthead h1 { font-size: 1.35rem; width: 100%; text-align: center }
+  .extras { margin-inline: auto }
+  .outlook { grid-template-columns: minmax(0, 1fr) }
+  .goals { gap: 0 0.6rem; font-size: 0.8rem }
+  .inkwell { width: auto; grid-template-columns: 7rem 1fr; align-items: center }
+  .advice { top: 8%; font-size: 0.95rem }
+  .theater .row { --gap: 0.1rem }
+  .theater .row button { padding-inline: 0.5rem }
+  .play { min-width: 5.2rem }
+  .toolbar .segmented { display: flex; width: 100% }
+  .toolbar .segmented button { flex: 1; gap: 0.2rem; padding-inline: 0; font-size: 0.85rem }
+  .curtain-call, .lights-down .curtain-call { top: 4%; right: 3%; width: 48%; padding: 0.3rem }
+}

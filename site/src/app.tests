@@ -1,5 +1,5 @@
 import test_tabs { css, open_tab, role }
-import ./helpers { shade }
+import ./helpers { draw, open_scene, shade, verdict }
 
 test "the page opens on the first scene" with test_tabs {
   tab = open_tab("/")
@@ -24,4 +24,27 @@ test "the laps are stacked on the light table, and a card brings one to the fron
   expect shade(tab, 315.0, 75.0) > shade(tab, 220.0, 75.0) + 25
   tab.click(css(".lap", showing: "Lap 1"))
   expect tab.count(css(".lap[aria-pressed=true]")) == 0
+}
+
+test "the page fits each screen, and the belt holds still as the verdict changes" with test_tabs {
+  set_time_limit(2m)
+  for width in [320, 390, 800, 1000, 1210] {
+    tab = open_tab("/", browser: "{width} wide")
+    tab.resize(width, 1400)
+    open_scene(tab, 8)
+    before = tab.bounding_box(css("#sheet"))
+    draw(tab, [(20.0, 110.0), (40.0, 160.0)])
+    expect verdict(tab) == "On lap 1, he stops at a line steeper than 35°."
+    expect tab.bounding_box(css("#sheet")) == before
+    expect not tab.overflows_horizontally(css("html"))
+    tab.close()
+  }
+}
+
+test "clicking about at random breaks nothing" with test_tabs {
+  set_time_limit(2m)
+  tab = open_tab("/")
+  tab.set_frame_rate(2)
+  draw(tab, [(170.0, 100.0), (330.0, 100.0)])
+  tab.run_random_steps(60)
 }

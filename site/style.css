@@ -9,6 +9,9 @@
 }
 
 canvas { display: block; width: 100% }
+#stage { aspect-ratio: 600 / 390 }
+#sheet { aspect-ratio: 560 / 300 }
+.lap canvas { aspect-ratio: 480 / 270 }
 
 body { min-height: 100dvh; background: radial-gradient(ellipse at 40% 35%, #33222b, #171117 75%) fixed }
 

@@ -12,13 +12,14 @@ pub fn scatter(seed: Int) -> F64 { ((F64(seed) * 12.9898).sin() * 43758.5453).fl
 
 pub data Pen { context: CanvasRenderingContext2D }
 
-// Wipes the canvas and fits `width` units across it, with the origin at its bottom left corner.
-pub fn pen_for(canvas: HTMLCanvasElement, width: F64) -> Pen? {
+// Wipes the canvas and fits `width` by `height` units to it, with the origin at its bottom left
+// corner.
+pub fn pen_for(canvas: HTMLCanvasElement, width: F64, height: F64) -> Pen? {
   context = try canvas.get_context("2d")
-  scale = F64(canvas.width) / width
   context.set_transform(1, 0, 0, 1, 0, 0)
   context.clear_rect(0, 0, canvas.width, canvas.height)
-  context.set_transform(scale, 0, 0, -scale, 0, canvas.height)
+  context.translate(0, canvas.height)
+  context.scale(F64(canvas.width) / width, -F64(canvas.height) / height)
   context.line_cap = :round
   context.line_join = :round
   Pen { context }

@@ -1,6 +1,5 @@
 // The scroll unrolled, a lap to a card.
-import browser
-import ../paint/pen { pen_for }
+import ./easel { Easel, Surface }
 import ../paint/stage
 import ../paint/tracing { lap_color }
 import ../rules/belt
@@ -36,14 +35,14 @@ view LapCard(report: LapReport) {
 }
 
 view Thumbnail(lap: Int) {
-  var canvas: HTMLCanvasElement? = none
+  var surface: Surface? = none
 
   task repaint {
-    restart on @canvas is none, studio.scene.id, hand.inked
+    restart on @surface?.pixels, studio.scene.id, hand.inked
 
-    pen = pen_for(@canvas else return, F64(belt.length)) else return
+    pen = @surface?.pen(F64(belt.length), F64(belt.height)) else return
     stage.paint_lap(pen, studio.scene, hand.inked, hand.rehearsal, lap)
   }
 
-  <canvas width="640" height="360" aria-hidden="true" on.mount={@canvas = element}></canvas>
+  <Easel aria-hidden="true" surface={edit @surface}/>
 }

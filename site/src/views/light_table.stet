@@ -1,9 +1,8 @@
 // The light table, where all the laps are studied at once.
-import browser
 import ./drawing { Drawable, Viewport }
 import ./playbill { Goals }
 import ./toolbar { Inkwell, Toolbar, advice_on }
-import ../paint/pen { pen_for }
+import ./easel { Easel, Surface }
 import ../paint/tracing
 import ../rules/report
 import ../rules/walker
@@ -24,33 +23,31 @@ pub view LightTable() {
 }
 
 view Sheet() {
-  var canvas: HTMLCanvasElement? = none
+  var surface: Surface? = none
   live penciled = if studio.is_answer_shown { studio.scene.answer_strokes() } else { [] }
 
   task repaint {
-    restart on @canvas is none,
+    restart on @surface?.pixels,
       studio.scene.id,
       studio.lap_in_front,
       hand.inked,
       @penciled,
       nib.shown
 
-    pen = pen_for(@canvas else return, tracing.width) else return
+    pen = @surface?.pen(tracing.width, tracing.height) else return
     tracing.paint(pen, studio.scene.land, hand.rehearsal, hand.ending, studio.lap_in_front)
     tracing.paint_marks(pen, @penciled, hand.inked, nib.shown)
   }
 
-  <canvas
+  <Easel
     id="sheet"
-    width="1680"
-    height="900"
     role="application"
     tabindex="0"
     aria-label="All the laps, stacked. The arrow keys move the nib, and Enter puts it down or lifts it."
-    on.mount={@canvas = element}
+    surface={edit @surface}
     on.keydown={nib.press_key(event)}
     on.blur={nib.put_away()}
-  ></canvas>
+  />
   <span class="sr-only nib" aria-live="polite">
     if nib.shown is some(at) { "{at.x} along, {at.y} up" }
   </span>

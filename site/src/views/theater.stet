@@ -1,10 +1,9 @@
 // The theater, with its crank and the buttons that run the show.
-import browser
 import icons { Icon }
 import ./crank { Crank }
 import ./drawing { Drawable, Viewport }
 import ./playbill { CurtainCall }
-import ../paint/pen { pen_for }
+import ./easel { Easel, Surface }
 import ../paint/playhouse
 import ../paint/stage
 import ../state/hand
@@ -55,21 +54,14 @@ pub view Theater() {
 }
 
 view Stage() {
-  var canvas: HTMLCanvasElement? = none
+  var surface: Surface? = none
 
   task repaint {
-    restart on @canvas is none, studio.scene.id, studio.inked, hand.inked, show.position
+    restart on @surface?.pixels, studio.scene.id, studio.inked, hand.inked, show.position
 
-    pen = pen_for(@canvas else return, playhouse.width) else return
+    pen = @surface?.pen(playhouse.width, playhouse.height) else return
     stage.paint(pen, studio.scene, hand.inked, studio.walked, show.posed, show.scrolled)
   }
 
-  <canvas
-    id="stage"
-    width="1600"
-    height="1040"
-    role="img"
-    aria-label="The stage"
-    on.mount={@canvas = element}
-  ></canvas>
+  <Easel id="stage" role="img" aria-label="The stage" surface={edit @surface}/>
 }

@@ -1,5 +1,5 @@
 import test_tabs { BrowserTab, css, open_tab, wait }
-import ../helpers { position }
+import ../helpers { on_stage, position }
 
 // Takes the crank's knob through these quarters of a turn, counted clockwise from three o'clock.
 fn turn_crank(tab: BrowserTab, quarters: [Int]) {
@@ -55,4 +55,27 @@ test "the music stays off once it's turned off" with test_tabs {
   tab.click("Music")
   tab.reload()
   expect tab.attribute("Music", "aria-pressed") == "false"
+}
+
+fn color_on_stage(tab: BrowserTab, x: F64, y: F64) -> (Int, Int, Int) {
+  (across, down) = on_stage(tab, x, y)
+  color = tab.color_at(css("#stage"), across, down)
+  (color.r, color.g, color.b)
+}
+
+fn is_hat(color: (Int, Int, Int)) -> Bool { color.0 < 70 and color.1 < 75 and color.2 < 105 }
+fn is_flame(color: (Int, Int, Int)) -> Bool { color.0 > 250 and color.2 < 200 }
+
+test "the walker is shown on the ink, and lights a lantern only as he passes it" with test_tabs {
+  // The bridge rises from 100 at x = 170 to 130 at x = 230, and the lantern hangs at (220, 125).
+  tab = open_tab("/?show=ravine~170.100.230.130.330.100")
+
+  // He starts behind the tape at the belt's seam, which tints him.
+  tab.press_in(css(".crank"), "right")
+  expect is_hat(color_on_stage(tab, 2.0, 133.0))
+  for _ in 0..9 { tab.press("right") }
+  expect is_hat(color_on_stage(tab, 2.0, 148.0)) and not is_hat(color_on_stage(tab, 2.0, 154.0))
+  expect not is_flame(color_on_stage(tab, 20.0, 129.0))
+  for _ in 0..3 { tab.press("right") }
+  expect is_flame(color_on_stage(tab, -40.0, 129.0))
 }

@@ -1,5 +1,5 @@
 import test_tabs { css, open_tab, role }
-import ./helpers { draw, open_scene, shade, verdict }
+import ./helpers { draw, on_sheet, open_scene, shade, verdict }
 
 test "the page opens on the first scene" with test_tabs {
   tab = open_tab("/")
@@ -24,6 +24,33 @@ test "the laps are stacked on the light table, and a card brings one to the fron
   expect shade(tab, 315.0, 75.0) > shade(tab, 220.0, 75.0) + 25
   tab.click(css(".lap", showing: "Lap 1"))
   expect tab.count(css(".lap[aria-pressed=true]")) == 0
+}
+
+test "a lap doesn't stay in front when the scene changes" with test_tabs {
+  tab = open_tab("/")
+  open_scene(tab, 8)
+  tab.click(css(".lap", showing: "Lap 5"))
+  open_scene(tab, 1)
+  expect shade(tab, 135.0, 75.0) > shade(tab, 250.0, 75.0) + 40
+}
+
+test "each lap's dots follow that lap's own way" with test_tabs {
+  tab = open_tab("/")
+
+  // Only the third lap has a hill, which is 140 high here. Its dots are 4 above that.
+  (across, down) = on_sheet(tab, 195.0, 144.0)
+  expect tab.color_at(css("#sheet"), across, down).b > 180
+  draw(tab, [(170.0, 100.0), (330.0, 100.0)])
+  expect tab.color_at(css("#sheet"), across, down).b < 100
+}
+
+test "each card shows its own lap's ravine" with test_tabs {
+  tab = open_tab("/")
+  for (lap, gaps) in [(1, [true, false]), (2, [false, true]), (3, [false, false])] {
+    card = css(".lap:nth-child({lap}) canvas")
+    scale = tab.bounding_box(card).width / 480.0
+    expect [200.0, 300.0].map(x => tab.color_at(card, x * scale, 210.0 * scale).g > 200) == gaps
+  }
 }
 
 test "the page fits each screen, and the belt holds still as the verdict changes" with test_tabs {

@@ -93,6 +93,22 @@ test "erasing and wiping can be undone, and a stray click isn't a step" {
   expect ink(tab) == "Ink 40 of 320"
 }
 
+test "drawing stops the show, and the right button does nothing" {
+  tab = open_tab("/")
+  tab.click("Play")
+  point_to(tab, 170.0, 100.0)
+  tab.pointer_down()
+  expect tab.is_visible("Play")
+  point_to(tab, 330.0, 100.0)
+  tab.pointer_up()
+  tab.click("Erase")
+  point_to(tab, 250.0, 100.0)
+  tab.right_click(css("#sheet"))
+  expect ink(tab) == "Ink 160 of 320"
+  draw(tab, [(250.0, 100.0)])
+  expect ink(tab) == "Ink 0 of 320"
+}
+
 test "a second finger is ignored, and an interrupted touch leaves no ink" {
   tab = open_blank_tab()
   tab.add_touch_screen()

@@ -61,7 +61,8 @@ The claims are about calls that return, and say nothing about what's painted.
 ## What's only tested
 
 - Working out a line's height and length, the land's shape, and whether he passes a lantern.
-- That all of a belt's lines reach the walker, which is compared with copies laid out by hand.
+- Gathering the land and every stroke's copies into the column that he steps into. The copies are
+  compared with ones that are laid out by hand.
 - That a line's displayed angle is within 35° just when it's gentle. The test tries every slope that
   fits on the belt.
 - That a gesture on any copy has the same effect. A stroke is stored only once, so its copies can't

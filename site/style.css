@@ -95,7 +95,7 @@ body { min-height: 100dvh; background: radial-gradient(ellipse at 40% 35%, #3322
 .desk canvas { border-radius: 10px; box-shadow: 0 0 40px rgb(255 226 160 / 0.16) }
 
 .glass { position: relative }
-.advice { position: absolute; inset: 12% 0 auto; margin: 0; text-align: center; pointer-events: none; font: italic 1.15rem var(--font-heading); color: #6b5a38 }
+.advice { position: absolute; inset: 8% 0 auto; margin: 0; text-align: center; pointer-events: none; font: italic 1.15rem var(--font-heading); color: #6b5a38 }
 
 .drawable { cursor: crosshair; touch-action: none; user-select: none }
 .drawable.move, .drawable.bend { cursor: move }
@@ -180,7 +180,7 @@ dialog.help { width: 44rem }
   .outlook { grid-template-columns: minmax(0, 1fr) }
   .goals { gap: 0 0.6rem; font-size: 0.8rem }
   .inkwell { width: auto; grid-template-columns: 7rem 1fr; align-items: center }
-  .advice { top: 8%; font-size: 0.95rem }
+  .advice { top: 6%; font-size: 0.9rem }
   .theater .row { --gap: 0.1rem }
   .theater .row button { padding-inline: 0.5rem }
   .play { min-width: 5.2rem }

@@ -16,7 +16,13 @@ pub view LightTable() {
   <section class="desk" aria-label="Light table">
     <div class="glass">
       <Drawable viewport={viewport}><Sheet/></Drawable>
-      if hand.inked.strokes.is_empty() { <p class="advice">{advice_on(hand.tool)}</p> }
+      if hand.inked.strokes.is_empty() {
+        <p class="advice">
+          "Here are all {studio.scene.land.laps} laps, stacked behind your belt."
+          <br/>
+          {advice_on(hand.tool)}
+        </p>
+      }
     </div>
     <Toolbar/>
   </section>

@@ -30,7 +30,12 @@ pub type Stride = on(Walker) | stopped(Mishap)
 pub fn Walker.is_standing(self) -> Bool { @fallen == 0 }
 
 // A fall starts faster than any gentle slope descends, and then gathers speed.
-fn Walker.sink(self) -> Int { fine + min(@fallen / 12, 10 * fine) }
+fn Walker.sink(self) -> Int {
+  claim fine <= result <= 11 * fine
+  claim if @fallen == 0 { result == fine }
+
+  fine + min(@fallen / 12, 10 * fine)
+}
 
 fn Piece.is_in_the_way(self, feet: Int) -> Bool { @top > feet and @bottom < feet + height * fine }
 
@@ -40,28 +45,39 @@ fn highest_footing(feet: Int, column: [Piece]) -> Int? {
   column.filter(piece => piece.is_gentle and piece.top <= reach).max_by(piece => piece.top)?.top
 }
 
-spec fn is_open_path(path: Piece, feet: Int, column: [Piece]) -> Bool {
-  path.is_gentle
-    and feet - fine <= path.top <= feet + highest_step * fine
-    and every other in column {
-      other.top <= path.top or other.bottom >= path.top + height * fine
-    }
+// The claims have their own words for all this, so that one slip can't change them and the code.
+spec fn clears(piece: Piece, feet: Int) -> Bool {
+  piece.top <= feet or piece.bottom >= feet + height * fine
+}
+
+pub spec fn has_room(feet: Int, column: [Piece]) -> Bool {
+  every piece in column { clears(piece, feet) }
+}
+
+// Whether he could step up onto it, or would come down on it, in this stride.
+spec fn is_in_reach(path: Piece, walker: Walker) -> Bool {
+  path.is_gentle and walker.feet - walker.sink() <= path.top <= walker.feet + highest_step * fine
+}
+
+spec fn is_open_path(path: Piece, walker: Walker, column: [Piece]) -> Bool {
+  is_in_reach(path, walker) and has_room(path.top, column)
 }
 
 // Moves the walker one unit to the right, into a column that holds these pieces.
 pub fn stride(walker: Walker, column: [Piece]) -> Stride {
-  // He never ends a stride with anything solid between his feet and the top of his hat.
-  claim if result is :on(next) {
-    every piece in column {
-      piece.top <= next.feet or piece.bottom >= next.feet + height * fine
-    }
-  }
+  spec unsupported = walker.feet - walker.sink()  // Where his feet go if nothing holds them up.
 
-  // He never rises by more than a step, and never falls through something that he could stand on.
+  // He never ends a stride with anything solid between his feet and the top of his hat.
+  claim if result is :on(next) { has_room(next.feet, column) }
+
+  // He never rises by more than a step, and never passes through anything, going down or up.
   claim if result is :on(next) { next.feet <= walker.feet + highest_step * fine }
   claim if result is :on(next) {
     every piece in column {
-      if piece.is_gentle and piece.top <= walker.feet { piece.top <= next.feet }
+      (if piece.top <= walker.feet { piece.top <= next.feet })
+        and (if piece.bottom >= walker.feet + height * fine {
+          piece.bottom >= next.feet + height * fine
+        })
     }
   }
 
@@ -76,15 +92,44 @@ pub fn stride(walker: Walker, column: [Piece]) -> Stride {
     next.feet < walker.feet and next.fallen == walker.fallen + walker.feet - next.feet
   }
 
-  // While he walks, he always takes a gentle surface that is in reach and has headroom.
+  // The next three say what happens in every case. He walks onto, or lands on, a gentle surface
+  // that is in reach and has headroom. He crumples there just if he has dropped too far.
   claim every path in column {
-    if walker.fallen == 0 and is_open_path(path, walker.feet, column) {
-      result == :on(Walker { feet: path.top })
+    if is_open_path(path, walker, column) {
+      if walker.fallen + walker.feet - path.top <= longest_drop * fine {
+        result == :on(Walker { feet: path.top })
+      } else {
+        result is :stopped(:crumpled(landing, _)) and landing == path.top
+      }
     }
   }
 
-  // He is stopped only by something that is there, by too long a drop, or by the pit.
-  claim if result is :stopped(:blocked(obstacle)) { column.has(obstacle) }
+  // With nothing to stand on and nothing in his way, he drops, until he is out of the theater.
+  claim if has_room(unsupported, column) and not column.any(path => is_in_reach(path, walker)) {
+    if unsupported < -height * fine {
+      result == :stopped(:lost)
+    } else {
+      result is :on(next) and next.feet == unsupported and next.fallen > 0
+    }
+  }
+
+  // He is blocked just when he can do neither.
+  claim (result is :stopped(:blocked(_)))
+    == (not has_room(unsupported, column)
+      and not column.any(path => is_open_path(path, walker, column)))
+
+  // What is blamed for that is something that he can't step onto, right where his body would go.
+  claim if result is :stopped(:blocked(obstacle)) {
+    column.has(obstacle)
+      and not is_in_reach(obstacle, walker)
+      and if column.any(path => is_in_reach(path, walker)) {
+        column.any(path => is_in_reach(path, walker) and not clears(obstacle, path.top))
+      } else {
+        not clears(obstacle, unsupported)
+      }
+  }
+
+  // He crumples only after too long a drop, and is lost only from below the stage's floor.
   claim if result is :stopped(:crumpled(landing, drop)) {
     drop == walker.fallen + walker.feet - landing and drop > longest_drop * fine
   }

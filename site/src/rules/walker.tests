@@ -52,3 +52,19 @@ test "he walks away from a drop of exactly the limit, and crumples after a longe
 test "with nothing below, he is lost" {
   expect stride(Walker { feet: -3500, fallen: 9000 }, []) == :stopped(:lost)
 }
+
+test "he drops past what is far below him or overhead" {
+  column = [slope(2000), wall(0, 9900), slope(13_500), wall(20_000, 21_000)]
+  expect stride(standing, column) == :on(Walker { feet: 9900, fallen: 100 })
+}
+
+test "what stops him is blamed, and not what he could step onto or pass under" {
+  column = [slope(20_000), slope(10_300), wall(13_800, 15_000)]
+  expect stride(standing, column) == :stopped(:blocked(wall(13_800, 15_000)))
+}
+
+test "even at his fastest he can't drop through a steep line" {
+  plunging = Walker { feet: 10_000, fallen: 25_000 }
+  expect stride(plunging, []) == :on(Walker { feet: 8900, fallen: 26_100 })
+  expect stride(plunging, [wall(9950, 9990)]) == :stopped(:blocked(wall(9950, 9990)))
+}

@@ -1,9 +1,13 @@
 // Points and straight lines. x runs along the scroll, and y is the height above the stage's floor.
-import ./walker { Material, Piece, fine }
+import ./walker { Material, Piece, Walker, fine, stride }
 
 pub data Point { x: Int, y: Int }
 
-pub fn Point.moved(self, dx: Int, dy: Int) -> Point { Point { x: @x + dx, y: @y + dy } }
+pub fn Point.moved(self, dx: Int, dy: Int) -> Point {
+  claim result.x == @x + dx and result.y == @y + dy
+
+  Point { x: @x + dx, y: @y + dy }
+}
 
 pub fn Point.distance_to(self, other: Point) -> F64 { F64(other.x - @x).hypot(F64(other.y - @y)) }
 
@@ -19,13 +23,20 @@ pub type Line { pub readonly left: Point, pub readonly right: Point }
   claim @left.x <= @right.x
 
 pub fn Line.new(from: Point, to: Point) -> Line {
+  claim (result.left, result.right) == (from, to) or (result.left, result.right) == (to, from)
+
   if from.x <= to.x { Line { left: from, right: to } } else { Line { left: to, right: from } }
 }
 
 pub fn Line.run(self) -> Int { @right.x - @left.x }
 pub fn Line.rise(self) -> Int { @right.y - @left.y }
 pub fn Line.middle(self) -> Point { @left.toward(@right, 0.5) }
-pub fn Line.is_gentle(self) -> Bool { walker.is_gentle(@rise(), @run()) }
+
+pub fn Line.is_gentle(self) -> Bool {
+  claim result == is_walkable(self)
+
+  walker.is_gentle(@rise(), @run())
+}
 
 // This is rounded up, so that no steep line is ever displayed as being within the limit.
 pub fn Line.degrees(self) -> Int {
@@ -34,6 +45,12 @@ pub fn Line.degrees(self) -> Int {
 
 // The ink that the line takes, which is its length rounded up.
 pub fn Line.ink(self) -> Int {
+  spec across = @right.x - @left.x
+  spec up = @right.y - @left.y
+  claim result >= 0 and across * across + up * up <= result * result
+  claim if result > 0 { (result - 1) * (result - 1) < across * across + up * up }
+  claim (result == 0) == (@left == @right)
+
   square = @run() * @run() + @rise() * @rise()
   if square == 0 { 0 } else { (square - 1).isqrt() + 1 }
 }
@@ -50,12 +67,38 @@ fn Line.height_at(self, x: Int) -> Int {
   @left.y * fine + ((x - @left.x) * @rise() * fine).floor_div(@run())
 }
 
+// Whether a line that isn't upright is this many hundredths high at x, rounded down.
+pub spec fn is_height(line: Line, x: Int, height: Int) -> Bool {
+  run = line.right.x - line.left.x
+  weighted = (line.left.y * (line.right.x - x) + line.right.y * (x - line.left.x)) * fine
+  height * run <= weighted < (height + 1) * run
+}
+
+// The rule for slopes, as the player is given it.
+pub spec fn is_walkable(line: Line) -> Bool {
+  (run, rise) = (line.right.x - line.left.x, line.right.y - line.left.y)
+  run > 0 and -7 * run <= 10 * rise <= 7 * run
+}
+
 // What the line takes up in the column at x. A steep line fills all that it has crossed since the
 // column before, so that the walker can't slip through it between two strides.
 pub fn Line.piece_at(self, x: Int, material: Material) -> Piece? {
   claim (result is not none) == (@left.x <= x <= @right.x)
   claim if result is some(piece) {
-    piece.is_gentle == (@run() > 0 and -7 * @run() <= 10 * @rise() <= 7 * @run())
+    piece.is_gentle == is_walkable(self) and piece.material == material
+  }
+
+  // An upright line fills all of its height, and a gentle one is a surface with no thickness.
+  claim if result is some(piece) {
+    if @left.x == @right.x {
+      piece.bottom == min(@left.y, @right.y) * fine and piece.top == max(@left.y, @right.y) * fine
+    } else if piece.is_gentle {
+      is_height(self, x, piece.top) and piece.bottom == piece.top
+    } else if @left.y < @right.y {
+      is_height(self, max(x - 1, @left.x), piece.bottom) and is_height(self, x, piece.top)
+    } else {
+      is_height(self, max(x - 1, @left.x), piece.top) and is_height(self, x, piece.bottom)
+    }
   }
 
   if not (@left.x <= x <= @right.x) { return none }
@@ -67,4 +110,24 @@ pub fn Line.piece_at(self, x: Int, material: Material) -> Piece? {
   }
 
   Piece { bottom: min(near, far), top: max(near, far), is_gentle, material }
+}
+
+// Wherever he stands on a gentle line, uphill or down, his next stride is along it if there's room.
+pub proof fn walks_a_gentle_line(line: Line, x: Int, feet: Int, column: [Piece], next: Piece) {
+  require is_walkable(line) and line.left.x <= x < line.right.x and is_height(line, x, feet)
+  require line.piece_at(x + 1, next.material) == next and column.has(next)
+  require walker.has_room(next.top, column)
+  claim stride(Walker { feet }, column) == :on(Walker { feet: next.top })
+}
+
+// From the start of a steep line, uphill or down, he is blocked unless a gentle surface carries him
+// past.
+pub proof fn stops_at_a_steep_line(line: Line, feet: Int, column: [Piece], next: Piece) {
+  require not is_walkable(line) and feet == line.left.y * fine
+  require line.piece_at(line.left.x + 1, next.material) == next and column.has(next)
+  require not column.any(other => {
+    other.is_gentle and next.top <= other.top <= feet + walker.highest_step * fine
+  })
+
+  claim stride(Walker { feet }, column) is :stopped(:blocked(_))
 }

@@ -34,3 +34,8 @@ test "the distance to a line is to its nearest part" {
   expect level.distance_to(Point { x: 50, y: 7 }) == 7.0
   expect level.distance_to(Point { x: 103, y: -4 }) == 5.0
 }
+
+test "a falling line's height is rounded down too, and a steep one is a point at its first column" {
+  expect heights_at(line(10, 20, 40, 10), 11) == (1966, 1966)
+  expect heights_at(line(10, 100, 12, 0), 10) == (10_000, 10_000)
+}

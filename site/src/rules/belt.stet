@@ -39,8 +39,23 @@ pub fn copy_near(point: Point, x: Int) -> Point {
   point.moved((x - point.x + length / 2).round_down(length), 0)
 }
 
-pub fn Stroke.lines(self) -> List<Line> { lines_through(@points) }
-pub fn Stroke.ink(self) -> Int { @lines().sum(line => line.ink()) }
+pub fn Stroke.lines(self) -> List<Line> {
+  claim never panics
+  claim result.size == @points.size - 1
+  claim every line in result {
+    line.run() < length and is_on_belt(line.left) and is_on_belt(line.right)
+  }
+
+  claim every i, line in result { line == Line(@points[i], @points[i + 1]) }
+
+  lines_through(@points)
+}
+
+pub fn Stroke.ink(self) -> Int {
+  claim never panics
+
+  @lines().sum(line => line.ink())
+}
 
 pub type Belt { pub readonly strokes: List<Stroke>, pub readonly inkwell: Size }
   claim @strokes.sum(stroke => stroke.ink()) <= @inkwell
@@ -56,11 +71,51 @@ pub fn Belt.with_strokes(self, take strokes: List<Stroke>) -> Belt? {
   Belt { strokes, inkwell: @inkwell }
 }
 
-pub fn Belt.ink_used(self) -> Int { @strokes.sum(stroke => stroke.ink()) }
-pub fn Belt.lines(self) -> List<Line> { @strokes.flat_map(stroke => stroke.lines()) }
+pub fn Belt.ink_used(self) -> Int {
+  claim result == @lines().sum(line => line.ink()) and result <= @inkwell
+
+  proof ink_adds_up(@strokes)
+  @strokes.sum(stroke => stroke.ink())
+}
+
+proof fn ink_adds_up(strokes: [Stroke]) {
+  spec lines = strokes.flat_map(stroke => stroke.lines())
+  claim strokes.sum(stroke => stroke.lines().sum(line => line.ink()))
+    == lines.sum(line => line.ink())
+
+  if strokes.size > 0 { ink_adds_up(strokes[..strokes.size - 1]) }
+}
+
+pub fn Belt.lines(self) -> List<Line> {
+  claim every stroke in @strokes {
+    every line in stroke.lines() { result.has(line) }
+  }
+
+  claim every line in result { @strokes.any(stroke => stroke.lines().has(line)) }
+  claim every line in result { line.run() < length }
+
+  @strokes.flat_map(stroke => stroke.lines())
+}
 
 // What these lines and all their copies take up in the column at x, anywhere along the scroll.
 pub fn ink_at(lines: [Line], x: Int) -> List<Piece> {
+  // Every line that fits the belt is there on every lap, whatever its slope, and nothing else is.
+  claim every line in lines {
+    every spot in line.left.x..=line.right.x {
+      if line.run() < length and (x - spot) % length == 0 {
+        line.piece_at(spot, :ink) is some(piece) and result.has(piece)
+      }
+    }
+  }
+
+  claim every piece in result {
+    any line in lines {
+      any spot in line.left.x..=line.right.x {
+        (x - spot) % length == 0 and line.piece_at(spot, :ink) == piece
+      }
+    }
+  }
+
   on_belt = x.floor_mod(length)
   lines.filter_map(line => copy_at(line, on_belt))
 }

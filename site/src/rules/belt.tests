@@ -21,6 +21,15 @@ test "the ink matches copies laid out by hand" (x: Across, y: Up, run: Run, end_
   expect ink_at([copies[4]], at) == copies.filter_map(line => line.piece_at(at, :ink))
 }
 
+test "an upright line is met once on every lap, even at the seam" {
+  for x in [0, 7, 479, 480] {
+    lines = [Line(point(x, 90), point(x, 130))]
+    met = List.filled_by(1440, at => at).filter(at => not ink_at(lines, at).is_empty())
+    expect met == [x % 480, x % 480 + 480, x % 480 + 960]
+    expect ink_at(lines, met[2]).map(piece => (piece.bottom, piece.top)) == [(9000, 13_000)]
+  }
+}
+
 test "a stroke is the same whichever lap it's drawn on" {
   expect stroke_through([point(1460, 100), point(1500, 100)]) == level(20, 60)
   expect stroke_through([point(-10, 100), point(30, 100)]) == level(470, 510)

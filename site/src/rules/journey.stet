@@ -12,10 +12,25 @@ const lantern_reach = 6
 pub data Journey { path: List<Walker>, mishap: Mishap? } where path.size > 0
 
 fn column(land: Landscape, lines: [Line], x: Int) -> List<Piece> {
+  // He meets all of the land and all of the ink that is there, and nothing else.
+  claim every piece: Piece {
+    result.has(piece) == (land.pieces_at(x).has(piece) or belt.ink_at(lines, x).has(piece))
+  }
+
   land.pieces_at(x) + belt.ink_at(lines, x)
 }
 
 pub fn travel(land: Landscape, inked: Belt) -> Journey {
+  // He sets out standing on the highest ground at the start of the scroll.
+  claim result.path[0].fallen == 0
+  claim any piece in land.pieces_at(0) {
+    piece.material == :ground and piece.top == result.path[0].feet
+  }
+
+  claim every piece in land.pieces_at(0) {
+    if piece.material == :ground { piece.top <= result.path[0].feet }
+  }
+
   // Every stride of every lap follows the one rule, over that spot's land and the belt's ink.
   claim every x in 1..result.path.size {
     stride(result.path[x - 1], column(land, inked.lines(), x)) == :on(result.path[x])
@@ -29,9 +44,15 @@ pub fn travel(land: Landscape, inked: Belt) -> Journey {
     none => result.path.size == max(land.home(), 0) + 1
   }
 
+  // Once he has set out, no land and no copy of any line is ever inside his body.
+  claim every x in 1..result.path.size {
+    walker.has_room(result.path[x].feet, land.pieces_at(x))
+      and walker.has_room(result.path[x].feet, belt.ink_at(inked.lines(), x))
+  }
+
   lines = inked.lines()
-  start = land.ground_at(0) else panic("every landscape starts on the ground")
-  var path: List<Walker> = [Walker { feet: start * fine }]
+  start = land.surface_at(0) else panic("every landscape starts on the ground")
+  var path: List<Walker> = [Walker { feet: start }]
   while path.size <= land.home() {
     match stride(path[path.size - 1], column(land, lines, path.size)) {
       :on(next) => path.push(next)

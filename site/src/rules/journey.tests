@@ -20,6 +20,16 @@ test "on open ground he walks all the way home" {
   expect journey.is_home() and journey.end() == 910 and journey.last_lap() == 1
 }
 
+test "he sets out on the highest ground, and not on ink or on what hangs over it" {
+  land = Landscape([[:flat(-50, 480, 40), :hill(-10, 20, 100, 110), :doorway(-5, 5, 200)]])
+  expect travel(land, inked([[(-20, 160), (20, 160)]])).path[0] == Walker { feet: 10_333 }
+}
+
+test "a stroke over the seam can block his very first step" {
+  journey = travel(Landscape([meadow]), inked([[(470, 120), (490, 120)]]))
+  expect journey.end() == 0 and obstacle(journey) == some(:ink)
+}
+
 test "a ravine takes him, until it's bridged" {
   land = Landscape([ravine, ravine])
   expect travel(land, inked([])).mishap == some(:lost)

@@ -17,7 +17,16 @@ pub data Block { top: Line, bottom: Int, material: Material }
 pub fn Block.left(self) -> Int { @top.left.x }
 pub fn Block.right(self) -> Int { @top.right.x }
 
-fn Block.piece_at(self, x: Int) -> Piece? {
+pub fn Block.piece_at(self, x: Int) -> Piece? {
+  // It's solid all the way from its bottom to its top edge, and he can't stand on brambles.
+  claim (result is not none) == (@top.left.x <= x <= @top.right.x)
+  claim if result is some(piece) and @top.piece_at(x, @material) is some(outline) {
+    piece.top == outline.top
+      and piece.bottom == min(@bottom * fine, outline.bottom)
+      and piece.is_gentle == (line.is_walkable(@top) and @material != :brambles)
+      and piece.material == @material
+  }
+
   edge = try @top.piece_at(x, @material)
   Piece {
     ..edge,
@@ -66,13 +75,22 @@ fn Landscape.add(edit self, feature: Feature, start: Int) {
 pub fn Landscape.home(self) -> Int { @laps * belt.length - garden }
 
 pub fn Landscape.pieces_at(self, x: Int) -> List<Piece> {
+  claim every block in @blocks {
+    if block.piece_at(x) is some(piece) { result.has(piece) }
+  }
+
+  claim every piece in result { @blocks.any(block => block.piece_at(x) == piece) }
+
   @blocks.filter_map(block => block.piece_at(x))
 }
 
-// The height of the ground at x, which is none over a ravine.
-pub fn Landscape.ground_at(self, x: Int) -> Int? {
-  @pieces_at(x).filter(piece => piece.material == :ground).map(piece => piece.top / fine).max()
+// The height of the ground at x, in hundredths. It's none over a ravine.
+pub fn Landscape.surface_at(self, x: Int) -> Int? {
+  @pieces_at(x).filter(piece => piece.material == :ground).map(piece => piece.top).max()
 }
+
+// The same, in whole units.
+pub fn Landscape.ground_at(self, x: Int) -> Int? { @surface_at(x).map(top => top / fine) }
 
 // The ends of each stretch of ground, which is where a line is most often wanted.
 pub fn Landscape.corners(self) -> List<Point> {

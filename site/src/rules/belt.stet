@@ -7,24 +7,40 @@ pub const length = 480
 pub const height = 270
 const most_points = 200
 
+// Anything shorter is taken for a slip of the hand.
+pub const least_ink = 6
+
 // A stroke may run over the seam, so its points may lie a little before or after the first lap.
 fn is_on_belt(point: Point) -> Bool {
   -2 * length <= point.x <= 3 * length and 0 <= point.y <= height
 }
 
-// No straight piece of a stroke is long enough to reach its own next copy.
+// No straight piece of a stroke is a dot, or long enough to reach its own next copy. This holds
+// however the stroke came to be, so a link or a saved belt has only what could have been drawn.
 pub type Stroke { pub readonly points: List<Point> }
   claim 2 <= @points.size <= most_points and @points.all(is_on_belt)
-  claim lines_through(@points).all(line => line.run() < length)
+  claim lines_through(@points).all(line => line.left != line.right and line.run() < length)
+  claim ink_through(@points) >= least_ink
 
 fn lines_through(points: [Point]) -> List<Line> {
   List.filled_by(max(points.size - 1, 0), i => Line(points[i], points[i + 1]))
 }
 
+pub fn ink_through(points: [Point]) -> Int { lines_through(points).sum(line => line.ink()) }
+
 // Returns none if these points don't make a stroke.
 pub fn stroke_of(take points: List<Point>) -> Stroke? {
+  claim if result is some(stroke) { stroke.points == points }
+  claim every stroke: Stroke {
+    if stroke.points == points { result is not none }
+  }
+
   if not (2 <= points.size <= most_points and points.all(is_on_belt)) { return none }
-  if not lines_through(points).all(line => line.run() < length) { return none }
+  if lines_through(points).any(line => line.left == line.right or line.run() >= length) {
+    return none
+  }
+
+  if ink_through(points) < least_ink { return none }
   Stroke { points }
 }
 
@@ -53,6 +69,7 @@ pub fn Stroke.lines(self) -> List<Line> {
 
 pub fn Stroke.ink(self) -> Int {
   claim never panics
+  claim result >= least_ink
 
   @lines().sum(line => line.ink())
 }
@@ -74,7 +91,12 @@ pub fn Belt.with_strokes(self, take strokes: List<Stroke>) -> Belt? {
 pub fn Belt.ink_used(self) -> Int {
   claim result == @lines().sum(line => line.ink()) and result <= @inkwell
 
+  // Nothing is free, so the inkwell bounds how many strokes and lines there are to meet and to
+  // paint.
+  claim 6 * @strokes.size <= result and @lines().size <= result
+
   proof ink_adds_up(@strokes)
+  proof sum_le(@lines(), _ => 1, line => line.ink())
   @strokes.sum(stroke => stroke.ink())
 }
 
@@ -92,7 +114,7 @@ pub fn Belt.lines(self) -> List<Line> {
   }
 
   claim every line in result { @strokes.any(stroke => stroke.lines().has(line)) }
-  claim every line in result { line.run() < length }
+  claim every line in result { line.left != line.right and line.run() < length }
 
   @strokes.flat_map(stroke => stroke.lines())
 }

@@ -42,6 +42,13 @@ test "a dot, a line off the belt and a line a whole belt long aren't strokes" {
   expect stroke_through([point(0, 0), point(479, 270)]) is not none
 }
 
+test "a stroke takes at least 6 of ink, and has no dot in it" {
+  expect stroke_of([point(0, 0), point(3, 4)]) is none
+  expect stroke_of([point(0, 0), point(5, 1)])?.ink() == 6
+  expect stroke_of([point(0, 0), point(3, 0), point(3, 3)])?.ink() == 6
+  expect stroke_of([point(0, 0), point(50, 0), point(50, 0), point(90, 0)]) is none
+}
+
 test "the inkwell can be emptied, but not overdrawn" {
   expect Belt(100).with_strokes([level(0, 60), level(0, 40)])?.ink_used() == 100
   expect Belt(100).with_strokes([level(0, 60), level(0, 41)]) is none

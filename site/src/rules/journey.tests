@@ -74,7 +74,10 @@ type Across = Int where 10 <= it <= 400
 type Up = Int where 60 <= it <= 160
 
 test "over the same land, every lap is walked the same way" (ends: List<(Across, Up, Across, Up)>) {
-  strokes: List<List<(Int, Int)>> = ends.map(((x1, y1, x2, y2)) => [(x1, y1), (x2, y2)])
+  // No belt can hold a stroke that is 5 long or shorter.
+  strokes: List<List<(Int, Int)>> = ends
+    .filter(((x1, y1, x2, y2)) => (x2 - x1).pow(2) + (y2 - y1).pow(2) > 25)
+    .map(((x1, y1, x2, y2)) => [(x1, y1), (x2, y2)])
   journey = travel(Landscape([meadow, meadow, meadow]), inked(strokes[..min(strokes.size, 5)]))
   expect journey.is_home() or journey.last_lap() == 0
   for x in 480..journey.path.size { expect journey.path[x] == journey.path[x - 480] }

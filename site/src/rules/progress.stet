@@ -1,6 +1,6 @@
 // What is kept between visits: each scene's ink, and the most stars that it has earned.
 import json { Json }
-import ./belt { Belt }
+import ./belt { Belt, Stroke }
 import ./line { Point }
 import ./scene { Scene, Stars }
 
@@ -17,20 +17,24 @@ pub fn drawing_of(inked: Belt) -> Drawing {
   inked.strokes.map(stroke => stroke.points.map(point => (point.x, point.y)))
 }
 
+fn stroke_from(points: [(Int, Int)]) -> Stroke? {
+  belt.stroke_of(points.map(((x, y)) => Point { x, y }))
+}
+
 // A drawing from outside may have been tampered with, so it has to pass the same tests as fresh
 // ink.
 pub fn belt_from(drawing: Drawing, played: Scene) -> Belt? {
-  var strokes = List<belt.Stroke>()
-  for points in drawing {
-    strokes.push(try belt.stroke_of(points.map(((x, y)) => Point { x, y })))
-  }
+  var strokes = List<Stroke>()
+  for points in drawing { strokes.push(try stroke_from(points)) }
 
   Belt(played.inkwell).with_strokes(strokes)
 }
 
+// Links once let dots in, so a bad stroke may have been saved among the player's own.
 pub fn Progress.belt_for(self, played: Scene) -> Belt {
   work = @scenes.get(played.id) else return Belt(played.inkwell)
-  belt_from(work.strokes, played) else Belt(played.inkwell)
+  Belt(played.inkwell).with_strokes(work.strokes.filter_map(points => stroke_from(points)))
+    else Belt(played.inkwell)
 }
 
 pub fn Progress.stars_for(self, id: Str) -> Stars { @scenes.get(id)?.stars else 0 }

@@ -21,3 +21,10 @@ test "any drawing is either refused or can be walked" (drawing: Drawing) {
   inked = belt_from(drawing, scenes.all[0]) else return
   expect journey.travel(scenes.all[0].land, inked).path.size > 0
 }
+
+test "a dot that was saved from a link is left out, and the player's own strokes are kept" {
+  saved = json.decode<Progress>(
+    `{"scenes":{"ravine":{"strokes":[[[50,110],[50,110]],[[170,100],[330,100]]]}}}`
+  )
+  expect drawing_of(saved.belt_for(scenes.all[0])) == [[(170, 100), (330, 100)]]
+}

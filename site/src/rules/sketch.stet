@@ -7,9 +7,6 @@ import ./smoothing { brushed }
 
 pub type Tool = ruler | brush | move | bend | eraser
 
-// Anything shorter is taken for a slip of the hand.
-const least_ink = 6
-
 // What the pointer has hold of. A knot carries the points of its stroke, since bending adds one.
 type Hold =
   | ruler(from: Point)
@@ -136,8 +133,8 @@ fn Sketch.settled(self, end: Point, other_end: Point) -> Point {
 }
 
 fn Sketch.adding(self, points: [Point]) -> List<Stroke>? {
-  stroke = try stroke_through(points)
-  if stroke.ink() < least_ink { @before.strokes } else { @before.strokes + [stroke] }
+  if belt.ink_through(points) < belt.least_ink { return @before.strokes }
+  @before.strokes + [try stroke_through(points)]
 }
 
 // A knot that is dropped on its neighbor becomes one with it.
@@ -147,10 +144,8 @@ fn Sketch.replacing(self, index: Int, points: [Point]) -> List<Stroke>? {
     if distinct.last() != point { distinct.push(point) }
   }
 
-  stroke = try stroke_through(distinct)
-  if stroke.ink() < least_ink { return none }
   var strokes = @before.strokes
-  strokes[index] = stroke
+  strokes[index] = try stroke_through(distinct)
   strokes
 }
 

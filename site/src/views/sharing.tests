@@ -41,6 +41,12 @@ test "a damaged link says so" {
   expect tab.is_visible("That link's show couldn't be read.") and ink(tab) == "Ink 0 of 320"
 }
 
+test "a link with a dot that takes no ink is refused" {
+  tab = open_tab("/?show=ravine~50.110.50.110")
+  expect tab.is_visible("That link's show couldn't be read.")
+  expect verdict(tab) == "On lap 1, he falls into the ravine." and tab.is_disabled("Wipe the belt")
+}
+
 test "with the lights down the stage is only for watching" {
   tab = open_tab("/")
   tab.click("Lights down")

@@ -23,6 +23,12 @@ pub type Stroke { pub readonly points: List<Point> }
   claim ink_through(@points) >= least_ink
 
 fn lines_through(points: [Point]) -> List<Line> {
+  claim result.size == max(points.size - 1, 0)
+  claim every i, line in result { line == Line(points[i], points[i + 1]) }
+  claim if points.all(is_on_belt) {
+    every line in result { is_on_belt(line.left) and is_on_belt(line.right) }
+  }
+
   List.filled_by(max(points.size - 1, 0), i => Line(points[i], points[i + 1]))
 }
 
@@ -30,6 +36,7 @@ pub fn ink_through(points: [Point]) -> Int { lines_through(points).sum(line => l
 
 // Returns none if these points don't make a stroke.
 pub fn stroke_of(take points: List<Point>) -> Stroke? {
+  claim never panics
   claim if result is some(stroke) { stroke.points == points }
   claim every stroke: Stroke {
     if stroke.points == points { result is not none }

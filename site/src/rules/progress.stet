@@ -13,6 +13,10 @@ pub Progress is Json
 
 pub fn Progress.new() -> Progress { Progress {} }
 
+spec fn saved_ink(progress: Progress, id: Str) -> Drawing {
+  progress.scenes.get(id)?.strokes else []
+}
+
 pub fn drawing_of(inked: Belt) -> Drawing {
   inked.strokes.map(stroke => stroke.points.map(point => (point.x, point.y)))
 }
@@ -24,22 +28,57 @@ fn stroke_from(points: [(Int, Int)]) -> Stroke? {
 // A drawing from outside may have been tampered with, so it has to pass the same tests as fresh
 // ink.
 pub fn belt_from(drawing: Drawing, played: Scene) -> Belt? {
-  var strokes = List<Stroke>()
-  for points in drawing { strokes.push(try stroke_from(points)) }
+  claim if result is some(inked) {
+    inked.inkwell == played.inkwell and drawing_of(inked) == drawing
+  }
 
+  // Any belt that fits the scene is let in, just as it was.
+  claim every inked: Belt {
+    if inked.inkwell == played.inkwell and drawing_of(inked) == drawing { result == inked }
+  } by {
+    strokes_read_back(inked, drawing)
+  }
+
+  strokes = drawing.filter_map(points => stroke_from(points))
+  if strokes.size < drawing.size { return none }
   Belt(played.inkwell).with_strokes(strokes)
+}
+
+proof fn strokes_read_back(inked: Belt, drawing: Drawing) {
+  require drawing_of(inked) == drawing
+  claim drawing.filter_map(points => stroke_from(points)) == inked.strokes
+
+  prove every i, stroke in inked.strokes {
+    drawing[i].map(((x, y)) => Point { x, y }) == stroke.points
+  }
+
+  prove every i, stroke in inked.strokes { stroke_from(drawing[i]) == stroke }
 }
 
 // Links once let dots in, so a bad stroke may have been saved among the player's own.
 pub fn Progress.belt_for(self, played: Scene) -> Belt {
+  claim result.inkwell == played.inkwell
+  claim every inked: Belt {
+    if inked.inkwell == played.inkwell and drawing_of(inked) == saved_ink(self, played.id) {
+      result == inked
+    }
+  } by {
+    strokes_read_back(inked, saved_ink(self, played.id))
+  }
+
   work = @scenes.get(played.id) else return Belt(played.inkwell)
-  Belt(played.inkwell).with_strokes(work.strokes.filter_map(points => stroke_from(points)))
-    else Belt(played.inkwell)
+  strokes = work.strokes.filter_map(points => stroke_from(points))
+  Belt(played.inkwell).with_strokes(strokes) else Belt(played.inkwell)
 }
 
 pub fn Progress.stars_for(self, id: Str) -> Stars { @scenes.get(id)?.stars else 0 }
 
 pub fn Progress.keep(edit self, id: Str, inked: Belt) {
+  claim saved_ink(self, id) == drawing_of(inked)
+  claim every other: Text {
+    if other != id { saved_ink(self, other) == saved_ink(old self, other) }
+  }
+
   claim every other: Text { @stars_for(other) == old @stars_for(other) }
 
   @scenes.get_or_insert(id, Work {}).strokes = drawing_of(inked)
@@ -47,6 +86,7 @@ pub fn Progress.keep(edit self, id: Str, inked: Belt) {
 
 // A star that has been earned is never taken away.
 pub fn Progress.award(edit self, id: Str, stars: Stars) {
+  claim every other: Text { saved_ink(self, other) == saved_ink(old self, other) }
   claim @stars_for(id) == max(stars, old @stars_for(id))
   claim every other: Text {
     if other != id { @stars_for(other) == old @stars_for(other) }

@@ -24,9 +24,12 @@ pub type Sketch {
   magnets: List<Point>,
   pub readonly is_dry: Bool = false,  // Whether the pointer has gone further than the ink can.
 }
+  claim @proposed.inkwell == @before.inkwell
 
 // Returns none if the tool needs a stroke, and there's none within `reach` of the press.
 pub fn begin(tool: Tool, inked: Belt, press: Point, reach: F64, corners: [Point]) -> Sketch? {
+  claim if result is some(begun) { begun.before == inked }
+
   var magnets = corners + inked.strokes.flat_map(stroke => stroke.points)
   hold: Hold = match tool {
     :ruler => :ruler(snapped(on_belt(press), magnets))
@@ -63,6 +66,8 @@ fn grab(inked: Belt, press: Point, reach: F64, adds_knot: Bool) -> Hold? {
 }
 
 pub fn Sketch.follow(edit self, pointer: Point) {
+  claim @before == old @before
+
   match copy @hold {
     :eraser(reach) => @erase_toward(pointer, reach)
     :brush(trail) => {

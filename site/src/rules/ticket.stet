@@ -13,6 +13,11 @@ pub fn Ticket.code(self) -> Text {
 }
 
 pub fn read(code: Str) -> Ticket? {
+  claim if result is some(sent) {
+    0 <= sent.scene_index < scenes.all.size
+      and sent.inked.inkwell == scenes.all[sent.scene_index].inkwell
+  }
+
   parts = code.split('~').list()
   scene_index = try scenes.all.find_where(played => played.id == parts[0])
   var drawing: Drawing = []

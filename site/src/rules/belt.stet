@@ -53,12 +53,22 @@ pub fn stroke_of(take points: List<Point>) -> Stroke? {
 
 // The same, for points that were drawn on any lap.
 pub fn stroke_through(points: [Point]) -> Stroke? {
+  claim if result is some(stroke) {
+    stroke.points.size == points.size
+      and (stroke.points[0].x - points[0].x) % 480 == 0
+      and every i, point in stroke.points {
+        point.x - points[i].x == stroke.points[0].x - points[0].x and point.y == points[i].y
+      }
+  }
+
   shift = (try points.first()).x.round_down(length)
   stroke_of(points.map(point => point.moved(-shift, 0)))
 }
 
 // The same spot of the belt, on whichever lap brings it closest to x.
 pub fn copy_near(point: Point, x: Int) -> Point {
+  claim (result.x - point.x) % 480 == 0 and result.y == point.y and -240 <= result.x - x <= 240
+
   point.moved((x - point.x + length / 2).round_down(length), 0)
 }
 
@@ -122,6 +132,7 @@ pub fn Belt.lines(self) -> List<Line> {
 
   claim every line in result { @strokes.any(stroke => stroke.lines().has(line)) }
   claim every line in result { line.left != line.right and line.run() < length }
+  claim every line in result { is_on_belt(line.left) and is_on_belt(line.right) }
 
   @strokes.flat_map(stroke => stroke.lines())
 }
@@ -166,4 +177,69 @@ pub proof fn copies_are_a_belt_apart(line: Line, x: Int, later_x: Int) {
   require line.run() < length and line.left.x <= x < line.left.x + length
   require (later_x - x) % length == 0
   claim copy_at(line, later_x.floor_mod(length)) == line.piece_at(x, :ink)
+}
+
+spec fn is_copy(shown: Line, line: Line) -> Bool {
+  (shown.left.x - line.left.x) % 480 == 0
+    and shown.right.x - line.right.x == shown.left.x - line.left.x
+    and shown.left.y == line.left.y
+    and shown.right.y == line.right.y
+}
+
+// The copies of these lines that lie at least partly between `left` and `right`, for painting.
+pub fn copies_between(lines: [Line], left: Int, right: Int) -> List<Line> {
+  claim every shown in result { lines.any(line => is_copy(shown, line)) }
+  claim every line in lines {
+    every shown: Line {
+      if is_copy(shown, line) and shown.right.x >= left and shown.left.x <= right {
+        result.has(shown)
+      }
+    }
+  }
+
+  lines.flat_map(line => copies_of(line, left, right))
+}
+
+fn copies_of(line: Line, left: Int, right: Int) -> List<Line> {
+  claim every shown in result { is_copy(shown, line) }
+  claim every shown: Line {
+    if is_copy(shown, line) and shown.right.x >= left and shown.left.x <= right {
+      result.has(shown)
+    }
+  } by {
+    prove result[(shown.left.x - line.left.x) / length - (left - line.right.x).ceil_div(length)]
+      == shown
+  }
+
+  first = (left - line.right.x).ceil_div(length)
+  last = (right - line.left.x).floor_div(length)
+  List.filled_by(max(last - first + 1, 0), lap => line.shifted((first + lap) * length))
+}
+
+// Anywhere in view, the ink that he meets is just what the painted copies take up there.
+pub proof fn he_meets_what_is_painted(inked: Belt, left: Int, right: Int, x: i32, piece: Piece) {
+  require left <= x <= right
+
+  spec lines = inked.lines()
+  spec painted = copies_between(lines, left, right)
+  claim ink_at(lines, x).has(piece) == painted.any(shown => shown.piece_at(x, :ink) == piece)
+
+  prove every line in lines {
+    every spot in line.left.x..=line.right.x {
+      if (x - spot) % length == 0 and line.piece_at(spot, :ink) == piece {
+        painted.any(shown => shown.piece_at(x, :ink) == piece)
+      }
+    }
+  } by {
+    prove painted.has(line.shifted(x - spot))
+    prove line.shifted(x - spot).piece_at(x, :ink) == piece
+  }
+
+  prove every shown in painted {
+    every line in lines {
+      if is_copy(shown, line) and shown.piece_at(x, :ink) == piece { ink_at(lines, x).has(piece) }
+    }
+  } by {
+    prove line.piece_at(x - shown.left.x + line.left.x, :ink) == piece
+  }
 }

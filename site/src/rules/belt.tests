@@ -30,6 +30,12 @@ test "an upright line is met once on every lap, even at the seam" {
   }
 }
 
+test "a copy is painted even if only its very end is in view" {
+  lines = level(450, 500).lines()
+  expect copies_between(lines, 20, 930).map(line => line.left.x) == [-30, 450, 930]
+  expect copies_between(lines, 21, 929) == lines and copies_between(lines, 21, 449).is_empty()
+}
+
 test "a stroke is the same whichever lap it's drawn on" {
   expect stroke_through([point(1460, 100), point(1500, 100)]) == level(20, 60)
   expect stroke_through([point(-10, 100), point(30, 100)]) == level(470, 510)

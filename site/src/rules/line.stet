@@ -28,6 +28,10 @@ pub fn Line.new(from: Point, to: Point) -> Line {
   if from.x <= to.x { Line { left: from, right: to } } else { Line { left: to, right: from } }
 }
 
+pub fn Line.shifted(self, dx: Int) -> Line {
+  Line { left: @left.moved(dx, 0), right: @right.moved(dx, 0) }
+}
+
 pub fn Line.run(self) -> Int { @right.x - @left.x }
 pub fn Line.rise(self) -> Int { @right.y - @left.y }
 pub fn Line.middle(self) -> Point { @left.toward(@right, 0.5) }

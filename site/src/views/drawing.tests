@@ -1,5 +1,7 @@
 import test_tabs { css, open_blank_tab, open_tab }
-import ../helpers { draw, ink, mark_at, on_sheet, on_stage, point_to, position, verdict }
+import ../helpers {
+  crank_to_end, draw, ink, mark_at, on_sheet, on_stage, point_to, position, verdict,
+}
 
 with test_tabs
 
@@ -32,6 +34,23 @@ test "a stroke shows a belt's length apart everywhere, and is red only where it'
     expect [15.0, 465.0].all(x => mark_at(tab, card, (x * scale, 70.0 * scale)) == :gentle)
     expect mark_at(tab, card, (45.0 * scale, 70.0 * scale)) == :blank
   }
+}
+
+test "the line that stops him on a late lap is painted right in front of him" {
+  // This upright is over his hat until the hill on lap 3 lifts him into it, 1,060 along.
+  tab = open_tab("/?show=ravine~170.100.330.100~100.150.100.210")
+  crank_to_end(tab)
+  tab.click("Lights up")
+  expect verdict(tab) == "On lap 3, he stops at a line steeper than 35°."
+  expect [-3.0, 1.0, 5.0].map(x => mark_at(tab, "#stage", on_stage(tab, x, 195.0)))
+    == [:blank, :steep, :blank]
+  expect [145.0, 152.0, 208.0, 215.0].map(y => mark_at(tab, "#stage", on_stage(tab, 1.0, y)))
+    == [:blank, :steep, :steep, :blank]
+}
+
+test "a line shows at both sides of the stage at once, a belt's length apart" {
+  tab = open_tab("/?show=ravine~315.110.315.140")
+  expect [-165.0, 315.0].all(x => mark_at(tab, "#stage", on_stage(tab, x, 120.0)) == :steep)
 }
 
 test "moving a later copy on the stage moves the stroke on every lap" {

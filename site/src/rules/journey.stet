@@ -72,6 +72,10 @@ pub fn Journey.end(self) -> Int { @path.size - 1 }
 pub fn Journey.last_lap(self) -> Int { @end() / belt.length }
 
 pub fn Journey.lights(self, lantern: Point) -> Bool {
+  // He has to get as far as the lantern, and have it between his feet and 42 above them.
+  claim result
+    == (0 <= lantern.x < @path.size and 0 <= lantern.y * fine - @path[lantern.x].feet <= 42 * fine)
+
   feet = (@path.get(lantern.x) else return false).feet
   feet <= lantern.y * fine <= feet + (walker.height + lantern_reach) * fine
 }

@@ -33,7 +33,7 @@ pub fn Scene.lanterns_lit(self, walked: Journey) -> Int {
 // One star is for getting home, a second for lighting every lantern too, and a third for doing
 // both with little ink.
 pub fn Scene.stars(self, inked: Belt, walked: Journey) -> Stars {
-  claim (result >= 1) == walked.is_home()
+  claim (result >= 1) == (walked.mishap is none)
   claim (result >= 2) == (result >= 1 and @land.lanterns.all(lantern => walked.lights(lantern)))
   claim (result == 3) == (result >= 2 and inked.ink_used() <= @thrifty_ink)
 

@@ -63,6 +63,9 @@ spec fn is_open_path(path: Piece, walker: Walker, column: [Piece]) -> Bool {
   is_in_reach(path, walker) and has_room(path.top, column)
 }
 
+// The claims below take the limits from their constants, so this holds those to README.md's.
+claim (highest_step, longest_drop, height, steepest_degrees) == (6, 60, 36, 35)
+
 // Moves the walker one unit to the right, into a column that holds these pieces.
 pub fn stride(walker: Walker, column: [Piece]) -> Stride {
   spec unsupported = walker.feet - walker.sink()  // Where his feet go if nothing holds them up.

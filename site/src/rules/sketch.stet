@@ -144,6 +144,12 @@ fn Sketch.adding(self, points: [Point]) -> List<Stroke>? {
 
 // A knot that is dropped on its neighbor becomes one with it.
 fn Sketch.replacing(self, index: Int, points: [Point]) -> List<Stroke>? {
+  // Editing one stroke leaves all the others as they were.
+  claim if result is some(edited) {
+    edited.size == @before.strokes.size
+      and every i, stroke in @before.strokes { i == index or edited[i] == stroke }
+  }
+
   var distinct = List<Point>()
   for point in points {
     if distinct.last() != point { distinct.push(point) }

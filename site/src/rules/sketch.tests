@@ -77,6 +77,32 @@ test "the eraser takes every stroke that it sweeps across" {
   expect drag(:eraser, three, [(250, 150), (250, 10)]) == belt_of([[(200, 200), (300, 200)]])
 }
 
+test "an edit on any lap changes the stroke that was taken hold of, and no other" {
+  (low, high) = ([(200, 50), (300, 50)], [(200, 200), (300, 200)])
+  three = belt_of([low, [(200, 100), (300, 100)], high])
+  x = 480 * each(-1, 0, 3)
+  expect drag(:move, three, [(x + 250, 100), (x + 260, 120)])
+    == belt_of([low, [(210, 120), (310, 120)], high])
+  expect drag(:move, three, [(x + 300, 100), (x + 330, 120)])
+    == belt_of([low, [(200, 100), (330, 120)], high])
+  expect drag(:bend, three, [(x + 250, 100), (x + 250, 80)])
+    == belt_of([low, [(200, 100), (250, 80), (300, 100)], high])
+  expect drag(:eraser, three, [(x + 250, 100)]) == belt_of([low, high])
+}
+
+test "of two strokes within reach, the nearer is taken" {
+  (lower, upper) = ([(200, 100), (300, 100)], [(200, 107), (300, 107)])
+  two = belt_of([lower, upper])
+  expect drag(:move, two, [(250, 102), (250, 52)]) == belt_of([[(200, 50), (300, 50)], upper])
+  expect drag(:move, two, [(300, 105), (300, 135)]) == belt_of([lower, [(200, 107), (300, 137)]])
+}
+
+test "a bend in a later part of a stroke goes between that part's knots" {
+  over_the_seam = belt_of([[(440, 80), (480, 100), (540, 100)]])
+  expect drag(:bend, over_the_seam, [(30, 100), (30, 120)])
+    == belt_of([[(440, 80), (480, 100), (510, 120), (540, 100)]])
+}
+
 type Across = Int where 150 <= it <= 520
 type Up = Int where 60 <= it <= 140
 type Lap = Int where -2 <= it <= 6

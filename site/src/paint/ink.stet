@@ -2,6 +2,7 @@
 import ./pen { Pen, Spot, spot }
 import ../rules/belt { Belt, Stroke }
 import ../rules/line { Line, Point, nearest }
+import ../rules/report
 
 const indigo = "#1b1f4b"
 const vermilion = "#e0281c"
@@ -47,16 +48,12 @@ pub fn annotate(pen: Pen, inked: Belt, left: F64, right: F64) {
 fn paint_slope(pen: Pen, drawn: Line) {
   if drawn.is_gentle() and drawn.ink() < 30 { return }
   (x, y) = spot(drawn.middle())
-  (text, width, color) = if drawn.is_gentle() {
-    ("{drawn.degrees()}°", 22.0, indigo)
-  } else {
-    ("{drawn.degrees()}° steep", 48.0, vermilion)
-  }
+  (width, color) = if drawn.is_gentle() { (22.0, indigo) } else { (48.0, vermilion) }
 
   // The walker comes to a steep line from the left, so its label goes on the right.
   middle = if drawn.is_gentle() { x } else { x + 30.0 }
   pen.box(middle - width / 2.0, y - 19.0, width, 13.0, color, radius: 6.5)
-  pen.label(text, middle, y - 13.0, 9.5, "#ffffff")
+  pen.label(report.slope_of(drawn), middle, y - 13.0, 9.5, "#ffffff")
 }
 
 // On stage the belt shows by its sprocket holes, a glint, and the tape that joins its ends.

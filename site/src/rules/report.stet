@@ -1,6 +1,7 @@
-// Says in words how a journey goes.
+// Says in words how a journey goes, and how steep a line is.
 import ./belt
 import ./journey { Journey }
+import ./line { Line }
 import ./scene { Scene }
 import ./walker { Mishap, Piece, fine }
 
@@ -53,4 +54,8 @@ fn in_full(mishap: Mishap) -> Text {
       :brambles => "he meets the brambles"
     }
   }
+}
+
+pub fn slope_of(drawn: Line) -> Text {
+  if drawn.is_gentle() { "{drawn.degrees()}°" } else { "{drawn.degrees()}° steep" }
 }

@@ -1,4 +1,5 @@
 import ./belt { Belt }
+import ./line { Point }
 import ./scenes
 
 fn walk(played: Scene, strokes: List<List<(Int, Int)>>) -> Journey {
@@ -31,4 +32,14 @@ test "each lap is reported by itself" {
   expect summaries([[(170, 100), (270, 100)]]) == ["Clear", "Falls in", "Not reached"]
   expect summaries([low]) == ["Misses a lantern", "Clear", "Clear"]
   expect verdict_on(1, [low]) == "He gets home, with 2 of 3 lanterns lit."
+}
+
+test "at the seam, the lap that's named is the one that he's still on" {
+  bridge = [(170, 100), (330, 100)]
+  expect summaries([bridge, [(0, 90), (0, 130)]]) == ["Too steep", "Not reached", "Not reached"]
+}
+
+test "a line's label gives its angle, and says if it's too steep" {
+  labels = [0, 70, 71, -71].map(y => slope_of(Line(Point { x: 0, y: 0 }, Point { x: 100, y })))
+  expect labels == ["0°", "35°", "36° steep", "36° steep"]
 }

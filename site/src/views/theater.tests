@@ -79,3 +79,21 @@ test "the walker is shown on the ink, and lights a lantern only as he passes it"
   for _ in 0..3 { tab.press("right") }
   expect is_flame(color_on_stage(tab, -40.0, 129.0))
 }
+
+test "the land is painted where it's solid" with test_tabs {
+  tab = open_tab("/?show=doorway~170.105.260.105.320.130")
+  turf = (107, 160, 60)
+  beam = (110, 74, 52)
+  stone = (203, 191, 174)
+
+  // The first bank is 130 high, and ends at 170.
+  expect color_on_stage(tab, 167.0, 127.0) == turf
+  expect color_on_stage(tab, 167.0, 133.0) != turf and color_on_stage(tab, 173.0, 127.0) != turf
+
+  // With 600 gone by, the gatehouse is from 40 to 95 ahead of him, and its lintel is at 155.
+  tab.focus(css(".crank"))
+  for _ in 0..30 { tab.press("right") }
+  expect [43.0, 92.0].all(x => color_on_stage(tab, x, 157.0) == beam)
+  expect [37.0, 98.0].all(x => color_on_stage(tab, x, 157.0) != beam)
+  expect color_on_stage(tab, 64.0, 153.0) != beam and color_on_stage(tab, 64.0, 163.0) == stone
+}

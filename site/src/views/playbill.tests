@@ -1,5 +1,5 @@
 import test_tabs { BrowserTab, css, open_blank_tab, open_tab, wait }
-import ../helpers { crank_to_end, draw, ink, open_scene, position }
+import ../helpers { crank_to_end, draw, ink, open_scene, point_to, position }
 
 with test_tabs
 
@@ -22,6 +22,17 @@ test "stars are earned by playing the show to its end, and the best is kept" {
   tab.click("Wipe the belt")
   crank_to_end(tab)
   expect best_stars(tab, 1) == 2 and not tab.is_visible("Next scene")
+}
+
+test "a show that fails earns nothing, and a link earns its stars only once it's played" {
+  tab = open_tab("/")
+  crank_to_end(tab)
+  expect best_stars(tab, 1) == 0
+  tab.visit("/?show=ravine~170.100.330.100")
+  tab.click("Lights up")
+  expect ink(tab) == "Ink 160 of 320" and best_stars(tab, 1) == 0
+  crank_to_end(tab)
+  expect best_stars(tab, 1) == 3
 }
 
 test "all eight scenes can be drawn by hand, for three stars each" {
@@ -60,6 +71,31 @@ test "two tabs share the ink, and neither can undo the other's work" {
   draw(first, [(20.0, 200.0), (70.0, 200.0)])
   draw(second, [(20.0, 230.0), (50.0, 230.0)])
   expect ink(first) == "Ink 80 of 320" and first.is_disabled("Undo") and second.is_enabled("Undo")
+}
+
+test "a stroke that's still in hand can't wipe out what another tab has just drawn" {
+  (first, second) = (open_tab("/"), open_tab("/"))
+  point_to(first, 20.0, 200.0)
+  first.pointer_down()
+  point_to(first, 70.0, 200.0)
+  expect ink(first) == "Ink 50 of 320"
+  draw(second, [(20.0, 230.0), (50.0, 230.0)])
+  first.pointer_up()
+  expect ink(first) == "Ink 30 of 320" and ink(second) == "Ink 30 of 320"
+}
+
+test "a saved scene past the last opens the last, and saved ink is held to its inkwell" {
+  tab = open_blank_tab()
+  tab.store(:local, "scene", "99")
+  tab.store(
+    :local,
+    "progress",
+    `{"scenes":{"ravine":{"strokes":[[[0,9],[321,9]]]},"home":{"strokes":[[[0,9],[321,9]]]}}}`,
+  )
+  tab.visit("/")
+  expect tab.texts(css("h2")) == ["The Long Way Home"] and ink(tab) == "Ink 321 of 600"
+  open_scene(tab, 1)
+  expect ink(tab) == "Ink 0 of 320"
 }
 
 test "the game can be played when what's saved is damaged, or nothing more can be saved" {

@@ -168,8 +168,6 @@ fn copy_at(line: Line, x: Int) -> Piece? {
 pub proof fn ink_repeats(lines: [Line], x: Int, later_x: Int) {
   require (later_x - x) % length == 0
   claim ink_at(lines, later_x) == ink_at(lines, x)
-
-  prove later_x.floor_mod(length) == x.floor_mod(length)
 }
 
 // There is a copy of a line at each whole number of belt lengths from it, and nowhere else.
@@ -179,6 +177,7 @@ pub proof fn copies_are_a_belt_apart(line: Line, x: Int, later_x: Int) {
   claim copy_at(line, later_x.floor_mod(length)) == line.piece_at(x, :ink)
 }
 
+// This has the length that the player is given, so that a slip in `length` would show.
 spec fn is_copy(shown: Line, line: Line) -> Bool {
   (shown.left.x - line.left.x) % 480 == 0
     and shown.right.x - line.right.x == shown.left.x - line.left.x
@@ -224,6 +223,7 @@ pub proof fn he_meets_what_is_painted(inked: Belt, left: Int, right: Int, x: i32
   spec painted = copies_between(lines, left, right)
   claim ink_at(lines, x).has(piece) == painted.any(shown => shown.piece_at(x, :ink) == piece)
 
+  // Whatever he meets is on a painted copy.
   prove every line in lines {
     every spot in line.left.x..=line.right.x {
       if (x - spot) % length == 0 and line.piece_at(spot, :ink) == piece {
@@ -235,6 +235,7 @@ pub proof fn he_meets_what_is_painted(inked: Belt, left: Int, right: Int, x: i32
     prove line.shifted(x - spot).piece_at(x, :ink) == piece
   }
 
+  // And he meets every painted copy.
   prove every shown in painted {
     every line in lines {
       if is_copy(shown, line) and shown.piece_at(x, :ink) == piece { ink_at(lines, x).has(piece) }

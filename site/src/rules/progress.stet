@@ -51,8 +51,6 @@ proof fn strokes_read_back(inked: Belt, drawing: Drawing) {
   prove every i, stroke in inked.strokes {
     drawing[i].map(((x, y)) => Point { x, y }) == stroke.points
   }
-
-  prove every i, stroke in inked.strokes { stroke_from(drawing[i]) == stroke }
 }
 
 // Links once let dots in, so a bad stroke may have been saved among the player's own.

@@ -30,6 +30,7 @@ It's written in Stet, whose pages are experimental. It has been tried only in Ch
 4. His limits are displayed, and are the same on every lap: slopes of 35°, steps of 6, drops of 60, and
    36 of headroom.
 5. A belt holds no more ink than its scene allows, even if it comes from a link or from storage.
+6. No ink is free. Every stroke takes at least 6, and no part of one is a dot, wherever it comes from.
 
 The brief left some things open, and they're decided like this:
 
@@ -37,38 +38,83 @@ The brief left some things open, and they're decided like this:
   of his hat is a wall. Ink that's underground or overhead does no harm.
 - He keeps moving forward as he drops, so he can cross a small gap. If he hits something in the air,
   the journey ends there.
-- Ink lies before the start too, so a stroke over the seam can block his very first step.
+- Ink lies before the start too, so a stroke over the seam can block his very first step. The spot
+  that he starts on isn't checked, so an upright line right on the seam first stops him a lap later.
+- A link with a stroke that breaks these rules is refused. A saved belt loses just that stroke, or all
+  of them if they need more ink than there is.
 - A penciled answer, or a friend's link, earns stars like any other ink.
 
 ## What's proved
 
-- The ink that he meets is the same at any two places that are a whole number of belt lengths apart,
-  and each line's copy there is exactly that line. (rules/belt.stet)
-- A line counts as gentle just when it isn't upright, and rises or falls by no more than 7 in 10.
-  (rules/line.stet)
-- No stride leaves anything solid between his feet and the top of his hat, lifts him by more than a
-  step, or takes him down through a gentle surface. He stands only on gentle surfaces, and only after
-  a drop that's within the limit. While he's walking, he always takes a gentle surface that's in reach
-  and has headroom. (rules/walker.stet)
-- Every stride of every lap follows that one rule, and the journey ends only at home or where the rule
-  stops him. (rules/journey.stet)
-- No belt holds more ink than its inkwell. (rules/belt.stet)
-- Stars follow the three goals, and neither new ink nor a worse show lowers a scene's best.
-  (rules/scene.stet, rules/progress.stet)
+The files named here are in site/src/rules. He moves one unit at a time, and a *column* is all that's
+solid at the next unit.
 
-The claims are about calls that return, and say nothing about what's painted.
+**The belt** (belt.stet, line.stet)
+
+- Every line of every stroke is met at each whole number of belt lengths from where it was drawn, and
+  no other ink is.
+- It's met at its true height, rounded down to a hundredth of a unit. An upright or steep line fills
+  all that it crosses, so it has no gap between columns.
+- The copies that are handed to the painter are those same lines, moved by whole belt lengths, and none
+  that's in view is missing. Anywhere in view, he meets just what they take up.
+- A stroke that's drawn on any lap is stored with its shape unchanged, whole belt lengths away.
+- A line counts as gentle just when it isn't upright, and rises or falls by no more than 7 in 10.
+
+**The walker** (walker.stet, line.stet)
+
+- Each stride goes one of three ways. He walks onto, or lands on, a gentle surface that's in reach and
+  has headroom, and crumples there just if he has dropped more than 60. With nothing to stand on and
+  nothing in his way he drops, by 1 to 11 units, until he's out of the theater. Otherwise he's blocked,
+  by something that is right where his body would go.
+- No stride leaves anything solid between his feet and the top of his hat, lifts him by more than a
+  step, or takes him through anything.
+- He follows a gentle line uphill or down wherever there's headroom. At the start of a steep line that
+  leans either way he stops, unless a gentle surface carries him over it.
+- The limits in these claims are rule 4's.
+
+**The journey** (journey.stet, landscape.stet)
+
+- He starts standing on the highest ground at the start of the scroll.
+- Each column has every block of land and every copy of a line that's there, and nothing else.
+- Every stride of every lap follows that one rule, and the journey ends only at home or where the rule
+  stops him.
+
+**Ink** (belt.stet, line.stet, progress.stet, ticket.stet, sketch.stet)
+
+- A line takes its length in ink, rounded up, and the lines on a belt take no more than its inkwell.
+- A belt from a link or from storage has its scene's inkwell, and a gesture never changes an inkwell.
+- Rule 6 holds of every stroke, so a belt has no more lines than its inkwell has units.
+- Any belt that fits its scene comes back unchanged from the numbers that it's saved or sent as. Saving
+  one scene's ink, or its stars, leaves the other scenes' ink alone.
+
+**Stars** (scene.stet, journey.stet, progress.stet)
+
+- A lantern is lit just when he gets that far, and it's between his feet and 42 above them.
+- Stars follow the three goals, and neither new ink nor a worse show lowers a scene's best.
+
+The proofs stop at the edge of rules/. They don't say that the page hands the rules the right values, or
+what it paints with their answers. Nearly all are about calls that return. Testing whether any points
+make a stroke is proved never to panic, but the rest is only tested not to. `stet prove` notes that two
+lemmas say nothing of coordinates so large that they overflow, which no stroke can have.
+
+## What's checked as it runs
+
+That a scene starts on the ground, that its answer is made of strokes, and that erasing takes no ink.
+Each would panic if it were false. So would a sum that overflows.
 
 ## What's only tested
 
-- Working out a line's height and length, the land's shape, and whether he passes a lantern.
-- Gathering the land and every stroke's copies into the column that he steps into. The copies are
-  compared with ones that are laid out by hand.
-- That a line's displayed angle is within 35° just when it's gentle. The test tries every slope that
-  fits on the belt.
-- That a gesture on any copy has the same effect. A stroke is stored only once, so its copies can't
-  differ, but finding it from a pointer is tested.
+- How a scene's features become blocks of land, where home is, and how fast a fall gathers speed.
+- What's painted, by sample pixels: ink on the light table, the cards and the stage, the line that stops
+  him on a late lap, a bank and a gatehouse, the walker and a lantern.
+- That a line's angle is within 35° just when it's gentle. The test tries every slope that fits on the
+  belt. A label's words are tested, but aren't read back from the canvas.
+- That a gesture on any copy has the same effect, and changes only the stroke that it took hold of. A
+  stroke is stored only once, so its copies can't differ, but finding it from a pointer is tested.
+- Writing a belt's numbers as a link or as JSON, and reading them back.
 - That each scene needs ink, and can be drawn on the page for three stars.
-- The page itself: its words and figures, sample pixels of each canvas, the crank, interrupted
+- That stars are given only when a show is played to its end.
+- The page itself: its words and figures, including the displayed limits, the crank, interrupted
   gestures, undo, saving, two tabs, links and narrow screens.
 - Which notes the music box picks. No test listens to the sound.
 

@@ -56,6 +56,13 @@ test "he drops off the end of a line, and is hurt only by more than the longest 
   expect travel(land, inked([[(50, 100), (200, 161)]])).mishap == some(:crumpled(10_000, 6100))
 }
 
+test "a drop that begins just before home is held to the same limit" {
+  land = Landscape([meadow])
+  expect travel(land, inked([[(300, 100), (425, 161)]])).mishap == some(:crumpled(10_000, 6100))
+  safe = travel(land, inked([[(300, 100), (425, 160)]]))
+  expect safe.is_home() and safe.path.last() == Walker { feet: 10_000 }
+}
+
 test "brambles stop him, even from above" {
   land = Landscape([[:flat(0, 480, 100), :brambles(200, 260, 100)]])
   expect obstacle(travel(land, inked([]))) == some(:brambles)

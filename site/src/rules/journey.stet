@@ -44,6 +44,9 @@ pub fn travel(land: Landscape, inked: Belt) -> Journey {
     none => result.path.size == max(land.home(), 0) + 1
   }
 
+  // A drop is judged when he lands, so he's never home with one still to finish.
+  claim if result.mishap is none { result.path[result.path.size - 1].fallen == 0 }
+
   // Once he has set out, no land and no copy of any line is ever inside his body.
   claim every x in 1..result.path.size {
     walker.has_room(result.path[x].feet, land.pieces_at(x))

@@ -38,6 +38,7 @@ The brief left some things open, and they're decided like this:
   of his hat is a wall. Ink that's underground or overhead does no harm.
 - He keeps moving forward as he drops, so he can cross a small gap. If he hits something in the air,
   the journey ends there.
+- He's home only once his feet are down, so a drop that begins just before the cottage still counts.
 - Ink lies before the start too, so a stroke over the seam can block his very first step. The spot
   that he starts on isn't checked, so an upright line right on the seam first stops him a lap later.
 - A link with a stroke that breaks these rules is refused. A saved belt loses just that stroke, or all
@@ -76,8 +77,8 @@ solid at the next unit.
 
 - He starts standing on the highest ground at the start of the scroll.
 - Each column has every block of land and every copy of a line that's there, and nothing else.
-- Every stride of every lap follows that one rule, and the journey ends only at home or where the rule
-  stops him.
+- Every stride of every lap follows that one rule, and the journey ends only where the rule stops him,
+  or where he's first standing as far along as home. He's never home in the middle of a drop.
 
 **Ink** (belt.stet, line.stet, progress.stet, ticket.stet, sketch.stet)
 

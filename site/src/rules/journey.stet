@@ -36,12 +36,14 @@ pub fn travel(land: Landscape, inked: Belt) -> Journey {
     stride(result.path[x - 1], column(land, inked.lines(), x)) == :on(result.path[x])
   }
 
-  // He goes on until that rule stops him, or until he's home.
-  claim match result.mishap {
-    some(mishap) => result.path.size <= land.home()
-      and stride(result.path[result.path.size - 1], column(land, inked.lines(), result.path.size))
-        == :stopped(mishap)
-    none => result.path.size == max(land.home(), 0) + 1
+  // He goes on until that rule stops him, or until he first has his feet down as far along as home.
+  claim if result.mishap is some(mishap) {
+    stride(result.path[result.path.size - 1], column(land, inked.lines(), result.path.size))
+      == :stopped(mishap)
+  }
+
+  claim every x, here in result.path {
+    (x >= land.home() and here.fallen == 0) == (result.mishap is none and x == result.path.size - 1)
   }
 
   // A drop is judged when he lands, so he's never home with one still to finish.
@@ -56,7 +58,7 @@ pub fn travel(land: Landscape, inked: Belt) -> Journey {
   lines = inked.lines()
   start = land.surface_at(0) else panic("every landscape starts on the ground")
   var path: List<Walker> = [Walker { feet: start }]
-  while path.size <= land.home() {
+  while path.size <= land.home() or not path[path.size - 1].is_standing() {
     match stride(path[path.size - 1], column(land, lines, path.size)) {
       :on(next) => path.push(next)
       :stopped(mishap) => return Journey { path, mishap }

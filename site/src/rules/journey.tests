@@ -63,6 +63,12 @@ test "a drop that begins just before home is held to the same limit" {
   expect safe.is_home() and safe.path.last() == Walker { feet: 10_000 }
 }
 
+test "the longest and latest drop is over before the last lap is" {
+  land = Landscape([[:flat(0, 429, belt.height)]])
+  journey = travel(land, inked([]))
+  expect land.home() == 430 and journey.mishap == some(:lost) and journey.last_lap() == 0
+}
+
 test "brambles stop him, even from above" {
   land = Landscape([[:flat(0, 480, 100), :brambles(200, 260, 100)]])
   expect obstacle(travel(land, inked([]))) == some(:brambles)

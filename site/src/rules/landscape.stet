@@ -8,7 +8,7 @@ const bedrock = -100
 const sky = 400
 const bramble_height = 18
 
-// His cottage is this far before the end of the last lap.
+// His cottage is this far before the end of the last lap, which leaves room to finish any drop.
 const garden = 50
 
 // A solid shape, which fills everything from `bottom` up to its top edge.
@@ -71,7 +71,7 @@ fn Landscape.add(edit self, feature: Feature, start: Int) {
   @blocks.push(Block { top, bottom, material })
 }
 
-// The x at which the journey ends.
+// The x at which the journey ends, unless he's still in the air.
 pub fn Landscape.home(self) -> Int { @laps * belt.length - garden }
 
 pub fn Landscape.pieces_at(self, x: Int) -> List<Piece> {

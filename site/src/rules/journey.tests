@@ -30,6 +30,13 @@ test "a stroke over the seam can block his very first step" {
   expect journey.end() == 0 and obstacle(journey) == some(:ink)
 }
 
+test "a line on the very spot that he starts from stops him there" {
+  for line in [[(0, 105), (0, 130)], [(470, 120), (480, 120)]] {
+    journey = travel(Landscape([meadow]), inked([line]))
+    expect journey.end() == 0 and obstacle(journey) == some(:ink)
+  }
+}
+
 test "a ravine takes him, until it's bridged" {
   land = Landscape([ravine, ravine])
   expect travel(land, inked([])).mishap == some(:lost)

@@ -49,10 +49,13 @@ pub fn travel(land: Landscape, inked: Belt) -> Journey {
   // A drop is judged when he lands, so he's never home with one still to finish.
   claim if result.mishap is none { result.path[result.path.size - 1].fallen == 0 }
 
-  // Once he has set out, no land and no copy of any line is ever inside his body.
-  claim every x in 1..result.path.size {
-    walker.has_room(result.path[x].feet, land.pieces_at(x))
-      and walker.has_room(result.path[x].feet, belt.ink_at(inked.lines(), x))
+  // Unless he's stopped before he sets out, no land and no copy of any line is ever inside his
+  // body.
+  claim if result.path.size > 1 or result.mishap is none {
+    every x, here in result.path {
+      walker.has_room(here.feet, land.pieces_at(x))
+        and walker.has_room(here.feet, belt.ink_at(inked.lines(), x))
+    }
   }
 
   lines = inked.lines()

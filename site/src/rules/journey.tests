@@ -90,6 +90,13 @@ test "he lights only the lanterns that he passes" {
   expect not journey.lights(Point { x: 400, y: 120 })
 }
 
+test "ink on the seam has the same effect at the start as it does a lap later" {
+  stroke = [(0, each(95, 100, 103, 106, 107, 135, 136)), (each(0, 1, 20), each(80, 113, 145))]
+  journey = travel(Landscape([meadow, meadow]), inked([stroke]))
+  expect journey.is_home() or journey.end() < 479
+  for x in 480..journey.path.size { expect journey.path[x] == journey.path[x - 480] }
+}
+
 type Across = Int where 10 <= it <= 400
 type Up = Int where 60 <= it <= 160
 

@@ -39,8 +39,7 @@ The brief left some things open, and they're decided like this:
 - He keeps moving forward as he drops, so he can cross a small gap. If he hits something in the air,
   the journey ends there.
 - He's home only once his feet are down, so a drop that begins just before the cottage still counts.
-- Ink lies before the start too, so a stroke over the seam can block his very first step. The spot
-  that he starts on isn't checked, so an upright line right on the seam first stops him a lap later.
+- Ink lies before the start too, so a stroke on the seam can stop him before he sets out.
 - A link with a stroke that breaks these rules is refused. A saved belt loses just that stroke, or all
   of them if they need more ink than there is.
 - A penciled answer, or a friend's link, earns stars like any other ink.
@@ -75,7 +74,8 @@ solid at the next unit.
 
 **The journey** (journey.stet, landscape.stet)
 
-- He starts standing on the highest ground at the start of the scroll.
+- He's set down on the highest ground at the start of the scroll, and takes that spot by the same rule
+  as any other. Unless he's stopped right there, nothing solid is ever between his feet and his hat.
 - Each column has every block of land and every copy of a line that's there, and nothing else.
 - Every stride of every lap follows that one rule, and the journey ends only where the rule stops him,
   or where he's first standing as far along as home. He's never home in the middle of a drop.

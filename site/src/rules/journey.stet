@@ -20,15 +20,23 @@ fn column(land: Landscape, lines: [Line], x: Int) -> List<Piece> {
   land.pieces_at(x) + belt.ink_at(lines, x)
 }
 
-pub fn travel(land: Landscape, inked: Belt) -> Journey {
-  // He sets out standing on the highest ground at the start of the scroll.
-  claim result.path[0].fallen == 0
-  claim any piece in land.pieces_at(0) {
-    piece.material == :ground and piece.top == result.path[0].feet
+// He is set down standing on the highest ground at the start of the scroll.
+fn set_down(land: Landscape) -> Walker {
+  claim result.fallen == 0
+  claim any piece in land.pieces_at(0) { piece.material == :ground and piece.top == result.feet }
+  claim every piece in land.pieces_at(0) {
+    if piece.material == :ground { piece.top <= result.feet }
   }
 
-  claim every piece in land.pieces_at(0) {
-    if piece.material == :ground { piece.top <= result.path[0].feet }
+  Walker { feet: land.surface_at(0) else panic("every landscape starts on the ground") }
+}
+
+pub fn travel(land: Landscape, inked: Belt) -> Journey {
+  // He takes his first spot by the same rule as any other, so ink there can lift him or stop him.
+  spec entrance = stride(set_down(land), column(land, inked.lines(), 0))
+  claim match entrance {
+    :on(first) => result.path[0] == first and first.fallen == 0
+    :stopped(mishap) => result.path == [set_down(land)] and result.mishap == mishap
   }
 
   // Every stride of every lap follows the one rule, over that spot's land and the belt's ink.
@@ -37,13 +45,16 @@ pub fn travel(land: Landscape, inked: Belt) -> Journey {
   }
 
   // He goes on until that rule stops him, or until he first has his feet down as far along as home.
-  claim if result.mishap is some(mishap) {
+  claim if entrance is :on(_) and result.mishap is some(mishap) {
     stride(result.path[result.path.size - 1], column(land, inked.lines(), result.path.size))
       == :stopped(mishap)
   }
 
-  claim every x, here in result.path {
-    (x >= land.home() and here.fallen == 0) == (result.mishap is none and x == result.path.size - 1)
+  claim if entrance is :on(_) {
+    every x, here in result.path {
+      (x >= land.home() and here.fallen == 0)
+        == (result.mishap is none and x == result.path.size - 1)
+    }
   }
 
   // A drop is judged when he lands, so he's never home with one still to finish.
@@ -59,8 +70,12 @@ pub fn travel(land: Landscape, inked: Belt) -> Journey {
   }
 
   lines = inked.lines()
-  start = land.surface_at(0) else panic("every landscape starts on the ground")
-  var path: List<Walker> = [Walker { feet: start }]
+  start = set_down(land)
+  var path: List<Walker> = match stride(start, column(land, lines, 0)) {
+    :on(first) => [first]
+    :stopped(mishap) => return Journey { path: [start], mishap }
+  }
+
   while path.size <= land.home() or not path[path.size - 1].is_standing() {
     match stride(path[path.size - 1], column(land, lines, path.size)) {
       :on(next) => path.push(next)

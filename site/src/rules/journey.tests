@@ -20,7 +20,7 @@ test "on open ground he walks all the way home" {
   expect journey.is_home() and journey.end() == 910 and journey.last_lap() == 1
 }
 
-test "he sets out on the highest ground, and not on ink or on what hangs over it" {
+test "he sets out on the highest ground, and not on ink or land that hangs over it" {
   land = Landscape([[:flat(-50, 480, 40), :hill(-10, 20, 100, 110), :doorway(-5, 5, 200)]])
   expect travel(land, inked([[(-20, 160), (20, 160)]])).path[0] == Walker { feet: 10_333 }
 }

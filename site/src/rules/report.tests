@@ -35,8 +35,14 @@ test "each lap is reported by itself" {
 }
 
 test "at the seam, the lap that's named is the one that he's still on" {
-  bridge = [(170, 100), (330, 100)]
-  expect summaries([bridge, [(0, 90), (0, 130)]]) == ["Too steep", "Not reached", "Not reached"]
+  // The upright is over his hat at the start, and the ramp lifts him into it a lap later.
+  strokes: List<List<(Int, Int)>> = [
+    [(170, 100), (330, 100)],
+    [(440, 100), (479, 120)],
+    [(0, 140), (0, 170)],
+  ]
+  expect walk(scenes.all[0], strokes).end() == 479
+  expect summaries(strokes) == ["Too steep", "Not reached", "Not reached"]
 }
 
 test "a line's label gives its angle, and says if it's too steep" {

@@ -36,6 +36,19 @@ test "a link replaces the player's own ink only if they agree, and that can be u
   expect ink(tab) == "Ink 50 of 320"
 }
 
+test "Undo still brings back the player's own ink after another tab draws in another scene" {
+  first = open_tab("/")
+  draw(first, [(20.0, 200.0), (70.0, 200.0)])
+  second = open_tab("/?show=ravine~170.100.330.100")
+  second.click("Use the link's")
+  second.click("Lights up")
+  open_scene(first, 2)
+  draw(first, [(20.0, 200.0), (40.0, 200.0)])
+  expect second.is_enabled("Undo")
+  second.click("Undo")
+  expect ink(second) == "Ink 50 of 320" and ink(first) == "Ink 20 of 320"
+}
+
 test "a damaged link says so" {
   tab = open_tab("/?show=ravine~170.100.330")
   expect tab.is_visible("That link's show couldn't be read.") and ink(tab) == "Ink 0 of 320"

@@ -84,6 +84,36 @@ test "a stroke that's still in hand can't wipe out what another tab has just dra
   expect ink(first) == "Ink 30 of 320" and ink(second) == "Ink 30 of 320"
 }
 
+type Errand = draw_elsewhere | wipe_elsewhere | earn_stars_here
+
+test "a tab is undisturbed by any save of another's that leaves its scene's ink alone" {
+  set_time_limit(2m)
+  (first, second) = (open_tab("/"), open_tab("/"))
+  open_scene(second, 2)
+  draw(second, [(20.0, 230.0), (50.0, 230.0)])
+  draw(first, [(170.0, 100.0), (330.0, 100.0)])
+  draw(first, [(20.0, 230.0), (50.0, 230.0)])
+  first.click("Undo")
+  first.press_in(css(".crank"), "right")
+  point_to(first, 20.0, 200.0)
+  first.pointer_down()
+  point_to(first, 70.0, 200.0)
+
+  match each(Errand.draw_elsewhere, :wipe_elsewhere, :earn_stars_here) {
+    :draw_elsewhere => draw(second, [(20.0, 200.0), (50.0, 200.0)])
+    :wipe_elsewhere => second.click("Wipe the belt")
+    :earn_stars_here => {
+      open_scene(second, 1)
+      crank_to_end(second)
+      expect best_stars(first, 1) == 3
+    }
+  }
+
+  expect first.is_enabled("Undo") and first.is_enabled("Redo") and position(first) == 20
+  first.pointer_up()
+  expect ink(first) == "Ink 210 of 320"
+}
+
 test "a saved scene past the last opens the last, and saved ink is held to its inkwell" {
   tab = open_blank_tab()
   tab.store(:local, "scene", "99")

@@ -7,7 +7,7 @@ import ../rules/journey { travel }
 import ../rules/progress { Progress }
 import ../rules/scenes
 
-live saved = storage.slot("progress", Progress(), on.outside_change: start_afresh())
+live saved = storage.slot("progress", Progress(), on.outside_change: catch_up())
 live last_opened = storage.slot("scene", 0)
 
 // Each tab has its own scene, so this only starts from the saved one.
@@ -19,6 +19,8 @@ pub live walked = travel(@scene.land, @inked)
 pub live stars = @scene.stars(@inked, @walked)
 pub live best_stars = scenes.all.map(played => @saved.value.stars_for(played.id))
 
+// The belt that the history, and any gesture in hand, go on from.
+var last_known = copy @inked
 var history = History<Belt>.new()
 pub live can_undo = @history.can_undo()
 pub live can_redo = @history.can_redo()
@@ -43,9 +45,15 @@ pub fn open_scene(index: Int) {
   start_afresh()
 }
 
+// Every scene's ink and stars are saved together, so another tab's save may not concern this belt.
+fn catch_up() {
+  if @inked != @last_known { start_afresh() }
+}
+
 // The belt has been swapped, here or by another tab, so nothing that was begun on the old one
 // applies.
 fn start_afresh() {
+  @last_known = @inked
   @history.clear()
   hand.let_go_and_rewind()
 }
@@ -69,6 +77,7 @@ pub fn redo() {
 fn save(changed: Belt) {
   id = copy @scene.id
   @saved.change(it => it.keep(id, changed))
+  @last_known = changed
 }
 
 pub fn award_stars() {

@@ -84,6 +84,19 @@ test "a stroke that's still in hand can't wipe out what another tab has just dra
   expect ink(first) == "Ink 30 of 320" and ink(second) == "Ink 30 of 320"
 }
 
+// A tab that's frozen, or in the back/forward cache, isn't told of what others save meanwhile.
+fn miss_save(tab: BrowserTab, scenes_json: Str) {
+  tab.store(:local, "progress", "\{\"scenes\":{scenes_json}}", is_heard: false)
+}
+
+test "a stroke in a tab that missed a save doesn't wipe out what was saved" {
+  tab = open_tab("/")
+  miss_save(tab, `{"ravine":{"strokes":[[[170,100],[330,100]]]}}`)
+  draw(tab, [(20.0, 230.0), (50.0, 230.0)])
+  tab.reload()
+  expect ink(tab) == "Ink 160 of 320"
+}
+
 type Errand = draw_elsewhere | wipe_elsewhere | earn_stars_here
 
 test "a tab is undisturbed by any save of another's that leaves its scene's ink alone" {

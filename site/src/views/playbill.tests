@@ -97,6 +97,35 @@ test "a stroke in a tab that missed a save doesn't wipe out what was saved" {
   expect ink(tab) == "Ink 160 of 320"
 }
 
+type Edit = draw | wipe | undo | redo
+
+test "any edit in a tab that missed a save is kept just if that save was to another scene" {
+  set_time_limit(2m)
+  tab = open_tab("/")
+  draw(tab, [(20.0, 200.0), (70.0, 200.0)])
+  draw(tab, [(20.0, 230.0), (30.0, 230.0)])
+  tab.click("Undo")
+  is_same_scene = each(true, false)
+  (mine, theirs) = (`{"strokes":[[[20,200],[70,200]]]}`, `{"strokes":[[[170,100],[330,100]]]}`)
+  miss_save(tab, "\{\"ravine\":{if is_same_scene { theirs } else { mine }},\"seam\":{theirs}}")
+
+  edit_made = each(Edit.draw, :wipe, :undo, :redo)
+  match edit_made {
+    :draw => draw(tab, [(20.0, 250.0), (50.0, 250.0)])
+    :wipe => tab.click("Wipe the belt")
+    :undo => tab.click("Undo")
+    :redo => tab.click("Redo")
+  }
+
+  used = if is_same_scene { 160 } else { [80, 0, 0, 60][Int(edit_made)] }
+  expect ink(tab) == "Ink {used} of 320"
+  expect (tab.is_enabled("Undo") or tab.is_enabled("Redo")) == not is_same_scene
+  tab.reload()
+  expect ink(tab) == "Ink {used} of 320"
+  open_scene(tab, 3)
+  expect ink(tab) == "Ink 160 of 300"
+}
+
 type Errand = draw_elsewhere | wipe_elsewhere | earn_stars_here
 
 test "a tab is undisturbed by any save of another's that leaves its scene's ink alone" {

@@ -42,6 +42,8 @@ The brief left some things open, and they're decided like this:
 - Ink lies before the start too, so a stroke on the seam can stop him before he sets out.
 - A link with a stroke that breaks these rules is refused. A saved belt loses just that stroke, or all
   of them if they need more ink than there is.
+- Tabs share their ink. When one changes a scene's ink, the others drop their Undo and any stroke in
+  hand for that scene. A tab that slept through the change drops its next edit, and shows the newer ink.
 - A penciled answer, or a friend's link, earns stars like any other ink.
 
 ## What's proved
@@ -87,6 +89,7 @@ solid at the next unit.
 - Rule 6 holds of every stroke, so a belt has no more lines than its inkwell has units.
 - Any belt that fits its scene comes back unchanged from the numbers that it's saved or sent as. Saving
   one scene's ink, or its stars, leaves the other scenes' ink alone.
+- An edit is saved just when the belt that it began from is still the saved one.
 
 **Stars** (scene.stet, journey.stet, progress.stet)
 

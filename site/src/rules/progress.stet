@@ -71,15 +71,25 @@ pub fn Progress.belt_for(self, played: Scene) -> Belt {
 
 pub fn Progress.stars_for(self, id: Str) -> Stars { @scenes.get(id)?.stars else 0 }
 
-pub fn Progress.keep(edit self, id: Str, inked: Belt) {
-  claim saved_ink(self, id) == drawing_of(inked)
+// Returns false if the scene's belt is no longer the one that was edited, as when a tab has missed
+// another's save.
+pub fn Progress.keep(edit self, played: Scene, before: Belt, edited: Belt) -> Bool {
+  claim result == (old @belt_for(played) == before)
+  claim if result {
+    saved_ink(self, played.id) == drawing_of(edited)
+  } else {
+    identical(self, old self)
+  }
+
   claim every other: Text {
-    if other != id { saved_ink(self, other) == saved_ink(old self, other) }
+    if other != played.id { saved_ink(self, other) == saved_ink(old self, other) }
   }
 
   claim every other: Text { @stars_for(other) == old @stars_for(other) }
 
-  @scenes.get_or_insert(id, Work {}).strokes = drawing_of(inked)
+  if @belt_for(played) != before { return false }
+  @scenes.get_or_insert(played.id, Work {}).strokes = drawing_of(edited)
+  true
 }
 
 // A star that has been earned is never taken away.

@@ -75,9 +75,9 @@ pub fn redo() {
 }
 
 fn save(changed: Belt) {
-  id = copy @scene.id
-  @saved.change(it => it.keep(id, changed))
-  @last_known = changed
+  (played, before) = (copy @scene, copy @inked)
+  is_kept = @saved.change(it => it.keep(played, before, changed))
+  if is_kept { @last_known = changed } else { start_afresh() }
 }
 
 pub fn award_stars() {

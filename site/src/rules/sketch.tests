@@ -77,6 +77,16 @@ test "the eraser takes every stroke that it sweeps across" {
   expect drag(:eraser, three, [(250, 150), (250, 10)]) == belt_of([[(200, 200), (300, 200)]])
 }
 
+test "a click of the eraser takes one stroke, even if the hand slips" {
+  two = belt_of([[(200, 100), (300, 100)], [(200, 107), (300, 107)]])
+  expect drag(:eraser, two, [(250, 100), (251, 100)]) == belt_of([[(200, 107), (300, 107)]])
+}
+
+test "a quick sweep of the eraser takes strokes that lie close together" {
+  bundle = belt_of(List.filled_by(4, i => [(200, 100 + i), (300, 100 + i)]))
+  expect drag(:eraser, bundle, [(250, 150), (250, 10)]) == blank
+}
+
 test "an edit on any lap changes the stroke that was taken hold of, and no other" {
   (low, high) = ([(200, 50), (300, 50)], [(200, 200), (300, 200)])
   three = belt_of([low, [(200, 100), (300, 100)], high])

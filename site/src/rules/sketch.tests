@@ -124,3 +124,36 @@ test "a gesture on any copy has the same effect" (tool: Tool, path: List<(Across
     expect drag(tool, inked, here.map(((x, y)) => (x + 480 * lap, y))) == drag(tool, inked, here)
   }
 }
+
+type Height = Int where 90 <= it <= 110
+type Heights = List<Height> where it.size <= 8
+type Slip = Int where -2 <= it <= 2
+type Stop = Int where 60 <= it <= 140
+
+// The strokes at even positions lie across x = 250, and the others are well clear of it.
+fn rungs(heights: Heights) -> Belt {
+  belt_of(List.filled_by(heights.size, i => [
+    (230 + i % 2 * 50, heights[i]),
+    (270 + i % 2 * 50, 100),
+  ]))
+}
+
+test "slips don't change what a click erases" (
+  heights: Heights,
+  y: Height,
+  slips: List<(Slip, Slip)>,
+) {
+  still = drag(:eraser, rungs(heights), [(250, y)])
+  expect still.strokes.size >= heights.size - 1
+  shaky: Path = slips.map(((dx, dy)) => (250 + dx, y + dy))
+  expect drag(:eraser, rungs(heights), [(250, Int(y))] + shaky) == still
+}
+
+test "a sweep at any pace erases all that it crosses, and no more" (
+  heights: Heights,
+  stops: List<Stop>,
+) {
+  between: Path = stops.map(y => (250, Int(y)))
+  swept = drag(:eraser, rungs(heights), [(250, 140)] + between + [(250, 60)])
+  expect swept.strokes == rungs(heights).strokes.filter(stroke => stroke.points[0].x == 280)
+}

@@ -13,14 +13,13 @@ type Hold =
   | brush(trail: List<Point>)
   | knot(stroke: Int, points: List<Point>, knot: Int)
   | whole(stroke: Int)
-  | eraser(reach: F64)
+  | eraser(reach: F64, last_rub: Point)
 
 pub type Sketch {
   before: Belt,
   pub readonly proposed: Belt,
   hold: Hold,
   press: Point,
-  pointer: Point,
   magnets: List<Point>,
   pub readonly is_dry: Bool = false,  // Whether the pointer has gone further than the ink can.
 }
@@ -35,7 +34,7 @@ pub fn begin(tool: Tool, inked: Belt, press: Point, reach: F64, corners: [Point]
     :ruler => :ruler(snapped(on_belt(press), magnets))
     :brush => :brush([snapped(on_belt(press), magnets)])
     :move | :bend => try grab(inked, press, reach, adds_knot: tool == :bend)
-    :eraser => :eraser(reach)
+    :eraser => :eraser(reach, press)
   }
 
   // A knot that was its own magnet couldn't be nudged.
@@ -43,8 +42,8 @@ pub fn begin(tool: Tool, inked: Belt, press: Point, reach: F64, corners: [Point]
     magnets.retain(magnet => copy_near(magnet, points[knot].x) != points[knot])
   }
 
-  var sketch = Sketch { before: inked, proposed: inked, hold, press, pointer: press, magnets }
-  sketch.follow(press)
+  var sketch = Sketch { before: inked, proposed: inked, hold, press, magnets }
+  if tool == :eraser { _ = sketch.erase_nearest(press, reach) } else { sketch.follow(press) }
   sketch
 }
 
@@ -69,7 +68,12 @@ pub fn Sketch.follow(edit self, pointer: Point) {
   claim @before == old @before
 
   match copy @hold {
-    :eraser(reach) => @erase_toward(pointer, reach)
+    :eraser(reach, last_rub) => {
+      // A hand slips a little as it clicks, and that isn't a sweep.
+      if last_rub.distance_to(pointer) <= reach / 2.0 { return }
+      @sweep(last_rub, pointer, reach)
+      @hold = :eraser(reach, pointer)
+    }
     :brush(trail) => {
       last = trail[trail.size - 1]
       reached = @stretch(last, pointer)
@@ -77,8 +81,6 @@ pub fn Sketch.follow(edit self, pointer: Point) {
     }
     else => _ = @stretch(@press, pointer)
   }
-
-  @pointer = pointer
 }
 
 // Goes as far from `from` toward `to` as the ink and the belt allow, and returns where that is.
@@ -123,7 +125,7 @@ fn Sketch.strokes_with(self, pointer: Point) -> List<Stroke>? {
       lift = dy.clamp(-(heights.min() else 0), belt.height - (heights.max() else 0))
       @replacing(stroke, points.map(point => point.moved(dx, lift)))
     }
-    :eraser(_) => none
+    :eraser(_, _) => none
   }
 }
 
@@ -160,13 +162,19 @@ fn Sketch.replacing(self, index: Int, points: [Point]) -> List<Stroke>? {
   strokes
 }
 
-// A quick sweep reports few positions, so this rubs all the way from the last one.
-fn Sketch.erase_toward(edit self, pointer: Point, reach: F64) {
-  rubs = line.nearest(@pointer.distance_to(pointer) / reach) + 1
-  for rub in 1..=rubs {
-    pick = line_at(@proposed, @pointer.toward(pointer, F64(rub) / F64(rubs)), reach) else continue
-    var kept = @proposed.strokes
-    _ = kept.remove(pick.stroke)
-    @proposed = @proposed.with_strokes(kept) else panic("erasing takes no ink")
+// A quick sweep reports few positions, so this rubs out all that's in reach along the way.
+fn Sketch.sweep(edit self, from: Point, to: Point, reach: F64) {
+  rubs = line.nearest(from.distance_to(to) / reach) + 1
+  for rub in 0..=rubs {
+    while @erase_nearest(from.toward(to, F64(rub) / F64(rubs)), reach) {}
   }
+}
+
+// Returns false if there's no stroke in reach.
+fn Sketch.erase_nearest(edit self, point: Point, reach: F64) -> Bool {
+  pick = line_at(@proposed, point, reach) else return false
+  var kept = @proposed.strokes
+  _ = kept.remove(pick.stroke)
+  @proposed = @proposed.with_strokes(kept) else panic("erasing takes no ink")
+  true
 }

@@ -37,6 +37,13 @@ test "a corner doesn't pull a gentle line into a steep one" {
   expect drag(:ruler, blank, [(70, 35), (175, 100)]) == belt_of([[(70, 35), (170, 100)]])
 }
 
+test "nor does it for the brush, or for the line that follows a knot" {
+  expect drag(:brush, blank, [(80, 35), (175, 100)]) == belt_of([[(80, 35), (175, 100)]])
+  bent = belt_of([[(100, 90), (130, 90), (250, 157)]])
+  expect drag(:move, bent, [(130, 90), (168, 104)])
+    == belt_of([[(100, 90), (168, 104), (250, 157)]])
+}
+
 test "a line stops where the ink runs out" {
   expect drag(:ruler, belt_of([], 50), [(10, 10), (310, 410)]).ink_used() == 50
   expect drag(:brush, belt_of([], 50), [(10, 10), (40, 10), (400, 10), (420, 10)])

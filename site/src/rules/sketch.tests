@@ -164,3 +164,22 @@ test "a sweep at any pace erases all that it crosses, and no more" (
   swept = drag(:eraser, rungs(heights), [(250, 140)] + between + [(250, 60)])
   expect swept.strokes == rungs(heights).strokes.filter(stroke => stroke.points[0].x == 280)
 }
+
+test "with any tool, a corner never makes a gentle stroke steep" {
+  // Each stroke's lines are close to the limit when its loose end or knot is near the corner.
+  ramp = belt_of([[(80, 40), (160, 80), (260, 164)]])
+  (tool, inked, press) = each(
+    (Tool.ruler, blank, (80, 36)),
+    (Tool.brush, blank, (80, 36)),
+    (Tool.move, ramp, (160, 80)),
+    (Tool.move, belt_of([[(80, 36), (160, 80)]]), (160, 80)),
+    (Tool.bend, belt_of([[(80, 40), (260, 164)]]), (170, 102)),
+  )
+
+  end = (each(165..=175), each(95..=105))
+  var free = begin(tool, inked, point(press), 8.0, []) else panic("there is a stroke to hold")
+  free.follow(point(end))
+  if free.proposed.lines().all(line => line.is_gentle()) {
+    expect drag(tool, inked, [press, end]).lines().all(line => line.is_gentle())
+  }
+}

@@ -22,7 +22,7 @@ pub type Stroke { pub readonly points: List<Point> }
   claim lines_through(@points).all(line => line.left != line.right and line.run() < length)
   claim ink_through(@points) >= least_ink
 
-fn lines_through(points: [Point]) -> List<Line> {
+pub fn lines_through(points: [Point]) -> List<Line> {
   claim result.size == max(points.size - 1, 0)
   claim every i, line in result { line == Line(points[i], points[i + 1]) }
   claim if points.all(is_on_belt) {

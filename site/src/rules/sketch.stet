@@ -110,14 +110,13 @@ fn Sketch.belt_with(self, pointer: Point) -> Belt? {
 fn Sketch.strokes_with(self, pointer: Point) -> List<Stroke>? {
   (dx, dy) = (pointer.x - @press.x, pointer.y - @press.y)
   match @hold {
-    :ruler(from) => @adding([from, @settled(pointer, other_end: from)])
-    :brush(trail) => @adding(brushed(trail, snapped(on_belt(pointer), @magnets)))
+    :ruler(from) => @adding(@settled(leveled(pointer, other_end: from), end => [from, end]))
+    :brush(trail) => @adding(@settled(on_belt(pointer), end => brushed(trail, end)))
     :knot(stroke, points, knot) => {
       if pointer == @press { return @before.strokes }
-      var moved = points
       neighbor = points[if knot == 0 { 1 } else { knot - 1 }]
-      moved[knot] = @settled(points[knot].moved(dx, dy), other_end: neighbor)
-      @replacing(stroke, moved)
+      held = leveled(points[knot].moved(dx, dy), other_end: neighbor)
+      @replacing(stroke, @settled(held, at => points[..knot] + [at] + points[knot + 1..]))
     }
     :whole(stroke) => {
       points = @before.strokes[stroke].points
@@ -129,14 +128,21 @@ fn Sketch.strokes_with(self, pointer: Point) -> List<Stroke>? {
   }
 }
 
-// A line that's nearly level is made so, and its end settles on a magnet if one is near. But a
-// magnet never pulls a gentle line into a steep one.
-fn Sketch.settled(self, end: Point, other_end: Point) -> Point {
-  is_nearly_level = (end.y - other_end.y).abs() <= 2
-  free = if is_nearly_level { Point { ..end, y: other_end.y } } else { on_belt(end) }
-  pulled = snapped(free, @magnets)
-  is_spoiled = pulled != other_end and not Line(other_end, pulled).is_gentle()
-  if is_spoiled and Line(other_end, free).is_gentle() { free } else { pulled }
+// A line that's nearly level is made so.
+fn leveled(end: Point, other_end: Point) -> Point {
+  if (end.y - other_end.y).abs() <= 2 { Point { ..end, y: other_end.y } } else { on_belt(end) }
+}
+
+// A stroke's points, once the one that's held has settled on a magnet, if one is near. But a magnet
+// never leaves a stroke with more steep lines than it would have had.
+fn Sketch.settled(self, held: Point, points_with: fn(Point) -> List<Point>) -> List<Point> {
+  (free, pulled) = (points_with(held), points_with(snapped(held, @magnets)))
+  if steep_lines(pulled) > steep_lines(free) { free } else { pulled }
+}
+
+// A knot that lies on its neighbor makes no line.
+fn steep_lines(points: [Point]) -> Int {
+  belt.lines_through(points).count(line => line.left != line.right and not line.is_gentle())
 }
 
 fn Sketch.adding(self, points: [Point]) -> List<Stroke>? {

@@ -59,7 +59,8 @@ solid at the next unit.
   all that it crosses, so it has no gap between columns.
 - The copies that are handed to the painter are those same lines, moved by whole belt lengths, and none
   that's in view is missing. Anywhere in view, he meets just what they take up.
-- A stroke that's drawn on any lap is stored with its shape unchanged, whole belt lengths away.
+- A stroke that could be drawn from the first lap can be drawn from any, and is stored with its shape
+  unchanged, whole belt lengths away.
 - A line counts as gentle just when it isn't upright, and rises or falls by no more than 7 in 10.
 
 **The walker** (walker.stet, line.stet)
@@ -97,9 +98,10 @@ solid at the next unit.
 - Stars follow the three goals, and neither new ink nor a worse show lowers a scene's best.
 
 The proofs stop at the edge of rules/. They don't say that the page hands the rules the right values, or
-what it paints with their answers. Nearly all are about calls that return. Testing whether any points
-make a stroke is proved never to panic, but the rest is only tested not to. `stet prove` notes that two
-lemmas say nothing of coordinates so large that they overflow, which no stroke can have.
+what it paints with their answers. Nearly all are about calls that return. Reading a link, and making a
+belt from saved numbers, are proved never to panic, short of trillions of strokes overflowing a sum. The
+rest is only tested not to. `stet prove` notes that two lemmas say nothing of coordinates so large that
+they overflow, which no stroke can have.
 
 ## What's checked as it runs
 

@@ -51,14 +51,21 @@ pub fn stroke_of(take points: List<Point>) -> Stroke? {
   Stroke { points }
 }
 
-// The same, for points that were drawn on any lap.
+spec fn is_drawn_on_some_lap(stroke: Stroke, points: [Point]) -> Bool {
+  stroke.points.size == points.size
+    and (stroke.points[0].x - points[0].x) % 480 == 0
+    and every i, point in stroke.points {
+      point.x - points[i].x == stroke.points[0].x - points[0].x and point.y == points[i].y
+    }
+}
+
+// Like `stroke_of`, for points that were drawn on any lap.
 pub fn stroke_through(points: [Point]) -> Stroke? {
-  claim if result is some(stroke) {
-    stroke.points.size == points.size
-      and (stroke.points[0].x - points[0].x) % 480 == 0
-      and every i, point in stroke.points {
-        point.x - points[i].x == stroke.points[0].x - points[0].x and point.y == points[i].y
-      }
+  claim if result is some(stroke) { is_drawn_on_some_lap(stroke, points) }
+
+  // Whatever could be drawn from the first lap is let in from any other.
+  claim every stroke: Stroke {
+    if 0 <= stroke.points[0].x < 480 and is_drawn_on_some_lap(stroke, points) { result == stroke }
   }
 
   shift = (try points.first()).x.round_down(length)

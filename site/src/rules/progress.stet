@@ -55,6 +55,7 @@ proof fn strokes_read_back(inked: Belt, drawing: Drawing) {
 
 // Links once let dots in, so a bad stroke may have been saved among the player's own.
 pub fn Progress.belt_for(self, played: Scene) -> Belt {
+  claim never panics except [prelude.Slice.sum]  // As for a link, in ticket.stet.
   claim result.inkwell == played.inkwell
   claim every inked: Belt {
     if inked.inkwell == played.inkwell and drawing_of(inked) == saved_ink(self, played.id) {

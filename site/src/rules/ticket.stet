@@ -13,6 +13,8 @@ pub fn Ticket.code(self) -> Text {
 }
 
 pub fn read(code: Str) -> Ticket? {
+  // It would take trillions of strokes for their ink to overflow a sum.
+  claim never panics except [prelude.Slice.sum]
   claim if result is some(sent) {
     0 <= sent.scene_index < scenes.all.size
       and sent.inked.inkwell == scenes.all[sent.scene_index].inkwell

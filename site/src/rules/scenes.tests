@@ -1,5 +1,9 @@
 import ./belt { Belt }
 import ./journey { Journey, travel }
+import ./line { Point }
+import ./pose
+import ./report
+import ./tune
 
 fn attempt(played: Scene, strokes: List<List<(Int, Int)>>) -> (Belt, Journey) {
   drawn = Scene { ..played, answer: strokes }.answer_strokes()
@@ -41,4 +45,31 @@ test "a missed lantern costs two stars, and extra ink costs one" {
   expect stars_for(ravine, [[(160, 100), (330, 100)]]) == 3
   expect stars_for(ravine, [[(159, 100), (330, 100)]]) == 2
   expect stars_for(ravine, [[(170, 70), (225, 70), (270, 100), (330, 100)]]) == 1
+}
+
+type SceneIndex = Int where 0 <= it < 8
+type Across = Int where 0 <= it < 480
+type Up = Int where 0 <= it <= 270
+type Reach = Int where -90 <= it <= 90
+type Doodles = List<(Across, Up, Reach, Reach)> where it.size <= 4
+
+// The answer takes him far enough to meet the other ink on late laps too.
+test "with any more ink, a scene plays to an ending that it reports" (
+  index: SceneIndex,
+  doodles: Doodles,
+) {
+  played = all[index]
+  extra = doodles.filter_map(((x, y, run, rise)) => {
+    belt.stroke_of([Point { x, y }, Point { x: x + run, y: y + rise }])
+  })
+
+  inked = Belt(9999).with_strokes(played.answer_strokes() + extra) else panic("too much ink")
+  walked = travel(played.land, inked)
+  outcomes = report.lap_reports(played, walked).map(lap => lap.outcome)
+  expect outcomes.count(outcome => outcome == :stopped) == if walked.is_home() { 0 } else { 1 }
+  expect report.verdict(played, walked).starts_with("He gets home") == walked.is_home()
+  expect not tune.notes_between(played.land, walked, walked.end() - 1, walked.end()).is_empty()
+
+  ending = pose.pose_at(walked, walked.floor_at_end(played.land, inked), pose.show_length(walked))
+  expect (ending.manner == :cheering) == walked.is_home()
 }

@@ -33,7 +33,8 @@ fn open_link() {
   if not studio.inked.strokes.is_empty() and studio.inked != sent.inked {
     is_wanted = await dialog.confirm(
       "Put the link's ink on your belt?",
-      detail: "It replaces your own ink in this scene. Undo brings yours back, until you leave the scene.",
+      detail: "It replaces your own ink in this scene. Undo brings yours back, but not once you've "
+        + "left the scene, reloaded or closed the page, or changed this scene in another tab.",
       accept: "Use the link's",
       decline: "Keep mine",
     )

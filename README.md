@@ -22,6 +22,21 @@ It's written in Stet, whose pages are experimental. It has been tried only in Ch
     stet test           # runs the tests, some of them in Chromium
     stet release        # writes the site to site/dist
 
+## Open questions
+
+The brief doesn't settle these. Each says what the page does today, and the alternative.
+
+- **Is he home if he's over the cottage?** He is as soon as he's standing that far along, even on a ramp
+  above its roof, as in `?show=ravine~170.100.330.100~320.140.445.210`. He could be made to come down
+  to the door, which would fail some belts that earn stars today.
+- **Where is a step measured from?** From where his feet were one unit before, so a slope's own rise
+  counts toward it. A ramp that ends just 6 under a cliff's top stops him, as in
+  `?show=cliff~160.60.250.119`, though the page says that he steps up 6. Measuring from the foot of the
+  cliff would let one stride lift him by 6.7.
+- **Should watching a friend's show cost you your own ink?** A link asks, and then replaces it. Only Undo
+  brings it back, and Undo is forgotten on a reload or a change of scene, as it is after Wipe. A link's
+  ink could be shown without being saved.
+
 ## The rules
 
 1. Every stroke repeats at exactly the belt's length, which is 480 units.
@@ -59,7 +74,7 @@ solid at the next unit.
   all that it crosses, so it has no gap between columns.
 - The copies that are handed to the painter are those same lines, moved by whole belt lengths, and none
   that's in view is missing. Anywhere in view, he meets just what they take up.
-- A stroke that could be drawn from the first lap can be drawn from any, and is stored with its shape
+- Points that make a stroke on the first lap make one on any lap, and it's stored with its shape
   unchanged, whole belt lengths away.
 - A line counts as gentle just when it isn't upright, and rises or falls by no more than 7 in 10.
 
@@ -117,6 +132,8 @@ Each would panic if it were false. So would a sum that overflows.
   belt. A label's words are tested, but aren't read back from the canvas.
 - That a gesture on any copy has the same effect, and changes only the stroke that it took hold of. A
   stroke is stored only once, so its copies can't differ, but finding it from a pointer is tested.
+- That the eraser takes one stroke on a click and all that it crosses on a sweep, and that a corner never
+  pulls on the end or knot in hand so as to make a gentle stroke steep.
 - Writing a belt's numbers as a link or as JSON, and reading them back.
 - That each scene needs ink, and can be drawn on the page for three stars.
 - That stars are given only when a show is played to its end.

@@ -22,21 +22,6 @@ It's written in Stet, whose pages are experimental. It has been tried only in Ch
     stet test           # runs the tests, some of them in Chromium
     stet release        # writes the site to site/dist
 
-## Open questions
-
-The brief doesn't settle these. Each says what the page does today, and the alternative.
-
-- **Is he home if he's over the cottage?** He is as soon as he's standing that far along, even on a ramp
-  above its roof, as in `?show=ravine~170.100.330.100~320.140.445.210`. He could be made to come down
-  to the door, which would fail some belts that earn stars today.
-- **Where is a step measured from?** From where his feet were one unit before, so a slope's own rise
-  counts toward it. A ramp that ends just 6 under a cliff's top stops him, as in
-  `?show=cliff~160.60.250.119`, though the page says that he steps up 6. Measuring from the foot of the
-  cliff would let one stride lift him by 6.7.
-- **Should watching a friend's show cost you your own ink?** A link asks, and then replaces it. Only Undo
-  brings it back, and Undo is forgotten on a reload or a change of scene, as it is after Wipe. A link's
-  ink could be shown without being saved.
-
 ## The rules
 
 1. Every stroke repeats at exactly the belt's length, which is 480 units.
@@ -46,20 +31,32 @@ The brief doesn't settle these. Each says what the page does today, and the alte
    36 of headroom.
 5. A belt holds no more ink than its scene allows, even if it comes from a link or from storage.
 6. No ink is free. Every stroke takes at least 6, and no part of one is a dot, wherever it comes from.
+7. He's never home unless he's standing at his door, within a step of the ground.
+8. Watching a link never changes your ink or your stars, in any scene, until you choose to keep it.
+9. Every scene's penciled answer earns three stars.
 
 The brief left some things open, and they're decided like this:
 
 - A steep line stops him whether it goes up or down, and any line between a step's height and the top
   of his hat is a wall. Ink that's underground or overhead does no harm.
+- A step is measured from his previous spot, so a slope's own rise counts toward it. A ramp that ends
+  just 6 under a cliff's top stops him.
 - He keeps moving forward as he drops, so he can cross a small gap. If he hits something in the air,
   the journey ends there.
-- He's home only once his feet are down, so a drop that begins just before the cottage still counts.
+- He's home at the first spot, from 430 to 479 of the last lap, where he's standing no more than 6 above
+  the ground. Until then he walks on, under the usual limits. If he reaches 479 and isn't home there, he
+  passes over his cottage, and earns nothing. Stars that are already saved are kept.
 - Ink lies before the start too, so a stroke on the seam can stop him before he sets out.
 - A link with a stroke that breaks these rules is refused. A saved belt loses just that stroke, or all
   of them if they need more ink than there is.
 - Tabs share their ink. When one changes a scene's ink, the others drop their Undo and any stroke in
   hand for that scene. A tab that slept through the change drops its next edit, and shows the newer ink.
-- A penciled answer, or a friend's link, earns stars like any other ink.
+- A link opens a friend's show with the lights down, asks nothing, saves no ink and earns no stars. The
+  crank, the light table, the cards and Share work on the friend's ink, and nothing edits either belt.
+  "Back to my ink", a change of scene or a reload ends the watching, and another tab's save doesn't.
+- "Keep this ink" makes the friend's ink yours. It asks first if that would replace other ink, which
+  Undo then brings back.
+- A penciled answer, or ink that's kept from a link, earns stars like any other ink.
 
 ## What's proved
 

@@ -31,6 +31,18 @@ fn set_down(land: Landscape) -> Walker {
   Walker { feet: land.surface_at(0) else panic("every landscape starts on the ground") }
 }
 
+fn is_home_at(land: Landscape, x: Int, here: Walker) -> Bool {
+  if x < land.home() or not here.is_standing() { return false }
+  land.surface_at(x) is some(ground) and here.feet <= ground + walker.highest_step * fine
+}
+
+// The rule for being home, as the player is given it.
+spec fn is_at_door(land: Landscape, x: Int, here: Walker) -> Bool {
+  430 <= x - 480 * (land.laps - 1) <= 479 and here.fallen == 0 and any piece in land.pieces_at(x) {
+    piece.material == :ground and here.feet - piece.top <= 6 * fine
+  }
+}
+
 pub fn travel(land: Landscape, inked: Belt) -> Journey {
   // He takes his first spot by the same rule as any other, so ink there can lift him or stop him.
   spec entrance = stride(set_down(land), column(land, inked.lines(), 0))
@@ -44,21 +56,27 @@ pub fn travel(land: Landscape, inked: Belt) -> Journey {
     stride(result.path[x - 1], column(land, inked.lines(), x)) == :on(result.path[x])
   }
 
-  // He goes on until that rule stops him, or until he first has his feet down as far along as home.
-  claim if entrance is :on(_) and result.mishap is some(mishap) {
+  // He goes on until that rule stops him, he's first at his door, or the last lap runs out.
+  claim if entrance is :on(_) and result.mishap is some(mishap) and mishap != :overshot {
     stride(result.path[result.path.size - 1], column(land, inked.lines(), result.path.size))
       == :stopped(mishap)
   }
 
-  claim if entrance is :on(_) {
-    every x, here in result.path {
-      (x >= land.home() and here.fallen == 0)
-        == (result.mishap is none and x == result.path.size - 1)
-    }
+  claim every x, here in result.path {
+    is_at_door(land, x, here) == (result.mishap is none and x == result.path.size - 1)
   }
 
-  // A drop is judged when he lands, so he's never home with one still to finish.
-  claim if result.mishap is none { result.path[result.path.size - 1].fallen == 0 }
+  claim result.path.size <= 480 * land.laps
+  claim (result.mishap == some(:overshot))
+    == (result.mishap is not none and result.path.size == 480 * land.laps)
+
+  // He's never home with a drop still to finish, or up in the sky.
+  claim if result.mishap is none {
+    last = result.path[result.path.size - 1]
+    last.fallen == 0
+      and land.surface_at(result.path.size - 1) is some(ground)
+      and last.feet - ground <= 6 * fine
+  }
 
   // Unless he's stopped before he sets out, no land and no copy of any line is ever inside his
   // body.
@@ -76,7 +94,8 @@ pub fn travel(land: Landscape, inked: Belt) -> Journey {
     :stopped(mishap) => return Journey { path: [start], mishap }
   }
 
-  while path.size <= land.home() or not path[path.size - 1].is_standing() {
+  while not is_home_at(land, path.size - 1, path[path.size - 1]) {
+    if path.size > land.end() { return Journey { path, mishap: :overshot } }
     match stride(path[path.size - 1], column(land, lines, path.size)) {
       :on(next) => path.push(next)
       :stopped(mishap) => return Journey { path, mishap }

@@ -76,6 +76,22 @@ test "the longest and latest drop is over before the last lap is" {
   expect land.home() == 430 and journey.mishap == some(:lost) and journey.last_lap() == 0
 }
 
+test "he's home at the first spot that's within a step of the ground, up to the lap's very last" {
+  // This comes down by a half at each stride, and is 6 above the meadow at `door`.
+  door = each(430, 431, 455, 479, 480)
+  journey = travel(Landscape([meadow]), inked([[(300, 100), (door - 40, 126), (door, 106)]]))
+  expect journey.end() == min(door, 479)
+  expect journey.mishap == if door <= 479 { none } else { some(:overshot) }
+}
+
+test "over his door he's held to the usual limits, and a bridge over no ground isn't home" {
+  wall = inked([[(300, 100), (400, 120), (470, 120)], [(460, 120), (460, 150)]])
+  stopped = travel(Landscape([meadow]), wall)
+  expect stopped.end() == 459 and obstacle(stopped) == some(:ink)
+  bridged = travel(Landscape([[:flat(0, 420, 100)]]), inked([[(420, 100), (479, 100)]]))
+  expect bridged.mishap == some(:overshot)
+}
+
 test "brambles stop him, even from above" {
   land = Landscape([[:flat(0, 480, 100), :brambles(200, 260, 100)]])
   expect obstacle(travel(land, inked([]))) == some(:brambles)

@@ -8,7 +8,7 @@ const bedrock = -100
 const sky = 400
 const bramble_height = 18
 
-// His cottage is this far before the end of the last lap, which leaves room to finish any drop.
+// He can be home anywhere in this much of the end of the last lap.
 const garden = 50
 
 // A solid shape, which fills everything from `bottom` up to its top edge.
@@ -45,6 +45,7 @@ pub type Feature =
   | lantern(x: Int, y: Int)
 
 pub data Landscape { laps: Int, blocks: List<Block> = [], lanterns: List<Point> = [] }
+  where laps > 0
 
 pub fn Landscape.new(laps: [List<Feature>]) -> Landscape {
   var landscape = Landscape { laps: laps.size }
@@ -71,8 +72,9 @@ fn Landscape.add(edit self, feature: Feature, start: Int) {
   @blocks.push(Block { top, bottom, material })
 }
 
-// The x at which the journey ends, unless he's still in the air.
+// The first and the last x at which he can be home.
 pub fn Landscape.home(self) -> Int { @laps * belt.length - garden }
+pub fn Landscape.end(self) -> Int { @laps * belt.length - 1 }
 
 pub fn Landscape.pieces_at(self, x: Int) -> List<Piece> {
   claim every block in @blocks {

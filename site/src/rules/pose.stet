@@ -28,6 +28,10 @@ pub fn pose_at(walked: Journey, floor: Int?, position: F64) -> Pose {
   match mishap {
     :lost => Pose { ..last, beat: position }
     :crumpled(landing, _) => Pose { ..last, y: in_units(landing), manner: :flattened, beat: time }
+    :overshot => {
+      if last.manner == :falling { return slide_down(last, floor, time) }
+      Pose { ..last, manner: :puzzled, beat: time }
+    }
     :blocked(_) => {
       back = end - recoil * min(time * 6.0, 1.0)
       if last.manner == :falling { return slide_down(Pose { ..last, x: back }, floor, time) }

@@ -29,6 +29,7 @@ fn lap_report(played: Scene, walked: Journey, lap: Int) -> LapReport {
 fn in_brief(mishap: Mishap) -> Text {
   match mishap {
     :lost => "Falls in"
+    :overshot => "Overshoots"
     :crumpled(_, _) => "Drops too far"
     :blocked(piece) => if is_steep_ink(piece) { "Too steep" } else { "Blocked" }
   }
@@ -44,6 +45,7 @@ pub fn verdict(played: Scene, walked: Journey) -> Text {
 fn in_full(mishap: Mishap) -> Text {
   match mishap {
     :lost => "he falls into the ravine"
+    :overshot => "he passes over his cottage"
     :crumpled(_, drop) => "he drops {drop.ceil_div(fine)}, and crumples"
     :blocked(piece) => match piece.material {
       :ink if not piece.is_gentle => "he stops at a line steeper than {walker.steepest_degrees}°"

@@ -49,3 +49,32 @@ test "a line's label gives its angle, and says if it's too steep" {
   labels = [0, 70, 71, -71].map(y => slope_of(Line(Point { x: 0, y: 0 }, Point { x: 100, y })))
   expect labels == ["0°", "35°", "36° steep", "36° steep"]
 }
+
+const bridge: List<(Int, Int)> = [(170, 100), (330, 100)]
+
+test "from above his roof, he has to come down to his door" {
+  expect verdict_on(1, [bridge, [(320, 140), (445, 210)]]) == "On lap 3, he drops 95, and crumples."
+
+  landed = walk(scenes.all[0], [bridge, [(320, 140), (440, 140)]])
+  expect landed.is_home() and landed.end() == 960 + 455
+}
+
+test "he overshoots if he's still dropping at the end of the last lap" {
+  strokes: List<List<(Int, Int)>> = [bridge, [(320, 140), (470, 140)]]
+  walked = walk(scenes.all[0], strokes)
+  expect walked.end() == 960 + 479 and not walked.path[walked.end()].is_standing()
+  expect verdict_on(1, strokes) == "On lap 3, he passes over his cottage."
+  expect summaries(strokes) == ["Clear", "Clear", "Overshoots"]
+}
+
+test "he's home on a ledge that's 6 above the ground, and overshoots on one that's 7" {
+  answer = scenes.all[1].answer
+  low = walk(scenes.all[1], answer + [[(410, 105), (420, 111), (479, 111)]])
+  expect low.is_home() and low.end() == 960 + 430 and low.path[low.end()].feet == 11_100
+  expect verdict_on(2, answer + [[(410, 105), (420, 112), (479, 112)]])
+    == "On lap 3, he passes over his cottage."
+}
+
+test "a step is measured from his previous spot" {
+  expect verdict_on(4, [[(160, 60), (250, 119)]]) == "On lap 1, he runs into a cliff."
+}

@@ -47,6 +47,11 @@ test "a missed lantern costs two stars, and extra ink costs one" {
   expect stars_for(ravine, [[(170, 70), (225, 70), (270, 100), (330, 100)]]) == 1
 }
 
+test "coming down to his door earns stars, and passing over it earns none" {
+  expect stars_for(ravine, ravine.answer + [[(320, 140), (440, 140)]]) == 2
+  expect stars_for(ravine, ravine.answer + [[(320, 140), (470, 140)]]) == 0
+}
+
 type SceneIndex = Int where 0 <= it < 8
 type Across = Int where 0 <= it < 480
 type Up = Int where 0 <= it <= 270

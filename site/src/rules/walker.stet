@@ -24,7 +24,8 @@ pub data Piece { bottom: Int, top: Int, is_gentle: Bool, material: Material } wh
 // `fallen` is how far he has dropped since he last stood on something.
 pub data Walker { feet: Int, fallen: Int = 0 } where fallen >= 0
 
-pub type Mishap = blocked(by: Piece) | crumpled(landing: Int, drop: Int) | lost
+// No stride ends in `overshot`. A journey does, if he gets past his door without being home.
+pub type Mishap = blocked(by: Piece) | crumpled(landing: Int, drop: Int) | lost | overshot
 pub type Stride = on(Walker) | stopped(Mishap)
 
 pub fn Walker.is_standing(self) -> Bool { @fallen == 0 }
@@ -138,6 +139,7 @@ pub fn stride(walker: Walker, column: [Piece]) -> Stride {
   }
 
   claim if result is :stopped(:lost) { walker.feet < 0 }
+  claim result != :stopped(:overshot)
 
   sunk = walker.feet - walker.sink()
   footing = highest_footing(walker.feet, column)

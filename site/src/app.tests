@@ -1,5 +1,5 @@
 import test_tabs { css, open_tab, role }
-import ./helpers { draw, on_sheet, open_scene, shade, verdict }
+import ./helpers { crank_to_end, draw, on_sheet, open_scene, shade, verdict }
 
 test "the page opens on the first scene" with test_tabs {
   tab = open_tab("/")
@@ -42,6 +42,31 @@ test "each lap's dots follow that lap's own way" with test_tabs {
   expect tab.color_at(css("#sheet"), across, down).b > 180
   draw(tab, [(170.0, 100.0), (330.0, 100.0)])
   expect tab.color_at(css("#sheet"), across, down).b < 100
+}
+
+test "his doorstep is marked from 430 to 479, a step high, in the last lap's color" with test_tabs {
+  tab = open_tab("/")
+  for (number, ground, color) in [(1, 115.0, (217, 122, 0)), (8, 120.0, (86, 97, 115))] {
+    open_scene(tab, number)
+    spots = [(431.5, 4.5), (477.5, 4.5), (428.5, 4.5), (481.5, 4.5), (455.0, 7.5)]
+    marked = spots.map(((x, y)) => {
+      (across, down) = on_sheet(tab, x, ground + y)
+      found = tab.color_at(css("#sheet"), across, down)
+      (found.r, found.g, found.b) == color
+    })
+
+    expect marked == [true, true, false, false, false]
+  }
+}
+
+test "passing over the cottage is reported, and meets no goal" with test_tabs {
+  tab = open_tab("/")
+  draw(tab, [(170.0, 100.0), (330.0, 100.0)])
+  draw(tab, [(320.0, 140.0), (470.0, 140.0)])
+  expect verdict(tab) == "On lap 3, he passes over his cottage."
+  expect tab.texts(css(".summary")) == ["Clear", "Clear", "Overshoots"]
+  crank_to_end(tab)
+  expect tab.count(css(".goals .met")) == 0 and tab.count(css(".earned")) == 0
 }
 
 test "each card shows its own lap's ravine" with test_tabs {

@@ -44,6 +44,7 @@ pub fn paint(pen: Pen, land: Landscape, walked: Journey, ending: Pose, in_front:
     each_lap(pen, land, in_front, lap => {
       if lap == in_front { paint_headroom(pen, walked, lap) }
       paint_way(pen, land, walked, lap)
+      if lap == land.laps - 1 { paint_doorstep(pen, land, lap) }
       if lap == walked.last_lap() { paint_ending(pen, ending, lap, walked.is_home()) }
     })
 
@@ -159,6 +160,18 @@ fn paint_tag(pen: Pen, block: Block, lap: Int) {
 fn paint_number(pen: Pen, x: F64, y: F64, lap: Int) {
   pen.disc(x, y, 6.5, lap_color(lap))
   pen.label("{lap + 1}", x, y - 0.6, 10.0, "#ffffff")
+}
+
+// The band that his feet have to be in for him to be home, with its name under it.
+fn paint_doorstep(pen: Pen, land: Landscape, lap: Int) {
+  ground = land.ground_at(land.home()) else panic("every cottage stands on level ground")
+  (left, floor) = (F64(land.home()), F64(ground))
+  stretch = F64(land.end() - land.home())
+  pen.box(left, floor, stretch, F64(walker.highest_step), lap_color(lap))
+
+  middle = left + stretch / 2.0
+  pen.box(middle - 17.0, floor - 16.0, 34.0, 13.0, lap_color(lap), radius: 6.5)
+  pen.label("Home", middle, floor - 10.0, 9.5, "#ffffff")
 }
 
 // The band that his body sweeps through, which has to be kept clear of ink.

@@ -29,6 +29,14 @@ test "no scene can be walked without ink" {
   expect all.all(played => lap_reached(played, []) == some(1))
 }
 
+test "every cottage stands on level ground, as the light table's mark takes for granted" {
+  for played in all {
+    ground = played.land.surface_at(played.land.home())
+    expect ground is not none
+    for x in played.land.home()..=played.land.end() { expect played.land.surface_at(x) == ground }
+  }
+}
+
 test "each scene is saved under its own name" {
   expect Set.of(all.map(played => played.id)).size == all.size
 }

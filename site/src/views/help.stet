@@ -65,6 +65,8 @@ pub view Help() {
 }
 
 view Rules() {
+  live land = studio.scene.land
+
   <ol>
     <li>
       <b>"The scroll is long, and your belt is short. "</b>
@@ -80,6 +82,13 @@ view Rules() {
       <b>"Study the laps together. "</b>
       "The light table stacks them, each in its own color, and dots the way that he will go. Click a "
       "lap's card to bring it to the front."
+    </li>
+    <li>
+      <b>"Bring him to his door. "</b>
+      "The light table marks it “Home”, in the last lap's color, from "
+      "{@land.home() % belt.length} to {@land.end() % belt.length} along. "
+      "He's home as soon as he's standing there, no more than {walker.highest_step} above the ground. "
+      "If he's still higher or dropping at its end, he passes over his cottage, and earns nothing."
     </li>
     <li><b>"Then turn the crank. "</b>"Play the show to its end to earn your stars."</li>
   </ol>

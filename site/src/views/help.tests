@@ -63,6 +63,8 @@ test "the help opens and closes" {
   tab = open_tab("/")
   tab.press("?")
   expect tab.has_text(role(:dialog), "every 480 units")
+  expect tab.has_text(role(:dialog), "from 430 to 479 along")
+  expect tab.has_text(role(:dialog), "no more than 6 above the ground")
   tab.click("Close")
   expect tab.count(role(:dialog)) == 0
 }

@@ -63,6 +63,13 @@ body { min-height: 100dvh; background: radial-gradient(ellipse at 40% 35%, #3322
 @keyframes lower { from { opacity: 0; translate: 0 -25% } }
 @media (prefers-reduced-motion) { .curtain-call { animation: none } }
 
+/* A friend's show */
+
+.watching { justify-content: center; margin-top: 0.6rem; padding: 0.4rem 0.9rem; border-radius: 8px; background: rgb(143 155 255 / 0.16) }
+.watching p { margin: 0; text-align: center }
+.is-watching .scene .drawable { cursor: default }
+.is-watching { --bars: 15.5rem }
+
 /* The theater */
 
 .theater { display: grid; gap: 0.7rem; align-content: start }
@@ -83,7 +90,7 @@ body { min-height: 100dvh; background: radial-gradient(ellipse at 40% 35%, #3322
 .crank:active { cursor: grabbing }
 .crank svg { display: block; width: 100%; filter: drop-shadow(0 3px 4px rgb(0 0 0 / 0.6)) }
 
-.lights-down .scene { grid-template-columns: minmax(0, max(30rem, (100dvh - 12rem) * 1.538)); justify-content: center }
+.lights-down .scene { grid-template-columns: minmax(0, max(30rem, (100dvh - var(--bars, 12rem)) * 1.538)); justify-content: center }
 .lights-down :is(.outlook, .desk, .unrolled, .billing p) { display: none }
 .lights-down .billing { text-align: center }
 .lights-down .playhouse .drawable { cursor: default }

@@ -8,13 +8,14 @@ import ./views/help { Help, Hint }
 import ./views/laps { Laps }
 import ./views/light_table { LightTable, Limits, Verdict }
 import ./views/playbill { SceneTabs }
-import ./views/sharing { Share }
+import ./views/sharing { Share, Watching }
 import ./views/theater { Theater }
 
 view Page() {
   <main
     class="house dark"
     class.lights-down={not show.are_lights_up}
+    class.is-watching={studio.is_watching}
     on.keydown={help.press_key(event)}
   >
     <header class="masthead">
@@ -22,6 +23,7 @@ view Page() {
       <SceneTabs/>
       <div class="row extras"><Hint/><Share/><Help/></div>
     </header>
+    <Watching/>
     <tabs.Panel id="scenes" class="scene">
       <div class="billing">
         <h2>{studio.scene.title}</h2>

@@ -54,5 +54,9 @@ pub fn mark_at(tab: BrowserTab, canvas: Str, pixel: (F64, F64)) -> Mark {
   }
 }
 
+pub fn best_stars(tab: BrowserTab, number: Int) -> Int {
+  tab.count(css("[role=tab]:nth-child({number}) .earned"))
+}
+
 pub fn open_scene(tab: BrowserTab, number: Int) { tab.click(css("[role=tab]:nth-child({number})")) }
 pub fn crank_to_end(tab: BrowserTab) { tab.press_in(css(".crank"), "end") }

@@ -28,7 +28,7 @@ pub fn pick_up(chosen: Tool) {
 }
 
 pub fn press(pointer: Int, at: Point, reach: F64) {
-  if @is_busy or not show.are_lights_up { return }
+  if @is_busy or studio.is_watching or not show.are_lights_up { return }
   begun = sketch.begin(@tool, studio.inked, at, reach, studio.scene.land.corners()) else return
   show.pause()
   @gesture = Gesture { pointer, sketch: begun }

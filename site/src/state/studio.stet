@@ -13,8 +13,13 @@ live last_opened = storage.slot("scene", 0)
 // Each tab has its own scene, so this only starts from the saved one.
 pub var scene_index = @last_opened.value.clamp(0, scenes.all.size - 1)
 
+// A link's ink is shown in place of the player's own, which is left alone meanwhile.
+var friends_ink: Belt? = none
+pub live is_watching = @friends_ink is not none
+
 pub live scene = scenes.all[@scene_index]
-pub live inked = @saved.value.belt_for(@scene)
+pub live own_ink = @saved.value.belt_for(@scene)
+pub live inked = @friends_ink else @own_ink
 pub live walked = travel(@scene.land, @inked)
 pub live stars = @scene.stars(@inked, @walked)
 pub live best_stars = scenes.all.map(played => @saved.value.stars_for(played.id))
@@ -42,7 +47,28 @@ pub fn open_scene(index: Int) {
   @last_opened.set(index)
   @lap_in_front = none
   @is_answer_shown = false
+  @friends_ink = none
   start_afresh()
+}
+
+pub fn watch(sent: Belt) {
+  @friends_ink = sent
+  start_afresh()
+}
+
+// A tab that was frozen may have missed another's save.
+pub fn reread_saves() { @saved.read_again() }
+
+pub fn stop_watching() {
+  reread_saves()
+  @friends_ink = none
+  start_afresh()
+}
+
+pub fn keep_friends_ink() {
+  kept = copy @friends_ink else return
+  stop_watching()
+  set_ink(kept)
 }
 
 // Every scene's ink and stars are saved together, so another tab's save may not concern this belt.
@@ -59,7 +85,7 @@ fn start_afresh() {
 }
 
 pub fn set_ink(changed: Belt) {
-  if changed == @inked { return }
+  if @is_watching or changed == @inked { return }
   @history.record(@inked)
   save(changed)
 }
@@ -81,6 +107,7 @@ fn save(changed: Belt) {
 }
 
 pub fn award_stars() {
+  if @is_watching { return }
   (id, earned) = (copy @scene.id, @stars)
   if earned > @best_stars[@scene_index] { @saved.change(it => it.award(id, earned)) }
 }

@@ -16,7 +16,7 @@ pub view LightTable() {
   <section class="desk" aria-label="Light table">
     <div class="glass">
       <Drawable viewport={viewport}><Sheet/></Drawable>
-      if hand.inked.strokes.is_empty() {
+      if hand.inked.strokes.is_empty() and not studio.is_watching {
         <p class="advice">
           "Here are all {studio.scene.land.laps} laps, stacked behind your belt."
           <br/>

@@ -57,6 +57,7 @@ view Goal(is_met: Bool, children: view()) {
 pub view CurtainCall() {
   live next = studio.scene_index + 1
   live remark = match studio.stars {
+    _ if studio.is_watching => "These stars are your friend's."
     3 => "Every lantern lit, and no ink wasted."
     2 => "Could you do it on {studio.scene.thrifty_ink} ink?"
     else => "He left a lantern dark."

@@ -1,11 +1,7 @@
 import test_tabs { BrowserTab, css, open_blank_tab, open_tab, wait }
-import ../helpers { crank_to_end, draw, ink, open_scene, point_to, position }
+import ../helpers { best_stars, crank_to_end, draw, ink, open_scene, point_to, position }
 
 with test_tabs
-
-fn best_stars(tab: BrowserTab, number: Int) -> Int {
-  tab.count(css("[role=tab]:nth-child({number}) .earned"))
-}
 
 test "stars are earned by playing the show to its end, and the best is kept" {
   tab = open_tab("/")
@@ -24,12 +20,14 @@ test "stars are earned by playing the show to its end, and the best is kept" {
   expect best_stars(tab, 1) == 2 and not tab.is_visible("Next scene")
 }
 
-test "a show that fails earns nothing, and a link earns its stars only once it's played" {
+test "a show that fails earns nothing, and a link's ink earns stars once it's kept and played" {
   tab = open_tab("/")
   crank_to_end(tab)
   expect best_stars(tab, 1) == 0
   tab.visit("/?show=ravine~170.100.330.100")
-  tab.click("Lights up")
+  crank_to_end(tab)
+  tab.click("Keep this ink")
+  expect position(tab) == 0
   expect ink(tab) == "Ink 160 of 320" and best_stars(tab, 1) == 0
   crank_to_end(tab)
   expect best_stars(tab, 1) == 3

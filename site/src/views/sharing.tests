@@ -1,5 +1,5 @@
-import test_tabs { css, open_tab }
-import ../helpers { draw, ink, open_scene, verdict }
+import test_tabs { BrowserTab, css, open_blank_tab, open_tab, role }
+import ../helpers { best_stars, crank_to_end, draw, ink, open_scene, position, verdict }
 
 with test_tabs
 
@@ -17,21 +17,77 @@ test "a friend who opens the link sees the same show, with the lights down" {
   friend.click("Lights up")
   expect friend.is_visible(css("#sheet"))
     and verdict(friend) == "On lap 2, your ink is across his way."
+  friend.click("Keep this ink")
   friend.click("Wipe the belt")
   friend.reload()
   expect ink(friend) == "Ink 0 of 320"
 }
 
-test "a link replaces the player's own ink only if they agree, and that can be undone" {
-  tab = open_tab("/")
-  draw(tab, [(20.0, 200.0), (70.0, 200.0)])
-  tab.visit("/?show=ravine~170.100.330.100")
-  tab.click("Keep mine")
-  expect ink(tab) == "Ink 50 of 320"
-  tab.visit("/?show=ravine~170.100.330.100")
-  tab.click("Use the link's")
+const bridge_link = "/?show=ravine~170.100.330.100"
+const own_save = `{"scenes":{"ravine":{"strokes":[[[20,200],[70,200]]]}}}`
+
+// The player has 50 of ink in the first scene, and the friend has 160.
+fn watch_friend() -> BrowserTab {
+  tab = open_blank_tab()
+  tab.store(:local, "progress", own_save)
+  tab.visit(bridge_link)
+  tab
+}
+
+fn is_watching(tab: BrowserTab) -> Bool {
+  tab.screen().contains("This is a friend's show.")
+    and tab.is_visible("Keep this ink")
+    and tab.is_visible("Back to my ink")
+}
+
+test "a link asks nothing, earns nothing, and can be studied and shared but not edited" {
+  tab = watch_friend()
+  expect is_watching(tab) and tab.count(role(:dialog)) == 0 and tab.is_visible("Lights up")
+  crank_to_end(tab)
+  expect tab.is_visible("These stars are your friend's.") and best_stars(tab, 1) == 0
+
   tab.click("Lights up")
-  expect ink(tab) == "Ink 160 of 320"
+  expect is_watching(tab) and verdict(tab) == "He gets home, with 3 of 3 lanterns lit."
+  expect tab.texts(css(".summary")) == ["Clear", "Clear", "Clear"]
+  draw(tab, [(20.0, 230.0), (50.0, 230.0)])
+  tab.press("ctrl+z")
+  expect tab.is_disabled("Wipe the belt") and tab.is_disabled("Undo")
+  expect ink(tab) == "Ink 160 of 320" and tab.stored(:local, "progress") == own_save
+
+  tab.click("Share")
+  expect (tab.copied() else "").ends_with(bridge_link)
+  expect tab.is_visible("A link to your friend's show is copied.")
+}
+
+type Exit = button | reload | other_scene
+
+test "each way out of a friend's show leads to the player's own ink, rewound" {
+  tab = watch_friend()
+  crank_to_end(tab)
+  match each(Exit.button, :reload, :other_scene) {
+    :button => tab.click("Back to my ink")
+    :reload => tab.reload()
+    :other_scene => {
+      open_scene(tab, 2)
+      expect ink(tab) == "Ink 0 of 320" and not is_watching(tab)
+      open_scene(tab, 1)
+    }
+  }
+
+  expect tab.is_visible("Ink 50 of 320") and not is_watching(tab) and position(tab) == 0
+  expect tab.stored(:local, "progress") == own_save
+}
+
+test "a link replaces the player's own ink only if they agree, and that can be undone" {
+  tab = watch_friend()
+  tab.click("Keep this ink")
+  tab.click("Keep mine")
+  expect is_watching(tab) and tab.stored(:local, "progress") == own_save
+  tab.click("Keep this ink")
+  tab.click("Use the link's")
+  expect tab.is_visible("Ink 160 of 320") and not is_watching(tab) and best_stars(tab, 1) == 0
+  crank_to_end(tab)
+  expect best_stars(tab, 1) == 3
   tab.click("Undo")
   expect ink(tab) == "Ink 50 of 320"
 }
@@ -40,8 +96,8 @@ test "Undo still brings back the player's own ink after another tab draws in ano
   first = open_tab("/")
   draw(first, [(20.0, 200.0), (70.0, 200.0)])
   second = open_tab("/?show=ravine~170.100.330.100")
+  second.click("Keep this ink")
   second.click("Use the link's")
-  second.click("Lights up")
   open_scene(first, 2)
   draw(first, [(20.0, 200.0), (40.0, 200.0)])
   expect second.is_enabled("Undo")

@@ -66,7 +66,7 @@ pub view Toolbar() {
         class="ghost icon"
         aria-label="Wipe the belt"
         data-tip="Wipe the belt"
-        disabled={studio.inked.strokes.is_empty()}
+        disabled={studio.is_watching or studio.inked.strokes.is_empty()}
         on.click={hand.wipe()}
       >
         <Icon name={icons.trash_2}/>

@@ -2,6 +2,7 @@ import widgets/dialog
 import widgets/tabs
 import widgets/toasts
 import widgets/tooltips
+import ./state/music_box
 import ./state/show
 import ./state/studio
 import ./views/help { Help, Hint }
@@ -10,6 +11,10 @@ import ./views/light_table { LightTable, Limits, Verdict }
 import ./views/playbill { SceneTabs }
 import ./views/sharing { Share, Watching }
 import ./views/theater { Theater }
+
+// Ink and stars are saved only by the first two, which do nothing while a link is being watched.
+claim never uses Storage.set
+  except [studio.save, studio.award_stars, studio.open_scene, music_box.toggle]
 
 view Page() {
   <main

@@ -30,6 +30,8 @@ var history = History<Belt>.new()
 pub live can_undo = @history.can_undo()
 pub live can_redo = @history.can_redo()
 
+tested claim if @is_watching { not (@can_undo or @can_redo or hand.is_busy) }
+
 // The lap that has been brought to the front of the light table, if any.
 pub var lap_in_front: Int? = none
 
@@ -72,6 +74,7 @@ pub fn keep_friends_ink() {
 }
 
 // Every scene's ink and stars are saved together, so another tab's save may not concern this belt.
+// It never concerns a friend's.
 fn catch_up() {
   if @inked != @last_known { start_afresh() }
 }
@@ -85,7 +88,7 @@ fn start_afresh() {
 }
 
 pub fn set_ink(changed: Belt) {
-  if @is_watching or changed == @inked { return }
+  if changed == @inked { return }
   @history.record(@inked)
   save(changed)
 }
@@ -101,12 +104,17 @@ pub fn redo() {
 }
 
 fn save(changed: Belt) {
+  claim if old @is_watching { @saved.found == old @saved.found }
+
+  if @is_watching { return }
   (played, before) = (copy @scene, copy @inked)
   is_kept = @saved.change(it => it.keep(played, before, changed))
   if is_kept { @last_known = changed } else { start_afresh() }
 }
 
 pub fn award_stars() {
+  claim if old @is_watching { @saved.found == old @saved.found }
+
   if @is_watching { return }
   (id, earned) = (copy @scene.id, @stars)
   if earned > @best_stars[@scene_index] { @saved.change(it => it.award(id, earned)) }

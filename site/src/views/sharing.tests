@@ -92,6 +92,62 @@ test "a link replaces the player's own ink only if they agree, and that can be u
   expect ink(tab) == "Ink 50 of 320"
 }
 
+test "keeping asks nothing if there's no ink to lose, and the kept ink outlasts a reload" {
+  tab = open_blank_tab()
+  tab.store(
+    :local,
+    "progress",
+    each(`{}`, `{"scenes":{"ravine":{"strokes":[[[170,100],[330,100]]]}}}`),
+  )
+  tab.visit(bridge_link)
+  tab.click("Keep this ink")
+  expect tab.count(role(:dialog)) == 0 and not is_watching(tab)
+  tab.reload()
+  expect ink(tab) == "Ink 160 of 320"
+}
+
+test "another tab's save, heard or missed, doesn't disturb the watching, and isn't lost to it" {
+  tab = open_tab(bridge_link)
+  tab.click("Lights up")
+  tab.press_in(css(".crank"), "right")
+  tab.store(:local, "progress", own_save, is_heard: each(true, false))
+  expect is_watching(tab) and position(tab) == 20 and ink(tab) == "Ink 160 of 320"
+  if each(true, false) {
+    tab.click("Back to my ink")
+  } else {
+    tab.click("Keep this ink")
+    tab.click("Use the link's")
+    expect ink(tab) == "Ink 160 of 320"
+    tab.click("Undo")
+  }
+
+  expect ink(tab) == "Ink 50 of 320"
+}
+
+test "a friend's show plays on while a second tab draws in its scene" {
+  (watcher, drawer) = (watch_friend(), open_tab("/"))
+  watcher.set_frame_rate(2)
+  watcher.click("Play")
+  draw(drawer, [(20.0, 230.0), (50.0, 230.0)])
+  expect is_watching(watcher) and watcher.is_visible("Pause")
+  watcher.click("Back to my ink")
+  expect ink(watcher) == "Ink 80 of 320" and watcher.is_visible("Play")
+}
+
+test "no tool, key or show changes what's saved, or the friend's ink, while watching" {
+  set_time_limit(2m)
+  tab = watch_friend()
+  tab.click("Lights up")
+  for tool in ["Line", "Brush", "Move", "Bend", "Erase"] {
+    tab.click(tool)
+    draw(tab, [(250.0, 100.0), (250.0, 130.0), (50.0, 200.0)])
+    tab.focus(css("#sheet"))
+    for key in ["enter", "right", "enter", "ctrl+z", "ctrl+shift+z"] { tab.press(key) }
+    crank_to_end(tab)
+    expect ink(tab) == "Ink 160 of 320" and tab.stored(:local, "progress") == own_save
+  }
+}
+
 test "Undo still brings back the player's own ink after another tab draws in another scene" {
   first = open_tab("/")
   draw(first, [(20.0, 200.0), (70.0, 200.0)])

@@ -78,3 +78,10 @@ test "he's home on a ledge that's 6 above the ground, and overshoots on one that
 test "a step is measured from his previous spot" {
   expect verdict_on(4, [[(160, 60), (250, 119)]]) == "On lap 1, he runs into a cliff."
 }
+
+test "he falls in if he drops against the ravine's far side, but not if there's ground under him" {
+  short: List<(Int, Int)> = [(170, 100), (each(300, 320), 100)]
+  expect verdict_on(1, [short]) == "On lap 2, he falls into the ravine."
+  expect summaries([short]) == ["Clear", "Falls in", "Not reached"]
+  expect verdict_on(4, [[(160, 60), (240, 110)]]) == "On lap 1, he runs into a cliff."
+}

@@ -60,6 +60,29 @@ test "coming down to his door earns stars, and passing over it earns none" {
   expect stars_for(ravine, ravine.answer + [[(320, 140), (470, 140)]]) == 0
 }
 
+// Whatever stops him, the words have to match the picture. But ink that he hits is still named.
+fn check_fall_is_reported(played: Scene, inked: Belt) {
+  walked = travel(played.land, inked)
+  ending = pose.pose_at(walked, walked.floor_at_end(played.land, inked), pose.show_length(walked))
+  hits_ink = walked.mishap is some(:blocked(piece)) and piece.material == :ink
+  is_lost = ending.y < 0.0 and not hits_ink
+  expect report.verdict(played, walked).ends_with("he falls into the ravine.") == is_lost
+  expect report.lap_reports(played, walked).any(lap => lap.summary == "Falls in") == is_lost
+}
+
+test "with any stroke cut short, he's said to fall in just when he's shown sinking out of sight" {
+  played = all[each(0..8)]
+  for index, stroke in played.answer {
+    ((x, y), (end_x, end_y)) = (stroke[stroke.size - 2], stroke[stroke.size - 1])
+    for tenths in 2..10 {
+      var strokes = played.answer
+      strokes[index][stroke.size - 1] =
+        (x + (end_x - x) * tenths / 10, y + (end_y - y) * tenths / 10)
+      check_fall_is_reported(played, attempt(played, strokes).0)
+    }
+  }
+}
+
 type SceneIndex = Int where 0 <= it < 8
 type Across = Int where 0 <= it < 480
 type Up = Int where 0 <= it <= 270
@@ -85,4 +108,5 @@ test "with any more ink, a scene plays to an ending that it reports" (
 
   ending = pose.pose_at(walked, walked.floor_at_end(played.land, inked), pose.show_length(walked))
   expect (ending.manner == :cheering) == walked.is_home()
+  check_fall_is_reported(played, inked)
 }

@@ -9,17 +9,27 @@ pub type Outcome = clear | stopped | unreached
 
 pub data LapReport { lap: Int, outcome: Outcome, summary: Text }
 
-pub fn lap_reports(played: Scene, walked: Journey) -> List<LapReport> {
-  List.filled_by(played.land.laps, lap => lap_report(played, walked, lap))
+// `floor` is whatever is under him where he stops. With none, land that he hits only turns him down
+// into the ravine.
+fn as_seen(mishap: Mishap, floor: Int?) -> Mishap {
+  if mishap is :blocked(piece) and piece.material != :ink and floor is none {
+    :lost
+  } else {
+    mishap
+  }
 }
 
-fn lap_report(played: Scene, walked: Journey, lap: Int) -> LapReport {
+pub fn lap_reports(played: Scene, walked: Journey, floor: Int?) -> List<LapReport> {
+  List.filled_by(played.land.laps, lap => lap_report(played, walked, floor, lap))
+}
+
+fn lap_report(played: Scene, walked: Journey, floor: Int?, lap: Int) -> LapReport {
   if lap > walked.last_lap() {
     return LapReport { lap, outcome: :unreached, summary: "Not reached" }
   }
 
   if lap == walked.last_lap() and walked.mishap is some(mishap) {
-    return LapReport { lap, outcome: :stopped, summary: in_brief(mishap) }
+    return LapReport { lap, outcome: :stopped, summary: in_brief(as_seen(mishap, floor)) }
   }
 
   is_missed = played.land.lanterns.any(at => at.x / belt.length == lap and not walked.lights(at))
@@ -37,8 +47,11 @@ fn in_brief(mishap: Mishap) -> Text {
 
 fn is_steep_ink(piece: Piece) -> Bool { piece.material == :ink and not piece.is_gentle }
 
-pub fn verdict(played: Scene, walked: Journey) -> Text {
-  if walked.mishap is some(mishap) { return "On lap {walked.last_lap() + 1}, {in_full(mishap)}." }
+pub fn verdict(played: Scene, walked: Journey, floor: Int?) -> Text {
+  if walked.mishap is some(mishap) {
+    return "On lap {walked.last_lap() + 1}, {in_full(as_seen(mishap, floor))}."
+  }
+
   "He gets home, with {played.lanterns_lit(walked)} of {played.land.lanterns.size} lanterns lit."
 }
 

@@ -2,17 +2,25 @@ import ./belt { Belt }
 import ./line { Point }
 import ./scenes
 
+fn belt_of(strokes: List<List<(Int, Int)>>) -> Belt {
+  drawn = Scene { ..scenes.all[0], answer: strokes }.answer_strokes()
+  Belt(999).with_strokes(drawn) else panic("too much ink")
+}
+
 fn walk(played: Scene, strokes: List<List<(Int, Int)>>) -> Journey {
-  drawn = Scene { ..played, answer: strokes }.answer_strokes()
-  journey.travel(played.land, Belt(999).with_strokes(drawn) else panic("too much ink"))
+  journey.travel(played.land, belt_of(strokes))
 }
 
 fn verdict_on(number: Int, strokes: List<List<(Int, Int)>>) -> Text {
-  verdict(scenes.all[number - 1], walk(scenes.all[number - 1], strokes))
+  played = scenes.all[number - 1]
+  walked = walk(played, strokes)
+  verdict(played, walked, walked.floor_at_end(played.land, belt_of(strokes)))
 }
 
 fn summaries(strokes: List<List<(Int, Int)>>) -> List<Text> {
-  lap_reports(scenes.all[0], walk(scenes.all[0], strokes)).map(report => report.summary)
+  walked = walk(scenes.all[0], strokes)
+  floor = walked.floor_at_end(scenes.all[0].land, belt_of(strokes))
+  lap_reports(scenes.all[0], walked, floor).map(report => report.summary)
 }
 
 test "the verdict names the lap and the cause" {
@@ -84,4 +92,11 @@ test "he falls in if he drops against the ravine's far side, but not if there's 
   expect verdict_on(1, [short]) == "On lap 2, he falls into the ravine."
   expect summaries([short]) == ["Clear", "Falls in", "Not reached"]
   expect verdict_on(4, [[(160, 60), (240, 110)]]) == "On lap 1, he runs into a cliff."
+}
+
+test "ink that's under him saves him from the ravine, and ink that he drops against is named" {
+  short: List<(Int, Int)> = [(170, 100), (320, 100)]
+  expect verdict_on(1, [short, [(310, 50), (340, 50)]]) == "On lap 2, he runs into a cliff."
+  expect verdict_on(1, [[(185, 40), (185, 120)]])
+    == "On lap 1, he stops at a line steeper than 35°."
 }

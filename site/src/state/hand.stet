@@ -19,7 +19,7 @@ pub live is_dry = @gesture?.sketch.is_dry else false
 // The belt as it would be if the gesture ended now, and how the journey would then go.
 pub live inked: Belt = @gesture?.sketch.proposed else studio.inked
 pub live rehearsal = travel(studio.scene.land, @inked)
-live floor = @rehearsal.floor_at_end(studio.scene.land, @inked)
+pub live floor = @rehearsal.floor_at_end(studio.scene.land, @inked)
 pub live ending = pose.pose_at(@rehearsal, @floor, pose.show_length(@rehearsal))
 
 pub fn pick_up(chosen: Tool) {

@@ -16,6 +16,9 @@ test "the journey is rehearsed while a line is still being drawn" {
   expect verdict(tab) == "On lap 2, he falls into the ravine." and ink(tab) == "Ink 100 of 320"
   expect tab.texts(css(".summary")) == ["Clear", "Falls in", "Not reached"]
   expect mark_at(tab, "#stage", on_stage(tab, 250.0, 100.0)) == :gentle
+  point_to(tab, 320.0, 100.0)
+  expect verdict(tab) == "On lap 2, he falls into the ravine."
+  expect tab.texts(css(".summary")) == ["Clear", "Falls in", "Not reached"]
   point_to(tab, 330.0, 100.0)
   tab.pointer_up()
   expect verdict(tab) == home and ink(tab) == "Ink 160 of 320"

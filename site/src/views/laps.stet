@@ -10,7 +10,7 @@ import ../state/studio
 
 pub view Laps() {
   <section class="laps" aria-label="Laps">
-    for report in lap_reports(studio.scene, hand.rehearsal) key report.lap {
+    for report in lap_reports(studio.scene, hand.rehearsal, hand.floor) key report.lap {
       <LapCard report={report}/>
     }
   </section>

@@ -168,6 +168,17 @@ test "a saved scene past the last opens the last, and saved ink is held to its i
   expect ink(tab) == "Ink 0 of 320"
 }
 
+test "a saved count of 4 stars reads as none, and costs nothing else" {
+  tab = open_blank_tab()
+  ravine = `"ravine":{"strokes":[[[170,100],[330,100]]],"stars":3}`
+  doorway = `"doorway":{"strokes":[[[170,105],[260,105]]],"stars":4}`
+  tab.store(:local, "progress", "\{\"scenes\":\{{ravine},{doorway}}}")
+  tab.visit("/")
+  expect ink(tab) == "Ink 160 of 320" and best_stars(tab, 1) == 3
+  open_scene(tab, 2)
+  expect ink(tab) == "Ink 90 of 320" and best_stars(tab, 2) == 0
+}
+
 test "the game can be played when what's saved is damaged, or nothing more can be saved" {
   tab = open_blank_tab()
   tab.store(:local, "scene", "-4")

@@ -28,3 +28,30 @@ test "a dot that was saved from a link is left out, and the player's own strokes
   )
   expect drawing_of(saved.belt_for(scenes.all[0])) == [[(170, 100), (330, 100)]]
 }
+
+// The second scene's count is `written`, which should read as `stars`.
+fn check_saved_count(written: Str, stars: Int) {
+  works = [("ravine", "2"), ("doorway", written), ("seam", "1")].map(((id, count)) => {
+    "\"{id}\":\{\"stars\":{count},\"strokes\":[[[0,9],[50,9]]]}"
+  })
+
+  var progress = json.decode_saved<Progress>("\{\"scenes\":\{{works.join(",")}}}")
+  expect scenes.all[..3].map(played => Int(progress.stars_for(played.id))) == [2, stars, 1]
+
+  // It doesn't stand in the way of new stars, or spoil the next save.
+  progress.award("doorway", 1)
+  saved = json.decode_saved<Progress>(json.encode(progress))
+  expect scenes.all[..3].map(played => Int(saved.stars_for(played.id))) == [2, max(stars, 1), 1]
+  expect scenes.all[..3].all(played => saved.belt_for(played).ink_used() == 50)
+}
+
+test "any saved count outside 0 to 3 reads as 0, and costs nothing else" (count: Int) {
+  for near in [count, count % 5] {
+    check_saved_count("{near}", if 0 <= near <= 3 { near } else { 0 })
+  }
+}
+
+test "so does a count that no Int can hold, or that isn't a number" {
+  check_saved_count(each("99999999999999999999", "-1e999", "3.5", "1.5", "null", `"3"`, "[3]"), 0)
+  check_saved_count("3.0", 3)
+}

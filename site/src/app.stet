@@ -13,8 +13,12 @@ import ./views/sharing { Share, Watching }
 import ./views/theater { Theater }
 
 // Ink and stars are saved only by the first two, which do nothing while a link is being watched.
-claim never uses Storage.set
-  except [studio.save, studio.award_stars, studio.open_scene, music_box.toggle]
+claim never uses Storage.set except [
+  studio.save,
+  studio.award_stars,
+  studio.open_scene,
+  music_box.toggle,
+]
 
 view Page() {
   <main

@@ -50,6 +50,7 @@ The brief left some things open, and they're decided like this:
 - Ink lies before the start too, so a stroke on the seam can stop him before he sets out.
 - A link with a stroke that breaks these rules is refused. A saved belt loses just that stroke, or all
   of them if they need more ink than there is.
+- A saved count of stars that isn't 0, 1, 2 or 3 reads as 0, and costs nothing else.
 - Tabs share their ink. When one changes a scene's ink, the others drop their Undo and any stroke in
   hand for that scene. A tab that slept through the change drops its next edit, and shows the newer ink.
 - A link opens a friend's show with the lights down, asks nothing, saves no ink and earns no stars. The

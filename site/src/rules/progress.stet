@@ -1,4 +1,5 @@
 // What is kept between visits: each scene's ink, and the most stars that it has earned.
+import format
 import json { Json }
 import ./belt { Belt, Stroke }
 import ./line { Point }
@@ -6,7 +7,18 @@ import ./scene { Scene, Stars }
 
 pub type Drawing = List<List<(Int, Int)>>
 
-data Work is Json { strokes: Drawing = [], stars: Stars = 0 }
+// Whatever is saved here can be read, so that one bad count can't make the whole save unreadable.
+data SavedStars { count: Stars = 0 }
+
+SavedStars is Json {
+  fn put_to(self, edit out: json.Out, _: format.Levels) { out.put_int(@count) }
+
+  fn get_from<I: format.Reader of json.In>(edit input: I, _: format.Levels) -> SavedStars? {
+    input.json(written => some(SavedStars { count: json.try_decode<Stars>(written) else 0 }))
+  }
+}
+
+data Work is Json { strokes: Drawing = [], stars: SavedStars = SavedStars {} }
 
 pub type Progress { scenes: Map<Text, Work> = Map() }
 pub Progress is Json
@@ -70,7 +82,7 @@ pub fn Progress.belt_for(self, played: Scene) -> Belt {
   Belt(played.inkwell).with_strokes(strokes) else Belt(played.inkwell)
 }
 
-pub fn Progress.stars_for(self, id: Str) -> Stars { @scenes.get(id)?.stars else 0 }
+pub fn Progress.stars_for(self, id: Str) -> Stars { @scenes.get(id)?.stars.count else 0 }
 
 // Returns false if the scene's belt is no longer the one that was edited, as when a tab has missed
 // another's save.
@@ -102,5 +114,5 @@ pub fn Progress.award(edit self, id: Str, stars: Stars) {
   }
 
   edit work = @scenes.get_or_insert(id, Work {})
-  work.stars = max(work.stars, stars)
+  work.stars.count = max(work.stars.count, stars)
 }

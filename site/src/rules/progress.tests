@@ -55,3 +55,9 @@ test "so does a count that no Int can hold, or that isn't a number" {
   check_saved_count(each("99999999999999999999", "-1e999", "3.5", "1.5", "null", `"3"`, "[3]"), 0)
   check_saved_count("3.0", 3)
 }
+
+test "stars are saved as a plain number, which may be left out" {
+  saved = `{"scenes":{"ravine":{"strokes":[],"stars":3}}}`
+  expect json.encode(json.decode_saved<Progress>(saved)) == saved
+  expect json.decode_saved<Progress>(`{"scenes":{"ravine":{}}}`).stars_for("ravine") == 0
+}

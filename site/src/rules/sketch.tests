@@ -89,6 +89,11 @@ test "a click of the eraser takes one stroke, even if the hand slips" {
   expect drag(:eraser, two, [(250, 100), (251, 100)]) == belt_of([[(200, 107), (300, 107)]])
 }
 
+test "the eraser reaches past the end of a line that's nearly a belt long" {
+  end = each(405, 480)
+  expect drag(:eraser, belt_of([[(5, 200), (end, 250)]]), [(end + 4, 250)]) == blank
+}
+
 test "a quick sweep of the eraser takes strokes that lie close together" {
   bundle = belt_of(List.filled_by(4, i => [(200, 100 + i), (300, 100 + i)]))
   expect drag(:eraser, bundle, [(250, 150), (250, 10)]) == blank

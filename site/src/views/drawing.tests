@@ -116,6 +116,16 @@ test "erasing and wiping can be undone, and a stray click isn't a step" {
   expect ink(tab) == "Ink 40 of 320"
 }
 
+test "a click just past the end of a very long line erases it" {
+  tab = open_tab("/?show=home~5.200.480.250")
+  tab.resize(1440, 900)
+  tab.click("Keep this ink")
+  tab.click("Erase")
+  expect ink(tab) == "Ink 478 of 600"
+  draw(tab, [(484.0, 250.0)])
+  expect ink(tab) == "Ink 0 of 600"
+}
+
 test "drawing stops the show, and the right button does nothing" {
   tab = open_tab("/")
   tab.click("Play")

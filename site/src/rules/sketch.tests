@@ -188,3 +188,37 @@ test "with any tool, a corner never makes a gentle stroke steep" {
     expect drag(tool, inked, [press, end]).lines().all(line => line.is_gentle())
   }
 }
+
+type Shortfall = Int where 1 <= it <= 480
+type Level = Int where 20 <= it <= 250
+
+// The run is drawn by how far it falls short of the belt, so that long lines come up often.
+test "every tool that takes hold of a line reaches as far from it, whatever its length" (
+  shortfall: Shortfall,
+  left_y: Level,
+  right_y: Level,
+  lap: Lap,
+) {
+  (left, right) = (point((5, left_y)), point((485 - shortfall, right_y)))
+  if left.distance_to(right) < 6.0 { return }  // That's too short to be a stroke.
+  inked = belt_of([[(left.x, left.y), (right.x, right.y)]], 999)
+  copies = [-480, 0, 480].map(shift => Line(left, right).shifted(shift))
+  for end in [left, right] {
+    for dx in -9..=9 {
+      for dy in -9..=9 {
+        near = end.moved(dx, dy)
+        is_in_reach = copies.any(shown => shown.distance_to(near) <= 8.0)
+        press = near.moved(480 * lap, 0)
+        expect drag(:eraser, inked, [(press.x, press.y)]).strokes.is_empty() == is_in_reach
+        expect (begin(:move, inked, press, 8.0, []) is not none) == is_in_reach
+
+        // The knot that a bend takes hold of is beside the line itself, and not a belt away.
+        if grab(inked, press, 8.0, adds_knot: true) is some(:knot(_, points, knot)) {
+          expect is_in_reach and copies[1].distance_to(points[knot]) <= 8.0
+        } else {
+          expect not is_in_reach
+        }
+      }
+    }
+  }
+}

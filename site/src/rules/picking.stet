@@ -3,7 +3,8 @@ import ./belt { Belt, copy_near }
 import ./line { Point }
 
 // Positions in the belt's list of strokes, and in that stroke's list of points or of lines.
-pub data Pick { stroke: Int, part: Int, distance: F64 }
+// `pointer` is the copy of the pointer that `distance` was measured from.
+pub data Pick { stroke: Int, part: Int, pointer: Point, distance: F64 }
 
 fn closest(picks: [Pick], reach: F64) -> Pick? {
   picks.filter(pick => pick.distance <= reach).min_by(pick => pick.distance)
@@ -13,7 +14,8 @@ pub fn knot_at(inked: Belt, pointer: Point, reach: F64) -> Pick? {
   var picks = List<Pick>()
   for stroke, drawn in inked.strokes {
     for part, knot in drawn.points {
-      picks.push(Pick { stroke, part, distance: knot.distance_to(copy_near(pointer, knot.x)) })
+      near = copy_near(pointer, knot.x)
+      picks.push(Pick { stroke, part, pointer: near, distance: knot.distance_to(near) })
     }
   }
 
@@ -24,8 +26,12 @@ pub fn line_at(inked: Belt, pointer: Point, reach: F64) -> Pick? {
   var picks = List<Pick>()
   for stroke, drawn in inked.strokes {
     for part, line in drawn.lines() {
-      distance = line.distance_to(copy_near(pointer, line.middle().x))
-      picks.push(Pick { stroke, part, distance })
+      // The copy that's nearest to a long line's middle may not be the nearest to its ends.
+      central = copy_near(pointer, line.middle().x)
+      for shift in [0, -belt.length, belt.length] {
+        near = central.moved(shift, 0)
+        picks.push(Pick { stroke, part, pointer: near, distance: line.distance_to(near) })
+      }
     }
   }
 

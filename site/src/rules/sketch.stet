@@ -57,10 +57,7 @@ fn grab(inked: Belt, press: Point, reach: F64, adds_knot: Bool) -> Hold? {
   pick = try line_at(inked, press, reach)
   if not adds_knot { return :whole(pick.stroke) }
   var points = inked.strokes[pick.stroke].points
-  points.insert(
-    pick.part + 1,
-    copy_near(press, (points[pick.part].x + points[pick.part + 1].x) / 2),
-  )
+  points.insert(pick.part + 1, pick.pointer)
   :knot(pick.stroke, points, pick.part + 1)
 }
 

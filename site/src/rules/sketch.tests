@@ -65,6 +65,30 @@ test "the brush leaves no hook where it lands or lifts" {
     == belt_of([[(20, 100), (170, 100)]])
 }
 
+// The same path, from a pointer that reports every `pace` units or so.
+fn paced(path: Path, pace: Int) -> Path {
+  var reported: Path = [path[0]]
+  for i in 1..path.size {
+    (from, to) = (point(path[i - 1]), point(path[i]))
+    moves = line.nearest(from.distance_to(to)).ceil_div(pace)
+    for move in 1..=moves {
+      at = from.toward(to, F64(move) / F64(moves))
+      reported.push((at.x, at.y))
+    }
+  }
+
+  reported
+}
+
+fn has_knot_near(inked: Belt, corner: (Int, Int)) -> Bool {
+  inked.strokes[0].points.any(knot => knot.distance_to(point(corner)) <= 3.0)
+}
+
+test "the brush keeps a peak that the stroke comes back to" {
+  path: Path = [(100, 200), (160, 240), (220, 200), (160, 200), (160, each(220, 236))]
+  expect has_knot_near(drag(:brush, blank, paced(path, each(999, 5, 2, 1))), (160, 240))
+}
+
 test "moving takes a knot or else the whole stroke, and bending adds a knot" {
   expect drag(:move, bridge, [(302, 101), (322, 121)]) == belt_of([[(200, 100), (320, 120)]])
   expect drag(:move, bridge, [(250, 101), (260, -400)]) == belt_of([[(210, 0), (310, 0)]])

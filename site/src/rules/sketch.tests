@@ -246,3 +246,33 @@ test "every tool that takes hold of a line reaches as far from it, whatever its 
     }
   }
 }
+
+type Aside = Int where -12 <= it <= 12
+type Pace = Int where 1 <= it <= 80
+
+test "a brushed stroke keeps every corner, however near its ends they are" (
+  dx: Aside,
+  dy: Aside,
+  pace: Pace,
+) {
+  // Either way round, one end is beside a corner that's far from it along the stroke.
+  path: Path = [(100, 200), (160, 240), (220, 200), (160, 180), (160 + dx, 240 + dy)]
+  for way in [path, path.reversed()] {
+    expect path.all(corner => has_knot_near(drag(:brush, blank, paced(way, pace)), corner))
+  }
+}
+
+type Flick = Int where -6 <= it <= 6
+type Flicks = List<(Flick, Flick)> where it.size <= 5
+
+test "any flicks at a stroke's ends are smoothed away" (
+  landing: Flicks,
+  lifting: Flicks,
+  pace: Pace,
+) {
+  level: Path = [(20, 200), (120, 200)]
+  after_start: Path = landing.map(((dx, dy)) => (20 + dx, 200 + dy))
+  before_end: Path = lifting.map(((dx, dy)) => (120 + dx, 200 + dy))
+  path = level[..1] + after_start + paced(level, pace) + before_end + level[1..]
+  expect drag(:brush, blank, path) == belt_of([level])
+}

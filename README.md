@@ -48,6 +48,8 @@ The brief left some things open, and they're decided like this:
   the ground. Until then he walks on, under the usual limits. If he reaches 479 and isn't home there, he
   passes over his cottage, and earns nothing. Stars that are already saved are kept.
 - Ink lies before the start too, so a stroke on the seam can stop him before he sets out.
+- The brush smooths away a flick within 9 of either end of a stroke, but keeps a corner that the stroke
+  comes back to.
 - A link with a stroke that breaks these rules is refused. A saved belt loses just that stroke, or all
   of them if they need more ink than there is.
 - A saved count of stars that isn't 0, 1, 2 or 3 reads as 0, and costs nothing else.

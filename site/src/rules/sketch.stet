@@ -74,7 +74,7 @@ pub fn Sketch.follow(edit self, pointer: Point) {
     :brush(trail) => {
       last = trail[trail.size - 1]
       reached = @stretch(last, pointer)
-      if last.distance_to(reached) >= 3.0 { @hold = :brush(trail + [on_belt(reached)]) }
+      if last.distance_to(reached) >= 2.0 { @hold = :brush(trail + [on_belt(reached)]) }
     }
     else => _ = @stretch(@press, pointer)
   }

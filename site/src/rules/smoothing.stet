@@ -5,11 +5,14 @@ const wobble = 3.0
 const hook = 9.0
 
 // A hand flicks as it lands and lifts, and an end may have jumped to a magnet. Either would leave a
-// tiny steep hook, so the trail is ignored close to its ends.
+// tiny steep hook, so the trail is ignored until it first leaves its start, and once it has last
+// come close to its end.
 pub fn brushed(trail: [Point], end: Point) -> List<Point> {
   start = trail[0]
-  middle = trail.filter(point => point.distance_to(start) > hook and point.distance_to(end) > hook)
-  smoothed([start] + middle + [end])
+  first = trail.find_where(point => point.distance_to(start) > hook) else return [start, end]
+  rest = trail[first..]
+  last = rest.find_last_where(point => point.distance_to(end) > hook) else return [start, end]
+  smoothed([start] + rest[..last + 1] + [end])
 }
 
 // Keeps the ends, and as few points between as leave the whole trail within `wobble` of the result.

@@ -46,6 +46,10 @@ pub fn annotate(pen: Pen, inked: Belt, left: F64, right: F64) {
 }
 
 fn paint_slope(pen: Pen, drawn: Line) {
+  // Every line but a short, gentle one gets one label, which gives that line's angle.
+  claim before Pen.label(_, text) { text == report.slope_of(drawn) }
+  claim Pen.label.calls.size == if drawn.is_gentle() and drawn.ink() < 30 { 0 } else { 1 }
+
   if drawn.is_gentle() and drawn.ink() < 30 { return }
   (x, y) = spot(drawn.middle())
   (width, color) = if drawn.is_gentle() { (22.0, indigo) } else { (48.0, vermilion) }

@@ -56,6 +56,7 @@ test "at the seam, the lap that's named is the one that he's still on" {
 test "a line's label gives its angle, and says if it's too steep" {
   labels = [0, 70, 71, -71].map(y => slope_of(Line(Point { x: 0, y: 0 }, Point { x: 100, y })))
   expect labels == ["0°", "35°", "36° steep", "36° steep"]
+  expect slope_of(Line(Point { x: 160, y: 60 }, Point { x: 250, y: 119 })) == "34°"
 }
 
 const bridge: List<(Int, Int)> = [(170, 100), (330, 100)]

@@ -1,4 +1,4 @@
-import test_tabs { css, open_blank_tab, open_tab }
+import test_tabs { BrowserTab, css, open_blank_tab, open_tab }
 import ../helpers {
   crank_to_end, draw, ink, mark_at, on_sheet, on_stage, point_to, position, verdict,
 }
@@ -38,6 +38,29 @@ test "a stroke shows a belt's length apart everywhere, and is red only where it'
     expect [15.0, 465.0].all(x => mark_at(tab, card, (x * scale, 70.0 * scale)) == :gentle)
     expect mark_at(tab, card, (45.0 * scale, 70.0 * scale)) == :blank
   }
+}
+
+// How wide the white lettering is on the dark label whose middle is at (x, y), in half units.
+fn lettering_width(tab: BrowserTab, x: F64, y: F64) -> Int {
+  (across, down) = on_sheet(tab, x, y)
+  unit = on_sheet(tab, x + 1.0, y).0 - across
+  is_lettered = List.filled_by(41, i => [-2.0, 0.0, 2.0].any(dy => {
+    tab.color_at(css("#sheet"), across + F64(i - 20) / 2.0 * unit, down + dy * unit).r > 140
+  }))
+
+  (is_lettered.find_last_where(it => it) else 0) - (is_lettered.find_where(it => it) else 0)
+}
+
+test "the labels of a 4° line and a 34° one are painted with one figure and with two" {
+  set_time_limit(2m)
+  tab = open_tab("/?show=cliff~40.200.130.206~160.60.250.119")
+  tab.resize(1440, 900, pixel_ratio: 2.0)
+  tab.click("Lights up")
+  (short, long) = (lettering_width(tab, 85.0, 190.0), lettering_width(tab, 205.0, 77.0))
+
+  // Fonts differ, but a degree sign is narrower than a figure.
+  figure = long - short
+  expect figure < short < 2 * figure
 }
 
 test "the line that stops him on a late lap is painted right in front of him" {

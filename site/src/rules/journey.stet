@@ -32,6 +32,8 @@ fn set_down(land: Landscape) -> Walker {
 }
 
 fn is_home_at(land: Landscape, x: Int, here: Walker) -> Bool {
+  claim if x <= land.end() { result == is_at_door(land, x, here) }
+
   if x < land.home() or not here.is_standing() { return false }
   land.surface_at(x) is some(ground) and here.feet <= ground + walker.highest_step * fine
 }
@@ -95,6 +97,9 @@ pub fn travel(land: Landscape, inked: Belt) -> Journey {
   }
 
   while not is_home_at(land, path.size - 1, path[path.size - 1]) {
+    invariant path.size <= 480 * land.laps
+    invariant every x in 0..path.size - 1 { not is_at_door(land, x, path[x]) }
+
     if path.size > land.end() { return Journey { path, mishap: :overshot } }
     match stride(path[path.size - 1], column(land, lines, path.size)) {
       :on(next) => path.push(next)
@@ -124,6 +129,9 @@ pub fn Journey.lights(self, lantern: Point) -> Bool {
 
 // The height, in hundredths, of whatever is under him where he stops. It's none over a ravine.
 pub fn Journey.floor_at_end(self, land: Landscape, inked: Belt) -> Int? {
+  claim (result is none)
+    == column(land, inked.lines(), @end()).all(piece => piece.top > @path[@end()].feet)
+
   feet = @path[@end()].feet
   column(land, inked.lines(), @end()).map(piece => piece.top).filter(top => top <= feet).max()
 }

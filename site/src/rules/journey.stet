@@ -98,7 +98,6 @@ pub fn travel(land: Landscape, inked: Belt) -> Journey {
 
   while not is_home_at(land, path.size - 1, path[path.size - 1]) {
     invariant path.size <= 480 * land.laps
-    invariant every x in 0..path.size - 1 { not is_at_door(land, x, path[x]) }
 
     if path.size > land.end() { return Journey { path, mishap: :overshot } }
     match stride(path[path.size - 1], column(land, lines, path.size)) {

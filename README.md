@@ -12,8 +12,8 @@ laps.
 - **Turn the crank,** either way, or press Play. A show that's played to its end earns a star for
   getting home, a second for lighting every lantern too, and a third for doing both on little ink.
 
-Your ink and stars are kept in the browser, and Share copies a link to your show. Hint gives a nudge,
-and can pencil in an answer.
+Your ink and stars are kept in the browser, and Share copies a link to your show, which a friend can
+watch without losing their own. Hint gives a nudge, and can pencil in an answer.
 
 It's written in Stet, whose pages are experimental. It has been tried only in Chromium.
 
@@ -59,13 +59,14 @@ The brief left some things open, and they're decided like this:
   crank, the light table, the cards and Share work on the friend's ink, and nothing edits either belt.
   "Back to my ink", a change of scene or a reload ends the watching, and another tab's save doesn't.
 - "Keep this ink" makes the friend's ink yours. It asks first if that would replace other ink, which
-  Undo then brings back.
+  Undo then brings back. Both buttons bring the lights up and rewind the show, so kept ink has to be
+  played again for its stars.
 - A penciled answer, or ink that's kept from a link, earns stars like any other ink.
 
 ## What's proved
 
-The files named here are in site/src/rules. He moves one unit at a time, and a *column* is all that's
-solid at the next unit.
+The files named here are in site/src/rules, unless they have a folder. He moves one unit at a time, and
+a *column* is all that's solid at the next unit.
 
 **The belt** (belt.stet, line.stet)
 
@@ -97,7 +98,10 @@ solid at the next unit.
   as any other. Unless he's stopped right there, nothing solid is ever between his feet and his hat.
 - Each column has every block of land and every copy of a line that's there, and nothing else.
 - Every stride of every lap follows that one rule, and the journey ends only where the rule stops him,
-  or where he's first standing as far along as home. He's never home in the middle of a drop.
+  at home, or at 479 of the last lap.
+- He's home just at the first spot, from 430 to 479 of the last lap, where he's standing no more than 6
+  above the ground. He overshoots just when he reaches 479 and isn't home there.
+- Where he stops, he's found to have nothing beneath him just when no land or ink is there.
 
 **Ink** (belt.stet, line.stet, progress.stet, ticket.stet, sketch.stet)
 
@@ -113,29 +117,44 @@ solid at the next unit.
 - A lantern is lit just when he gets that far, and it's between his feet and 42 above them.
 - Stars follow the three goals, and neither new ink nor a worse show lowers a scene's best.
 
-The proofs stop at the edge of rules/. They don't say that the page hands the rules the right values, or
-what it paints with their answers. Nearly all are about calls that return. Reading a link, and making a
-belt from saved numbers, are proved never to panic, short of trillions of strokes overflowing a sum. The
-rest is only tested not to. `stet prove` notes that two lemmas say nothing of coordinates so large that
-they overflow, which no stroke can have.
+**The page** (app.stet, state/studio.stet, paint/ink.stet)
+
+- The function that saves ink, and the one that saves stars, change nothing while a link is being
+  watched. Nothing else writes to storage, but for opening a scene and turning the music on or off. When
+  the watching begins and ends is only tested.
+- The function that labels a line writes one label, unless the line is gentle and takes less than 30 of
+  ink, and its words are the ones that report.stet gives for that line's slope. Working out the angle,
+  and putting it in words, are only tested.
+
+Otherwise the proofs stop at the edge of rules/. They don't say that the page hands the rules the right
+values, or what it paints with their answers. Nearly all are about calls that return. Reading a link, and
+making a belt from saved numbers, are proved never to panic, short of trillions of strokes overflowing a
+sum. The rest is only tested not to. `stet prove` notes that two lemmas say nothing of coordinates so
+large that they overflow, which no stroke can have.
 
 ## What's checked as it runs
 
-That a scene starts on the ground, that its answer is made of strokes, and that erasing takes no ink.
-Each would panic if it were false. So would a sum that overflows.
+That a scene has a lap, that it starts on the ground and has ground at its cottage, that its answer is
+made of strokes, and that erasing takes no ink. Each would panic if it were false. So would a sum that
+overflows.
 
 ## What's only tested
 
-- How a scene's features become blocks of land, where home is, and how fast a fall gathers speed.
+- How a scene's features become blocks of land, and how fast a fall gathers speed.
+- That he's said to fall into the ravine just when he's shown sinking out of sight, unless he hit ink.
 - What's painted, by sample pixels: ink on the light table, the cards and the stage, the line that stops
-  him on a late lap, a bank and a gatehouse, the walker and a lantern.
+  him on a late lap, a bank and a gatehouse, his doorstep, the walker and a lantern.
 - That a line's angle is within 35° just when it's gentle. The test tries every slope that fits on the
-  belt. A label's words are tested, but aren't read back from the canvas.
+  belt. A label's words are tested, and two labels' figures are counted on the canvas by their width.
 - That a gesture on any copy has the same effect, and changes only the stroke that it took hold of. A
   stroke is stored only once, so its copies can't differ, but finding it from a pointer is tested.
 - That the eraser takes one stroke on a click and all that it crosses on a sweep, and that a corner never
   pulls on the end or knot in hand so as to make a gentle stroke steep.
-- Writing a belt's numbers as a link or as JSON, and reading them back.
+- That Erase, Move and Bend reach as far from a line of any length, and that the brush keeps a corner
+  near either end of its stroke, and drops a flick.
+- Writing a belt's numbers as a link or as JSON, and reading them back, and that a bad count of stars
+  reads as 0.
+- That a friend's ink can't be edited, the ways that watching ends, and that other tabs don't disturb it.
 - That each scene needs ink, and can be drawn on the page for three stars.
 - That stars are given only when a show is played to its end.
 - The page itself: its words and figures, including the displayed limits, the crank, interrupted

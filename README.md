@@ -34,6 +34,9 @@ It's written in Stet, whose pages are experimental. It has been tried only in Ch
 7. He's never home unless he's standing at his door, within a step of the ground.
 8. Watching a link never changes your ink or your stars, in any scene, until you choose to keep it.
 9. Every scene's penciled answer earns three stars.
+10. Every puzzle that opens, from a link or from storage, needs ink, and rule 9 holds of it.
+11. Building, opening or deleting one scene never changes another's land, ink or stars.
+12. The belt's rules and his limits are the same in every scene, and old links and saves still work.
 
 The brief left some things open, and they're decided like this:
 
@@ -53,6 +56,8 @@ The brief left some things open, and they're decided like this:
 - A link with a stroke that breaks these rules is refused. A saved belt loses just that stroke, or all
   of them if they need more ink than there is.
 - A saved count of stars that isn't 0, 1, 2 or 3 reads as 0, and costs nothing else.
+- Anything unreadable in one scene's save costs only that scene, and as little of it as can be: a bad
+  stroke costs that stroke. A save that's no longer JSON at all can't be told apart into scenes.
 - Tabs share their ink. When one changes a scene's ink, the others drop their Undo and any stroke in
   hand for that scene. A tab that slept through the change drops its next edit, and shows the newer ink.
 - A link opens a friend's show with the lights down, asks nothing, saves no ink and earns no stars. The
@@ -62,6 +67,44 @@ The brief left some things open, and they're decided like this:
   Undo then brings back. Both buttons bring the lights up and rewind the show, so kept ink has to be
   played again for its stars.
 - A penciled answer, or ink that's kept from a link, earns stars like any other ink.
+- The verdict on a friend's show says "the ink", and not "your ink".
+- No lap's number is drawn over the "Home" mark.
+
+## The Workshop's rules
+
+**Building.** A new scene is three laps of level ground at 100, or a copy of any scene's land, and its
+belt is empty. It has an inkwell of 600, and earns no stars. Undo covers its land and its ink.
+
+- It has a title of 1 to 40 characters, and 2 to 5 laps. An added lap is level with the doorstep before it.
+- A lap holds up to 12 pieces. Each lies from 0 to 480 along, its heights are from 20 to 230, and all but
+  lanterns are at least 6 wide. Pieces of ground may touch, but not overlap.
+- There's ground where he starts, and one level height of ground from 430 to 480 of the last lap.
+- An edit that would break these limits changes nothing, and says why.
+
+**Sending.** A scene can be sent just if its ink gets him home with every lantern lit, and an empty belt
+doesn't get him home. That ink is the puzzle's answer. The third star allows that much, rounded up to a
+multiple of ten, and the inkwell is twice the allowance, but 600 at most.
+
+**Playing.** A puzzle's link puts it on the shelf, where it keeps its own ink and stars, and its land can
+be copied but not edited. A link that breaks any rule here is refused, and saves nothing. A show of a
+puzzle is watched like any other, and only "Keep this ink" shelves a puzzle that the watcher lacks.
+
+**The shelf** holds 20 scenes, which tabs share. Deleting one asks first. A full shelf adds nothing, drops
+nothing, and says so.
+
+The ticket left some things open, and they're decided like this:
+
+- The ground at a cliff is its higher side, so higher ground that ends just at 430 of the last lap spoils
+  the doorstep, and is refused. He would otherwise be home on the cliff's top.
+- A title's characters are Unicode code points. Spaces at its ends are dropped as it's typed, and it can't
+  be blank. A copy starts with its original's title and backdrop.
+- Only the last lap can be taken away, and only if the one before it has a doorstep.
+- Two puzzles are the same if they have the same title, backdrop, pieces and answer. The order in which
+  the pieces were placed doesn't count. Your own puzzle's link shelves it beside the scene that it's from.
+- Deleting a puzzle deletes its ink and stars. A tab whose scene is deleted by another goes to the shelf.
+- A saved scene whose land or answer is unreadable, or breaks a rule, is left off the shelf.
+- Looking at the shelf doesn't end a friend's show, but opening, adding or deleting a scene does. If the
+  shelf has no room for the show's puzzle, "Keep this ink" says so, and the watching goes on.
 
 ## What's proved
 

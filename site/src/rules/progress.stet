@@ -1,6 +1,6 @@
 // What is kept between visits: each scene's ink, and the most stars that it has earned.
 import format
-import json { Json }
+import json { Json, RawJson }
 import ./belt { Belt, Stroke }
 import ./line { Point }
 import ./scene { Scene, Stars }
@@ -24,6 +24,30 @@ pub type Progress { scenes: Map<Text, Work> = Map() }
 pub Progress is Json
 
 pub fn Progress.new() -> Progress { Progress {} }
+
+// A damaged save is read a part at a time, so that what's unreadable costs no more than the part
+// it's in.
+data UnreadProgress is Json { scenes: Map<Text, RawJson> = Map() }
+data UnreadWork is Json { strokes: RawJson?, stars: SavedStars = SavedStars {} }
+
+pub fn read_save(text: Str) -> Progress? {
+  some(json.decode_saved<Progress>(text)) catch _ { salvage(text) }
+}
+
+fn salvage(text: Str) -> Progress? {
+  var progress = Progress()
+  for id, written in (try json.try_decode<UnreadProgress>(text)).scenes {
+    work = json.try_decode<UnreadWork>(written.text()) else continue
+    progress.scenes[id] = Work { strokes: readable_strokes(work.strokes), stars: work.stars }
+  }
+
+  progress
+}
+
+fn readable_strokes(written: RawJson?) -> Drawing {
+  strokes = json.try_decode<List<RawJson>>((written else return []).text()) else return []
+  strokes.filter_map(stroke => json.try_decode<List<(Int, Int)>>(stroke.text()))
+}
 
 spec fn saved_ink(progress: Progress, id: Str) -> Drawing {
   progress.scenes.get(id)?.strokes else []

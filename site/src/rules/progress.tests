@@ -61,3 +61,39 @@ test "stars are saved as a plain number, which may be left out" {
   expect json.encode(json.decode_saved<Progress>(saved)) == saved
   expect json.decode_saved<Progress>(`{"scenes":{"ravine":{}}}`).stars_for("ravine") == 0
 }
+
+// The save of three scenes, with `written` as all of the second's.
+fn read_with_second(written: Str) -> Progress {
+  sound = `{"strokes":[[[0,9],[50,9]]],"stars":2}`
+  text = "\{\"scenes\":\{\"ravine\":{sound},\"doorway\":{written},\"seam\":{sound}}}"
+  read_save(text) else panic("the save is lost")
+}
+
+test "anything unreadable in one scene's save costs the others nothing" {
+  deep = "[".repeat(2000) + "]".repeat(2000)
+  saved = read_with_second(
+    each("7", "null", `"x"`, "[]", `{"strokes":7}`, `{"strokes":[],"strokes":[]}`, deep)
+  )
+  expect scenes.all[..3].map(played => Int(saved.stars_for(played.id))) == [2, 0, 2]
+  expect scenes.all[..3].map(played => saved.belt_for(played).ink_used()) == [50, 0, 50]
+}
+
+test "an unreadable stroke costs only itself" {
+  bad = each("[[1.5,9],[50,9]]", "[[0],[50,9]]", "null", `[["0",9],[50,9]]`, "[[1e99,9],[5,9]]")
+  saved = read_with_second("\{\"strokes\":[{bad},[[0,9],[30,9]]],\"stars\":3}")
+  expect saved.stars_for("doorway") == 3 and saved.belt_for(scenes.all[1]).ink_used() == 30
+}
+
+test "a sound save reads just as it was written, whole or a part at a time" (
+  drawing: Drawing,
+  count: Stars,
+) {
+  saved = Progress {
+    scenes: Map.of(
+      ["seam"],
+      id => (Text(id), Work { strokes: drawing, stars: SavedStars { count } }),
+    ),
+  }
+
+  expect read_save(json.encode(saved)) == saved and salvage(json.encode(saved)) == saved
+}

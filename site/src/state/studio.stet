@@ -7,7 +7,9 @@ import ../rules/journey { travel }
 import ../rules/progress { Progress }
 import ../rules/scenes
 
-live saved = storage.slot("progress", Progress(), on.outside_change: catch_up())
+live saved =
+  storage.slot("progress", Progress(), from_text: progress.read_save, on.outside_change: catch_up())
+
 live last_opened = storage.slot("scene", 0)
 
 // Each tab has its own scene, so this only starts from the saved one.

@@ -190,3 +190,17 @@ test "the game can be played when what's saved is damaged, or nothing more can b
   draw(tab, [(20.0, 230.0), (50.0, 230.0)])
   expect ink(tab) == "Ink 80 of 320"
 }
+
+test "a coordinate of 1.5 in one scene's saved ink costs no other scene, even after a save" {
+  tab = open_blank_tab()
+  ravine = `"ravine":{"strokes":[[[170,100],[330,100]]],"stars":3}`
+  doorway = `"doorway":{"strokes":[[[1.5,105],[260,105]]],"stars":1}`
+  tab.store(:local, "progress", "\{\"scenes\":\{{ravine},{doorway}}}")
+  tab.visit("/")
+  open_scene(tab, 2)
+  expect ink(tab) == "Ink 0 of 320" and best_stars(tab, 2) == 1
+  draw(tab, [(20.0, 200.0), (70.0, 200.0)])
+  tab.reload()
+  open_scene(tab, 1)
+  expect ink(tab) == "Ink 160 of 320" and best_stars(tab, 1) == 3
+}

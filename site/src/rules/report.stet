@@ -47,21 +47,22 @@ fn in_brief(mishap: Mishap) -> Text {
 
 fn is_steep_ink(piece: Piece) -> Bool { piece.material == :ink and not piece.is_gentle }
 
-pub fn verdict(played: Scene, walked: Journey, floor: Int?) -> Text {
+pub fn verdict(played: Scene, walked: Journey, floor: Int?, is_watching: Bool = false) -> Text {
   if walked.mishap is some(mishap) {
-    return "On lap {walked.last_lap() + 1}, {in_full(as_seen(mishap, floor))}."
+    return "On lap {walked.last_lap() + 1}, {in_full(as_seen(mishap, floor), is_watching)}."
   }
 
   "He gets home, with {played.lanterns_lit(walked)} of {played.land.lanterns.size} lanterns lit."
 }
 
-fn in_full(mishap: Mishap) -> Text {
+fn in_full(mishap: Mishap, is_watching: Bool) -> Text {
   match mishap {
     :lost => "he falls into the ravine"
     :overshot => "he passes over his cottage"
     :crumpled(_, drop) => "he drops {drop.ceil_div(fine)}, and crumples"
     :blocked(piece) => match piece.material {
       :ink if not piece.is_gentle => "he stops at a line steeper than {walker.steepest_degrees}°"
+      :ink if is_watching => "the ink is across his way"
       :ink => "your ink is across his way"
       :ground => "he runs into a cliff"
       :doorway => "he is too high for the doorway"

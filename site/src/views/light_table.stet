@@ -63,7 +63,7 @@ pub view Verdict() {
   <div class="outlook">
     <Goals/>
     <p class="verdict" class.is-home={hand.rehearsal.is_home()} role="status">
-      {report.verdict(studio.scene, hand.rehearsal, hand.floor)}
+      {report.verdict(studio.scene, hand.rehearsal, hand.floor, is_watching: studio.is_watching)}
     </p>
     <Inkwell/>
   </div>

@@ -16,8 +16,9 @@ test "a friend who opens the link sees the same show, with the lights down" {
   expect friend.texts(css("h2")) == ["The Doorway"] and not friend.is_visible(css("#sheet"))
   friend.click("Lights up")
   expect friend.is_visible(css("#sheet"))
-    and verdict(friend) == "On lap 2, your ink is across his way."
+    and verdict(friend) == "On lap 2, the ink is across his way."
   friend.click("Keep this ink")
+  expect verdict(friend) == "On lap 2, your ink is across his way."
   friend.click("Wipe the belt")
   friend.reload()
   expect ink(friend) == "Ink 0 of 320"

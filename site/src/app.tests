@@ -100,3 +100,17 @@ test "clicking about at random breaks nothing" with test_tabs {
   draw(tab, [(170.0, 100.0), (330.0, 100.0)])
   tab.run_random_steps(60)
 }
+
+test "in scenes 1 and 8, lap 3's number is painted clear of the Home mark" with test_tabs {
+  tab = open_tab("/")
+  for (number, y) in [(1, 105.0), (8, 100.0)] {
+    open_scene(tab, number)
+    painted = [417.5, 433.0].map(x => {
+      (across, down) = on_sheet(tab, x, y - 2.0)
+      found = tab.color_at(css("#sheet"), across, down)
+      (found.r, found.g, found.b) == (217, 122, 0)
+    })
+
+    expect painted == [true, false]
+  }
+}

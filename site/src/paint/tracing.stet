@@ -9,6 +9,7 @@ import ../rules/journey { Journey }
 import ../rules/landscape { Block, Landscape }
 import ../rules/line { Point }
 import ../rules/pose { Pose }
+import ../rules/tags
 import ../rules/walker { fine }
 
 // A little of the belt shows again beyond each side of the seam, so that a line can be drawn over
@@ -39,6 +40,7 @@ pub fn paint(pen: Pen, land: Landscape, walked: Journey, ending: Pose, in_front:
     each_lap(pen, land, in_front, lap => paint_hatching(pen, land, lap))
     each_lap(pen, land, in_front, lap => {
       for block in blocks_of(land, lap) { paint_edges(pen, land, block, lap) }
+      for tag in tags.tags_on(land, lap) { paint_number(pen, tag.moved(lap * belt.length, 0), lap) }
     })
 
     each_lap(pen, land, in_front, lap => {
@@ -138,39 +140,28 @@ fn paint_edges(pen: Pen, land: Landscape, block: Block, lap: Int) {
       before = min(F64(land.ground_at(block.left() - 1) else 0), left.1)
       after = min(F64(land.ground_at(block.right() + 1) else 0), right.1)
       pen.line([(left.0, before), left, right, (right.0, after)], color, 1.8)
-      paint_tag(pen, block, lap)
     }
     :doorway | :crag | :ink => {
       lintel = F64(block.bottom)
       pen.line([left, (left.0, lintel), (right.0, lintel), right], color, 1.8)
-      paint_number(pen, (left.0 + right.0) / 2.0, lintel + 12.0, lap)
     }
   }
 }
 
-// Numbers a stretch of level ground, for those who can't go by its color.
-fn paint_tag(pen: Pen, block: Block, lap: Int) {
-  start = lap * belt.length
-  x = max(block.left(), start) + 12 + 15 * lap
-  if block.top.rise() == 0 and x + 8 < min(block.right(), start + belt.length) {
-    paint_number(pen, F64(x), F64(block.top.left.y) - 10.0, lap)
-  }
-}
-
-fn paint_number(pen: Pen, x: F64, y: F64, lap: Int) {
+fn paint_number(pen: Pen, at: Point, lap: Int) {
+  (x, y) = spot(at)
   pen.disc(x, y, 6.5, lap_color(lap))
   pen.label("{lap + 1}", x, y - 0.6, 10.0, "#ffffff")
 }
 
 // The band that his feet have to be in for him to be home, with its name under it.
 fn paint_doorstep(pen: Pen, land: Landscape, lap: Int) {
-  ground = land.ground_at(land.home()) else panic("every cottage stands on level ground")
-  (left, floor) = (F64(land.home()), F64(ground))
+  (left, floor) = (F64(land.home()), F64(land.doorstep()))
   stretch = F64(land.end() - land.home())
   pen.box(left, floor, stretch, F64(walker.highest_step), lap_color(lap))
 
   middle = left + stretch / 2.0
-  pen.box(middle - 17.0, floor - 16.0, 34.0, 13.0, lap_color(lap), radius: 6.5)
+  pen.box(middle - 17.0, floor - F64(tags.name_depth), 34.0, 13.0, lap_color(lap), radius: 6.5)
   pen.label("Home", middle, floor - 10.0, 9.5, "#ffffff")
 }
 

@@ -9,7 +9,7 @@ const sky = 400
 const bramble_height = 18
 
 // He can be home anywhere in this much of the end of the last lap.
-const garden = 50
+pub const garden = 50
 
 // A solid shape, which fills everything from `bottom` up to its top edge.
 pub data Block { top: Line, bottom: Int, material: Material }
@@ -93,6 +93,11 @@ pub fn Landscape.surface_at(self, x: Int) -> Int? {
 
 // The same, in whole units.
 pub fn Landscape.ground_at(self, x: Int) -> Int? { @surface_at(x).map(top => top / fine) }
+
+// The height of the level ground that his cottage stands on.
+pub fn Landscape.doorstep(self) -> Int {
+  @ground_at(@end()) else panic("every cottage stands on level ground")
+}
 
 // The ends of each stretch of ground, which is where a line is most often wanted.
 pub fn Landscape.corners(self) -> List<Point> {

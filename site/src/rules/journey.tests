@@ -1,4 +1,4 @@
-import ./landscape { Feature }
+import ./feature { Feature }
 
 fn inked(strokes: [List<(Int, Int)>]) -> Belt {
   drawn = strokes.map(points => {

@@ -1,5 +1,6 @@
 // The long painted scroll that passes behind the belt.
 import ./belt
+import ./feature { Feature }
 import ./line { Line, Point }
 import ./walker { Material, Piece, fine }
 
@@ -35,20 +36,16 @@ pub fn Block.piece_at(self, x: Int) -> Piece? {
   }
 }
 
-// What a lap is made of. Each x is measured from the start of that lap.
-pub type Feature =
-  | flat(from: Int, to: Int, height: Int)
-  | hill(from: Int, to: Int, from_height: Int, to_height: Int)
-  | doorway(from: Int, to: Int, lintel: Int)
-  | crag(from: Int, to: Int, underside: Int)
-  | brambles(from: Int, to: Int, roots: Int)
-  | lantern(x: Int, y: Int)
-
-pub data Landscape { laps: Int, blocks: List<Block> = [], lanterns: List<Point> = [] }
-  where laps > 0
+// The blocks and the lanterns are made from the features, and measured along the whole scroll.
+pub data Landscape {
+  laps: Int,
+  features: List<List<Feature>>,
+  blocks: List<Block> = [],
+  lanterns: List<Point> = [],
+} where laps > 0
 
 pub fn Landscape.new(laps: [List<Feature>]) -> Landscape {
-  var landscape = Landscape { laps: laps.size }
+  var landscape = Landscape { laps: laps.size, features: laps }
   for lap, features in laps {
     for feature in features { landscape.add(feature, lap * belt.length) }
   }

@@ -1,5 +1,6 @@
 import ./belt { Belt }
-import ./landscape { Feature, Landscape }
+import ./feature { Feature }
+import ./landscape { Landscape }
 import ./line { Point }
 
 fn pose_over(lap: List<Feature>, position: F64) -> Pose {

@@ -1,4 +1,4 @@
-import ./landscape { Feature }
+import ./feature { Feature }
 import ./scenes
 
 fn spots(land: Landscape, lap: Int) -> List<(Int, Int)> {

@@ -1,0 +1,52 @@
+// What a lap is made of, which the page calls its pieces. Each x is measured from that lap's start.
+import ./line { Point }
+
+pub type Feature =
+  | flat(from: Int, to: Int, height: Int)
+  | hill(from: Int, to: Int, from_height: Int, to_height: Int)
+  | doorway(from: Int, to: Int, lintel: Int)
+  | crag(from: Int, to: Int, underside: Int)
+  | brambles(from: Int, to: Int, roots: Int)
+  | lantern(x: Int, y: Int)
+
+pub type Kind = flat | hill | doorway | crag | brambles | lantern
+
+pub fn Feature.kind(self) -> Kind {
+  match self {
+    :flat(_, _, _) => :flat
+    :hill(_, _, _, _) => :hill
+    :doorway(_, _, _) => :doorway
+    :crag(_, _, _) => :crag
+    :brambles(_, _, _) => :brambles
+    :lantern(_, _) => :lantern
+  }
+}
+
+pub fn Feature.is_ground(self) -> Bool { self is :flat(_, _, _) | :hill(_, _, _, _) }
+
+// The ends of the edge that its figures give: the top of ground, or the bottom of anything else.
+pub fn Feature.left(self) -> Point {
+  match self {
+    :flat(x, _, y) | :doorway(x, _, y) | :crag(x, _, y) | :brambles(x, _, y) => Point { x, y }
+    :hill(x, _, y, _) | :lantern(x, y) => Point { x, y }
+  }
+}
+
+pub fn Feature.right(self) -> Point {
+  match self {
+    :flat(_, x, y) | :doorway(_, x, y) | :crag(_, x, y) | :brambles(_, x, y) => Point { x, y }
+    :hill(_, x, _, y) | :lantern(x, y) => Point { x, y }
+  }
+}
+
+// Only a hill takes its second height from `right`, and a lantern takes nothing from it.
+pub fn Kind.between(self, left: Point, right: Point) -> Feature {
+  match self {
+    :flat => :flat(left.x, right.x, left.y)
+    :hill => :hill(left.x, right.x, left.y, right.y)
+    :doorway => :doorway(left.x, right.x, left.y)
+    :crag => :crag(left.x, right.x, left.y)
+    :brambles => :brambles(left.x, right.x, left.y)
+    :lantern => :lantern(left.x, left.y)
+  }
+}

@@ -1,0 +1,113 @@
+import ./belt { Belt }
+import ./feature { Kind }
+import ./journey { travel }
+import ./line { Point }
+import ./progress { belt_from }
+import ./scenes
+
+fn two_gaps() -> Plan {
+  plan_of("Two Gaps", :morning, [
+    [:flat(0, 100, 100), :flat(180, 480, 100)],
+    [:flat(0, 150, 100), :flat(223, 480, 100), :lantern(200, 125)],
+    [:flat(0, 480, 100)],
+  ])
+}
+
+fn fault_of(planned: Plan, change: Edit) -> Fault? {
+  _ = planned.edited(change) catch fault { return fault }
+  none
+}
+
+test "a new scene is three level laps, and he gets home on an empty belt" {
+  expect Plan().laps == List.filled(3, level_lap(100))
+  expect travel(Plan().land(), Belt(600)).is_home()
+}
+
+test "an edit that breaks a limit is refused for that reason, and one just within it isn't" {
+  edits: List<(Edit, Fault, Edit)> = [
+    (:reshape(0, 0, :flat(0, 181, 100)), :overlapping, :reshape(0, 0, :flat(0, 180, 100))),
+    (:reshape(0, 0, :flat(10, 100, 100)), :no_start, :reshape(1, 0, :flat(10, 100, 100))),
+    (:reshape(2, 0, :flat(0, 470, 100)), :no_doorstep, :reshape(2, 0, :flat(430, 480, 90))),
+    (:reshape(2, 0, :flat(431, 480, 100)), :no_doorstep, :reshape(2, 0, :hill(0, 480, 90, 90))),
+    (:reshape(2, 0, :hill(0, 480, 90, 91)), :no_doorstep, :remove(1, 0)),
+    (:place(1, :lantern(200, 231)), :bad_height, :place(1, :lantern(200, 230))),
+    (:place(0, :hill(110, 170, 50, 19)), :bad_height, :place(0, :hill(110, 170, 50, 20))),
+    (:place(0, :brambles(20, 25, 100)), :narrow, :place(0, :brambles(20, 26, 100))),
+    (:place(0, :crag(60, 20, 150)), :narrow, :place(0, :crag(20, 60, 150))),
+    (:place(0, :doorway(-1, 20, 150)), :off_the_lap, :place(0, :doorway(0, 20, 150))),
+    (:place(0, :lantern(481, 150)), :off_the_lap, :place(0, :lantern(480, 150))),
+    (:retitle("橋".repeat(41)), :bad_title, :retitle("橋".repeat(40))),
+    (:retitle(" "), :bad_title, :retitle("x")),
+  ]
+
+  for (bad, fault, good) in edits {
+    expect fault_of(two_gaps(), bad) == fault and fault_of(two_gaps(), good) is none
+  }
+}
+
+test "a lap holds twelve pieces" {
+  var planned = two_gaps()
+  for i in 0..10 { planned = planned.edited(:place(0, :lantern(10 * i, 200))) }
+  expect fault_of(planned, :place(0, :lantern(300, 200))) == some(:crowded)
+  expect fault_of(planned, :place(1, :lantern(300, 200))) is none
+}
+
+test "an added lap is level with the doorstep, and there are two to five" {
+  four = two_gaps().edited(:reshape(2, 0, :flat(0, 480, 95))).edited(:add_lap)
+  expect four.laps.size == 4 and four.laps[3] == level_lap(95)
+  expect fault_of(four.edited(:add_lap), :add_lap) == some(:too_many_laps)
+  expect fault_of(two_gaps().edited(:remove_lap), :remove_lap) == some(:too_few_laps)
+  expect fault_of(two_gaps().edited(:remove(1, 1)), :remove_lap) == some(:no_doorstep)
+}
+
+fn has_room_for_cottage(last_lap: Lap) -> Bool {
+  _ = plan_of("Doorstep", :noon, [level_lap(100), last_lap]) catch _ { return false }
+  true
+}
+
+test "a doorstep may be in pieces, but has no gap, no step, and no cliff over its start" {
+  expect has_room_for_cottage([:flat(450, 480, 90), :flat(0, 450, 90)])
+  expect not has_room_for_cottage([:flat(451, 480, 90), :flat(0, 450, 90)])
+  expect not has_room_for_cottage([:flat(450, 480, 90), :flat(0, 450, 89)])
+  expect has_room_for_cottage([:flat(0, 430, 89), :flat(430, 480, 90)])
+  expect not has_room_for_cottage([:flat(0, 430, 91), :flat(430, 480, 90)])
+  expect has_room_for_cottage([:hill(400, 430, 200, 90), :flat(430, 480, 90)])
+}
+
+test "he walks a copy of each scene just as he walks the scene" {
+  for played in scenes.all {
+    answer = belt_from(played.answer, played) else panic("an answer fits")
+    land = copy_of(played).land()
+    expect land.lanterns == played.land.lanterns
+    for inked in [answer, Belt(0)] { expect travel(land, inked) == travel(played.land, inked) }
+  }
+}
+
+// On so coarse a grid, pieces often touch, overlap, and lie at the ends of the lap.
+type Column = Int where 0 <= it <= 12
+type Row = Int where 0 <= it <= 7
+type Steps = List<(Kind, u8, u8, Column, Column, Row, Row)> where it.size <= 30
+
+test "whatever is built can be walked, and a copy of it is the same plan" (steps: Steps) {
+  var planned = Plan()
+  for (kind, lap_choice, choice, from, to, first, last) in steps {
+    lap = Int(lap_choice) % planned.laps.size
+    piece = kind.between(
+      Point { x: 40 * min(from, to), y: 20 + 30 * first },
+      Point { x: 40 * max(from, to), y: 20 + 30 * last },
+    )
+    index = Int(choice) % 8
+    change: Edit = match index {
+      _ if index < planned.laps[lap].size => :reshape(lap, index, piece)
+      6 => :add_lap
+      7 => :remove_lap
+      else => :place(lap, piece)
+    }
+
+    planned = planned.edited(change) catch _ { continue }
+  }
+
+  land = planned.land()
+  expect travel(land, Belt(0)).path.size > 0 and land.doorstep() == planned.doorstep()
+  expect copy_of(Scene { ..scenes.all[0], title: planned.title, land }) == planned
+}

@@ -13,6 +13,7 @@ pub const most_pieces = 12
 pub const lowest = 20
 pub const highest = 230
 pub const narrowest = 6
+pub const inkwell = 600
 pub const doorstep_start = belt.length - landscape.garden
 
 pub type Lap = List<Feature>
@@ -185,6 +186,21 @@ pub fn Plan.land(self) -> Landscape {
   laps[0].push(:flat(-300, 0, start))
   laps[laps.size - 1].push(:flat(belt.length, 900, @doorstep()))
   Landscape(laps)
+}
+
+// The scene as its maker plays it. It earns no stars, and has no answer until it's sent.
+pub fn Plan.scene(self) -> Scene {
+  Scene {
+    id: "workshop",
+    title: @title,
+    story: "A scene of your own. Shape its land, ink a way across, and send it to a friend.",
+    hint: "",
+    backdrop: @backdrop,
+    inkwell,
+    thrifty_ink: inkwell,
+    land: @land(),
+    answer: [],
+  }
 }
 
 pub type Edit =

@@ -8,7 +8,7 @@ pub type Backdrop = morning | noon | shore | autumn | canyon | dusk | winter | n
 pub type Stars = Int where 0 <= it <= 3
 
 pub data Scene {
-  id: Text,  // Saved work is filed under this.
+  id: Text,  // Saved work is filed under this, except in the Workshop, whose shelf has its own ids.
   title: Text,
   story: Text,
   hint: Text,

@@ -8,7 +8,7 @@ pub data Ticket { scene_index: Int, inked: Belt }
 // As in "ravine~170.100.330.100", with a "~" before each stroke. None of it needs escaping in a
 // link.
 pub fn Ticket.code(self) -> Text {
-  strokes = drawing_of(@inked).map(points => points.map(((x, y)) => "{x}.{y}").join("."))
+  strokes = drawing_of(@inked).map(points => write_points(points))
   ([scenes.all[@scene_index].id] + strokes).join("~")
 }
 
@@ -27,7 +27,9 @@ pub fn read(code: Str) -> Ticket? {
   Ticket { scene_index, inked: try belt_from(drawing, scenes.all[scene_index]) }
 }
 
-fn read_points(text: Str) -> List<(Int, Int)>? {
+pub fn write_points(points: [(Int, Int)]) -> Text { points.map(((x, y)) => "{x}.{y}").join(".") }
+
+pub fn read_points(text: Str) -> List<(Int, Int)>? {
   var points = List<(Int, Int)>()
   for pair in text.split('.').list().chunks(2) {
     [x, y] = pair else return none

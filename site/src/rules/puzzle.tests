@@ -1,0 +1,49 @@
+import ./feature { Feature }
+import ./scenes
+
+// The ticket's "Two Gaps", with its lantern at this height, and these pieces added to lap 3.
+fn two_gaps(lantern: Int = 125, extras: List<Feature> = []) -> Plan {
+  plan.plan_of("Two Gaps", :morning, [
+    [:flat(0, 100, 100), :flat(180, 480, 100)],
+    [:flat(0, 150, 100), :flat(223, 480, 100), :lantern(200, lantern)],
+    [Feature.flat(0, 480, 100)] + extras,
+  ])
+}
+
+fn bridged(planned: Plan, to: Int) -> Puzzle {
+  inked = belt_from([[(100, 100), (to, 100)]], planned.scene()) else panic("a bridge fits")
+  puzzle_of(planned, inked)
+}
+
+test "a scene can be sent only if it needs ink, and its ink gets him home with every lantern lit" {
+  expect puzzle_of(Plan(), Belt(600)) fails Lack.needs_no_ink
+  expect bridged(Plan(), 223) fails Lack.needs_no_ink
+  expect puzzle_of(two_gaps(), Belt(600)) fails Lack.not_home
+  expect bridged(two_gaps(), 180) fails Lack.not_home
+  expect bridged(two_gaps(lantern: 143), 223) fails Lack.dark_lantern
+  expect bridged(two_gaps(extras: [:doorway(300, 350, 135)]), 223) fails Lack.not_home
+  expect bridged(two_gaps(lantern: 142, extras: [:doorway(300, 350, 136)]), 223).scene.title
+    == "Two Gaps"
+}
+
+test "an empty belt that gets him home is enough to refuse it, even if it leaves a lantern dark" {
+  expect bridged(Plan().edited(:place(0, :lantern(200, 200))), 223) fails Lack.needs_no_ink
+}
+
+test "the third star allows the answer's ink rounded up to ten, and the inkwell is twice that" {
+  for (to, allowance, inkwell) in [
+    (223, 130, 260), (230, 130, 260), (231, 140, 280), (401, 310, 600),
+  ] {
+    played = bridged(two_gaps(), to).scene
+    expect played.thrifty_ink == allowance and played.inkwell == inkwell
+  }
+}
+
+test "a copy of each of the eight scenes can be sent with its answer" {
+  sent = scenes.all.map(played => {
+    (puzzle_from(plan.copy_of(played), played.answer) else panic("it can be sent")).scene
+  })
+
+  expect (sent[3].inkwell, sent[3].thrifty_ink) == (400, 200)
+  expect (sent[7].inkwell, sent[7].thrifty_ink) == (600, 410)
+}

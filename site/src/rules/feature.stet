@@ -1,4 +1,5 @@
 // What a lap is made of, which the page calls its pieces. Each x is measured from that lap's start.
+import json { Json }
 import ./line { Point }
 
 pub type Feature =
@@ -8,6 +9,8 @@ pub type Feature =
   | crag(from: Int, to: Int, underside: Int)
   | brambles(from: Int, to: Int, roots: Int)
   | lantern(x: Int, y: Int)
+
+Feature is Json
 
 pub type Kind = flat | hill | doorway | crag | brambles | lantern
 

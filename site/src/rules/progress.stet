@@ -44,7 +44,7 @@ fn salvage(text: Str) -> Progress? {
   progress
 }
 
-fn readable_strokes(written: RawJson?) -> Drawing {
+pub fn readable_strokes(written: RawJson?) -> Drawing {
   strokes = json.try_decode<List<RawJson>>((written else return []).text()) else return []
   strokes.filter_map(stroke => json.try_decode<List<(Int, Int)>>(stroke.text()))
 }
@@ -89,7 +89,6 @@ proof fn strokes_read_back(inked: Belt, drawing: Drawing) {
   }
 }
 
-// Links once let dots in, so a bad stroke may have been saved among the player's own.
 pub fn Progress.belt_for(self, played: Scene) -> Belt {
   claim never panics except [prelude.Slice.sum]  // As for a link, in ticket.stet.
   claim result.inkwell == played.inkwell
@@ -102,8 +101,12 @@ pub fn Progress.belt_for(self, played: Scene) -> Belt {
   }
 
   work = @scenes.get(played.id) else return Belt(played.inkwell)
-  strokes = work.strokes.filter_map(points => stroke_from(points))
-  Belt(played.inkwell).with_strokes(strokes) else Belt(played.inkwell)
+  saved_belt(work.strokes, played.inkwell)
+}
+
+// Links once let dots in, so a bad stroke may have been saved among the player's own.
+pub fn saved_belt(drawing: Drawing, inkwell: Size) -> Belt {
+  Belt(inkwell).with_strokes(drawing.filter_map(points => stroke_from(points))) else Belt(inkwell)
 }
 
 pub fn Progress.stars_for(self, id: Str) -> Stars { @scenes.get(id)?.stars.count else 0 }

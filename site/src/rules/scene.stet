@@ -1,10 +1,13 @@
 // One puzzle, and how an attempt at it is judged.
+import json { Json }
 import ./belt { Belt, Stroke }
 import ./journey { Journey }
 import ./landscape { Landscape }
 import ./line { Point }
 
 pub type Backdrop = morning | noon | shore | autumn | canyon | dusk | winter | night
+Backdrop is Json
+
 pub type Stars = Int where 0 <= it <= 3
 
 pub data Scene {

@@ -16,16 +16,19 @@ canvas { display: block; width: 100% }
 body { min-height: 100dvh; background: radial-gradient(ellipse at 40% 35%, #33222b, #171117 75%) fixed }
 
 .house { background: none; max-width: 100rem; margin: 0 auto; padding: 0.6rem 1.5rem 1rem }
+.boards { padding: 0.8rem 0 0 }
 .scene {
   display: grid;
   grid-template-columns: minmax(0, 1.538fr) minmax(0, 1.867fr);
   gap: 0.9rem 1.5rem;
-  padding: 0.8rem 0 0;
 }
 .unrolled { grid-column: 1 / -1 }
 .masthead { display: flex; flex-wrap: wrap; align-items: center; gap: 0.5rem 1.5rem }
 .masthead h1 { margin: 0; font-size: 1.6rem; font-style: italic; letter-spacing: 0; color: #f0cd86 }
-.billing h2 { margin: 0; font: bold 1.4rem var(--font-heading); letter-spacing: 0 }
+.heading { display: flex; align-items: start; gap: 0.4rem }
+.heading > button { flex: none }
+.billing { flex: 1; min-width: 0 }
+.billing h2 { margin: 0; overflow-wrap: anywhere; font: bold 1.4rem var(--font-heading); letter-spacing: 0 }
 .billing p { margin: 0.1rem 0 0; color: #cdbfb4 }
 
 /* The scenes and their stars */
@@ -34,6 +37,10 @@ body { min-height: 100dvh; background: radial-gradient(ellipse at 40% 35%, #3322
 .masthead [role="tablist"] { margin-inline: auto; gap: 0; border: 0 }
 .masthead [role="tab"] { height: auto; padding: 0.2rem 0.6rem 0.35rem }
 .ticket { display: grid; justify-items: center; font: bold 1.1rem/1.2 var(--font-heading) }
+.masthead [role="tab"]:last-child { position: relative }
+.masthead [role="tab"]:last-child .ticket::before { content: ""; position: absolute; inset: 0 }
+.ticket svg { margin-top: 0.1rem }
+.ticket small { font: 0.72rem/1.3 var(--font-sans); color: inherit }
 .stars { font-size: 0.65rem; color: #55454c; white-space: nowrap }
 .stars .earned { color: #ffd76a }
 
@@ -91,8 +98,8 @@ body { min-height: 100dvh; background: radial-gradient(ellipse at 40% 35%, #3322
 .crank svg { display: block; width: 100%; filter: drop-shadow(0 3px 4px rgb(0 0 0 / 0.6)) }
 
 .lights-down .scene { grid-template-columns: minmax(0, max(30rem, (100dvh - var(--bars, 12rem)) * 1.538)); justify-content: center }
-.lights-down :is(.outlook, .desk, .unrolled, .billing p) { display: none }
-.lights-down .billing { text-align: center }
+.lights-down :is(.outlook, .desk, .unrolled, .heading p, .heading > button) { display: none }
+.lights-down .heading { text-align: center }
 .lights-down .playhouse .drawable { cursor: default }
 .lights-down .curtain-call { width: 28% }
 
@@ -153,6 +160,26 @@ body { min-height: 100dvh; background: radial-gradient(ellipse at 40% 35%, #3322
 .limits dt { color: #cdbfb4 }
 .limits dd { margin: 0; font-weight: bold }
 
+/* The Workshop's shelf */
+
+.workshop { outline: none }
+.workshop > header { display: flex; flex-wrap: wrap; align-items: center; gap: 0.6rem 1.5rem; margin-bottom: 1.2rem }
+.workshop .billing { flex-basis: 20rem }
+.bare-shelf { padding: 4.5rem 1rem; border: 3px double #6b4d22; border-radius: 10px; text-align: center; color: #cdbfb4 }
+.bare-shelf svg { width: 2.5rem; height: 2.5rem; color: #d9a441 }
+.bare-shelf h3 { margin: 0.5rem 0 0.2rem; font: italic 1.4rem var(--font-heading); color: #f0cd86 }
+.bare-shelf p { margin: 0 }
+
+.shelf { display: grid; grid-template-columns: repeat(auto-fill, minmax(15rem, 1fr)); gap: 1.4rem 1.2rem; margin: 0; padding: 0; list-style: none }
+.shelf li { display: grid; grid-template-rows: 1fr auto; margin: 0; border: 1px solid #6b4d22; border-bottom: 5px solid #7a4a30; border-radius: 8px 8px 3px 3px; background: #2c2228; box-shadow: 0 8px 18px rgb(0 0 0 / 0.4) }
+.shelf li:hover { border-color: #d9a441 }
+.shelf .row { --gap: 0.1rem; flex-wrap: nowrap; padding: 0 0.35rem 0.35rem 0.7rem }
+.shelf .stars { margin-inline-end: 0.4rem; font-size: 0.95rem }
+.shelf small { color: #b3a6a0 }
+.poster { display: flex; flex-direction: column; align-items: stretch; justify-content: start; gap: 0; min-width: 0; padding: 0; border-radius: 7px 7px 0 0; overflow: hidden; text-align: start; white-space: normal }
+.poster canvas { aspect-ratio: 480 / 334 }
+.poster b { padding: 0.5rem 0.7rem 0; font: bold 1.1rem/1.25 var(--font-heading); overflow-wrap: anywhere }
+
 /* Dialogs */
 
 dialog h2 { font: italic bold 1.5rem var(--font-heading); color: #f0cd86 }
@@ -174,6 +201,7 @@ dialog.help { width: 44rem }
   .masthead { gap: 0.2rem; justify-content: space-between }
   .masthead [role="tablist"] { order: 1; width: 100% }
   .masthead [role="tab"] { flex: 1; min-width: 0; padding-inline: 0; justify-content: center }
+  .masthead [role="tab"]:last-child { flex: none; padding-inline: 0.2rem }
   .scene { grid-template-columns: minmax(0, 1fr) }
   .outlook, .desk, .unrolled { order: 1 }
   .unrolled { display: grid; justify-content: stretch }

@@ -11,14 +11,21 @@ import ./views/light_table { LightTable, Limits, Verdict }
 import ./views/playbill { SceneTabs }
 import ./views/sharing { Share, Watching }
 import ./views/theater { Theater }
+import ./views/workshop { BackToShelf, Workshop }
 
-// Ink and stars are saved only by the first two, which do nothing while a link is being watched.
+// Land, ink and stars are changed only by the first four, which do nothing while a link is being
+// watched.
 claim never uses Storage.set except [
   studio.save,
   studio.award_stars,
+  studio.shelve,
+  studio.delete,
   studio.open_scene,
+  studio.open_shelved,
   music_box.toggle,
 ]
+
+claim before studio.delete(_) { dialog.confirm returned true }
 
 view Page() {
   <main
@@ -33,18 +40,27 @@ view Page() {
       <div class="row extras"><Hint/><Share/><Help/></div>
     </header>
     <Watching/>
-    <tabs.Panel id="scenes" class="scene">
-      <div class="billing">
-        <h2>{studio.scene.title}</h2>
-        <p>{studio.scene.story}</p>
-      </div>
-      <Verdict/>
-      <Theater/>
-      <LightTable/>
-      <div class="unrolled"><Laps/><Limits/></div>
+    <tabs.Panel id="scenes" class="boards">
+      if studio.is_at_shelf { <Workshop/> } else { <Scene/> }
     </tabs.Panel>
     <dialog.ConfirmDialog/>
     <toasts.ToastList/>
     <tooltips.Tooltips/>
   </main>
+}
+
+view Scene() {
+  <div class="scene">
+    <div class="heading">
+      if not studio.is_numbered { <BackToShelf/> }
+      <div class="billing">
+        <h2 dir="auto">{studio.scene.title}</h2>
+        <p>{studio.scene.story}</p>
+      </div>
+    </div>
+    <Verdict/>
+    <Theater/>
+    <LightTable/>
+    <div class="unrolled"><Laps/><Limits/></div>
+  </div>
 }

@@ -60,3 +60,14 @@ pub fn best_stars(tab: BrowserTab, number: Int) -> Int {
 
 pub fn open_scene(tab: BrowserTab, number: Int) { tab.click(css("[role=tab]:nth-child({number})")) }
 pub fn crank_to_end(tab: BrowserTab) { tab.press_in(css(".crank"), "end") }
+
+// The Workshop's tab comes after the eight scenes'.
+pub fn shelf_titles(tab: BrowserTab) -> List<Text> {
+  open_scene(tab, 9)
+  tab.texts(css(".shelf b"))
+}
+
+pub fn new_scene(tab: BrowserTab) {
+  open_scene(tab, 9)
+  tab.click("New scene")
+}

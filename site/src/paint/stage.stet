@@ -49,8 +49,14 @@ pub fn paint(pen: Pen, played: Scene, inked: Belt, walked: Journey, posed: Pose,
 pub fn paint_lap(pen: Pen, played: Scene, inked: Belt, walked: Journey, lap: Int) {
   papers = papers_for(played.backdrop)
   width = F64(belt.length)
-  left = F64(lap) * width
   pen.wash(0.0, 0.0, width, F64(belt.height), papers.horizon, papers.sky)
+  paint_foreground(pen, played, inked, walked, lap)
+}
+
+fn paint_foreground(pen: Pen, played: Scene, inked: Belt, walked: Journey, lap: Int) {
+  papers = papers_for(played.backdrop)
+  width = F64(belt.length)
+  left = F64(lap) * width
   distance.paint_waves(pen, papers, left, width, 20.0)
   pen.at(-left, 0.0, () => {
     land.paint_behind(pen, played.land, left, left + width)
@@ -58,4 +64,29 @@ pub fn paint_lap(pen: Pen, played: Scene, inked: Belt, walked: Journey, lap: Int
     land.paint_solid(pen, played.land, papers, left, left + width)
     ink.paint(pen, inked, left, left + width, weight: 5.0)
   })
+}
+
+pub const poster_width = F64(belt.length)
+pub const poster_height = F64(belt.height) + strip_height
+
+// The strip has room for five laps.
+const strip_scale = 0.19
+const strip_height = 64.0
+
+// A scene's picture on the shelf: its first lap, over a strip of them all.
+pub fn paint_poster(pen: Pen, played: Scene, inked: Belt, walked: Journey) {
+  frame = [rectangle(0.0, 0.0, poster_width, F64(belt.height))]
+  pen.at(0.0, strip_height, () => pen.inside(frame, () => {
+    distance.paint(pen, played.backdrop, 0.0, poster_width)
+    paint_foreground(pen, played, inked, walked, 0)
+  }))
+
+  pen.box(0.0, 0.0, poster_width, strip_height, "#3b2119")
+  pitch = poster_width * strip_scale + 3.0
+  for lap in 0..played.land.laps {
+    x = (poster_width - pitch * F64(played.land.laps) + 3.0) / 2.0 + pitch * F64(lap)
+    pen.at(x, 6.0, () => pen.stretched(strip_scale, strip_scale, () => {
+      pen.inside(frame, () => paint_lap(pen, played, inked, walked, lap))
+    }))
+  }
 }

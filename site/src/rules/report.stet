@@ -52,6 +52,7 @@ pub fn verdict(played: Scene, walked: Journey, floor: Int?, is_watching: Bool = 
     return "On lap {walked.last_lap() + 1}, {in_full(as_seen(mishap, floor), is_watching)}."
   }
 
+  if played.land.lanterns.is_empty() { return "He gets home." }
   "He gets home, with {played.lanterns_lit(walked)} of {played.land.lanterns.size} lanterns lit."
 }
 

@@ -1,34 +1,57 @@
 // The scene that is on, the ink on its belt, and the journey that they make.
+import page
 import storage
 import extra/undo { History }
 import ./hand
 import ../rules/belt { Belt }
 import ../rules/journey { travel }
+import ../rules/plan { Plan }
 import ../rules/progress { Progress }
 import ../rules/scenes
+import ../rules/shelf { Entry, Origin, Shelf, Work }
 
 live saved =
   storage.slot("progress", Progress(), from_text: progress.read_save, on.outside_change: catch_up())
 
+live saved_shelf = storage.slot("shelf", Shelf(), on.outside_change: catch_up())
 live last_opened = storage.slot("scene", 0)
+live last_shelved = storage.slot("shelved-scene", "")  // It's empty after one of the eight.
 
-// Each tab has its own scene, so this only starts from the saved one.
+pub live shelved: Shelf = @saved_shelf.value
+
+// Each tab has its own scene, so these only start from the saved one. A scene from the shelf is on
+// in place of the numbered one.
 pub var scene_index = @last_opened.value.clamp(0, scenes.all.size - 1)
+
+var shelf_id: Text? = if @shelved.entries.has(@last_shelved.value) {
+  @last_shelved.value
+} else {
+  none
+}
+
+live entry: Entry? = if @shelf_id is some(id) { @shelved.entries.get(id) } else { none }
+pub live is_numbered = @entry is none
+
+// While the shelf is shown, the scene waits behind it.
+pub var is_at_shelf = false
 
 // A link's ink is shown in place of the player's own, which is left alone meanwhile.
 var friends_ink: Belt? = none
 pub live is_watching = @friends_ink is not none
 
-pub live scene = scenes.all[@scene_index]
-pub live own_ink = @saved.value.belt_for(@scene)
+pub live scene = @entry?.origin.scene() else scenes.all[@scene_index]
+pub live own_plan: Plan? = @entry?.work().plan
+pub live is_own_scene = @own_plan is not none
+pub live own_ink = @entry?.inked else @saved.value.belt_for(@scene)
 pub live inked = @friends_ink else @own_ink
+live work = Work { plan: @own_plan, inked: @inked }
 pub live walked = travel(@scene.land, @inked)
 pub live stars = @scene.stars(@inked, @walked)
 pub live best_stars = scenes.all.map(played => @saved.value.stars_for(played.id))
 
-// The belt that the history, and any gesture in hand, go on from.
-var last_known = copy @inked
-var history = History<Belt>.new()
+// The land and the belt that the history, and any gesture in hand, go on from.
+var last_known = copy @work
+var history = History<Work>.new()
 pub live can_undo = @history.can_undo()
 pub live can_redo = @history.can_redo()
 
@@ -46,13 +69,53 @@ pub var is_answer_shown = false
 pub fn toggle_answer() { @is_answer_shown = not @is_answer_shown }
 
 pub fn open_scene(index: Int) {
-  if index == @scene_index { return }
+  @is_at_shelf = false
+  if index == @scene_index and @is_numbered { return }
   @scene_index = index
   @last_opened.set(index)
+  @last_shelved.set("")
+  turn_to(none)
+}
+
+pub fn open_shelved(id: Str) {
+  @is_at_shelf = false
+  if @shelf_id == id and not @is_watching { return }
+  @last_shelved.set(id)
+  turn_to(id)
+}
+
+fn turn_to(id: Text?) {
+  @shelf_id = id
   @lap_in_front = none
   @is_answer_shown = false
   @friends_ink = none
   start_afresh()
+}
+
+pub fn visit_shelf() {
+  @is_at_shelf = true
+  reread_saves()
+}
+
+pub fn leave_shelf() { @is_at_shelf = false }
+
+// Puts a scene on the shelf, unless it's a puzzle that's there already, and opens it. Returns false
+// if there's no room.
+pub fn shelve(origin: Origin) -> Bool {
+  claim if old @is_watching { @saved_shelf.found == old @saved_shelf.found }
+
+  if @is_watching { return false }
+  new_id = page.uuid()
+  open_shelved(@saved_shelf.change(it => it.add(new_id, origin)) else return false)
+  true
+}
+
+pub fn delete(id: Str) {
+  claim if old @is_watching { @saved_shelf.found == old @saved_shelf.found }
+
+  if @is_watching { return }
+  @saved_shelf.change(it => it.remove(id))
+  catch_up()
 }
 
 pub fn watch(sent: Belt) {
@@ -61,9 +124,13 @@ pub fn watch(sent: Belt) {
 }
 
 // A tab that was frozen may have missed another's save.
-pub fn reread_saves() { @saved.read_again() }
+pub fn reread_saves() {
+  @saved.read_again()
+  @saved_shelf.read_again()
+}
 
 pub fn stop_watching() {
+  if not @is_watching { return }
   reread_saves()
   @friends_ink = none
   start_afresh()
@@ -75,49 +142,69 @@ pub fn keep_friends_ink() {
   set_ink(kept)
 }
 
-// Every scene's ink and stars are saved together, so another tab's save may not concern this belt.
-// It never concerns a friend's.
+// Many scenes are saved together, so another tab's save may not concern this one. It never concerns
+// a friend's ink.
 fn catch_up() {
-  if @inked != @last_known { start_afresh() }
+  if @shelf_id is not none and @entry is none {
+    @is_at_shelf = true
+    turn_to(none)
+  } else if @work != @last_known {
+    start_afresh()
+  }
 }
 
-// The belt has been swapped, here or by another tab, so nothing that was begun on the old one
-// applies.
+// The belt or the land has been swapped, here or by another tab, so nothing that was begun on the
+// old one applies.
 fn start_afresh() {
-  @last_known = @inked
+  @last_known = @work
   @history.clear()
   hand.let_go_and_rewind()
 }
 
-pub fn set_ink(changed: Belt) {
-  if changed == @inked { return }
-  @history.record(@inked)
+pub fn set_ink(changed: Belt) { set_work(Work { ..@work, inked: changed }) }
+
+fn set_work(changed: Work) {
+  if changed == @work { return }
+  @history.record(@work)
   save(changed)
 }
 
 pub fn undo() {
-  var earlier = copy @inked
+  var earlier = copy @work
   if @history.undo(edit earlier) { save(earlier) }
 }
 
 pub fn redo() {
-  var later = copy @inked
+  var later = copy @work
   if @history.redo(edit later) { save(later) }
 }
 
-fn save(changed: Belt) {
-  claim if old @is_watching { @saved.found == old @saved.found }
+fn save(changed: Work) {
+  claim if old @is_watching {
+    @saved.found == old @saved.found and @saved_shelf.found == old @saved_shelf.found
+  }
 
   if @is_watching { return }
-  (played, before) = (copy @scene, copy @inked)
-  is_kept = @saved.change(it => it.keep(played, before, changed))
+  (played, before) = (copy @scene, copy @work)
+  is_kept = match copy @shelf_id {
+    some(id) => @saved_shelf.change(it => it.keep(id, before, changed))
+    none => @saved.change(it => it.keep(played, before.inked, changed.inked))
+  }
+
   if is_kept { @last_known = changed } else { start_afresh() }
+  catch_up()
 }
 
 pub fn award_stars() {
-  claim if old @is_watching { @saved.found == old @saved.found }
+  claim if old @is_watching {
+    @saved.found == old @saved.found and @saved_shelf.found == old @saved_shelf.found
+  }
 
-  if @is_watching { return }
+  if @is_watching or @is_own_scene { return }
   (id, earned) = (copy @scene.id, @stars)
-  if earned > @best_stars[@scene_index] { @saved.change(it => it.award(id, earned)) }
+  if earned <= (@entry?.stars else @best_stars[@scene_index]) { return }
+  match copy @shelf_id {
+    some(puzzle_id) => @saved_shelf.change(it => it.award(puzzle_id, earned))
+    none => @saved.change(it => it.award(id, earned))
+  }
 }

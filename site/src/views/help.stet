@@ -31,6 +31,7 @@ var is_help_open = false
 
 pub fn press_key(event: KeyEvent) {
   action = @listener.press(event, commands) else return
+  if studio.is_at_shelf and action != :help { return }
 
   // In the middle of a stroke, Undo takes back only that stroke.
   was_busy = hand.is_busy
@@ -102,7 +103,13 @@ pub view Hint() {
     @is_open = false
   }
 
-  <button class="ghost" on.click={@is_open = true}><Icon name={icons.lightbulb}/>"Hint"</button>
+  <button
+    class="ghost"
+    disabled={studio.is_at_shelf or studio.is_own_scene}
+    on.click={@is_open = true}
+  >
+    <Icon name={icons.lightbulb}/>"Hint"
+  </button>
   if @is_open {
     <dialog.Dialog aria-label="Hint" on.close={@is_open = false}>
       <h2>"From the prompter's box"</h2>

@@ -38,7 +38,7 @@ view Thumbnail(lap: Int) {
   var surface: Surface? = none
 
   task repaint {
-    restart on @surface?.pixels, studio.scene.id, hand.inked
+    restart on @surface?.pixels, studio.scene, hand.inked
 
     pen = @surface?.pen(F64(belt.length), F64(belt.height)) else return
     stage.paint_lap(pen, studio.scene, hand.inked, hand.rehearsal, lap)

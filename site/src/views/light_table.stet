@@ -33,12 +33,7 @@ view Sheet() {
   live penciled = if studio.is_answer_shown { studio.scene.answer_strokes() } else { [] }
 
   task repaint {
-    restart on @surface?.pixels,
-      studio.scene.id,
-      studio.lap_in_front,
-      hand.inked,
-      @penciled,
-      nib.shown
+    restart on @surface?.pixels, studio.scene, studio.lap_in_front, hand.inked, @penciled, nib.shown
 
     pen = @surface?.pen(tracing.width, tracing.height) else return
     tracing.paint(pen, studio.scene.land, hand.rehearsal, hand.ending, studio.lap_in_front)
@@ -61,7 +56,7 @@ view Sheet() {
 
 pub view Verdict() {
   <div class="outlook">
-    <Goals/>
+    if not studio.is_own_scene { <Goals/> }
     <p class="verdict" class.is-home={hand.rehearsal.is_home()} role="status">
       {report.verdict(studio.scene, hand.rehearsal, hand.floor, is_watching: studio.is_watching)}
     </p>

@@ -1,12 +1,15 @@
 // The choice of scenes, and the stars that each can earn.
 import icons { Icon }
 import widgets/tabs
+import ./workshop
 import ../rules/scenes
 import ../state/hand
 import ../state/show
 import ../state/studio
 
-const scene_indexes: List<Int> = List.filled_by(scenes.all.size, index => index)
+// The Workshop's tab comes after the scenes'.
+const workshop_tab = scenes.all.size
+const tab_indexes: List<Int> = List.filled_by(workshop_tab + 1, index => index)
 
 // A scene with no ink yet has nothing to watch, so the lights come up.
 fn go_to(index: Int) {
@@ -18,19 +21,28 @@ pub view SceneTabs() {
   <tabs.Tabs
     id="scenes"
     aria-label="Scenes"
-    items={scene_indexes}
-    selected={studio.scene_index}
-    on.select={go_to(value)}
+    items={tab_indexes}
+    selected={
+      if studio.is_numbered and not studio.is_at_shelf { studio.scene_index } else { workshop_tab }
+    }
+    on.select={if value == workshop_tab { workshop.visit() } else { go_to(value) }}
   >
     view label(index) {
-      <span class="ticket" data-tip={scenes.all[index].title}>
-        <span class="sr-only">"Scene "</span>"{index + 1}"<Stars count={studio.best_stars[index]}/>
-      </span>
+      if index == workshop_tab {
+        // A selected tab isn't selected again, but this one should still lead back to the shelf.
+        <span class="ticket" on.click={workshop.visit()}><Icon name={icons.hammer}/><small>"Workshop"</small></span>
+      } else {
+        <span class="ticket" data-tip={scenes.all[index].title}>
+          <span class="sr-only">"Scene "</span>
+          "{index + 1}"
+          <Stars count={studio.best_stars[index]}/>
+        </span>
+      }
     }
   </tabs.Tabs>
 }
 
-view Stars(count: Int) {
+pub view Stars(count: Int) {
   <span class="stars" role="img" aria-label={count.with_noun("star", "stars")}>
     for star in 1..=3 { <span class.earned={star <= count}>"★"</span> }
   </span>
@@ -58,6 +70,7 @@ pub view CurtainCall() {
   live next = studio.scene_index + 1
   live remark = match studio.stars {
     _ if studio.is_watching => "These stars are your friend's."
+    _ if studio.is_own_scene => "Your own scenes earn no stars."
     3 => "Every lantern lit, and no ink wasted."
     2 => "Could you do it on {studio.scene.thrifty_ink} ink?"
     else => "He left a lantern dark."
@@ -65,12 +78,16 @@ pub view CurtainCall() {
 
   if show.is_over and studio.walked.is_home() {
     <div class="curtain-call" role="status">
-      <Stars count={studio.stars}/>
+      if not studio.is_own_scene { <Stars count={studio.stars}/> }
       <h3>
-        if studio.stars == 3 { "Bravo!" } else { "Home at last" }
+        if studio.stars == 3 and not studio.is_own_scene { "Bravo!" } else { "Home at last" }
       </h3>
       <p>{@remark}</p>
-      if @next < scenes.all.size {
+      if not studio.is_numbered {
+        <button class="primary" on.click={workshop.visit()}>
+          "To the shelf"<Icon name={icons.arrow_right}/>
+        </button>
+      } else if @next < scenes.all.size {
         <button class="primary" on.click={go_to(@next)}>
           "Next scene"<Icon name={icons.arrow_right}/>
         </button>

@@ -51,11 +51,13 @@ action keep_ink() {
   }
 
   studio.keep_friends_ink()
+  studio.leave_shelf()
   show.set_house_lights(is_up: true)
 }
 
 fn go_back() {
   studio.stop_watching()
+  studio.leave_shelf()
   show.set_house_lights(is_up: true)
 }
 
@@ -74,7 +76,11 @@ pub view Watching() {
 pub view Share() {
   task on_arrival { open_link() }
 
-  <button class="ghost" disabled={studio.inked.strokes.is_empty()} on.click={copy_link()}>
+  <button
+    class="ghost"
+    disabled={studio.is_at_shelf or not studio.is_numbered or studio.inked.strokes.is_empty()}
+    on.click={copy_link()}
+  >
     <Icon name={icons.link}/>"Share"
   </button>
 }

@@ -57,7 +57,7 @@ view Stage() {
   var surface: Surface? = none
 
   task repaint {
-    restart on @surface?.pixels, studio.scene.id, studio.inked, hand.inked, show.position
+    restart on @surface?.pixels, studio.scene, studio.inked, hand.inked, show.position
 
     pen = @surface?.pen(playhouse.width, playhouse.height) else return
     stage.paint(pen, studio.scene, hand.inked, studio.walked, show.posed, show.scrolled)

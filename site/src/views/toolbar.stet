@@ -85,7 +85,9 @@ pub view Inkwell() {
     </span>
     <span class="gauge" aria-hidden="true">
       <span class="level" style.width="{@used * 100 / @inkwell}%"></span>
-      <span class="notch" style.left="{studio.scene.thrifty_ink * 100 / @inkwell}%"></span>
+      if not studio.is_own_scene {
+        <span class="notch" style.left="{studio.scene.thrifty_ink * 100 / @inkwell}%"></span>
+      }
     </span>
   </div>
 }

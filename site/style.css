@@ -98,7 +98,7 @@ body { min-height: 100dvh; background: radial-gradient(ellipse at 40% 35%, #3322
 .crank svg { display: block; width: 100%; filter: drop-shadow(0 3px 4px rgb(0 0 0 / 0.6)) }
 
 .lights-down .scene { grid-template-columns: minmax(0, max(30rem, (100dvh - var(--bars, 12rem)) * 1.538)); justify-content: center }
-.lights-down :is(.outlook, .desk, .unrolled, .heading p, .heading > button) { display: none }
+.lights-down :is(.outlook, .desk, .unrolled, .settings, .heading p, .heading > button) { display: none }
 .lights-down .heading { text-align: center }
 .lights-down .playhouse .drawable { cursor: default }
 .lights-down .curtain-call { width: 28% }
@@ -159,6 +159,33 @@ body { min-height: 100dvh; background: radial-gradient(ellipse at 40% 35%, #3322
 .limits dl div { display: flex; justify-content: space-between; border-bottom: 1px solid #3b2e35; line-height: 1.7 }
 .limits dt { color: #cdbfb4 }
 .limits dd { margin: 0; font-weight: bold }
+
+/* The workbench */
+
+.bench { padding: 0.55rem 0.8rem 0.7rem; border: 1px solid #4a3826; border-radius: 8px; background: #261d22; outline: none }
+.bench label { gap: 0.15rem; font-size: 0.8rem; font-weight: normal; color: #cdbfb4 }
+.settings { display: flex; flex-wrap: wrap; align-items: end; gap: 0.5rem 0.8rem }
+.settings .title { flex: 1 1 11rem }
+.settings .title input { width: 100%; font: bold 1.05rem var(--font-heading) }
+.refusal { width: 100%; margin: 0; padding: 0.3rem 0.7rem; border-radius: 6px; background: rgb(240 110 90 / 0.14); color: #ffc0b0; font: italic 1.05rem/1.3 var(--font-heading) }
+.stepper { display: flex; align-items: center; gap: 0.5rem; white-space: nowrap }
+
+.modes [aria-pressed="true"] { color: #f0cd86 }
+.toolbar { --gap: 0.5rem }
+.toolbar .kinds button { flex-direction: column; gap: 0; height: auto; padding: 0.2rem 0.5rem; font-size: 0.75rem }
+
+.pieces { display: grid; gap: 0.45rem }
+.figures { display: flex; flex-direction: row; flex-wrap: wrap; align-items: end; gap: 0.4rem 0.6rem; max-width: none }
+.figures h3 { min-width: 5.5rem; margin: 0 0 0.4rem; font: italic 1.15rem var(--font-heading); color: #f0cd86 }
+.figures input { width: 5rem }
+.figures .row { --gap: 0.2rem }
+.pieces .how { display: flex; align-items: center; min-height: 3.7rem; margin: 0; font: italic 1.05rem var(--font-heading); color: #cdbfb4 }
+.chips { --gap: 0.3rem; font-variant-numeric: tabular-nums }
+.lap-picker { --gap: 0.3rem }
+.lap-picker button { border-radius: 1rem; background: none; box-shadow: inset 0 0 0 1.5px var(--lap) }
+.lap-picker [aria-pressed="true"] { background: color-mix(in srgb, var(--lap) 80%, black); color: white; font-weight: bold }
+.chips [aria-pressed="true"] { box-shadow: 0 0 0 2px var(--lap) }
+.lap-picker small { margin-inline-start: auto; color: #b3a6a0 }
 
 /* The Workshop's shelf */
 
@@ -221,5 +248,10 @@ dialog.help { width: 44rem }
   .play { min-width: 5.2rem }
   .toolbar .segmented { display: flex; width: 100% }
   .toolbar .segmented button { flex: 1; gap: 0.2rem; padding-inline: 0; font-size: 0.85rem }
+  .toolbar .modes { width: auto; flex: 1 }
+  .toolbar .modes ~ .segmented { order: 1 }
+  .toolbar .kinds button { flex: auto; gap: 0; min-width: 0; font-size: 0.66rem }
+  .figures h3 { width: 100%; margin: 0 }
+  .figures input { width: 4.2rem }
   .curtain-call, .lights-down .curtain-call { top: 4%; right: 3%; width: 48%; padding: 0.3rem }
 }

@@ -1,5 +1,5 @@
 // Ways to work the page, and to read it back, in the units that lines are drawn in.
-import test_tabs { BrowserTab, css }
+import test_tabs { BrowserTab, css, role }
 
 pub fn position(tab: BrowserTab) -> Int? { tab.attribute(css(".crank"), "aria-valuenow")?.to_int() }
 
@@ -70,4 +70,34 @@ pub fn shelf_titles(tab: BrowserTab) -> List<Text> {
 pub fn new_scene(tab: BrowserTab) {
   open_scene(tab, 9)
   tab.click("New scene")
+}
+
+pub fn refusal(tab: BrowserTab) -> Text { tab.texts(css(".refusal")).join("") }
+
+pub fn turn_to_lap(tab: BrowserTab, number: Int) { tab.click(css(".lap:nth-child({number})")) }
+pub fn pieces(tab: BrowserTab) -> List<Text> { tab.texts(css(".chips button")) }
+
+pub fn place(tab: BrowserTab, kind: Str, figures: [(Str, Int)]) {
+  tab.click(role(:button, kind))
+  for (label, figure) in figures { tab.type(label, "{figure}") }
+  tab.click("Place")
+}
+
+pub fn reshape(tab: BrowserTab, piece: Str, label: Str, figure: Int) {
+  tab.click(piece)
+  tab.type(label, "{figure}")
+  tab.press("enter")
+}
+
+// Builds the land of the ticket's "Two Gaps", and leaves its second lap in front.
+pub fn build_two_gaps(tab: BrowserTab) {
+  new_scene(tab)
+  tab.type("Title", "Two Gaps")
+  for (lap, near, far) in [(1, 100, 180), (2, 150, 223)] {
+    turn_to_lap(tab, lap)
+    reshape(tab, "Ground 0–480 at 100", "To", near)
+    place(tab, "Ground", [("From", far), ("To", 480), ("Height", 100)])
+  }
+
+  place(tab, "Lantern", [("Along", 200), ("Height", 125)])
 }

@@ -53,3 +53,13 @@ pub fn Kind.between(self, left: Point, right: Point) -> Feature {
     :lantern => :lantern(left.x, left.y)
   }
 }
+
+// A piece to start from, which suits level ground at 100.
+pub table sample(kind: Kind) -> Feature {
+  :flat     => :flat(210, 270, 100)
+  :hill     => :hill(210, 270, 100, 130)
+  :doorway  => :doorway(210, 270, 150)
+  :crag     => :crag(210, 270, 150)
+  :brambles => :brambles(210, 270, 100)
+  :lantern  => :lantern(240, 125)
+}

@@ -1,7 +1,9 @@
-// Says in words how a journey goes, and how steep a line is.
+// Says in words how a journey goes, how steep a line is, and what the Workshop makes of a scene.
 import ./belt
+import ./feature { Feature, Kind }
 import ./journey { Journey }
 import ./line { Line }
+import ./plan { Fault }
 import ./scene { Scene }
 import ./walker { Mishap, Piece, fine }
 
@@ -75,4 +77,38 @@ fn in_full(mishap: Mishap, is_watching: Bool) -> Text {
 
 pub fn slope_of(drawn: Line) -> Text {
   if drawn.is_gentle() { "{drawn.degrees()}°" } else { "{drawn.degrees()}° steep" }
+}
+
+pub table name_of(kind: Kind) -> Str {
+  :flat     => "Ground"
+  :hill     => "Hill"
+  :doorway  => "Gatehouse"
+  :crag     => "Crag"
+  :brambles => "Brambles"
+  :lantern  => "Lantern"
+}
+
+pub fn describe(piece: Feature) -> Text {
+  (name, left, right) = (name_of(piece.kind()), piece.left(), piece.right())
+  match piece.kind() {
+    :lantern => "{name} {left.x} at {left.y}"
+    :hill => "{name} {left.x}–{right.x} at {left.y} to {right.y}"
+    else => "{name} {left.x}–{right.x} at {left.y}"
+  }
+}
+
+pub fn reason_for(fault: Fault) -> Text {
+  match fault {
+    :bad_title => "A title needs 1 to {plan.longest_title} characters."
+    :too_few_laps => "A scene needs at least {plan.fewest_laps} laps."
+    :too_many_laps => "A scene has {plan.most_laps} laps at most."
+    :crowded => "A lap holds {plan.most_pieces} pieces at most."
+    :off_the_lap => "A piece has to lie from 0 to {belt.length} along."
+    :bad_height => "A piece's heights have to be from {plan.lowest} to {plan.highest}."
+    :narrow => "A piece has to be at least {plan.narrowest} wide."
+    :overlapping => "Pieces of ground may touch, but not overlap."
+    :no_start => "He needs ground where he starts, at 0 of lap 1."
+    :no_doorstep => "His cottage needs ground of one level height, "
+      + "from {plan.doorstep_start} to {belt.length} of the last lap."
+  }
 }

@@ -1,9 +1,11 @@
 // The tool in the player's hand, and the gesture that it's in the middle of.
+import ./bench
 import ./show
 import ./studio
 import ../rules/belt { Belt }
 import ../rules/journey { travel }
 import ../rules/line { Point }
+import ../rules/plan { Plan }
 import ../rules/pose
 import ../rules/sketch { Sketch, Tool }
 
@@ -23,12 +25,12 @@ pub live floor = @rehearsal.floor_at_end(studio.scene.land, @inked)
 pub live ending = pose.pose_at(@rehearsal, @floor, pose.show_length(@rehearsal))
 
 pub fn pick_up(chosen: Tool) {
-  cancel()
+  bench.work_on(is_land: false)
   @tool = chosen
 }
 
 pub fn press(pointer: Int, at: Point, reach: F64) {
-  if @is_busy or studio.is_watching or not show.are_lights_up { return }
+  if @is_busy or studio.is_watching or bench.is_shaping or not show.are_lights_up { return }
   begun = sketch.begin(@tool, studio.inked, at, reach, studio.scene.land.corners()) else return
   show.pause()
   @gesture = Gesture { pointer, sketch: begun }
@@ -41,7 +43,7 @@ pub fn move(pointer: Int, to: Point) {
 pub fn release(pointer: Int) {
   if @gesture?.pointer != pointer { return }
   finished = copy @inked
-  change_ink(() => studio.set_ink(finished))
+  change_work(() => studio.set_ink(finished))
 }
 
 pub fn interrupt(pointer: Int) {
@@ -55,14 +57,19 @@ pub fn let_go_and_rewind() {
   show.rewind()
 }
 
-pub fn undo() { change_ink(() => studio.undo()) }
-pub fn redo() { change_ink(() => studio.redo()) }
-pub fn wipe() { change_ink(() => studio.set_ink(Belt(studio.scene.inkwell))) }
+pub fn undo() { change_work(() => studio.undo()) }
+pub fn redo() { change_work(() => studio.redo()) }
+
+pub fn wipe() {
+  change_work(() => studio.set_ink(Belt(studio.scene.inkwell)))
+}
+
+pub fn set_plan(edited: Plan) { change_work(() => studio.set_plan(edited)) }
 
 // The scroll stays where it was, unless the walker can no longer get that far.
-fn change_ink(change: fn()) {
+fn change_work(change: fn()) {
   cancel()
-  (before, scrolled) = (copy studio.inked, show.scrolled)
+  (before, scrolled) = (copy studio.work, show.scrolled)
   change()
-  if studio.inked != before { show.stop_at(scrolled) }
+  if studio.work != before { show.stop_at(scrolled) }
 }

@@ -44,7 +44,7 @@ pub live own_plan: Plan? = @entry?.work().plan
 pub live is_own_scene = @own_plan is not none
 pub live own_ink = @entry?.inked else @saved.value.belt_for(@scene)
 pub live inked = @friends_ink else @own_ink
-live work = Work { plan: @own_plan, inked: @inked }
+pub live work = Work { plan: @own_plan, inked: @inked }
 pub live walked = travel(@scene.land, @inked)
 pub live stars = @scene.stars(@inked, @walked)
 pub live best_stars = scenes.all.map(played => @saved.value.stars_for(played.id))
@@ -57,11 +57,17 @@ pub live can_redo = @history.can_redo()
 
 tested claim if @is_watching { not (@can_undo or @can_redo or hand.is_busy) }
 
-// The lap that has been brought to the front of the light table, if any.
-pub var lap_in_front: Int? = none
+// The lap that has been brought to the front of the light table, unless it's since been taken away.
+var chosen_lap: Int? = none
+
+pub live lap_in_front: Int? = if @chosen_lap is some(lap) and lap < @scene.land.laps {
+  lap
+} else {
+  none
+}
 
 pub fn toggle_lap(lap: Int) {
-  @lap_in_front = if @lap_in_front == lap { none } else { lap }
+  @chosen_lap = if @lap_in_front == lap { none } else { lap }
 }
 
 pub var is_answer_shown = false
@@ -86,7 +92,7 @@ pub fn open_shelved(id: Str) {
 
 fn turn_to(id: Text?) {
   @shelf_id = id
-  @lap_in_front = none
+  @chosen_lap = none
   @is_answer_shown = false
   @friends_ink = none
   start_afresh()
@@ -162,6 +168,7 @@ fn start_afresh() {
 }
 
 pub fn set_ink(changed: Belt) { set_work(Work { ..@work, inked: changed }) }
+pub fn set_plan(changed: Plan) { set_work(Work { ..@work, plan: changed }) }
 
 fn set_work(changed: Work) {
   if changed == @work { return }

@@ -6,11 +6,12 @@ import ./toolbar { label_of }
 import ../rules/belt
 import ../rules/sketch { Tool }
 import ../rules/walker
+import ../state/bench
 import ../state/hand
 import ../state/show
 import ../state/studio
 
-type Action = pick_up(Tool) | play | rewind | undo | redo | cancel | help
+type Action = pick_up(Tool) | play | rewind | undo | redo | switch | remove | cancel | help
 
 const commands: List<Command<Action>> = [
   Command { id: :pick_up(:ruler), label: label_of(:ruler), keys: "1" },
@@ -23,6 +24,8 @@ const commands: List<Command<Action>> = [
   Command { id: :rewind, label: "Rewind", keys: "r" },
   Command { id: :undo, label: "Undo", keys: "mod+z" },
   Command { id: :redo, label: "Redo", keys: "mod+shift+z" },
+  Command { id: :switch, label: "Land or ink", keys: "l" },
+  Command { id: :remove, label: "Remove the piece", keys: "delete" },
   Command { id: :help, label: "How to play", keys: "?" },
 ]
 
@@ -42,6 +45,8 @@ pub fn press_key(event: KeyEvent) {
     :rewind => show.rewind()
     :undo => if not was_busy { hand.undo() }
     :redo => hand.redo()
+    :switch => if studio.is_own_scene { bench.work_on(is_land: not bench.is_shaping) }
+    :remove => if show.are_lights_up and not was_busy { bench.remove_chosen() }
     :cancel => {}
     :help => @is_help_open = true
   }

@@ -4,6 +4,7 @@ import ../paint/stage
 import ../paint/tracing { lap_color }
 import ../rules/belt
 import ../rules/report { LapReport, lap_reports }
+import ../state/bench
 import ../state/hand
 import ../state/show
 import ../state/studio
@@ -23,8 +24,8 @@ view LapCard(report: LapReport) {
   <button
     class="plain lap {report.outcome.name}"
     style.--lap={lap_color(@lap)}
-    aria-pressed={studio.lap_in_front == @lap}
-    on.click={studio.toggle_lap(@lap)}
+    aria-pressed={bench.lap_in_front == @lap}
+    on.click={bench.turn_to_lap(@lap)}
   >
     <Thumbnail lap={@lap}/>
     <span class="played" style.width="{@percent_played}%"></span>

@@ -2,10 +2,12 @@
 import ./drawing { Drawable, Viewport }
 import ./playbill { Goals }
 import ./toolbar { Inkwell, Toolbar, advice_on }
+import ./workbench { Pieces }
 import ./easel { Easel, Surface }
 import ../paint/tracing
 import ../rules/report
 import ../rules/walker
+import ../state/bench
 import ../state/hand
 import ../state/nib
 import ../state/studio
@@ -16,7 +18,7 @@ pub view LightTable() {
   <section class="desk" aria-label="Light table">
     <div class="glass">
       <Drawable viewport={viewport}><Sheet/></Drawable>
-      if hand.inked.strokes.is_empty() and not studio.is_watching {
+      if hand.inked.strokes.is_empty() and not studio.is_watching and not bench.is_shaping {
         <p class="advice">
           "Here are all {studio.scene.land.laps} laps, stacked behind your belt."
           <br/>
@@ -25,6 +27,7 @@ pub view LightTable() {
       }
     </div>
     <Toolbar/>
+    if bench.is_shaping { <Pieces/> }
   </section>
 }
 
@@ -33,10 +36,10 @@ view Sheet() {
   live penciled = if studio.is_answer_shown { studio.scene.answer_strokes() } else { [] }
 
   task repaint {
-    restart on @surface?.pixels, studio.scene, studio.lap_in_front, hand.inked, @penciled, nib.shown
+    restart on @surface?.pixels, studio.scene, bench.lap_in_front, hand.inked, @penciled, nib.shown
 
     pen = @surface?.pen(tracing.width, tracing.height) else return
-    tracing.paint(pen, studio.scene.land, hand.rehearsal, hand.ending, studio.lap_in_front)
+    tracing.paint(pen, studio.scene.land, hand.rehearsal, hand.ending, bench.lap_in_front)
     tracing.paint_marks(pen, @penciled, hand.inked, nib.shown)
   }
 

@@ -30,7 +30,9 @@ pub view SceneTabs() {
     view label(index) {
       if index == workshop_tab {
         // A selected tab isn't selected again, but this one should still lead back to the shelf.
-        <span class="ticket" on.click={workshop.visit()}><Icon name={icons.hammer}/><small>"Workshop"</small></span>
+        <span class="ticket" role="presentation" on.click={workshop.visit()}>
+          <Icon name={icons.hammer}/><small>"Workshop"</small>
+        </span>
       } else {
         <span class="ticket" data-tip={scenes.all[index].title}>
           <span class="sr-only">"Scene "</span>

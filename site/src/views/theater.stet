@@ -3,6 +3,7 @@ import icons { Icon }
 import ./crank { Crank }
 import ./drawing { Drawable, Viewport }
 import ./playbill { CurtainCall }
+import ./workbench { Settings }
 import ./easel { Easel, Surface }
 import ../paint/playhouse
 import ../paint/stage
@@ -50,6 +51,7 @@ pub view Theater() {
         }
       </button>
     </div>
+    if studio.is_own_scene { <Settings/> }
   </section>
 }
 

@@ -1,6 +1,8 @@
 // The drawing tools, and the gauge of the inkwell.
 import icons { Icon }
+import ./workbench { LandOrInk, LandTools }
 import ../rules/sketch { Tool }
+import ../state/bench
 import ../state/hand
 import ../state/studio
 
@@ -30,19 +32,24 @@ view ToolIcon(tool: Tool) {
   }
 }
 
+view InkTools() {
+  <div class="segmented" role="group" aria-label="Tools">
+    for tool in Tool.all {
+      <button
+        aria-pressed={hand.tool == tool}
+        data-tip={advice_on(tool)}
+        on.click={hand.pick_up(tool)}
+      >
+        <ToolIcon tool={tool}/>{label_of(tool)}
+      </button>
+    }
+  </div>
+}
+
 pub view Toolbar() {
   <div class="row toolbar">
-    <div class="segmented" role="group" aria-label="Tools">
-      for tool in Tool.all {
-        <button
-          aria-pressed={hand.tool == tool}
-          data-tip={advice_on(tool)}
-          on.click={hand.pick_up(tool)}
-        >
-          <ToolIcon tool={tool}/>{label_of(tool)}
-        </button>
-      }
-    </div>
+    if studio.is_own_scene { <LandOrInk/> }
+    if bench.is_shaping { <LandTools/> } else { <InkTools/> }
     <div class="row end history">
       <button
         class="ghost icon"

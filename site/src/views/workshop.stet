@@ -10,6 +10,7 @@ import ../rules/journey { travel }
 import ../rules/plan { Plan }
 import ../rules/scenes
 import ../rules/shelf { Entry }
+import ../state/bench
 import ../state/hand
 import ../state/show
 import ../state/studio
@@ -30,6 +31,7 @@ pub fn say_shelf_is_full() {
 fn build(planned: Plan) {
   studio.stop_watching()
   if not studio.shelve(:mine(planned)) { return say_shelf_is_full() }
+  bench.start_building()
   show.set_house_lights(is_up: true)
 }
 

@@ -25,6 +25,7 @@ test "a copy has a scene's land but none of its ink, keeps its own, and earns no
   tab.click("1. The First Ravine")
   expect ink(tab) == "Ink 0 of 600" and verdict(tab) == "On lap 1, he falls into the ravine."
   expect tab.is_disabled("Undo") and tab.is_disabled("Hint")
+  tab.click("Ink")
   draw(tab, [(170.0, 100.0), (330.0, 100.0)])
   crank_to_end(tab)
   expect tab.is_visible("Home at last") and tab.count(css(".earned")) == 0
@@ -67,6 +68,7 @@ test "tabs share the shelf, and one whose scene is deleted goes there" {
   (first, second) = (open_tab("/"), open_tab("/"))
   new_scene(first)
   expect shelf_titles(second) == ["Untitled"]
+  first.click("Ink")
   draw(first, [(20.0, 200.0), (70.0, 200.0)])
   second.click("Open Untitled")
   draw(second, [(20.0, 230.0), (50.0, 230.0)])
@@ -82,6 +84,7 @@ test "a tab that missed its scene's deletion doesn't bring it back, or ink anoth
   tab = open_tab("/")
   new_scene(tab)
   tab.store(:local, "shelf", `{"scenes":[]}`, is_heard: false)
+  tab.click("Ink")
   draw(tab, [(20.0, 200.0), (70.0, 200.0)])
   expect tab.is_visible("The shelf is bare")
   open_scene(tab, 1)

@@ -7,7 +7,7 @@ import ./walker { Material, Piece, fine }
 // The ground goes down, and gatehouses and crags go up, further than anyone can see or walk.
 const bedrock = -100
 const sky = 400
-const bramble_height = 18
+pub const bramble_height = 18
 
 // He can be home anywhere in this much of the end of the last lap.
 pub const garden = 50

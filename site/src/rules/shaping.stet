@@ -1,0 +1,174 @@
+// One gesture on a lap's land, from the press to the release. It only proposes an edit, which the
+// plan may refuse.
+import ./belt
+import ./feature { Feature, Kind }
+import ./landscape
+import ./line { Line, Point }
+import ./plan { Edit, Plan }
+
+// How far a piece that's placed with a click reaches to each side, and how far such a hill rises.
+const half_width = 25
+const usual_rise = 25
+
+type Part = left_end | right_end | whole
+type Hold = fresh(Kind) | placed(index: Int, before: Feature, part: Part)
+
+pub type Shaping {
+  lap: Int,
+  hold: Hold,
+  press: Point,
+  pull: Int,  // How far a magnet pulls, and how far a click may slip.
+  magnets: List<Point>,
+  is_dragging: Bool = false,
+  pub readonly piece: Feature,
+}
+
+// Places a new piece of this kind, or with none, takes hold of one. Returns none if no piece is
+// within `reach` of the press. Where two meet, the `chosen` one is taken.
+pub fn begin(
+  planned: Plan,
+  lap: Int,
+  kind: Kind?,
+  chosen: Int?,
+  press: Point,
+  reach: Int,
+  pull: Int,
+) -> Shaping? {
+  if kind is some(fresh) {
+    magnets = magnets_of(planned, lap, none)
+    var shaping = Shaping {
+      lap,
+      hold: :fresh(fresh),
+      press,
+      pull,
+      magnets,
+      piece: feature.sample(fresh),
+    }
+
+    shaping.follow(press)
+    return shaping
+  }
+
+  index = try piece_at(planned.laps[lap], chosen, press, reach)
+  piece = planned.laps[lap][index]
+  hold = Hold.placed(index, piece, part_at(piece, press, reach))
+  Shaping { lap, hold, press, pull, magnets: magnets_of(planned, lap, index), piece }
+}
+
+// The corners of this lap's ground, and of the ground that it meets at each seam.
+fn magnets_of(planned: Plan, lap: Int, held: Int?) -> List<Point> {
+  var magnets = List<Point>()
+  for other_lap, pieces in planned.laps {
+    for index, piece in pieces {
+      if not piece.is_ground() or (other_lap == lap and index == held) { continue }
+      for corner in [piece.left(), piece.right()] {
+        shifted = corner.moved((other_lap - lap) * belt.length, 0)
+        if 0 <= shifted.x <= belt.length { magnets.push(shifted) }
+      }
+    }
+  }
+
+  magnets
+}
+
+fn piece_at(pieces: [Feature], chosen: Int?, press: Point, reach: Int) -> Int? {
+  List
+    .filled_by(pieces.size, index => index)
+    .filter(index => gap_to(pieces[index], press) <= reach)
+    .min_by(index => {
+      piece = pieces[index]
+      is_on_end = [piece.left(), piece.right()].any(end => end.distance_to(press) <= F64(reach))
+      is_favored = is_on_end and (index == chosen or piece.kind() == :lantern)
+      (not is_favored, gap_to(piece, press), piece.is_ground())
+    })
+}
+
+// How far the point is from all that the piece fills, along the lap or up it.
+fn gap_to(piece: Feature, point: Point) -> Int {
+  (left, right) = (piece.left(), piece.right())
+  x = point.x.clamp(left.x, right.x)
+  y = match piece.kind() {
+    :flat | :hill => min(point.y, left.y + (right.y - left.y) * (x - left.x) / (right.x - left.x))
+    :doorway | :crag => max(point.y, left.y)
+    :brambles => point.y.clamp(left.y, left.y + landscape.bramble_height)
+    :lantern => left.y
+  }
+
+  max((point.x - x).abs(), (point.y - y).abs())
+}
+
+// However narrow a piece is, it has a middle to move it by.
+fn part_at(piece: Feature, press: Point, reach: Int) -> Part {
+  if piece.kind() == :lantern { return :whole }
+  (left, right) = (piece.left().x, piece.right().x)
+  grip = min(reach, (right - left) / 4)
+  if press.x <= left + grip { return :left_end }
+  if press.x >= right - grip { :right_end } else { :whole }
+}
+
+pub fn Shaping.follow(edit self, pointer: Point) {
+  (dx, dy) = (pointer.x - @press.x, pointer.y - @press.y)
+  if max(dx.abs(), dy.abs()) > @pull { @is_dragging = true }
+  @piece = match @hold {
+    :fresh(kind) => @drawn(kind, pointer)
+    :placed(_, before, _) if not @is_dragging => before
+    :placed(_, before, :whole) => @carried(before, dx, dy)
+    :placed(_, before, end) => @resized(before, end, dx, dy)
+  }
+}
+
+fn Shaping.drawn(self, kind: Kind, pointer: Point) -> Feature {
+  if kind == :lantern { return kind.between(pointer, pointer) }
+  (first, last) = if @is_dragging {
+    (@press, if kind == :hill { pointer } else { Point { ..pointer, y: @press.y } })
+  } else {
+    (@press.moved(-half_width, 0), @press.moved(half_width, usual_rise))
+  }
+
+  edge = Line(@settled(kind, first), @settled(kind, last))
+  kind.between(edge.left, edge.right)
+}
+
+fn Shaping.carried(self, before: Feature, dx: Int, dy: Int) -> Feature {
+  (kind, left, right) = (before.kind(), before.left().moved(dx, dy), before.right().moved(dx, dy))
+
+  // The piece keeps its shape, so a magnet pulls on its right end only if none has its left.
+  (by_left, by_right) = (@settled(kind, left), @settled(kind, right))
+  along = dx + if by_left.x != left.x { by_left.x - left.x } else { by_right.x - right.x }
+  up = dy + if by_left.y != left.y { by_left.y - left.y } else { by_right.y - right.y }
+
+  // A drag that's nearly upright is made so, since ground that's hemmed in can still be raised.
+  slide = if @pull > 0 and 5 * dx.abs() <= dy.abs() { 0 } else { along }
+  kind.between(before.left().moved(slide, up), before.right().moved(slide, up))
+}
+
+// The end of a level piece only slides along, and the end of a hill goes up and down too.
+fn Shaping.resized(self, before: Feature, part: Part, dx: Int, dy: Int) -> Feature {
+  (kind, left, right) = (before.kind(), before.left(), before.right())
+  end = if part == :left_end { left } else { right }
+  settled = @settled(kind, end.moved(dx, dy))
+  moved = if kind == :hill { settled } else { Point { ..settled, y: end.y } }
+  if part == :left_end { kind.between(moved, right) } else { kind.between(left, moved) }
+}
+
+// An end is drawn to the seams and the ground's corners, and to the ground's height unless it's
+// overhead.
+fn Shaping.settled(self, kind: Kind, point: Point) -> Point {
+  if kind == :lantern { return point }
+  x = @pulled(point.x, @magnets.map(magnet => magnet.x) + [0, belt.length])
+  if kind is :doorway | :crag { return Point { ..point, x } }
+  Point { x, y: @pulled(point.y, @magnets.map(magnet => magnet.y)) }
+}
+
+fn Shaping.pulled(self, figure: Int, magnets: [Int]) -> Int {
+  near = magnets.filter(magnet => (magnet - figure).abs() <= @pull)
+  near.min_by(magnet => (magnet - figure).abs()) else figure
+}
+
+// The edit that would be made if the pointer were let go now.
+pub fn Shaping.proposed(self) -> Edit {
+  match @hold {
+    :fresh(_) => :place(@lap, @piece)
+    :placed(index, _, _) => :reshape(@lap, index, @piece)
+  }
+}

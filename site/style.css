@@ -114,6 +114,9 @@ body { min-height: 100dvh; background: radial-gradient(ellipse at 40% 35%, #3322
 .drawable { cursor: crosshair; touch-action: none; user-select: none }
 .drawable.move, .drawable.bend { cursor: move }
 .drawable.eraser { cursor: pointer }
+.drawable.placing { cursor: crosshair }
+.drawable.arranging { cursor: move }
+.playhouse .drawable:is(.placing, .arranging) { cursor: default }
 /* A finger has to be able to scroll the page from somewhere. */
 .playhouse .drawable { touch-action: pan-y }
 

@@ -4,24 +4,41 @@ import ./show
 import ./studio
 import ../rules/belt { Belt }
 import ../rules/journey { travel }
-import ../rules/line { Point }
+import ../rules/line { Point, nearest }
 import ../rules/plan { Plan }
 import ../rules/pose
+import ../rules/shaping { Shaping }
 import ../rules/sketch { Sketch, Tool }
 
 // Only the pointer that began a gesture can go on with it, so a second finger does nothing.
-data Gesture { pointer: Int, sketch: Sketch }
+data Gesture { pointer: Int, motion: Motion }
+type Motion = ink(Sketch) | land(Shaping)
 
 pub var tool = Tool.ruler
 var gesture: Gesture? = none
+live inking: Sketch? = if @gesture?.motion is some(:ink(drawn)) { drawn } else { none }
+live building: Shaping? = if @gesture?.motion is some(:land(held)) { held } else { none }
 
 pub live is_busy = @gesture is not none
-pub live is_dry = @gesture?.sketch.is_dry else false
+pub live is_dry = @inking?.is_dry else false
 
-// The belt as it would be if the gesture ended now, and how the journey would then go.
-pub live inked: Belt = @gesture?.sketch.proposed else studio.inked
-pub live rehearsal = travel(studio.scene.land, @inked)
-pub live floor = @rehearsal.floor_at_end(studio.scene.land, @inked)
+// The piece in hand, and the plan that it would make, unless that would be refused.
+pub live piece = @building?.piece
+
+live planned: Plan? = if @building is some(held) and studio.own_plan is some(before) {
+  some(before.edited(held.proposed())) catch _ { none }
+} else {
+  none
+}
+
+pub live is_refused = @building is not none and @planned is none
+
+// The scene and the belt as they would be if the gesture ended now, and how the journey would then
+// go.
+pub live scene = @planned?.scene() else studio.scene
+pub live inked: Belt = @inking?.proposed else studio.inked
+pub live rehearsal = travel(@scene.land, @inked)
+pub live floor = @rehearsal.floor_at_end(@scene.land, @inked)
 pub live ending = pose.pose_at(@rehearsal, @floor, pose.show_length(@rehearsal))
 
 pub fn pick_up(chosen: Tool) {
@@ -29,19 +46,40 @@ pub fn pick_up(chosen: Tool) {
   @tool = chosen
 }
 
-pub fn press(pointer: Int, at: Point, reach: F64) {
-  if @is_busy or studio.is_watching or bench.is_shaping or not show.are_lights_up { return }
-  begun = sketch.begin(@tool, studio.inked, at, reach, studio.scene.land.corners()) else return
+// A pointer that `is_exact` doesn't slip, so no magnet pulls the land that it shapes.
+pub fn press(pointer: Int, at: Point, reach: F64, is_exact: Bool = false) {
+  if @is_busy or studio.is_watching or not show.are_lights_up { return }
+  motion = begin_motion(at, reach, is_exact) else return
   show.pause()
-  @gesture = Gesture { pointer, sketch: begun }
+  @gesture = Gesture { pointer, motion }
+}
+
+fn begin_motion(at: Point, reach: F64, is_exact: Bool) -> Motion? {
+  if bench.is_shaping and studio.own_plan is some(before) {
+    pull = if is_exact { 0 } else { nearest(reach / 2.0) }
+    (lap, kind, chosen) = (bench.lap, bench.kind, bench.chosen_index)
+    return :land(try shaping.begin(before, lap, kind, chosen, at, nearest(reach), pull))
+  }
+
+  :ink(try sketch.begin(@tool, studio.inked, at, reach, studio.scene.land.corners()))
 }
 
 pub fn move(pointer: Int, to: Point) {
-  if edit @gesture is some(held) and held.pointer == pointer { held.sketch.follow(to) }
+  if edit @gesture is some(held) and held.pointer == pointer {
+    match edit held.motion {
+      :ink(drawn) => drawn.follow(to)
+      :land(shaped) => shaped.follow(to)
+    }
+  }
 }
 
 pub fn release(pointer: Int) {
   if @gesture?.pointer != pointer { return }
+  if @building?.proposed() is some(change) {
+    cancel()
+    return bench.make(change)
+  }
+
   finished = copy @inked
   change_work(() => studio.set_ink(finished))
 }

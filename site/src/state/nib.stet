@@ -39,7 +39,7 @@ fn move_by(dx: Int, dy: Int) {
 }
 
 fn lower_or_lift() {
-  if hand.is_busy { hand.release(pointer) } else { hand.press(pointer, @at, reach) }
+  if hand.is_busy { hand.release(pointer) } else { hand.press(pointer, @at, reach, is_exact: true) }
 }
 
 pub fn put_away() {

@@ -1,6 +1,7 @@
 // Turns a pointer on a canvas into a gesture on the belt.
 import ../rules/belt
 import ../rules/line { Point, nearest }
+import ../state/bench
 import ../state/hand
 
 // Where a canvas shows the scroll: the point at its bottom left corner, and its width in units.
@@ -21,11 +22,14 @@ fn press(viewport: Viewport, event: PointerEvent) {
   hand.press(event.id, at, pixels * viewport.width / event.width)
 }
 
-// Makes the canvas inside it one that can be drawn on.
-pub view Drawable(viewport: Viewport, children: view()) {
+// Makes the canvas inside it one that can be drawn on. Land is shaped only where one lap is in
+// front.
+pub view Drawable(viewport: Viewport, is_ink_only: Bool = false, children: view()) {
   <div
     class="drawable {hand.tool.name}"
-    on.pointerdown={press(viewport, event)}
+    class.placing={bench.is_shaping and bench.kind is not none}
+    class.arranging={bench.is_shaping and bench.kind is none}
+    on.pointerdown={if not (is_ink_only and bench.is_shaping) { press(viewport, event) }}
     on.pointermove={hand.move(event.id, viewport.point_of(event))}
     on.pointerup={hand.release(event.id)}
     on.pointercancel={hand.interrupt(event.id)}

@@ -7,11 +7,10 @@ import ../rules/report { LapReport, lap_reports }
 import ../state/bench
 import ../state/hand
 import ../state/show
-import ../state/studio
 
 pub view Laps() {
   <section class="laps" aria-label="Laps">
-    for report in lap_reports(studio.scene, hand.rehearsal, hand.floor) key report.lap {
+    for report in lap_reports(hand.scene, hand.rehearsal, hand.floor) key report.lap {
       <LapCard report={report}/>
     }
   </section>
@@ -39,10 +38,10 @@ view Thumbnail(lap: Int) {
   var surface: Surface? = none
 
   task repaint {
-    restart on @surface?.pixels, studio.scene, hand.inked
+    restart on @surface?.pixels, hand.scene, hand.inked
 
     pen = @surface?.pen(F64(belt.length), F64(belt.height)) else return
-    stage.paint_lap(pen, studio.scene, hand.inked, hand.rehearsal, lap)
+    stage.paint_lap(pen, hand.scene, hand.inked, hand.rehearsal, lap)
   }
 
   <Easel aria-hidden="true" surface={edit @surface}/>

@@ -4,6 +4,7 @@ import ./playbill { Goals }
 import ./toolbar { Inkwell, Toolbar, advice_on }
 import ./workbench { Pieces }
 import ./easel { Easel, Surface }
+import ../paint/handles
 import ../paint/tracing
 import ../rules/report
 import ../rules/walker
@@ -18,6 +19,15 @@ pub view LightTable() {
   <section class="desk" aria-label="Light table">
     <div class="glass">
       <Drawable viewport={viewport}><Sheet/></Drawable>
+      if bench.is_shaping and bench.kind is some(kind) {
+        <p class="advice">
+          if kind == :lantern {
+            "Click where the lantern should hang."
+          } else {
+            "Drag from one end of the new piece to the other."
+          }
+        </p>
+      }
       if hand.inked.strokes.is_empty() and not studio.is_watching and not bench.is_shaping {
         <p class="advice">
           "Here are all {studio.scene.land.laps} laps, stacked behind your belt."
@@ -34,13 +44,24 @@ pub view LightTable() {
 view Sheet() {
   var surface: Surface? = none
   live penciled = if studio.is_answer_shown { studio.scene.answer_strokes() } else { [] }
+  live held = if hand.piece is none { bench.chosen } else { hand.piece }
 
   task repaint {
-    restart on @surface?.pixels, studio.scene, bench.lap_in_front, hand.inked, @penciled, nib.shown
+    restart on @surface?.pixels,
+      hand.scene,
+      bench.lap_in_front,
+      hand.inked,
+      @penciled,
+      nib.shown,
+      bench.is_shaping,
+      @held
 
     pen = @surface?.pen(tracing.width, tracing.height) else return
-    tracing.paint(pen, studio.scene.land, hand.rehearsal, hand.ending, bench.lap_in_front)
+    tracing.paint(pen, hand.scene.land, hand.rehearsal, hand.ending, bench.lap_in_front)
     tracing.paint_marks(pen, @penciled, hand.inked, nib.shown)
+    if bench.is_shaping {
+      handles.paint(pen, bench.lap, bench.pieces, @held, hand.is_refused)
+    }
   }
 
   <Easel
@@ -61,7 +82,7 @@ pub view Verdict() {
   <div class="outlook">
     if not studio.is_own_scene { <Goals/> }
     <p class="verdict" class.is-home={hand.rehearsal.is_home()} role="status">
-      {report.verdict(studio.scene, hand.rehearsal, hand.floor, is_watching: studio.is_watching)}
+      {report.verdict(hand.scene, hand.rehearsal, hand.floor, is_watching: studio.is_watching)}
     </p>
     <Inkwell/>
   </div>

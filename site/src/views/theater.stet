@@ -21,7 +21,7 @@ live viewport = Viewport {
 pub view Theater() {
   <section class="theater" aria-label="Theater">
     <div class="playhouse">
-      <Drawable viewport={@viewport}><Stage/></Drawable><CurtainCall/><Crank/>
+      <Drawable viewport={@viewport} is_ink_only={true}><Stage/></Drawable><CurtainCall/><Crank/>
     </div>
     <div class="row">
       <button class="primary play" on.click={show.play_or_pause()}>
@@ -59,10 +59,10 @@ view Stage() {
   var surface: Surface? = none
 
   task repaint {
-    restart on @surface?.pixels, studio.scene, studio.inked, hand.inked, show.position
+    restart on @surface?.pixels, hand.scene, studio.inked, hand.inked, show.position
 
     pen = @surface?.pen(playhouse.width, playhouse.height) else return
-    stage.paint(pen, studio.scene, hand.inked, studio.walked, show.posed, show.scrolled)
+    stage.paint(pen, hand.scene, hand.inked, studio.walked, show.posed, show.scrolled)
   }
 
   <Easel id="stage" role="img" aria-label="The stage" surface={edit @surface}/>

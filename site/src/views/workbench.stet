@@ -116,7 +116,9 @@ pub view Pieces() {
     } else if bench.chosen is some(piece) {
       <Figures piece={piece} index={bench.chosen_index}/>
     } else {
-      <p class="how">"Choose a piece to type its figures. Missing ground is a ravine."</p>
+      <p class="how">
+        "Drag a piece or its ends, or choose it to type its figures. Missing ground is a ravine."
+      </p>
     }
     <Refusal fault={bench.piece_fault}/>
     <div class="row chips">

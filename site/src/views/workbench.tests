@@ -1,7 +1,7 @@
-import test_tabs { css, open_tab }
+import test_tabs { css, open_blank_tab, open_tab, role }
 import ../helpers {
-  build_two_gaps, crank_to_end, draw, ink, refusal, new_scene, pieces, place, position, reshape,
-  turn_to_lap, verdict,
+  build_two_gaps, crank_to_end, draw, ink, new_scene, on_sheet, on_stage, pieces, place, point_to,
+  position, refusal, reshape, turn_to_lap, verdict,
 }
 
 with test_tabs
@@ -146,4 +146,80 @@ test "another tab's change to the land is shown, and isn't undone or overwritten
   second.store(:local, "shelf", before, is_heard: false)
   second.click("Remove the last lap")
   expect second.count(css(".lap")) == 3 and second.is_disabled("Undo")
+}
+
+test "a mouse resizes, places and moves pieces, and the verdict follows it before it lets go" {
+  set_time_limit(2m)
+  tab = open_tab("/")
+  new_scene(tab)
+  point_to(tab, 480.0, 100.0)
+  tab.pointer_down()
+  point_to(tab, 100.0, 100.0)
+  expect verdict(tab) == "On lap 1, he falls into the ravine." and tab.is_disabled("Undo")
+  expect tab.texts(css(".summary")) == ["Falls in", "Not reached", "Not reached"]
+  tab.pointer_up()
+  tab.click(role(:button, "Ground"))
+  draw(tab, [(482.0, 102.0), (180.0, 90.0)])
+  tab.click(role(:button, "Lantern"))
+  draw(tab, [(200.0, 150.0)])
+  draw(tab, [(200.0, 150.0), (240.0, 125.0)])
+  expect pieces(tab) == ["Ground 0–100 at 100", "Ground 180–480 at 100", "Lantern 240 at 125"]
+  expect tab.value("Along") == "240" and ink(tab) == "Ink 0 of 600"
+
+  // A drag that ends on other ground, or that Escape drops, changes nothing.
+  draw(tab, [(100.0, 100.0), (150.0, 100.0), (200.0, 100.0)])
+  expect refusal(tab) == "Pieces of ground may touch, but not overlap."
+  point_to(tab, 100.0, 100.0)
+  tab.pointer_down()
+  point_to(tab, 180.0, 100.0)
+  expect verdict(tab).starts_with("He gets home")
+  tab.press("escape")
+  tab.pointer_up()
+  tab.click("Undo")
+  expect pieces(tab) == ["Ground 0–100 at 100", "Ground 180–480 at 100", "Lantern 200 at 150"]
+}
+
+test "a finger shapes the land too" {
+  set_time_limit(2m)
+  tab = open_blank_tab()
+  tab.add_touch_screen()
+  tab.visit("/")
+  new_scene(tab)
+  turn_to_lap(tab, 2)
+  (from, to) = (on_sheet(tab, 240.0, 60.0), on_sheet(tab, 243.0, 100.0))
+  tab.finger_down(css("#sheet"), from.0, from.1)
+  tab.finger_move(css("#sheet"), to.0, to.1)
+  tab.finger_up()
+  expect pieces(tab) == ["Ground 0–480 at 140"]
+    and verdict(tab) == "On lap 1, he runs into a cliff."
+}
+
+test "the keyboard's nib shapes the land to the unit" {
+  set_time_limit(2m)
+  tab = open_tab("/")
+  new_scene(tab)
+  tab.click(role(:button, "Gatehouse"))
+  tab.focus(css("#sheet"))
+  for key in ["down", "enter", "right", "right", "enter"] { tab.press(key) }
+  expect pieces(tab).last() == "Gatehouse 240–260 at 140"
+  for key in ["enter", "shift+right", "enter"] { tab.press(key) }
+  expect pieces(tab).last() == "Gatehouse 240–261 at 140"
+  for key in ["l", "enter", "right", "enter"] { tab.press(key) }
+  expect ink(tab) == "Ink 10 of 600"
+}
+
+test "the stage and the cards are painted again when the land or the backdrop changes" {
+  set_time_limit(2m)
+  tab = open_tab("/")
+  new_scene(tab)
+  card = css(".lap:first-child canvas")
+  scale = tab.bounding_box(card).width / 480.0
+  (across, down) = on_stage(tab, 200.0, 97.0)
+  expect tab.color_at(card, 200.0 * scale, 210.0 * scale).g < 150
+  expect tab.color_at(css("#stage"), across, down).g == 148
+  tab.type(css("select"), "noon")
+  expect tab.color_at(css("#stage"), across, down).g == 160
+  reshape(tab, "Ground 0–480 at 100", "To", 100)
+  expect tab.color_at(card, 200.0 * scale, 210.0 * scale).g > 200
+  expect tab.color_at(css("#stage"), across, down).g != 160
 }

@@ -98,7 +98,7 @@ body { min-height: 100dvh; background: radial-gradient(ellipse at 40% 35%, #3322
 .crank svg { display: block; width: 100%; filter: drop-shadow(0 3px 4px rgb(0 0 0 / 0.6)) }
 
 .lights-down .scene { grid-template-columns: minmax(0, max(30rem, (100dvh - var(--bars, 12rem)) * 1.538)); justify-content: center }
-.lights-down :is(.outlook, .desk, .unrolled, .settings, .heading p, .heading > button) { display: none }
+.lights-down :is(.outlook, .desk, .unrolled, .bench, .heading p, .heading > button) { display: none }
 .lights-down .heading { text-align: center }
 .lights-down .playhouse .drawable { cursor: default }
 .lights-down .curtain-call { width: 28% }
@@ -172,6 +172,10 @@ body { min-height: 100dvh; background: radial-gradient(ellipse at 40% 35%, #3322
 .settings .title input { width: 100%; font: bold 1.05rem var(--font-heading) }
 .refusal { width: 100%; margin: 0; padding: 0.3rem 0.7rem; border-radius: 6px; background: rgb(240 110 90 / 0.14); color: #ffc0b0; font: italic 1.05rem/1.3 var(--font-heading) }
 .stepper { display: flex; align-items: center; gap: 0.5rem; white-space: nowrap }
+
+.send { display: flex; align-items: center; gap: 0.5rem 1rem }
+.send p { flex: 1; display: flex; align-items: center; min-height: 2.7em; margin: 0; font: italic 1.05rem/1.3 var(--font-heading); color: #cdbfb4 }
+.send .is-ready { color: #bfeac2 }
 
 .modes [aria-pressed="true"] { color: #f0cd86 }
 .toolbar { --gap: 0.5rem }
@@ -254,6 +258,8 @@ dialog.help { width: 44rem }
   .toolbar .modes { width: auto; flex: 1 }
   .toolbar .modes ~ .segmented { order: 1 }
   .toolbar .kinds button { flex: auto; gap: 0; min-width: 0; font-size: 0.66rem }
+  .send { flex-direction: column; align-items: stretch }
+  .send p { min-height: 3.9em }
   .figures h3 { width: 100%; margin: 0 }
   .figures input { width: 4.2rem }
   .curtain-call, .lights-down .curtain-call { top: 4%; right: 3%; width: 48%; padding: 0.3rem }

@@ -101,3 +101,29 @@ pub fn build_two_gaps(tab: BrowserTab) {
 
   place(tab, "Lantern", [("Along", 200), ("Height", 125)])
 }
+
+// The ticket's "Two Gaps", as it's written in a link.
+pub const two_gaps = "54776f2047617073_morning_lap-g.0.100.100-g.180.480.100"
+  + "_lap-g.0.150.100-g.223.480.100-l.200.125_lap-g.0.480.100_100.100.223.100"
+
+// The link that was last copied, without its host.
+pub fn copied_link(tab: BrowserTab) -> Text { "/?{(tab.copied() else "").cut('?').1 else ""}" }
+
+// The stars of each puzzle on the shelf.
+pub fn shelf_stars(tab: BrowserTab) -> List<Int> {
+  List.filled_by(
+    shelf_titles(tab).size,
+    i => tab.count(css(".shelf li:nth-child({i + 1}) .earned")),
+  )
+}
+
+// Saves a shelf of so many level scenes, which are titled "No. 1" and so on.
+pub fn stock_shelf(tab: BrowserTab, count: Int, is_heard: Bool = true) {
+  laps = `[[{"flat":[0,480,100]}],[{"flat":[0,480,100]}]]`
+  saved = List.filled_by(count, i => {
+    `{"is_puzzle":false,"backdrop":"noon",`
+      + "\"id\":\"{i}\",\"title\":\"No. {i + 1}\",\"laps\":{laps}}"
+  })
+
+  tab.store(:local, "shelf", "\{\"scenes\":[{saved.join(",")}]}", is_heard: is_heard)
+}

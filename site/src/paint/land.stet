@@ -1,6 +1,7 @@
 // The land that the walker meets, cut from paper. It's drawn from the same blocks that he walks on.
 import ./papers { Papers }
 import ./pen { Pen, Spot, rectangle, scatter, spot, under_curve }
+import ../rules/belt
 import ../rules/landscape { Block, Landscape }
 import ../rules/line { nearest }
 
@@ -20,7 +21,7 @@ pub fn blocks_between(land: Landscape, left: F64, right: F64) -> List<Block> {
 pub fn paint_behind(pen: Pen, land: Landscape, left: F64, right: F64) {
   for block in blocks_between(land, left, right) {
     if block.material is not :doorway | :crag { continue }
-    floor = F64(land.ground_at(block.left()) else 0)
+    floor = F64(floor_under(land, block))
     (from, to, lintel) = (F64(block.left()), F64(block.right()), F64(block.bottom))
     pen.wash(from, floor, to - from, lintel - floor, "rgb(50 30 40 / 0.35)", "rgb(40 20 35 / 0.8)")
     if block.material == :doorway {
@@ -32,6 +33,19 @@ pub fn paint_behind(pen: Pen, land: Landscape, left: F64, right: F64) {
 
   door = land.home() + 24
   pen.at(F64(door), F64(land.ground_at(door) else 0), () => paint_cottage(pen))
+}
+
+// The lowest ground under a gatehouse or a crag, or the stage's floor if it stands over a ravine.
+fn floor_under(land: Landscape, roof: Block) -> Int {
+  lowest = land.blocks
+    .filter(
+      block => block.material == :ground
+        and block.left() < roof.right()
+        and roof.left() < block.right()
+    )
+    .map(block => min(block.top.left.y, block.top.right.y))
+    .min()
+  min(lowest else 0, roof.bottom)
 }
 
 fn paint_pit_props(pen: Pen, from: F64, to: F64, floor: F64, roof: F64) {
@@ -99,7 +113,7 @@ fn paint_pebble(pen: Pen, seed: Int) {
 
 fn paint_boulders(pen: Pen, crag: Block) {
   pen.inside([outline_of(crag)], () => {
-    for row in 0..6 {
+    for row in 0..(belt.height - crag.bottom).ceil_div(24) {
       for x in crag.left() - 17 * (row % 2)..crag.right() by 34 {
         shine = 0.05 + 0.17 * scatter(x + row)
         y = F64(crag.bottom + 6 + 24 * row)
@@ -142,10 +156,10 @@ fn paint_gatehouse(pen: Pen, block: Block) {
   (from, to, lintel) = (F64(block.left()), F64(block.right()), F64(block.bottom))
   pen.cutout([outline_of(block)], stone)
   pen.inside([outline_of(block)], () => {
-    for row in 0..14 {
+    for row in 0..(belt.height - block.bottom).ceil_div(10) {
       y = lintel + 10.0 * F64(row)
       pen.line([(from, y), (to, y)], mortar, 0.6)
-      for brick in 0..5 {
+      for brick in 0..block.top.run().ceil_div(16) {
         x = from + 16.0 * F64(brick) + 8.0 * F64(row % 2)
         pen.line([(x, y), (x, y + 10.0)], mortar, 0.6)
       }
@@ -154,12 +168,17 @@ fn paint_gatehouse(pen: Pen, block: Block) {
 
   middle = (from + to) / 2.0
   pen.box(from, lintel, to - from, 6.0, "#6e4a34")
-  pen.box(middle - 5.0, lintel + 28.0, 10.0, 22.0, "#40303a", radius: 5.0)
+  if to - from > 14.0 {
+    pen.box(middle - 5.0, lintel + 28.0, 10.0, 22.0, "#40303a", radius: 5.0)
+  }
 }
 
 pub fn paint_brambles(pen: Pen, block: Block, color: Str) {
   (roots, tips) = (F64(block.bottom), F64(block.top.left.y))
-  for x in block.left() + 5..=block.right() - 4 by 7 {
+
+  // The narrowest patch still has one bush.
+  first = block.left() + min(5, block.top.run() / 2)
+  for x in first..=max(block.right() - 4, first) by 7 {
     pen.at(F64(x), roots, () => {
       height = tips - roots
       lean = 6.0 * scatter(x) - 3.0

@@ -39,10 +39,19 @@ pub fn paint(pen: Pen, played: Scene, inked: Belt, walked: Journey, posed: Pose,
 
   lap = scrolled.to_int_clamped() / belt.length
   playhouse.paint(pen, scrolled, "Lap {lap + 1} of {played.land.laps}")
-  for i, lantern in played.land.lanterns {
-    is_lit = F64(lantern.x) <= scrolled and walked.lights(lantern)
-    lanterns.paint(pen, 56.0 + 26.0 * F64(i), 34.0, is_lit)
+  paint_tally(pen, played.land.lanterns.map(at => F64(at.x) <= scrolled and walked.lights(at)))
+}
+
+// The apron has room for a row of six lanterns. More than that are given as a count.
+fn paint_tally(pen: Pen, are_lit: [Bool]) {
+  if are_lit.size <= 6 {
+    for i, is_lit in are_lit { lanterns.paint(pen, 56.0 + 26.0 * F64(i), 34.0, is_lit) }
+    return
   }
+
+  lit = are_lit.count(is_lit => is_lit)
+  lanterns.paint(pen, 82.0, 34.0, is_lit: lit > 0)
+  pen.label("{lit} of {are_lit.size}", 128.0, 33.0, 15.0, "#f6e9c9")
 }
 
 // One whole lap at a glance, as it lies on the scroll.

@@ -110,7 +110,7 @@ fn paint_way(pen: Pen, land: Landscape, walked: Journey, lap: Int) {
     pen.disc(F64(x), F64(walked.path[x].feet / fine) + 4.0, 1.3, color)
   }
 
-  for lantern in land.lanterns.filter(at => at.x / belt.length == lap) {
+  for lantern in land.lanterns_on(lap) {
     (x, y) = spot(lantern)
     lanterns.paint(pen, x, y, is_lit: walked.lights(lantern))
     pen.ring(x, y, 8.5, color, 1.8)

@@ -69,6 +69,13 @@ fn Landscape.add(edit self, feature: Feature, start: Int) {
   @blocks.push(Block { top, bottom, material })
 }
 
+// A lantern at the very end of a lap still belongs to that lap, and not to the next.
+pub fn Landscape.lanterns_on(self, lap: Int) -> List<Point> {
+  @features[lap]
+    .filter(piece => piece.kind() == :lantern)
+    .map(piece => piece.left().moved(lap * belt.length, 0))
+}
+
 // The first and the last x at which he can be home.
 pub fn Landscape.home(self) -> Int { @laps * belt.length - garden }
 pub fn Landscape.end(self) -> Int { @laps * belt.length - 1 }

@@ -4,6 +4,7 @@ import ./feature { Feature, Kind }
 import ./journey { Journey }
 import ./line { Line }
 import ./plan { Fault }
+import ./puzzle { Lack }
 import ./scene { Scene }
 import ./walker { Mishap, Piece, fine }
 
@@ -34,7 +35,7 @@ fn lap_report(played: Scene, walked: Journey, floor: Int?, lap: Int) -> LapRepor
     return LapReport { lap, outcome: :stopped, summary: in_brief(as_seen(mishap, floor)) }
   }
 
-  is_missed = played.land.lanterns.any(at => at.x / belt.length == lap and not walked.lights(at))
+  is_missed = played.land.lanterns_on(lap).any(at => not walked.lights(at))
   LapReport { lap, outcome: :clear, summary: if is_missed { "Misses a lantern" } else { "Clear" } }
 }
 
@@ -111,4 +112,10 @@ pub fn reason_for(fault: Fault) -> Text {
     :no_doorstep => "His cottage needs ground of one level height, "
       + "from {plan.doorstep_start} to {belt.length} of the last lap."
   }
+}
+
+pub table what_lacks(lack: Lack) -> Str {
+  :needs_no_ink => "This scene can't be sent: it needs no ink, since an empty belt gets him home."
+  :not_home     => "This scene can't be sent until your ink gets him home."
+  :dark_lantern => "This scene can't be sent while a lantern stays dark."
 }

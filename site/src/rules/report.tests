@@ -1,4 +1,5 @@
 import ./belt { Belt }
+import ./landscape
 import ./line { Point }
 import ./scenes
 
@@ -100,4 +101,11 @@ test "ink that's under him saves him from the ravine, and ink that he drops agai
   expect verdict_on(1, [short, [(310, 50), (340, 50)]]) == "On lap 2, he runs into a cliff."
   expect verdict_on(1, [[(185, 40), (185, 120)]])
     == "On lap 1, he stops at a line steeper than 35°."
+}
+
+test "a dark lantern at the very end of a lap is missed on that lap" {
+  land = landscape.Landscape([[:flat(0, 480, 100), :lantern(480, 200)], [:flat(0, 480, 100)]])
+  played = Scene { ..scenes.all[0], land }
+  reports = lap_reports(played, walk(played, []), none)
+  expect reports.map(report => report.summary) == ["Misses a lantern", "Clear"]
 }

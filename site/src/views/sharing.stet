@@ -1,33 +1,70 @@
-// Sends a show to a friend, and opens one that a friend has sent.
+// Sends a show or a puzzle to a friend, and opens one that a friend has sent.
 import browser
 import icons { Icon }
 import router
 import widgets/dialog
 import widgets/toasts
+import ./workshop
+import ../rules/puzzle { Lack, Puzzle, puzzle_of }
+import ../rules/puzzle_link
+import ../rules/report
 import ../rules/ticket { Ticket }
 import ../state/show
 import ../state/studio
 
 fn page_address() -> Text { window.location.origin + window.location.pathname }
 
-action copy_link() {
+type Readiness = ready(Puzzle) | lacking(Lack)
+
+// It's none unless the scene is the player's own.
+live readiness: Readiness? = studio.own_plan.map(planned => {
+  Readiness.ready(puzzle_of(planned, studio.inked)) catch lack { Readiness.lacking(lack) }
+})
+
+action copy_link(query: Text, subject: Text) {
   skip if running
 
-  code = Ticket { scene_index: studio.scene_index, inked: studio.inked }.code()
-  link = "{page_address()}?show={code}"
-  whose = if studio.is_watching { "your friend's" } else { "your" }
+  link = "{page_address()}?{query}"
   if await Clipboard.write(link) {
-    toasts.show("A link to {whose} show is copied.", kind: :success)
+    toasts.show("A link to {subject} is copied.", kind: :success)
   } else {
     toasts.show("The browser wouldn't copy it. Your link is {link}", duration: 0s)
   }
 }
 
-fn open_link() {
-  code = copy router.query("show") else return
+fn share_show() {
+  code = Ticket { scene_index: studio.scene_index, inked: studio.inked }.code()
+  copy_link("show={code}", if studio.is_watching { "your friend's show" } else { "your show" })
+}
 
-  // Otherwise a reload would open the friend's show again.
+fn send_puzzle() {
+  if @readiness is some(:ready(made)) {
+    copy_link("puzzle={puzzle_link.code_of(made)}", "your puzzle")
+  }
+}
+
+fn open_link() {
+  (show_code, puzzle_code) = (copy router.query("show"), copy router.query("puzzle"))
+  if show_code is none and puzzle_code is none { return }
+
+  // Otherwise a reload would open the link again.
   router.replace("?")
+  if show_code is some(code) {
+    open_show(code)
+  } else if puzzle_code is some(code) {
+    open_puzzle(code)
+  }
+}
+
+fn open_puzzle(code: Str) {
+  sent = puzzle_link.read(code) else return toasts.show(
+    "That link's puzzle is damaged, or breaks the Workshop's rules.",
+    kind: :error,
+  )
+  if not studio.shelve(:sent(sent)) { workshop.say_shelf_is_full() }
+}
+
+fn open_show(code: Str) {
   sent =
     ticket.read(code) else return toasts.show("That link's show couldn't be read.", kind: :error)
   studio.open_scene(sent.scene_index)
@@ -79,8 +116,26 @@ pub view Share() {
   <button
     class="ghost"
     disabled={studio.is_at_shelf or not studio.is_numbered or studio.inked.strokes.is_empty()}
-    on.click={copy_link()}
+    on.click={share_show()}
   >
     <Icon name={icons.link}/>"Share"
   </button>
+}
+
+pub view Send() {
+  if @readiness is some(state) {
+    <section class="bench send" aria-label="Sending">
+      <p class.is-ready={state is :ready(_)} role="status">
+        match state {
+          :ready(
+            made
+          ) => "Ready to send. Its third star will allow {made.scene.thrifty_ink} ink, from an inkwell of {made.scene.inkwell}."
+          :lacking(lack) => "{report.what_lacks(lack)}"
+        }
+      </p>
+      <button class="primary" disabled={state is :lacking(_)} on.click={send_puzzle()}>
+        <Icon name={icons.send}/>"Send as a puzzle"
+      </button>
+    </section>
+  }
 }

@@ -3,6 +3,7 @@ import icons { Icon }
 import ./crank { Crank }
 import ./drawing { Drawable, Viewport }
 import ./playbill { CurtainCall }
+import ./sharing { Send }
 import ./workbench { Settings }
 import ./easel { Easel, Surface }
 import ../paint/playhouse
@@ -52,6 +53,7 @@ pub view Theater() {
       </button>
     </div>
     if studio.is_own_scene { <Settings/> }
+    <Send/>
   </section>
 }
 

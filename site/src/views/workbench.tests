@@ -223,3 +223,19 @@ test "the stage and the cards are painted again when the land or the backdrop ch
   expect tab.color_at(card, 200.0 * scale, 210.0 * scale).g > 200
   expect tab.color_at(css("#stage"), across, down).g != 160
 }
+
+test "the narrowest brambles, and a lantern at the very end of the last lap, can be seen" {
+  set_time_limit(2m)
+  tab = open_tab("/")
+  new_scene(tab)
+  turn_to_lap(tab, 3)
+  place(tab, "Lantern", [("Along", 480), ("Height", 200)])
+  (x, y) = on_sheet(tab, 471.5, 200.0)
+  expect tab.color_at(css("#sheet"), x, y).b < 60
+
+  turn_to_lap(tab, 1)
+  (across, down) = on_stage(tab, 209.0, 101.5)  // This is between two tufts of grass.
+  expect tab.color_at(css("#stage"), across, down).g > 100
+  place(tab, "Brambles", [("From", 206), ("To", 212)])
+  expect tab.color_at(css("#stage"), across, down).g < 50  // It's 35, less the ground's shadow.
+}

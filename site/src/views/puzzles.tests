@@ -1,0 +1,181 @@
+// A scene's way from one player's Workshop to another's shelf.
+import test_tabs { BrowserTab, css, open_blank_tab, open_tab, role }
+import ../helpers {
+  best_stars, build_two_gaps, copied_link, crank_to_end, draw, ink, new_scene, open_scene, pieces,
+  place, reshape, shade, shelf_stars, shelf_titles, stock_shelf, turn_to_lap, two_gaps, verdict,
+}
+import ../rules/scenes
+
+with test_tabs
+
+const puzzle_link = "/?puzzle=" + two_gaps
+const shelf_is_full = "The shelf is full, with 20 scenes. Delete one to make room."
+
+fn readiness(tab: BrowserTab) -> Text { tab.texts(css(".send p")).join("") }
+
+fn bridge(tab: BrowserTab, from: F64, to: F64) {
+  if tab.is_enabled("Wipe the belt") { tab.click("Wipe the belt") }
+  draw(tab, [(from, 100.0), (to, 100.0)])
+}
+
+fn send(tab: BrowserTab) -> Text {
+  tab.click("Send as a puzzle")
+  copied_link(tab)
+}
+
+test "a scene can be sent only once it needs ink, and its ink lights every lantern on his way home" {
+  set_time_limit(3m)
+  tab = open_tab("/")
+  new_scene(tab)
+  expect readiness(tab).contains("it needs no ink") and tab.is_disabled("Send as a puzzle")
+  build_two_gaps(tab)
+  tab.click("Ink")
+  bridge(tab, 100.0, 180.0)
+  expect verdict(tab) == "On lap 2, he falls into the ravine."
+    and tab.is_disabled("Send as a puzzle")
+  expect readiness(tab) == "This scene can't be sent until your ink gets him home."
+  bridge(tab, 100.0, 223.0)
+  expect ink(tab) == "Ink 123 of 600" and send(tab) == puzzle_link
+  expect readiness(tab)
+    == "Ready to send. Its third star will allow 130 ink, from an inkwell of 260."
+
+  tab.click("Land")
+  reshape(tab, "Lantern 200 at 125", "Height", 143)
+  expect readiness(tab).contains("a lantern stays dark") and tab.is_disabled("Send as a puzzle")
+  tab.click("Undo")
+  expect pieces(tab).last() == "Lantern 200 at 125" and ink(tab) == "Ink 123 of 600"
+
+  turn_to_lap(tab, 3)
+  place(tab, "Gatehouse", [("From", 300), ("To", 350), ("Lintel", 135)])
+  expect verdict(tab) == "On lap 3, he is too high for the doorway."
+    and tab.is_disabled("Send as a puzzle")
+  reshape(tab, "Gatehouse 300–350 at 135", "Lintel", 136)
+  expect send(tab) == gatehouse_link
+}
+
+const gatehouse_link = puzzle_link.replace("g.0.480.100", "g.0.480.100-d.300.350.136")
+
+test "a friend plays the puzzle from an empty belt, and keeps its ink and stars apart from the eight's" {
+  set_time_limit(3m)
+  tab = open_tab(puzzle_link)
+  expect tab.texts(css("h2")) == ["Two Gaps"] and tab.is_visible("Ink 0 of 260")
+  expect tab.texts(css(".goals li")).last() == "☆ on 130 ink or less"
+  expect verdict(tab) == "On lap 1, he falls into the ravine."
+    and tab.count(css(".bench, .modes")) == 0
+
+  unmarked = shade(tab, 165.0, 100.0)
+  tab.click("Hint")
+  tab.click("Pencil in an answer")
+  expect shade(tab, 165.0, 100.0) != unmarked and ink(tab) == "Ink 0 of 260"
+
+  bridge(tab, 90.0, 235.0)
+  crank_to_end(tab)
+  expect shelf_stars(tab) == [2]
+  tab.click("Open Two Gaps")
+  bridge(tab, 100.0, 223.0)
+  crank_to_end(tab)
+  expect tab.is_visible("Bravo!")
+  tab.reload()
+  expect ink(tab) == "Ink 123 of 260" and shelf_stars(tab) == [3]
+  expect tab.count(css("[role=tab] .earned")) == 0
+
+  // A puzzle that differs is another, and the first link still leads to the first.
+  tab.visit(gatehouse_link)
+  expect ink(tab) == "Ink 0 of 260"
+  tab.visit(puzzle_link)
+  expect ink(tab) == "Ink 123 of 260"
+  expect shelf_titles(tab) == ["Two Gaps", "Two Gaps"] and shelf_stars(tab) == [3, 0]
+}
+
+test "a puzzle's land can be copied, without its answer" {
+  tab = open_tab(puzzle_link)
+  open_scene(tab, 9)
+  tab.click("Copy Two Gaps")
+  expect ink(tab) == "Ink 0 of 600" and tab.is_disabled("Hint")
+  reshape(tab, "Ground 0–100 at 100", "To", 180)
+  tab.visit(puzzle_link)
+  expect verdict(tab) == "On lap 1, he falls into the ravine."
+}
+
+test "a copy of scene 4 or 8, inked with its answer, arrives with its figures and its title" {
+  set_time_limit(3m)
+  (number, inkwell, allowance) = each((4, 400, 200), (8, 600, 410))
+  (played, title) = (scenes.all[number - 1], "Łódź ~ 50% & <b>橋</b>")
+  tab = open_tab("/")
+  open_scene(tab, 9)
+  tab.click("Copy one of the eight")
+  tab.click("{number}. {played.title}")
+  tab.type("Title", title)
+  tab.click("Ink")
+  for stroke in played.answer {
+    ends = stroke.map(((x, y)) => (F64(x), F64(y)))
+    for i in 1..ends.size { draw(tab, ends[i - 1..i + 1]) }
+  }
+
+  friend = open_tab(send(tab), browser: "friend")
+  expect friend.texts(css("h2")) == [title] and ink(friend) == "Ink 0 of {inkwell}"
+  expect friend.texts(css(".goals li")).last() == "☆ on {allowance} ink or less"
+}
+
+test "an altered link is refused, and saves nothing" {
+  set_time_limit(2m)
+  tab = open_tab(gatehouse_link)
+  saved = tab.stored(:local, "shelf")
+  for (part, altered) in [
+    ("100.100.223.100", "100.100.180.100"),
+    ("l.200.125", "l.200.143"),
+    ("g.0.100.100-g.180.480.100_lap-g.0.150.100-g.223.480.100", "g.0.480.100_lap-g.0.480.100"),
+    ("g.0.100.100", "g.0.181.100"),
+  ] {
+    tab.visit(puzzle_link.replace(part, altered))
+    expect tab.is_visible("That link's puzzle is damaged, or breaks the Workshop's rules.")
+    expect tab.stored(:local, "shelf") == saved
+  }
+}
+
+test "a full shelf turns away what's new, but still opens a puzzle that's on it" {
+  set_time_limit(3m)
+  tab = open_blank_tab()
+  stock_shelf(tab, 19)
+  tab.visit(puzzle_link)
+  (titles, saved) = (shelf_titles(tab), tab.stored(:local, "shelf"))
+  tab.click("New scene")
+  expect titles.size == 20 and tab.is_visible(shelf_is_full)
+  tab.click("Open No. 1")
+  tab.visit(gatehouse_link)
+  expect tab.is_visible(shelf_is_full) and tab.texts(css("h2")) == ["No. 1"]
+  tab.visit(puzzle_link)
+  expect tab.texts(css("h2")) == ["Two Gaps"] and tab.stored(:local, "shelf") == saved
+
+  open_scene(tab, 9)
+  tab.click("Delete No. 2")
+  tab.click(role(:button, "Delete"))
+  tab.click("New scene")
+  expect shelf_titles(tab) == titles[..1] + titles[2..] + ["Untitled"]
+}
+
+test "a tab that missed the shelf's filling adds nothing, and drops nothing" {
+  tab = open_tab("/")
+  open_scene(tab, 9)
+  stock_shelf(tab, 20, is_heard: false)
+  tab.click("New scene")
+  expect tab.is_visible(shelf_is_full) and tab.count(css(".shelf li")) == 20
+}
+
+test "damage to one scene's ink and one puzzle's land costs the other scenes nothing" {
+  set_time_limit(3m)
+  tab = open_tab(gatehouse_link)
+  tab.visit(puzzle_link)
+  bridge(tab, 100.0, 223.0)
+  crank_to_end(tab)
+  ravine = `"ravine":{"strokes":[[[170,100],[330,100]]],"stars":3}`
+  doorway = `"doorway":{"strokes":[[[1.5,105],[260,105]]]}`
+  tab.store(:local, "progress", "\{\"scenes\":\{{ravine},{doorway}}}", is_heard: false)
+  damaged = (tab.stored(:local, "shelf") else "").replace("[300,350,136]", "[1.5,350,136]")
+  tab.store(:local, "shelf", damaged, is_heard: false)
+
+  tab.reload()
+  expect ink(tab) == "Ink 123 of 260" and shelf_stars(tab) == [3]
+  open_scene(tab, 1)
+  expect ink(tab) == "Ink 160 of 320" and best_stars(tab, 1) == 3
+}

@@ -1,7 +1,7 @@
-// A puzzle, written out whole so that it can be sent in a link.
+// A puzzle, or a show of one, written out whole so that it can be sent in a link.
 import codec
 import ./belt { Belt }
-import ./feature { Feature, Kind }
+import ./feature { Feature }
 import ./plan { Lap, plan_of }
 import ./progress { Drawing, belt_from, drawing_of }
 import ./puzzle { Puzzle, puzzle_from }
@@ -71,4 +71,20 @@ fn read_piece(text: Str) -> Feature? {
     ("l", [x, y]) => :lantern(x, y)
     else => none
   }
+}
+
+// A show is written as a ticket is, with the whole puzzle in place of a scene's name.
+pub fn show_code(played: Puzzle, inked: Belt) -> Text {
+  ([code_of(played)] + drawing_of(inked).map(points => write_points(points))).join("~")
+}
+
+pub fn read_show(code: Str) -> (Puzzle, Belt)? {
+  claim if result is some((played, inked)) { inked.inkwell == played.scene.inkwell }
+
+  parts = code.split('~').list()
+  played = try read(parts[0])
+  var drawing: Drawing = []
+  for part in parts[1..] { drawing.push(try read_points(part)) }
+  inked = try belt_from(drawing, played.scene)
+  (played, inked)
 }

@@ -71,3 +71,12 @@ test "with any figure altered or its end torn off, a link is refused or is a fai
     expect not travel(played.land, Belt(played.inkwell)).is_home()
   }
 }
+
+test "a show of a puzzle reads back, unless its ink or its puzzle breaks a rule" {
+  code = two_gaps + "~90.100.235.100~20.200.-30.210"
+  (played, inked) = read_show(code) else panic("it's a show")
+  expect played == read(two_gaps) and show_code(played, inked) == code
+  expect read_show(two_gaps + "~0.9.260.9") is not none
+    and read_show(two_gaps + "~0.9.261.9") is none
+  expect read_show(code.replace("l.200.125", "l.200.143")) is none and read_show(code + "~") is none
+}

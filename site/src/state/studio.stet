@@ -7,6 +7,7 @@ import ../rules/belt { Belt }
 import ../rules/journey { travel }
 import ../rules/plan { Plan }
 import ../rules/progress { Progress }
+import ../rules/puzzle { Puzzle }
 import ../rules/scenes
 import ../rules/shelf { Entry, Origin, Shelf, Work }
 
@@ -29,9 +30,6 @@ var shelf_id: Text? = if @shelved.entries.has(@last_shelved.value) {
   none
 }
 
-live entry: Entry? = if @shelf_id is some(id) { @shelved.entries.get(id) } else { none }
-pub live is_numbered = @entry is none
-
 // While the shelf is shown, the scene waits behind it.
 pub var is_at_shelf = false
 
@@ -39,10 +37,25 @@ pub var is_at_shelf = false
 var friends_ink: Belt? = none
 pub live is_watching = @friends_ink is not none
 
-pub live scene = @entry?.origin.scene() else scenes.all[@scene_index]
+// If that's the show of a puzzle, it's on in place of the player's scene, and may not be on the
+// shelf.
+var friends_puzzle: Puzzle? = none
+
+live open_id: Text? = if @friends_puzzle is some(sent) { @shelved.id_of(sent) } else { @shelf_id }
+live entry: Entry? = if @open_id is some(id) { @shelved.entries.get(id) } else { none }
+pub live origin: Origin? = if @friends_puzzle is some(sent) { :sent(sent) } else { @entry?.origin }
+pub live is_numbered = @origin is none
+
+pub live scene = @origin?.scene() else scenes.all[@scene_index]
 pub live own_plan: Plan? = @entry?.work().plan
 pub live is_own_scene = @own_plan is not none
-pub live own_ink = @entry?.inked else @saved.value.belt_for(@scene)
+
+pub live own_ink = if @is_numbered {
+  @saved.value.belt_for(@scene)
+} else {
+  @entry?.inked else Belt(@scene.inkwell)
+}
+
 pub live inked = @friends_ink else @own_ink
 pub live work = Work { plan: @own_plan, inked: @inked }
 pub live walked = travel(@scene.land, @inked)
@@ -94,7 +107,7 @@ fn turn_to(id: Text?) {
   @shelf_id = id
   @chosen_lap = none
   @is_answer_shown = false
-  @friends_ink = none
+  (@friends_ink, @friends_puzzle) = (none, none)
   start_afresh()
 }
 
@@ -107,12 +120,12 @@ pub fn leave_shelf() { @is_at_shelf = false }
 
 // Puts a scene on the shelf, unless it's a puzzle that's there already, and opens it. Returns false
 // if there's no room.
-pub fn shelve(origin: Origin) -> Bool {
+pub fn shelve(added: Origin) -> Bool {
   claim if old @is_watching { @saved_shelf.found == old @saved_shelf.found }
 
   if @is_watching { return false }
   new_id = page.uuid()
-  open_shelved(@saved_shelf.change(it => it.add(new_id, origin)) else return false)
+  open_shelved(@saved_shelf.change(it => it.add(new_id, added)) else return false)
   true
 }
 
@@ -129,29 +142,45 @@ pub fn watch(sent: Belt) {
   start_afresh()
 }
 
+pub fn watch_puzzle(played: Puzzle, sent: Belt) {
+  if @shelved.id_of(played) is some(id) { open_shelved(copy id) }
+  @friends_puzzle = played
+  watch(sent)
+}
+
 // A tab that was frozen may have missed another's save.
 pub fn reread_saves() {
   @saved.read_again()
   @saved_shelf.read_again()
 }
 
+// A player who lacks the show's puzzle goes back to their last scene.
 pub fn stop_watching() {
   if not @is_watching { return }
   reread_saves()
-  @friends_ink = none
-  start_afresh()
+  if @friends_puzzle is none {
+    @friends_ink = none
+    start_afresh()
+  } else {
+    turn_to(if @open_id is none { copy @shelf_id } else { copy @open_id })
+    catch_up()
+  }
 }
 
-pub fn keep_friends_ink() {
-  kept = copy @friends_ink else return
+// Returns false if the shelf has no room for the show's puzzle.
+pub fn keep_friends_ink() -> Bool {
+  (kept, played) = (copy @friends_ink else return true, copy @friends_puzzle)
+  if played is not none and @entry is none and @shelved.is_full() { return false }
   stop_watching()
+  if played is some(sent) and not shelve(:sent(sent)) { return false }
   set_ink(kept)
+  true
 }
 
 // Many scenes are saved together, so another tab's save may not concern this one. It never concerns
-// a friend's ink.
+// a friend's show.
 fn catch_up() {
-  if @shelf_id is not none and @entry is none {
+  if @shelf_id is not none and @entry is none and not @is_watching {
     @is_at_shelf = true
     turn_to(none)
   } else if @work != @last_known {

@@ -1,5 +1,5 @@
 // A scene's way from one player's Workshop to another's shelf.
-import test_tabs { BrowserTab, css, open_blank_tab, open_tab, role }
+import test_tabs { BrowserTab, css, open_blank_tab, open_tab, role, wait }
 import ../helpers {
   best_stars, build_two_gaps, copied_link, crank_to_end, draw, ink, new_scene, open_scene, pieces,
   place, reshape, shade, shelf_stars, shelf_titles, stock_shelf, turn_to_lap, two_gaps, verdict,
@@ -42,8 +42,14 @@ test "a scene can be sent only once it needs ink, and its ink lights every lante
   tab.click("Land")
   reshape(tab, "Lantern 200 at 125", "Height", 143)
   expect readiness(tab).contains("a lantern stays dark") and tab.is_disabled("Send as a puzzle")
+  tab.click("Share")
+  expect tab.has_text(css(".toast[data-kind=error]"), "a lantern stays dark")
+    and copied_link(tab) == puzzle_link
   tab.click("Undo")
   expect pieces(tab).last() == "Lantern 200 at 125" and ink(tab) == "Ink 123 of 600"
+  tab.click("Share")
+  expect copied_link(tab) == "/?show={two_gaps}~100.100.223.100"
+  wait(10s)  // The toasts go.
 
   turn_to_lap(tab, 3)
   place(tab, "Gatehouse", [("From", 300), ("To", 350), ("Lintel", 135)])
@@ -178,4 +184,96 @@ test "damage to one scene's ink and one puzzle's land costs the other scenes not
   expect ink(tab) == "Ink 123 of 260" and shelf_stars(tab) == [3]
   open_scene(tab, 1)
   expect ink(tab) == "Ink 160 of 320" and best_stars(tab, 1) == 3
+}
+
+const show_link = "/?show=" + two_gaps + "~90.100.235.100"
+
+fn is_watching(tab: BrowserTab) -> Bool { tab.is_visible("Keep this ink") }
+
+test "Share on a puzzle copies a show, which leaves no trace on a player who only watches it" {
+  set_time_limit(2m)
+  friend = open_tab(puzzle_link)
+  bridge(friend, 90.0, 235.0)
+  friend.click("Share")
+  expect copied_link(friend) == show_link
+
+  third = open_tab("/", browser: "third")
+  open_scene(third, 2)
+  third.visit(show_link)
+  expect third.texts(css("h2")) == ["Two Gaps"] and third.is_visible("Lights up")
+  crank_to_end(third)
+  expect third.is_visible("These stars are your friend's.")
+  third.click("Share")
+  expect copied_link(third) == show_link
+  expect shelf_titles(third) == [] and third.stored(:local, "shelf") is none
+  if each(true, false) { third.click("Back to my ink") } else { third.reload() }
+  expect third.texts(css("h2")) == ["The Doorway"] and third.is_visible("Ink 0 of 320")
+}
+
+test "keeping a show's ink shelves its puzzle with no stars, and the puzzle's link leads there" {
+  tab = open_tab(show_link)
+  crank_to_end(tab)
+  tab.click("Keep this ink")
+  expect tab.is_visible("Ink 145 of 260") and shelf_stars(tab) == [0]
+  open_scene(tab, 1)
+  expect ink(tab) == "Ink 0 of 320"
+  tab.visit(puzzle_link)
+  expect ink(tab) == "Ink 145 of 260" and shelf_stars(tab) == [0]
+}
+
+test "a player who has the puzzle goes back to their ink in it, and is asked before it's replaced" {
+  set_time_limit(2m)
+  tab = open_tab(puzzle_link)
+  bridge(tab, 100.0, 150.0)
+  open_scene(tab, 2)
+  saved = tab.stored(:local, "shelf")
+  tab.visit(show_link)
+  crank_to_end(tab)
+  expect tab.stored(:local, "shelf") == saved
+  if each(true, false) {
+    tab.click("Back to my ink")
+  } else {
+    tab.click("Keep this ink")
+    tab.click("Use the link's")
+    expect ink(tab) == "Ink 145 of 260"
+    tab.click("Undo")
+  }
+
+  expect ink(tab) == "Ink 50 of 260" and shelf_stars(tab) == [0]
+}
+
+test "watching over a scene of one's own gives no way to edit it" {
+  set_time_limit(2m)
+  tab = open_tab("/")
+  new_scene(tab)
+  saved = tab.stored(:local, "shelf")
+  tab.visit(show_link)
+  tab.click("Lights up")
+  for key in ["l", "delete", "ctrl+z"] { tab.press(key) }
+  draw(tab, [(480.0, 100.0), (300.0, 100.0)])
+  expect tab.count(css(".bench, .modes")) == 0 and ink(tab) == "Ink 145 of 260"
+  tab.click("Back to my ink")
+  expect ink(tab) == "Ink 0 of 600" and tab.stored(:local, "shelf") == saved
+}
+
+test "with a full shelf, a show can be watched but not kept" {
+  set_time_limit(2m)
+  tab = open_tab(show_link)
+  stock_shelf(tab, 20, is_heard: each(true, false))
+  saved = tab.stored(:local, "shelf")
+  tab.click("Keep this ink")
+  expect tab.is_visible(shelf_is_full) and is_watching(tab)
+  expect tab.stored(:local, "shelf") == saved and tab.stored(:local, "progress") is none
+}
+
+test "a show goes on when another tab deletes its puzzle, and can then be kept afresh" {
+  set_time_limit(2m)
+  other = open_tab(puzzle_link)
+  watcher = open_tab(show_link)
+  open_scene(other, 9)
+  other.click("Delete Two Gaps")
+  other.click(role(:button, "Delete"))
+  expect is_watching(watcher) and watcher.texts(css("h2")) == ["Two Gaps"]
+  watcher.click("Keep this ink")
+  expect watcher.is_visible("Ink 145 of 260") and shelf_titles(other) == ["Two Gaps"]
 }

@@ -33,7 +33,13 @@ action copy_link(query: Text, subject: Text) {
 }
 
 fn share_show() {
-  code = Ticket { scene_index: studio.scene_index, inked: studio.inked }.code()
+  code = match (studio.origin, @readiness) {
+    (some(:sent(played)), _) | (_, some(:ready(played))) =>
+      puzzle_link.show_code(played, studio.inked)
+    (_, some(:lacking(lack))) => return toasts.show(report.what_lacks(lack), kind: :error)
+    else => Ticket { scene_index: studio.scene_index, inked: studio.inked }.code()
+  }
+
   copy_link("show={code}", if studio.is_watching { "your friend's show" } else { "your show" })
 }
 
@@ -65,10 +71,15 @@ fn open_puzzle(code: Str) {
 }
 
 fn open_show(code: Str) {
-  sent =
-    ticket.read(code) else return toasts.show("That link's show couldn't be read.", kind: :error)
-  studio.open_scene(sent.scene_index)
-  studio.watch(sent.inked)
+  if ticket.read(code) is some(sent) {
+    studio.open_scene(sent.scene_index)
+    studio.watch(sent.inked)
+  } else if puzzle_link.read_show(code) is some((played, inked)) {
+    studio.watch_puzzle(played, inked)
+  } else {
+    return toasts.show("That link's show couldn't be read.", kind: :error)
+  }
+
   show.set_house_lights(is_up: false)
 }
 
@@ -87,7 +98,7 @@ action keep_ink() {
     if not is_wanted { return }
   }
 
-  studio.keep_friends_ink()
+  if not studio.keep_friends_ink() { return workshop.say_shelf_is_full() }
   studio.leave_shelf()
   show.set_house_lights(is_up: true)
 }
@@ -115,7 +126,7 @@ pub view Share() {
 
   <button
     class="ghost"
-    disabled={studio.is_at_shelf or not studio.is_numbered or studio.inked.strokes.is_empty()}
+    disabled={studio.is_at_shelf or studio.inked.strokes.is_empty()}
     on.click={share_show()}
   >
     <Icon name={icons.link}/>"Share"
@@ -127,9 +138,10 @@ pub view Send() {
     <section class="bench send" aria-label="Sending">
       <p class.is-ready={state is :ready(_)} role="status">
         match state {
-          :ready(
-            made
-          ) => "Ready to send. Its third star will allow {made.scene.thrifty_ink} ink, from an inkwell of {made.scene.inkwell}."
+          :ready(made) => {
+            "Ready to send. Its third star will allow {made.scene.thrifty_ink} ink, "
+            "from an inkwell of {made.scene.inkwell}."
+          }
           :lacking(lack) => "{report.what_lacks(lack)}"
         }
       </p>

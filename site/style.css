@@ -218,10 +218,17 @@ body { min-height: 100dvh; background: radial-gradient(ellipse at 40% 35%, #3322
 
 dialog h2 { font: italic bold 1.5rem var(--font-heading); color: #f0cd86 }
 dialog.help { width: 44rem }
+.help h2 { outline: none }
+.help h3 { font: italic bold 1.2rem var(--font-heading); color: #f0cd86 }
 .help li { margin-bottom: 0.5rem }
 .help .shortcuts { display: block; columns: 12rem; column-gap: 2rem }
 
 /* Smaller screens */
+
+@media (max-width: 84rem) {
+  .toolbar .modes + .segmented { order: 1; display: flex; width: 100% }
+  .toolbar .modes + .segmented button { flex: auto }
+}
 
 /* The verdict changes while a line is being drawn, and mustn't push the belt from under the pointer. */
 @media (max-width: 75rem) {
@@ -245,6 +252,7 @@ dialog.help { width: 44rem }
 
 @media (max-width: 34rem) {
   .masthead h1 { font-size: 1.35rem; width: 100%; text-align: center }
+  .ticket .stars { font-size: 0.55rem }
   .extras { margin-inline: auto }
   .outlook { grid-template-columns: minmax(0, 1fr) }
   .goals { gap: 0 0.6rem; font-size: 0.8rem }
@@ -256,7 +264,6 @@ dialog.help { width: 44rem }
   .toolbar .segmented { display: flex; width: 100% }
   .toolbar .segmented button { flex: 1; gap: 0.2rem; padding-inline: 0; font-size: 0.85rem }
   .toolbar .modes { width: auto; flex: 1 }
-  .toolbar .modes ~ .segmented { order: 1 }
   .toolbar .kinds button { flex: auto; gap: 0; min-width: 0; font-size: 0.66rem }
   .send { flex-direction: column; align-items: stretch }
   .send p { min-height: 3.9em }

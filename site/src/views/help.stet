@@ -4,6 +4,8 @@ import widgets/dialog
 import widgets/shortcuts { Command }
 import ./toolbar { label_of }
 import ../rules/belt
+import ../rules/plan
+import ../rules/shelf
 import ../rules/sketch { Tool }
 import ../rules/walker
 import ../state/bench
@@ -58,11 +60,15 @@ pub view Help() {
   </button>
   if @is_help_open {
     <dialog.Dialog class="help" aria-label="How to play" on.close={@is_help_open = false}>
-      <h2>"How to play"</h2>
+      // The focus starts here, or else the dialog would open scrolled down to its Close button.
+      <h2 tabindex="-1" autofocus>"How to play"</h2>
       <Rules/>
+      <h3>"The Workshop"</h3>
+      <WorkshopRules/>
+      <h3>"The keys"</h3>
       <shortcuts.Sheet commands={commands}/>
       <p class="muted">
-        "To draw without a pointer, tab to the light table. The arrow keys move the nib, finely with "
+        "To draw or build without a pointer, tab to the light table. The arrow keys move the nib, finely with "
         "Shift, and Enter puts it down or lifts it."
       </p>
       <footer><button class="primary" on.click={@is_help_open = false}>"Close"</button></footer>
@@ -97,6 +103,39 @@ view Rules() {
       "If he's still higher or dropping at its end, he passes over his cottage, and earns nothing."
     </li>
     <li><b>"Then turn the crank. "</b>"Play the show to its end to earn your stars."</li>
+  </ol>
+}
+
+view WorkshopRules() {
+  <ol>
+    <li>
+      <b>"Build a scene. "</b>
+      "In the Workshop, after the eighth scene, start from level ground or copy any scene's land. "
+      "Choose its title, its backdrop, and {plan.fewest_laps} to {plan.most_laps} laps. "
+      "Switch between Land and Ink as you like. Undo covers both."
+    </li>
+    <li>
+      <b>"Shape one lap at a time. "</b>
+      "Pick a kind of piece, and drag on the light table to place it. With Arrange, drag a piece or "
+      "its ends, or type its figures. Shorten or remove ground to leave a ravine. A piece belongs to "
+      "its lap alone, and takes no ink."
+    </li>
+    <li>
+      <b>"Keep to the limits. "</b>
+      "A lap holds {plan.most_pieces} pieces, from 0 to {belt.length} along and {plan.lowest} to {plan.highest} high. "
+      "All but lanterns are at least {plan.narrowest} wide, and ground can't overlap. He needs ground "
+      "where he starts, and level ground from {plan.doorstep_start} to {belt.length} of the last lap."
+    </li>
+    <li>
+      <b>"Solve it, and send it. "</b>
+      "Once it needs ink, and yours gets him home with every lantern lit, “Send as a puzzle” copies a "
+      "link. Your ink is its penciled answer, and sets how much the third star allows."
+    </li>
+    <li>
+      <b>"Play your friends' puzzles. "</b>
+      "A puzzle's link puts it on your shelf, which holds {shelf.capacity} scenes. Each puzzle keeps its "
+      "own ink and stars. Your own scenes earn none."
+    </li>
   </ol>
 }
 

@@ -62,9 +62,15 @@ test "a penciled answer takes no ink, and is rubbed out with a change of scene" 
 test "the help opens and closes" {
   tab = open_tab("/")
   tab.press("?")
+  expect tab.is_focused(css("dialog h2"))
   expect tab.has_text(role(:dialog), "every 480 units")
   expect tab.has_text(role(:dialog), "from 430 to 479 along")
   expect tab.has_text(role(:dialog), "no more than 6 above the ground")
+  expect tab.has_text(
+    role(:dialog),
+    "A lap holds 12 pieces, from 0 to 480 along and 20 to 230 high.",
+  )
+  expect tab.has_text(role(:dialog), "Send as a puzzle")
   tab.click("Close")
   expect tab.count(role(:dialog)) == 0
 }

@@ -1,6 +1,6 @@
 import test_tabs { css, open_tab, role }
 import ../helpers {
-  best_stars, crank_to_end, draw, ink, new_scene, open_scene, shelf_titles, verdict,
+  best_stars, crank_to_end, draw, ink, new_scene, open_scene, shelf_titles, two_gaps, verdict,
 }
 
 with test_tabs
@@ -89,4 +89,30 @@ test "a tab that missed its scene's deletion doesn't bring it back, or ink anoth
   expect tab.is_visible("The shelf is bare")
   open_scene(tab, 1)
   expect ink(tab) == "Ink 0 of 320" and tab.is_disabled("Undo")
+}
+
+test "the Workshop fits each screen, and the light table holds still as its land is dragged" {
+  set_time_limit(3m)
+  for width in [320, 800, 1000, 1210] {
+    tab = open_tab("/", browser: "{width} wide")
+    tab.resize(width, 1600)
+    new_scene(tab)
+    tab.type("Title", "W".repeat(40))
+    tab.press("enter")
+    before = tab.bounding_box(css("#sheet"))
+    draw(tab, [(480.0, 100.0), (100.0, 100.0)])
+    expect verdict(tab) == "On lap 1, he falls into the ravine."
+    expect tab.bounding_box(css("#sheet")) == before and not tab.overflows_horizontally(css("html"))
+    tab.click("Back to the shelf")
+    expect not tab.overflows_horizontally(css("html"))
+    tab.close()
+  }
+}
+
+test "clicking about the Workshop at random breaks nothing" {
+  set_time_limit(3m)
+  tab = open_tab("/?puzzle={two_gaps}")
+  tab.set_frame_rate(2)
+  new_scene(tab)
+  tab.run_random_steps(60)
 }

@@ -32,6 +32,20 @@ pub fn puzzle_of(planned: Plan, inked: Belt) -> Puzzle fails Lack {
       and result.scene.inkwell == min(2 * result.scene.thrifty_ink, 600)
   }
 
+  // It's refused just if it needs no ink, or these strokes don't get him home with every lantern
+  // lit.
+  claim every same_ink: Belt {
+    land = planned.land()
+    well = same_ink.inkwell
+    if same_ink.strokes == inked.strokes and well == min((used + 9) / 10 * 20, 600) {
+      walked = travel(land, same_ink)
+      succeeds
+        == (travel(land, Belt(well)).mishap is not none
+          and walked.mishap is none
+          and land.lanterns.all(lantern => walked.lights(lantern)))
+    }
+  }
+
   allowance = inked.ink_used().round_up(10)
   played = Scene {
     ..planned.scene(),

@@ -15,7 +15,7 @@ import ../state/studio
 
 type Action = pick_up(Tool) | play | rewind | undo | redo | switch | remove | cancel | help
 
-const commands: List<Command<Action>> = [
+live commands: List<Command<Action>> = [
   Command { id: :pick_up(:ruler), label: label_of(:ruler), keys: "1" },
   Command { id: :pick_up(:brush), label: label_of(:brush), keys: "2" },
   Command { id: :pick_up(:move), label: label_of(:move), keys: "3" },
@@ -35,7 +35,7 @@ var listener = shortcuts.Listener()
 var is_help_open = false
 
 pub fn press_key(event: KeyEvent) {
-  action = @listener.press(event, commands) else return
+  action = @listener.press(event, @commands) else return
   if studio.is_at_shelf and action != :help { return }
 
   // In the middle of a stroke, Undo takes back only that stroke.
@@ -66,7 +66,7 @@ pub view Help() {
       <h3>"The Workshop"</h3>
       <WorkshopRules/>
       <h3>"The keys"</h3>
-      <shortcuts.Sheet commands={commands}/>
+      <shortcuts.Sheet commands={@commands}/>
       <p class="muted">
         "To draw or build without a pointer, tab to the light table. The arrow keys move the nib, finely with "
         "Shift, and Enter puts it down or lifts it."

@@ -103,8 +103,8 @@ The ticket left some things open, and they're decided like this:
   the pieces were placed doesn't count. Your own puzzle's link shelves it beside the scene that it's from.
 - Deleting a puzzle deletes its ink and stars. A tab whose scene is deleted by another goes to the shelf.
 - A saved scene whose land or answer is unreadable, or breaks a rule, is left off the shelf.
-- Looking at the shelf doesn't end a friend's show, but opening, adding or deleting a scene does. If the
-  shelf has no room for the show's puzzle, "Keep this ink" says so, and the watching goes on.
+- Opening or adding a scene ends a friend's show, but looking at the shelf or deleting from it doesn't. If
+  there's no room for the show's puzzle, "Keep this ink" says so, and the watching goes on.
 
 ## What's proved
 

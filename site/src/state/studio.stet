@@ -129,10 +129,8 @@ pub fn shelve(added: Origin) -> Bool {
   true
 }
 
+// A friend's show goes on meanwhile, so that room can be made to keep it.
 pub fn delete(id: Str) {
-  claim if old @is_watching { @saved_shelf.found == old @saved_shelf.found }
-
-  if @is_watching { return }
   @saved_shelf.change(it => it.remove(id))
   catch_up()
 }

@@ -256,7 +256,7 @@ test "watching over a scene of one's own gives no way to edit it" {
   expect ink(tab) == "Ink 0 of 600" and tab.stored(:local, "shelf") == saved
 }
 
-test "with a full shelf, a show can be watched but not kept" {
+test "with a full shelf, a show can be watched, but not kept until there's room" {
   set_time_limit(2m)
   tab = open_tab(show_link)
   stock_shelf(tab, 20, is_heard: each(true, false))
@@ -264,6 +264,12 @@ test "with a full shelf, a show can be watched but not kept" {
   tab.click("Keep this ink")
   expect tab.is_visible(shelf_is_full) and is_watching(tab)
   expect tab.stored(:local, "shelf") == saved and tab.stored(:local, "progress") is none
+
+  open_scene(tab, 9)
+  tab.click("Delete No. 1")
+  tab.click(role(:button, "Delete"))
+  tab.click("Keep this ink")
+  expect tab.is_visible("Ink 145 of 260") and shelf_titles(tab).size == 20
 }
 
 test "a show goes on when another tab deletes its puzzle, and can then be kept afresh" {

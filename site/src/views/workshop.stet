@@ -50,9 +50,7 @@ action ask_to_delete(id: Text, title: Text) {
     decline: "Keep it",
     is_destructive: true,
   )
-  if not is_wanted { return }
-  studio.stop_watching()
-  studio.delete(id)
+  if is_wanted { studio.delete(id) }
 }
 
 pub view Workshop() {

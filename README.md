@@ -15,6 +15,9 @@ laps.
 Your ink and stars are kept in the browser, and Share copies a link to your show, which a friend can
 watch without losing their own. Hint gives a nudge, and can pencil in an answer.
 
+In the **Workshop** you build scenes of your own, from level ground, hills, gatehouses, crags, brambles
+and lanterns, and send them to friends as puzzles. Its shelf keeps yours and theirs.
+
 It's written in Stet, whose pages are experimental. It has been tried only in Chromium.
 
     stet run --watch    # serves it at http://127.0.0.1:8080
@@ -101,6 +104,9 @@ The ticket left some things open, and they're decided like this:
 - Only the last lap can be taken away, and only if the one before it has a doorstep.
 - Two puzzles are the same if they have the same title, backdrop, pieces and answer. The order in which
   the pieces were placed doesn't count. Your own puzzle's link shelves it beside the scene that it's from.
+- A dragged end is drawn to a nearby seam or corner of the ground. The keyboard's nib and typed figures
+  are exact. A drag that ends where the limits forbid changes nothing.
+- A lantern at 480 belongs to its own lap. With no lanterns, the verdict is just "He gets home."
 - Deleting a puzzle deletes its ink and stars. A tab whose scene is deleted by another goes to the shelf.
 - A saved scene whose land or answer is unreadable, or breaks a rule, is left off the shelf.
 - Opening or adding a scene ends a friend's show, but looking at the shelf or deleting from it doesn't. If
@@ -160,25 +166,47 @@ a *column* is all that's solid at the next unit.
 - A lantern is lit just when he gets that far, and it's between his feet and 42 above them.
 - Stars follow the three goals, and neither new ink nor a worse show lowers a scene's best.
 
+**The Workshop** (plan.stet, puzzle.stet, shelf.stet)
+
+- Every built scene keeps to the limits under Building, whether it was edited here or came from a link or
+  from storage, and a title and laps that keep to them are never refused. An edit of a piece changes no
+  other lap. Which reason a refusal gives is only tested.
+- Every puzzle needs ink, and has an answer that fits its inkwell and earns three stars. That's checked,
+  by walking it, each time that one is made or read, and it's proved that there's no other way to get one.
+- A scene can be sent just when the rule under Sending says, and its puzzle has that land, that ink as its
+  answer, and that allowance and inkwell.
+- The shelf has at most 20 scenes. It refuses one just when it's full and that isn't a puzzle it already
+  has, and is then unchanged. A puzzle that it has keeps its ink and stars, and a new scene has neither.
+- Adding, editing, deleting or earning stars in one scene of the shelf leaves its others as they were. An
+  edit is saved just when it began from the saved land and ink, and never changes a puzzle's land.
+- Your own scenes have no stars, and a puzzle's are never lowered.
+
+**The light table** (tags.stet)
+
+- No spot that's chosen for a lap's number is on the "Home" mark. That the numbers and the mark are
+  painted at those spots is only tested.
+
 **The page** (app.stet, state/studio.stet, paint/ink.stet)
 
-- The function that saves ink, and the one that saves stars, change nothing while a link is being
-  watched. Nothing else writes to storage, but for opening a scene and turning the music on or off. When
-  the watching begins and ends is only tested.
+- The functions that save land and ink, save stars, and add to the shelf change nothing while a link is
+  being watched. Nothing else writes to storage, but for deleting a scene, opening one, and turning the
+  music on or off. When the watching begins and ends is only tested.
+- A scene is deleted only after a question has been answered with a yes.
 - The function that labels a line writes one label, unless the line is gentle and takes less than 30 of
   ink, and its words are the ones that report.stet gives for that line's slope. Working out the angle,
   and putting it in words, are only tested.
 
 Otherwise the proofs stop at the edge of rules/. They don't say that the page hands the rules the right
-values, or what it paints with their answers. Nearly all are about calls that return. Reading a link, and
-making a belt from saved numbers, are proved never to panic, short of trillions of strokes overflowing a
-sum. The rest is only tested not to. `stet prove` notes that two lemmas say nothing of coordinates so
+values, or what it paints with their answers. Nearly all are about calls that return. Reading a link to one
+of the eight scenes, and making a belt from saved numbers, are proved never to panic, short of trillions of
+strokes overflowing a sum. The rest, which includes reading a puzzle, is only tested not to. `stet prove` notes that two lemmas say nothing of coordinates so
 large that they overflow, which no stroke can have.
 
 ## What's checked as it runs
 
 That a scene has a lap, that it starts on the ground and has ground at its cottage, that its answer is
-made of strokes, and that erasing takes no ink. Each would panic if it were false. So would a sum that
+made of strokes, that a copy of it keeps to the Workshop's limits, that a new scene's id isn't in use, and
+that erasing takes no ink. Each would panic if it were false. So would a sum that
 overflows.
 
 ## What's only tested
@@ -197,8 +225,12 @@ overflows.
   near either end of its stroke, and drops a flick.
 - Writing a belt's numbers as a link or as JSON, and reading them back, and that a bad count of stars
   reads as 0.
+- Writing a puzzle as a link, and the shelf as JSON, and reading them back. That damage to one scene's
+  save costs no other, and that the shelf and the eight scenes leave each other alone.
+- That an edit does what it says, that he walks a copy as he walks its original, and what a drag, a finger
+  or the nib makes of a piece.
 - That a friend's ink can't be edited, the ways that watching ends, and that other tabs don't disturb it.
-- That each scene needs ink, and can be drawn on the page for three stars.
+- That each of the eight scenes needs ink, and can be drawn on the page for three stars.
 - That stars are given only when a show is played to its end.
 - The page itself: its words and figures, including the displayed limits, the crank, interrupted
   gestures, undo, saving, two tabs, links and narrow screens.
@@ -208,10 +240,13 @@ overflows.
 
 | In site/src | |
 |-|-|
-| rules/ | The belt, the walker, the scenes and the gestures, as plain values with no vars or views |
+| rules/ | The belt, the walker, the scenes, the Workshop and the gestures, as plain values with no vars or views |
 | paint/ | The pictures, each a function of those values |
-| state/ | The scene and its ink, the gesture in hand, and the crank's position |
+| state/ | The scene and its ink, the workbench, the gesture in hand, and the crank's position |
 | views/ | The markup and its handlers |
 
-The page uses Stet's look, icons, tabs, dialog, toasts, tooltips, shortcuts and extra/undo. It leaves
-out extra/zoomable and extra/gestures, since the belt is always shown whole and a drag on it draws.
+The page uses Stet's look, icons, tabs, dialog, menus, toasts, tooltips, shortcuts and extra/undo. It
+leaves out extra/zoomable and extra/gestures, since the belt is always shown whole and a drag on it draws.
+It leaves out extra/data_table and extra/sortable, since the shelf is a gallery of pictures in the order
+that they came, and a lap's pieces are a row of buttons. A refused edit's reason is shown beside its
+controls, and not in a toast, which would cover them.

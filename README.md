@@ -16,7 +16,7 @@ Your ink and stars are kept in the browser, and Share copies a link to your show
 watch without losing their own. Hint gives a nudge, and can pencil in an answer.
 
 In the **Workshop** you build scenes of your own, from level ground, hills, gatehouses, crags, brambles
-and lanterns, and send them to friends as puzzles. Its shelf keeps yours and theirs.
+and lanterns, dig ravines in them, and send them to friends as puzzles. Its shelf keeps yours and theirs.
 
 It's written in Stet, whose pages are experimental. It has been tried only in Chromium.
 
@@ -84,6 +84,18 @@ belt is empty. It has an inkwell of 600, and earns no stars. Undo covers its lan
 - There's ground where he starts, and one level height of ground from 430 to 480 of the last lap.
 - An edit that would break these limits changes nothing, and says why.
 
+**Digging and laying ground.** A ravine takes away all of one lap's ground between its ends. It's dragged
+either way and at any height, or typed. It lies from 0 to 480, is at least 6 wide, and takes away some
+ground, or else it changes nothing, and says why.
+
+- A new Ground or Hill replaces whatever ground was between its ends. Moving or resizing a piece into
+  other ground is refused.
+- Ground that's cut keeps what lies to either side. A hill's cut end has the height that the hill had
+  there, rounded toward the height of that part's other end, so that it gets no steeper.
+- Neither edit changes another lap, any ink, a piece that isn't ground, or one that's wholly outside its
+  span. One Undo takes back the whole edit.
+- During a drag, the land and the verdict show what letting go would do. Escape drops the drag.
+
 **Sending.** A scene can be sent just if its ink gets him home with every lantern lit, and an empty belt
 doesn't get him home. That ink is the puzzle's answer. The third star allows that much, rounded up to a
 multiple of ten, and the inkwell is twice the allowance, but 600 at most.
@@ -95,7 +107,7 @@ puzzle is watched like any other, and only "Keep this ink" shelves a puzzle that
 **The shelf** holds 20 scenes, which tabs share. Deleting one asks first. A full shelf adds nothing, drops
 nothing, and says so.
 
-The ticket left some things open, and they're decided like this:
+The tickets left some things open, and they're decided like this:
 
 - The ground at a cliff is its higher side, so higher ground that ends just at 430 of the last lap spoils
   the doorstep, and is refused. He would otherwise be home on the cliff's top.
@@ -106,6 +118,10 @@ The ticket left some things open, and they're decided like this:
   the pieces were placed doesn't count. Your own puzzle's link shelves it beside the scene that it's from.
 - A dragged end is drawn to a nearby seam or corner of the ground. The keyboard's nib and typed figures
   are exact. A drag that ends where the limits forbid changes nothing.
+- The limits under Building hold of what a cut leaves. So a ravine or new ground is refused if it would
+  leave a part less than 6 wide, a thirteenth piece, no ground at the start, or no doorstep.
+- A ravine's From and To may be typed in either order. A click digs nothing, since it has no width. The
+  Ravine tool stays in hand after a dig, as there's no new piece to choose.
 - A lantern at 480 belongs to its own lap. With no lanterns, the verdict is just "He gets home."
 - Deleting a puzzle deletes its ink and stars. A tab whose scene is deleted by another goes to the shelf.
 - A saved scene whose land or answer is unreadable, or breaks a rule, is left off the shelf.

@@ -2,6 +2,7 @@
 // edited here, or came from a link or from storage.
 import unicode
 import ./belt
+import ./cutting { Span }
 import ./feature { Feature }
 import ./landscape { Landscape }
 import ./scene { Backdrop, Scene }
@@ -87,6 +88,10 @@ pub type Fault =
   | overlapping
   | no_start
   | no_doorstep
+  | sliver
+  | ravine_off_the_lap
+  | narrow_ravine
+  | nothing_to_dig
 
 pub fn plan_of(title: Str, backdrop: Backdrop, take laps: List<Lap>) -> Plan fails Fault {
   claim succeeds == keeps_to_limits(title, laps)
@@ -211,6 +216,7 @@ pub type Edit =
   | place(lap: Int, piece: Feature)
   | reshape(lap: Int, index: Int, piece: Feature)
   | remove(lap: Int, index: Int)
+  | dig(lap: Int, ravine: Span)
 
 // This plan stays as it is, so an edit that fails changes nothing.
 pub fn Plan.edited(self, change: Edit) -> Plan fails Fault {
@@ -226,10 +232,35 @@ pub fn Plan.edited(self, change: Edit) -> Plan fails Fault {
     :repaint(chosen) => backdrop = chosen
     :add_lap => laps.push(level_lap(@doorstep()))
     :remove_lap => _ = laps.pop()
-    :place(lap, piece) => laps[lap].push(piece)
+    :place(lap, piece) => laps[lap] = with_piece(laps[lap], piece)
     :reshape(lap, index, piece) => laps[lap][index] = piece
     :remove(lap, index) => _ = laps[lap].remove(index)
+    :dig(lap, ravine) => laps[lap] = with_ravine(laps[lap], ravine)
   }
 
   plan_of(title, backdrop, laps)
+}
+
+// New ground replaces whatever ground was between its ends.
+fn with_piece(lap: [Feature], piece: Feature) -> Lap fails Fault {
+  if not piece.is_ground() { return lap + [piece] }
+  check_piece(piece)
+  without_ground(lap, Span(piece.left().x, piece.right().x)) + [piece]
+}
+
+fn with_ravine(lap: [Feature], ravine: Span) -> Lap fails Fault {
+  if ravine.from < 0 or ravine.to > belt.length { fail Fault.ravine_off_the_lap }
+  if ravine.to - ravine.from < narrowest { fail Fault.narrow_ravine }
+  if not lap.any(piece => ravine.cuts(piece)) { fail Fault.nothing_to_dig }
+  without_ground(lap, ravine)
+}
+
+// A part that's left too narrow has a reason of its own, since it isn't what the player drew.
+fn without_ground(lap: [Feature], span: Span) -> Lap fails Fault {
+  rest = span.cut_from(lap)
+  if rest.any(piece => piece.is_ground() and piece.right().x - piece.left().x < narrowest) {
+    fail Fault.sliver
+  }
+
+  rest
 }

@@ -36,6 +36,20 @@ test "an edit that breaks a limit is refused for that reason, and one just withi
     (:place(0, :crag(60, 20, 150)), :narrow, :place(0, :crag(20, 60, 150))),
     (:place(0, :doorway(-1, 20, 150)), :off_the_lap, :place(0, :doorway(0, 20, 150))),
     (:place(0, :lantern(481, 150)), :off_the_lap, :place(0, :lantern(480, 150))),
+    (:place(2, :flat(5, 60, 90)), :sliver, :place(2, :flat(6, 60, 90))),
+    (:place(0, :hill(20, 95, 90, 99)), :sliver, :place(0, :hill(20, 94, 90, 99))),
+    (:place(2, :flat(60, 20, 90)), :narrow, :place(2, :flat(20, 60, 90))),
+    (:place(2, :flat(Int.min_value(), 60, 90)), :off_the_lap, :place(2, :flat(0, 60, 90))),
+    (:place(2, :flat(400, 440, 90)), :no_doorstep, :place(2, :flat(400, 480, 90))),
+    (:place(2, :flat(400, 430, 101)), :no_doorstep, :place(2, :flat(400, 430, 99))),
+    (:dig(1, Span(300, 481)), :ravine_off_the_lap, :dig(1, Span(300, 480))),
+    (:dig(1, Span(-1, 50)), :ravine_off_the_lap, :dig(1, Span(0, 50))),
+    (:dig(1, Span(Int.min_value(), Int.max_value())), :ravine_off_the_lap, :dig(1, Span(0, 480))),
+    (:dig(0, Span(300, 305)), :narrow_ravine, :dig(0, Span(306, 300))),
+    (:dig(1, Span(150, 223)), :nothing_to_dig, :dig(1, Span(150, 224))),
+    (:dig(0, Span(300, 475)), :sliver, :dig(0, Span(300, 474))),
+    (:dig(0, Span(0, 50)), :no_start, :dig(0, Span(6, 50))),
+    (:dig(2, Span(400, 431)), :no_doorstep, :dig(2, Span(400, 430))),
     (:retitle("橋".repeat(41)), :bad_title, :retitle("橋".repeat(40))),
     (:retitle(" "), :bad_title, :retitle("x")),
   ]
@@ -50,6 +64,32 @@ test "a lap holds twelve pieces" {
   for i in 0..10 { planned = planned.edited(:place(0, :lantern(10 * i, 200))) }
   expect fault_of(planned, :place(0, :lantern(300, 200))) == some(:crowded)
   expect fault_of(planned, :place(1, :lantern(300, 200))) is none
+}
+
+test "new ground replaces the ground between its ends, and nothing else does" {
+  expect two_gaps().edited(:place(1, :hill(100, 300, 100, 130))).laps[1]
+    == [:flat(0, 100, 100), :flat(300, 480, 100), :lantern(200, 125), :hill(100, 300, 100, 130)]
+  expect two_gaps().edited(:place(0, :flat(0, 480, 60))).laps[0] == level_lap(60)
+  expect two_gaps().edited(:place(2, :brambles(100, 300, 100))).laps[2]
+    == [:flat(0, 480, 100), :brambles(100, 300, 100)]
+}
+
+test "a ravine takes all the ground between its ends, and leaves what stood on it" {
+  expect two_gaps().edited(:dig(1, Span(100, 300))).laps == [
+    two_gaps().laps[0],
+    [:flat(0, 100, 100), :flat(300, 480, 100), :lantern(200, 125)],
+    level_lap(100),
+  ]
+  expect two_gaps().edited(:dig(1, Span(0, 480))).laps[1] == [:lantern(200, 125)]
+}
+
+test "it's the pieces that are left after a cut that count toward the twelve" {
+  var planned = two_gaps()
+  for i in 0..10 { planned = planned.edited(:place(0, :lantern(10 * i, 200))) }
+  expect fault_of(planned, :place(0, :flat(0, 200, 90))) is none
+  expect fault_of(planned, :place(0, :flat(50, 200, 90))) == some(:crowded)
+  expect fault_of(planned, :dig(0, Span(50, 200))) is none
+  expect fault_of(planned, :dig(0, Span(300, 350))) == some(:crowded)
 }
 
 test "an added lap is level with the doorstep, and there are two to five" {

@@ -111,6 +111,10 @@ pub fn reason_for(fault: Fault) -> Text {
     :no_start => "He needs ground where he starts, at 0 of lap 1."
     :no_doorstep => "His cottage needs ground of one level height, "
       + "from {plan.doorstep_start} to {belt.length} of the last lap."
+    :sliver => "That would leave a piece of ground less than {plan.narrowest} wide."
+    :ravine_off_the_lap => "A ravine has to lie from 0 to {belt.length} along."
+    :narrow_ravine => "A ravine has to be at least {plan.narrowest} wide."
+    :nothing_to_dig => "There's no ground there to dig."
   }
 }
 

@@ -2,21 +2,23 @@
 import ./pen { Pen, spot }
 import ./tracing { lap_color, margin, rim }
 import ../rules/belt
+import ../rules/cutting { Span }
 import ../rules/feature { Feature }
 import ../rules/report
 
 const refused = "#e0281c"
 
-// Every piece has handles at its ends, and the one that's `held` is picked out with its figures.
-pub fn paint(pen: Pen, lap: Int, pieces: [Feature], held: Feature?, is_refused: Bool) {
+// Every piece has handles at its ends, and the one that's `held` is picked out with its figures,
+// as is a ravine that's being dragged.
+pub fn paint(pen: Pen, lap: Int, pieces: [Feature], held: Feature?, ravine: Span?, is_refused: Bool) {
   pen.at(margin, rim, () => {
     for piece in pieces {
       if piece.kind() != :lantern { paint_handles(pen, piece, lap_color(lap), 2.6) }
     }
 
-    if held is some(piece) {
-      paint_held(pen, piece, if is_refused { refused } else { lap_color(lap) })
-    }
+    color = if is_refused { refused } else { lap_color(lap) }
+    if held is some(piece) { paint_held(pen, piece, color) }
+    if ravine is some(span) { paint_ravine(pen, span, color) }
   })
 }
 
@@ -37,10 +39,21 @@ fn paint_held(pen: Pen, piece: Feature, color: Str) {
     paint_handles(pen, piece, color, 4.4)
   }
 
-  // The figures ride on the belt's top edge, where they hide no land, and no finger hides them.
-  words = report.describe(piece)
+  paint_figures(pen, report.describe(piece), (left.0 + right.0) / 2.0, color)
+}
+
+// Its sides run the whole height of the belt, since it takes the ground at any height.
+fn paint_ravine(pen: Pen, span: Span, color: Str) {
+  (from, to, top) = (F64(span.from), F64(span.to), F64(belt.height))
+  pen.faded(0.08, () => pen.box(from, 0.0, to - from, top, color))
+  for x in [from, to] { pen.dashes([(x, 0.0), (x, top)], color, 1.5, 5.0, 4.0) }
+  paint_figures(pen, "Ravine {span.from}–{span.to}", (from + to) / 2.0, color)
+}
+
+// The figures ride on the belt's top edge, where they hide no land, and no finger hides them.
+fn paint_figures(pen: Pen, words: Str, middle: F64, color: Str) {
   width = 12.0 + 4.9 * F64(words.char_count())
-  x = ((left.0 + right.0) / 2.0).clamp(width / 2.0, F64(belt.length) - width / 2.0)
+  x = middle.clamp(width / 2.0, F64(belt.length) - width / 2.0)
   pen.box(x - width / 2.0, F64(belt.height) + 1.0, width, 13.0, color, radius: 6.5)
   pen.label(words, x, F64(belt.height) + 7.0, 9.5, "#ffffff")
 }

@@ -1,6 +1,7 @@
 // One gesture on a lap's land, from the press to the release. It only proposes an edit, which the
 // plan may refuse.
 import ./belt
+import ./cutting { Span }
 import ./feature { Feature, Kind }
 import ./landscape
 import ./line { Line, Point }
@@ -10,49 +11,44 @@ import ./plan { Edit, Plan }
 const half_width = 25
 const usual_rise = 25
 
+pub type LandTool = arrange | place(Kind) | dig
+
 type Part = left_end | right_end | whole
-type Hold = fresh(Kind) | placed(index: Int, before: Feature, part: Part)
+type Hold = fresh(Kind) | placed(index: Int, before: Feature, part: Part) | ravine
 
 pub type Shaping {
   lap: Int,
   hold: Hold,
   press: Point,
+  pointer: Point,
   pull: Int,  // How far a magnet pulls, and how far a click may slip.
   magnets: List<Point>,
   is_dragging: Bool = false,
-  pub readonly piece: Feature,
 }
 
-// Places a new piece of this kind, or with none, takes hold of one. Returns none if no piece is
-// within `reach` of the press. Where two meet, the `chosen` one is taken.
+// Returns none if there's no piece to arrange within `reach` of the press. Where two meet, the
+// `chosen` one is taken.
 pub fn begin(
   planned: Plan,
   lap: Int,
-  kind: Kind?,
+  tool: LandTool,
   chosen: Int?,
   press: Point,
   reach: Int,
   pull: Int,
 ) -> Shaping? {
-  if kind is some(fresh) {
-    magnets = magnets_of(planned, lap, none)
-    var shaping = Shaping {
-      lap,
-      hold: :fresh(fresh),
-      press,
-      pull,
-      magnets,
-      piece: feature.sample(fresh),
+  hold: Hold = match tool {
+    :place(kind) => :fresh(kind)
+    :dig => :ravine
+    :arrange => {
+      index = try piece_at(planned.laps[lap], chosen, press, reach)
+      piece = planned.laps[lap][index]
+      :placed(index, piece, part_at(piece, press, reach))
     }
-
-    shaping.follow(press)
-    return shaping
   }
 
-  index = try piece_at(planned.laps[lap], chosen, press, reach)
-  piece = planned.laps[lap][index]
-  hold = Hold.placed(index, piece, part_at(piece, press, reach))
-  Shaping { lap, hold, press, pull, magnets: magnets_of(planned, lap, index), piece }
+  held: Int? = if hold is :placed(index, _, _) { index } else { none }
+  Shaping { lap, hold, press, pointer: press, pull, magnets: magnets_of(planned, lap, held) }
 }
 
 // The corners of this lap's ground, and of the ground that it meets at each seam.
@@ -107,20 +103,32 @@ fn part_at(piece: Feature, press: Point, reach: Int) -> Part {
 }
 
 pub fn Shaping.follow(edit self, pointer: Point) {
-  (dx, dy) = (pointer.x - @press.x, pointer.y - @press.y)
-  if max(dx.abs(), dy.abs()) > @pull { @is_dragging = true }
-  @piece = match @hold {
-    :fresh(kind) => @drawn(kind, pointer)
-    :placed(_, before, _) if not @is_dragging => before
-    :placed(_, before, :whole) => @carried(before, dx, dy)
-    :placed(_, before, end) => @resized(before, end, dx, dy)
+  @pointer = pointer
+  if max((pointer.x - @press.x).abs(), (pointer.y - @press.y).abs()) > @pull { @is_dragging = true }
+}
+
+// The edit that would be made if the pointer were let go now.
+pub fn Shaping.proposed(self) -> Edit {
+  (dx, dy) = (@pointer.x - @press.x, @pointer.y - @press.y)
+  match @hold {
+    :fresh(kind) => :place(@lap, @drawn(kind))
+    :placed(index, before, _) if not @is_dragging => :reshape(@lap, index, before)
+    :placed(index, before, :whole) => :reshape(@lap, index, @carried(before, dx, dy))
+    :placed(index, before, end) => :reshape(@lap, index, @resized(before, end, dx, dy))
+    :ravine => :dig(@lap, @dug())
   }
 }
 
-fn Shaping.drawn(self, kind: Kind, pointer: Point) -> Feature {
-  if kind == :lantern { return kind.between(pointer, pointer) }
+// A click has no width, even if it slips, and so it digs nothing.
+fn Shaping.dug(self) -> Span {
+  last = if @is_dragging { @pointer } else { @press }
+  Span(@settled_along(@press.x), @settled_along(last.x))
+}
+
+fn Shaping.drawn(self, kind: Kind) -> Feature {
+  if kind == :lantern { return kind.between(@pointer, @pointer) }
   (first, last) = if @is_dragging {
-    (@press, if kind == :hill { pointer } else { Point { ..pointer, y: @press.y } })
+    (@press, if kind == :hill { @pointer } else { Point { ..@pointer, y: @press.y } })
   } else {
     (@press.moved(-half_width, 0), @press.moved(half_width, usual_rise))
   }
@@ -155,20 +163,16 @@ fn Shaping.resized(self, before: Feature, part: Part, dx: Int, dy: Int) -> Featu
 // overhead.
 fn Shaping.settled(self, kind: Kind, point: Point) -> Point {
   if kind == :lantern { return point }
-  x = @pulled(point.x, @magnets.map(magnet => magnet.x) + [0, belt.length])
+  x = @settled_along(point.x)
   if kind is :doorway | :crag { return Point { ..point, x } }
   Point { x, y: @pulled(point.y, @magnets.map(magnet => magnet.y)) }
+}
+
+fn Shaping.settled_along(self, x: Int) -> Int {
+  @pulled(x, @magnets.map(magnet => magnet.x) + [0, belt.length])
 }
 
 fn Shaping.pulled(self, figure: Int, magnets: [Int]) -> Int {
   near = magnets.filter(magnet => (magnet - figure).abs() <= @pull)
   near.min_by(magnet => (magnet - figure).abs()) else figure
-}
-
-// The edit that would be made if the pointer were let go now.
-pub fn Shaping.proposed(self) -> Edit {
-  match @hold {
-    :fresh(_) => :place(@lap, @piece)
-    :placed(index, _, _) => :reshape(@lap, index, @piece)
-  }
 }

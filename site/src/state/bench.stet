@@ -1,8 +1,9 @@
 // The workbench: whether it's the land or the ink that's being worked on, and which piece.
 import ./hand
 import ./studio
-import ../rules/feature { Feature, Kind }
+import ../rules/feature { Feature }
 import ../rules/plan { Edit, Fault }
+import ../rules/shaping { LandTool }
 
 var prefers_land = false
 pub live is_shaping = @prefers_land and studio.is_own_scene
@@ -12,8 +13,7 @@ pub live lap = studio.lap_in_front else 0
 pub live lap_in_front: Int? = if @is_shaping { @lap } else { studio.lap_in_front }
 pub live pieces: List<Feature> = studio.own_plan.map(planned => planned.laps[@lap]) else []
 
-// The kind of piece to place next. With none, pieces are moved and resized.
-pub var kind: Kind? = none
+pub var tool = LandTool.arrange
 
 // The chosen piece is known by its lap and its figures, so that an Undo or another tab's edit can't
 // pass the choice to another piece.
@@ -38,18 +38,18 @@ pub fn work_on(is_land: Bool) {
 
 pub fn start_building() {
   work_on(is_land: true)
-  pick_up(none)
+  pick_up(:arrange)
 }
 
-pub fn pick_up(next: Kind?) {
+pub fn pick_up(next: LandTool) {
   hand.cancel()
-  @kind = next
+  @tool = next
   @choice = none
   @piece_fault = none
 }
 
 pub fn choose(piece: Feature) {
-  @kind = none
+  @tool = :arrange
   @choice = (@lap, piece)
   @piece_fault = none
 }
@@ -65,7 +65,7 @@ pub fn make(change: Edit) {
   planned = copy studio.own_plan else return
   (@piece_fault, @scene_fault) = (none, none)
   edited = planned.edited(change) catch fault {
-    is_to_piece = change is :place(_, _) | :reshape(_, _, _) | :remove(_, _)
+    is_to_piece = change is :place(_, _) | :reshape(_, _, _) | :remove(_, _) | :dig(_, _)
     if is_to_piece { @piece_fault = fault } else { @scene_fault = fault }
     return
   }

@@ -3,9 +3,10 @@ import ./bench
 import ./show
 import ./studio
 import ../rules/belt { Belt }
+import ../rules/feature { Feature }
 import ../rules/journey { travel }
 import ../rules/line { Point, nearest }
-import ../rules/plan { Plan }
+import ../rules/plan { Edit, Plan }
 import ../rules/pose
 import ../rules/shaping { Shaping }
 import ../rules/sketch { Sketch, Tool }
@@ -22,16 +23,17 @@ live building: Shaping? = if @gesture?.motion is some(:land(held)) { held } else
 pub live is_busy = @gesture is not none
 pub live is_dry = @inking?.is_dry else false
 
-// The piece in hand, and the plan that it would make, unless that would be refused.
-pub live piece = @building?.piece
+// The edit in hand, and the plan that it would make, unless that would be refused.
+pub live proposed: Edit? = @building?.proposed()
 
-live planned: Plan? = if @building is some(held) and studio.own_plan is some(before) {
-  some(before.edited(held.proposed())) catch _ { none }
+live planned: Plan? = if @proposed is some(change) and studio.own_plan is some(before) {
+  some(before.edited(change)) catch _ { none }
 } else {
   none
 }
 
 pub live is_refused = @building is not none and @planned is none
+pub live pieces: List<Feature> = @planned.map(edited => edited.laps[bench.lap]) else bench.pieces
 
 // The scene and the belt as they would be if the gesture ended now, and how the journey would then
 // go.
@@ -57,8 +59,8 @@ pub fn press(pointer: Int, at: Point, reach: F64, is_exact: Bool = false) {
 fn begin_motion(at: Point, reach: F64, is_exact: Bool) -> Motion? {
   if bench.is_shaping and studio.own_plan is some(before) {
     pull = if is_exact { 0 } else { nearest(reach / 2.0) }
-    (lap, kind, chosen) = (bench.lap, bench.kind, bench.chosen_index)
-    return :land(try shaping.begin(before, lap, kind, chosen, at, nearest(reach), pull))
+    (lap, chosen) = (bench.lap, bench.chosen_index)
+    return :land(try shaping.begin(before, lap, bench.tool, chosen, at, nearest(reach), pull))
   }
 
   :ink(try sketch.begin(@tool, studio.inked, at, reach, studio.scene.land.corners()))

@@ -27,8 +27,8 @@ fn press(viewport: Viewport, event: PointerEvent) {
 pub view Drawable(viewport: Viewport, is_ink_only: Bool = false, children: view()) {
   <div
     class="drawable {hand.tool.name}"
-    class.placing={bench.is_shaping and bench.kind is not none}
-    class.arranging={bench.is_shaping and bench.kind is none}
+    class.placing={bench.is_shaping and bench.tool != :arrange}
+    class.arranging={bench.is_shaping and bench.tool == :arrange}
     on.pointerdown={if not (is_ink_only and bench.is_shaping) { press(viewport, event) }}
     on.pointermove={hand.move(event.id, viewport.point_of(event))}
     on.pointerup={hand.release(event.id)}

@@ -6,6 +6,8 @@ import ./workbench { Pieces }
 import ./easel { Easel, Surface }
 import ../paint/handles
 import ../paint/tracing
+import ../rules/cutting { Span }
+import ../rules/feature { Feature }
 import ../rules/report
 import ../rules/walker
 import ../state/bench
@@ -19,12 +21,12 @@ pub view LightTable() {
   <section class="desk" aria-label="Light table">
     <div class="glass">
       <Drawable viewport={viewport}><Sheet/></Drawable>
-      if bench.is_shaping and bench.kind is some(kind) {
+      if bench.is_shaping and bench.tool != :arrange {
         <p class="advice">
-          if kind == :lantern {
-            "Click where the lantern should hang."
-          } else {
-            "Drag from one end of the new piece to the other."
+          match bench.tool {
+            :dig => "Drag from one side of the ravine to the other."
+            :place(:lantern) => "Click where the lantern should hang."
+            else => "Drag from one end of the new piece to the other."
           }
         </p>
       }
@@ -44,7 +46,12 @@ pub view LightTable() {
 view Sheet() {
   var surface: Surface? = none
   live penciled = if studio.is_answer_shown { studio.scene.answer_strokes() } else { [] }
-  live held = if hand.piece is none { bench.chosen } else { hand.piece }
+  live held: Feature? = match hand.proposed {
+    some(:place(_, piece) | :reshape(_, _, piece)) => piece
+    else => bench.chosen
+  }
+
+  live ravine: Span? = if hand.proposed is some(:dig(_, span)) { span } else { none }
 
   task repaint {
     restart on @surface?.pixels,
@@ -54,13 +61,14 @@ view Sheet() {
       @penciled,
       nib.shown,
       bench.is_shaping,
-      @held
+      @held,
+      @ravine
 
     pen = @surface?.pen(tracing.width, tracing.height) else return
     tracing.paint(pen, hand.scene.land, hand.rehearsal, hand.ending, bench.lap_in_front)
     tracing.paint_marks(pen, @penciled, hand.inked, nib.shown)
     if bench.is_shaping {
-      handles.paint(pen, bench.lap, bench.pieces, @held, hand.is_refused)
+      handles.paint(pen, bench.lap, hand.pieces, @held, @ravine, hand.is_refused)
     }
   }
 

@@ -79,12 +79,15 @@ view KindIcon(kind: Kind) {
 }
 
 pub view LandTools() {
-  <div class="segmented kinds" role="group" aria-label="Pieces to place">
-    <button aria-pressed={bench.kind is none} on.click={bench.pick_up(none)}>
+  <div class="segmented kinds" role="group" aria-label="Tools for the land">
+    <button aria-pressed={bench.tool == :arrange} on.click={bench.pick_up(:arrange)}>
       <Icon name={icons.move}/>"Arrange"
     </button>
+    <button aria-pressed={bench.tool == :dig} on.click={bench.pick_up(:dig)}>
+      <Icon name={icons.pickaxe}/>"Ravine"
+    </button>
     for kind in Kind.all {
-      <button aria-pressed={bench.kind == kind} on.click={bench.pick_up(kind)}>
+      <button aria-pressed={bench.tool == :place(kind)} on.click={bench.pick_up(:place(kind))}>
         <KindIcon kind={kind}/>{name_of(kind)}
       </button>
     }
@@ -111,7 +114,7 @@ pub view Pieces() {
       }
       <small>"{bench.pieces.size} of {plan.most_pieces} pieces"</small>
     </div>
-    if bench.kind is some(kind) {
+    if bench.tool is :place(kind) {
       <Figures key={kind.name} piece={feature.sample(kind)} index={none}/>
     } else if bench.chosen is some(piece) {
       <Figures piece={piece} index={bench.chosen_index}/>

@@ -1,10 +1,30 @@
 // Digging ravines, and laying ground over other ground.
-import test_tabs { css, open_blank_tab, open_tab, role }
+import test_tabs { BrowserTab, css, open_blank_tab, open_tab, role }
 import ../helpers {
-  draw, new_scene, on_sheet, pieces, place, point_to, refusal, reshape, shade, turn_to_lap, verdict,
+  draw, ink, new_scene, on_sheet, open_scene, pieces, place, point_to, refusal, reshape, shade,
+  turn_to_lap, verdict,
 }
 
 with test_tabs
+
+fn dig(tab: BrowserTab, from: Int, to: Int) {
+  tab.click("Ravine")
+  tab.type("From", "{from}")
+  tab.type("To", "{to}")
+  tab.click("Dig")
+}
+
+fn ink_stroke(tab: BrowserTab, points: [(F64, F64)]) {
+  tab.click("Ink")
+  for i in 1..points.size { draw(tab, [points[i - 1], points[i]]) }
+  tab.click("Land")
+}
+
+fn copy_scene(tab: BrowserTab, name: Str) {
+  open_scene(tab, 9)
+  tab.click("Copy one of the eight")
+  tab.click(name)
+}
 
 test "a hill is laid on a new lap in one drag, and one Undo takes it all back" {
   set_time_limit(2m)
@@ -99,4 +119,109 @@ test "the keyboard's nib digs a ravine, to the unit" {
   expect pieces(tab) == ["Ground 0–229 at 100", "Ground 240–480 at 100"]
   for key in ["enter", "left", "escape", "enter"] { tab.press(key) }
   expect pieces(tab) == ["Ground 0–229 at 100", "Ground 240–480 at 100"]
+}
+
+test "two ravines make a scene that can be sent, and one that's refused adds nothing to Undo" {
+  set_time_limit(3m)
+  tab = open_tab("/")
+  new_scene(tab)
+  dig(tab, 100, 180)
+  first_dug: List<Text> = ["Ground 0–100 at 100", "Ground 180–480 at 100"]
+  expect pieces(tab) == first_dug and verdict(tab) == "On lap 1, he falls into the ravine."
+  turn_to_lap(tab, 2)
+  draw(tab, [(223.0, 200.0), (150.0, 200.0)])
+  expect pieces(tab) == ["Ground 0–150 at 100", "Ground 223–480 at 100"]
+  ink_stroke(tab, [(100.0, 100.0), (223.0, 100.0)])
+  expect verdict(tab) == "He gets home." and tab.is_enabled("Send as a puzzle")
+
+  turn_to_lap(tab, 1)
+  dig(tab, 160, 220)
+  widened: List<Text> = ["Ground 0–100 at 100", "Ground 220–480 at 100"]
+  expect pieces(tab) == widened
+  for (from, to, reason) in [
+    (100, 220, "There's no ground there to dig."),
+    (300, 305, "A ravine has to be at least 6 wide."),
+    (300, 481, "A ravine has to lie from 0 to 480 along."),
+  ] {
+    dig(tab, from, to)
+    expect tab.texts(css(".pieces .refusal")) == [reason] and pieces(tab) == widened
+  }
+
+  tab.click("Undo")
+  expect pieces(tab) == first_dug and ink(tab) == "Ink 123 of 600"
+  tab.click("Redo")
+  place(tab, "Ground", [("From", 80), ("To", 240), ("Height", 95)])
+  expect pieces(tab) == ["Ground 0–80 at 100", "Ground 240–480 at 100", "Ground 80–240 at 95"]
+}
+
+test "a ravine through a hill leaves both its ends, whichever way its figures are typed" {
+  set_time_limit(2m)
+  tab = open_tab("/")
+  new_scene(tab)
+  for (top, from, to, near, far) in [(170, 115, 155, 110, 139), (30, 155, 115, 90, 61)] {
+    place(tab, "Hill", [("From", 100), ("To", 200), ("Left height", 100), ("Right height", top)])
+    dig(tab, from, to)
+    expect pieces(tab) == [
+      "Ground 0–100 at 100",
+      "Ground 200–480 at 100",
+      "Hill 100–115 at 100 to {near}",
+      "Hill 155–200 at {far} to {top}",
+    ]
+  }
+}
+
+test "a ravine through three pieces is one step of Undo, and outlasts a reload" {
+  set_time_limit(2m)
+  tab = open_tab("/")
+  copy_scene(tab, "1. The First Ravine")
+  ink_stroke(tab, [(170.0, 100.0), (330.0, 100.0)])
+  turn_to_lap(tab, 3)
+  whole = pieces(tab)
+  dig(tab, 100, 350)
+  dug: List<Text> = [
+    "Ground 0–60 at 100", "Hill 60–100 at 100 to 117", "Hill 350–390 at 129 to 115",
+    "Ground 390–480 at 115", "Lantern 235 at 165",
+  ]
+
+  expect pieces(tab) == dug and verdict(tab) == "On lap 3, he falls into the ravine."
+  tab.click("Undo")
+  expect pieces(tab) == whole and whole.size == 6
+  expect verdict(tab) == "He gets home, with 3 of 3 lanterns lit."
+  tab.click("Redo")
+  expect pieces(tab) == dug
+  tab.reload()
+  tab.click("Land")
+  turn_to_lap(tab, 3)
+  expect pieces(tab) == dug and ink(tab) == "Ink 160 of 600"
+}
+
+test "brambles, a lantern and the ink stay over a ravine that's dug beneath them" {
+  set_time_limit(2m)
+  tab = open_tab("/")
+  copy_scene(tab, "4. What Goes Up")
+  ink_stroke(tab, [(160.0, 60.0), (255.0, 125.0), (330.0, 103.0)])
+  turn_to_lap(tab, 2)
+  dig(tab, 250, 320)
+  expect pieces(tab) == [
+    "Ground 0–50 at 125", "Ground 50–250 at 80", "Ground 320–480 at 80",
+    "Brambles 262–330 at 80", "Lantern 310 at 145",
+  ]
+  expect ink(tab) == "Ink 195 of 600" and verdict(tab) == "He gets home, with 3 of 3 lanterns lit."
+}
+
+test "another tab's dig drops the ravine in hand, and isn't overwritten by it" {
+  set_time_limit(2m)
+  first = open_tab("/")
+  new_scene(first)
+  second = open_tab("/")
+  second.click("Land")
+  first.click("Ravine")
+  point_to(first, 100.0, 100.0)
+  first.pointer_down()
+  point_to(first, 180.0, 100.0)
+  dig(second, 300, 350)
+  first.pointer_up()
+  for tab in [first, second] {
+    expect pieces(tab) == ["Ground 0–300 at 100", "Ground 350–480 at 100"]
+  }
 }

@@ -1,6 +1,7 @@
 // The controls for a scene of one's own: its title, backdrop and laps, and its pieces' figures.
 import icons { Icon }
 import ../paint/tracing { lap_color }
+import ../rules/cutting { Span }
 import ../rules/feature { Feature, Kind }
 import ../rules/line { Point }
 import ../rules/plan { Fault }
@@ -116,6 +117,8 @@ pub view Pieces() {
     </div>
     if bench.tool is :place(kind) {
       <Figures key={kind.name} piece={feature.sample(kind)} index={none}/>
+    } else if bench.tool == :dig {
+      <RavineFigures/>
     } else if bench.chosen is some(piece) {
       <Figures piece={piece} index={bench.chosen_index}/>
     } else {
@@ -189,6 +192,20 @@ view Figures(piece: Feature, index: Int?) {
         </button>
       }
     </div>
+  </form>
+}
+
+view RavineFigures() {
+  var from: Int? = 210
+  var to: Int? = 270
+
+  fn submit() { bench.make(:dig(bench.lap, Span(@from else return, @to else return))) }
+
+  <form class="figures" aria-label="Figures" on.submit={submit()}>
+    <h3>"Ravine"</h3>
+    <Figure label="From" number={edit @from}/>
+    <Figure label="To" number={edit @to}/>
+    <div class="row"><button>"Dig"</button></div>
   </form>
 }
 

@@ -117,13 +117,20 @@ view WorkshopRules() {
     <li>
       <b>"Shape one lap at a time. "</b>
       "Pick a kind of piece, and drag on the light table to place it. With Arrange, drag a piece or "
-      "its ends, or type its figures. Shorten or remove ground to leave a ravine. A piece belongs to "
-      "its lap alone, and takes no ink."
+      "its ends, or type its figures. A piece belongs to its lap alone, and takes no ink."
+    </li>
+    <li>
+      <b>"Dig a ravine, or lay a hill. "</b>
+      "With Ravine, drag along the lap, either way and at any height, or type From and To and press "
+      "“Dig”. All of the lap's ground between the two goes. A new Ground or Hill replaces the ground "
+      "between its ends too. What lies to either side stays, and so do gatehouses, crags, brambles, "
+      "lanterns and ink. As you drag, you see what letting go would do, and Escape drops the drag."
     </li>
     <li>
       <b>"Keep to the limits. "</b>
       "A lap holds {plan.most_pieces} pieces, from 0 to {belt.length} along and {plan.lowest} to {plan.highest} high. "
-      "All but lanterns are at least {plan.narrowest} wide, and ground can't overlap. He needs ground "
+      "All but lanterns are at least {plan.narrowest} wide, and so is a ravine, and any ground that a cut "
+      "leaves. Ground can't be moved or stretched into other ground. He needs ground "
       "where he starts, and level ground from {plan.doorstep_start} to {belt.length} of the last lap."
     </li>
     <li>

@@ -70,6 +70,8 @@ test "the help opens and closes" {
     role(:dialog),
     "A lap holds 12 pieces, from 0 to 480 along and 20 to 230 high.",
   )
+  expect tab.has_text(role(:dialog), "With Ravine, drag along the lap")
+  expect tab.has_text(role(:dialog), "A new Ground or Hill replaces the ground between its ends")
   expect tab.has_text(role(:dialog), "Send as a puzzle")
   tab.click("Close")
   expect tab.count(role(:dialog)) == 0

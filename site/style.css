@@ -225,7 +225,7 @@ dialog.help { width: 44rem }
 
 /* Smaller screens */
 
-@media (max-width: 84rem) {
+@media (max-width: 88rem) {
   .toolbar .modes + .segmented { order: 1; display: flex; width: 100% }
   .toolbar .modes + .segmented button { flex: auto }
 }
@@ -264,7 +264,8 @@ dialog.help { width: 44rem }
   .toolbar .segmented { display: flex; width: 100% }
   .toolbar .segmented button { flex: 1; gap: 0.2rem; padding-inline: 0; font-size: 0.85rem }
   .toolbar .modes { width: auto; flex: 1 }
-  .toolbar .kinds button { flex: auto; gap: 0; min-width: 0; font-size: 0.66rem }
+  .toolbar .modes + .kinds { display: grid; grid-template-columns: repeat(4, 1fr) }
+  .toolbar .kinds button { gap: 0; font-size: 0.75rem }
   .send { flex-direction: column; align-items: stretch }
   .send p { min-height: 3.9em }
   .figures h3 { width: 100%; margin: 0 }

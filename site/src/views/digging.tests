@@ -225,3 +225,14 @@ test "another tab's dig drops the ravine in hand, and isn't overwritten by it" {
     expect pieces(tab) == ["Ground 0–300 at 100", "Ground 350–480 at 100"]
   }
 }
+
+test "the eight tools are wide enough for a finger, and don't push Undo off its row" {
+  set_time_limit(2m)
+  tab = open_tab("/")
+  new_scene(tab)
+  for width in [320, 1366, 1410] {
+    tab.resize(width, 1600)
+    expect tab.bounding_box(role(:button, "Hill")).width >= 24.0
+    expect (tab.bounding_box("Undo").y - tab.bounding_box("Land").y).abs() < 10.0
+  }
+}

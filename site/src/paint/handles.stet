@@ -10,7 +10,14 @@ const refused = "#e0281c"
 
 // Every piece has handles at its ends, and the one that's `held` is picked out with its figures,
 // as is a ravine that's being dragged.
-pub fn paint(pen: Pen, lap: Int, pieces: [Feature], held: Feature?, ravine: Span?, is_refused: Bool) {
+pub fn paint(
+  pen: Pen,
+  lap: Int,
+  pieces: [Feature],
+  held: Feature?,
+  ravine: Span?,
+  is_refused: Bool,
+) {
   pen.at(margin, rim, () => {
     for piece in pieces {
       if piece.kind() != :lantern { paint_handles(pen, piece, lap_color(lap), 2.6) }

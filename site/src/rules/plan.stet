@@ -2,7 +2,7 @@
 // edited here, or came from a link or from storage.
 import unicode
 import ./belt
-import ./cutting { Span }
+import ./cutting { Span, is_cut, is_spared }
 import ./feature { Feature }
 import ./landscape { Landscape }
 import ./scene { Backdrop, Scene }
@@ -218,12 +218,47 @@ pub type Edit =
   | remove(lap: Int, index: Int)
   | dig(lap: Int, ravine: Span)
 
+spec fn is_ravine(lap: [Feature], from: Int, to: Int) -> Bool {
+  0 <= from and from + 6 <= to <= 480 and any piece in lap { not is_spared(piece, from, to) }
+}
+
+spec fn is_placed(before: [Feature], after: [Feature], piece: Feature) -> Bool {
+  if after.last() != piece { return false }
+  others = after[..after.size - 1]
+  if piece.is_ground() {
+    is_cut(before, others, piece.left().x, piece.right().x)
+  } else {
+    others == before
+  }
+}
+
 // This plan stays as it is, so an edit that fails changes nothing.
 pub fn Plan.edited(self, change: Edit) -> Plan fails Fault {
   // A piece belongs to its lap alone.
-  claim if succeeds and change is :place(lap, _) | :reshape(lap, _, _) | :remove(lap, _) {
+  claim if succeeds
+      and change is :place(lap, _) | :reshape(lap, _, _) | :remove(lap, _) | :dig(lap, _) {
     result.laps.size == @laps.size
       and every other, pieces in @laps { other == lap or result.laps[other] == pieces }
+  }
+
+  claim if change is :dig(lap, ravine) {
+    dug = @laps[..lap] + [ravine.cut_from(@laps[lap])] + @laps[lap + 1..]
+    succeeds == (is_ravine(@laps[lap], ravine.from, ravine.to) and keeps_to_limits(@title, dug))
+  }
+
+  claim if succeeds and change is :dig(lap, ravine) {
+    is_cut(@laps[lap], result.laps[lap], ravine.from, ravine.to)
+  }
+
+  claim if succeeds and change is :place(lap, piece) {
+    is_placed(@laps[lap], result.laps[lap], piece)
+  }
+
+  // Moving or resizing a piece never costs another, so it can't be made to replace other ground.
+  claim if succeeds and change is :reshape(lap, index, piece) {
+    result.laps[lap].size == @laps[lap].size and every i, other in @laps[lap] {
+      result.laps[lap][i] == if i == index { piece } else { other }
+    }
   }
 
   var title = copy @title, backdrop = @backdrop, laps = copy @laps
@@ -243,6 +278,8 @@ pub fn Plan.edited(self, change: Edit) -> Plan fails Fault {
 
 // New ground replaces whatever ground was between its ends.
 fn with_piece(lap: [Feature], piece: Feature) -> Lap fails Fault {
+  claim if succeeds { is_placed(lap, result, piece) }
+
   if not piece.is_ground() { return lap + [piece] }
   check_piece(piece)
   without_ground(lap, Span(piece.left().x, piece.right().x)) + [piece]

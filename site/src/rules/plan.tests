@@ -136,11 +136,12 @@ test "whatever is built can be walked, and a copy of it is the same plan" (steps
       Point { x: 40 * min(from, to), y: 20 + 30 * first },
       Point { x: 40 * max(from, to), y: 20 + 30 * last },
     )
-    index = Int(choice) % 8
+    index = Int(choice) % 10
     change: Edit = match index {
       _ if index < planned.laps[lap].size => :reshape(lap, index, piece)
       6 => :add_lap
       7 => :remove_lap
+      8 | 9 => :dig(lap, Span(40 * from, 40 * to))
       else => :place(lap, piece)
     }
 

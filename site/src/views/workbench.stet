@@ -199,7 +199,9 @@ view RavineFigures() {
   var from: Int? = 210
   var to: Int? = 270
 
-  fn submit() { bench.make(:dig(bench.lap, Span(@from else return, @to else return))) }
+  fn submit() {
+    bench.make(:dig(bench.lap, Span(@from else return, @to else return)))
+  }
 
   <form class="figures" aria-label="Figures" on.submit={submit()}>
     <h3>"Ravine"</h3>

@@ -182,11 +182,19 @@ a *column* is all that's solid at the next unit.
 - A lantern is lit just when he gets that far, and it's between his feet and 42 above them.
 - Stars follow the three goals, and neither new ink nor a worse show lowers a scene's best.
 
-**The Workshop** (plan.stet, puzzle.stet, shelf.stet)
+**The Workshop** (plan.stet, cutting.stet, puzzle.stet, shelf.stet)
 
 - Every built scene keeps to the limits under Building, whether it was edited here or came from a link or
-  from storage, and a title and laps that keep to them are never refused. An edit of a piece changes no
-  other lap. Which reason a refusal gives is only tested.
+  from storage, and a title and laps that keep to them are never refused. A ravine, or an edit of a
+  piece, changes no other lap. Which reason a refusal gives is only tested.
+- A ravine leaves no ground between its ends, and a new Ground or Hill leaves none there but itself.
+  Outside that span there's ground just where there was. Every piece that's wholly outside it, or isn't
+  ground, stays as it was.
+- What's left of a cut piece is of the same kind, keeps its outer end, has its cut end rounded as the rule
+  says, and is no steeper.
+- A ravine is dug just when it lies from 0 to 480, is at least 6 wide, takes away some ground, and leaves
+  the scene within the limits. That new ground within the limits is never refused is only tested.
+- Moving or resizing a piece, or placing one that isn't ground, changes no other piece.
 - Every puzzle needs ink, and has an answer that fits its inkwell and earns three stars. That's checked,
   by walking it, each time that one is made or read, and it's proved that there's no other way to get one.
 - A scene can be sent just when the rule under Sending says, and its puzzle has that land, that ink as its
@@ -243,8 +251,9 @@ overflows.
   reads as 0.
 - Writing a puzzle as a link, and the shelf as JSON, and reading them back. That damage to one scene's
   save costs no other, and that the shelf and the eight scenes leave each other alone.
-- That an edit does what it says, that he walks a copy as he walks its original, and what a drag, a finger
-  or the nib makes of a piece.
+- That the Workshop's other edits do what they say, that he walks a copy as he walks its original, and what
+  a drag, a finger or the nib makes of a piece or a ravine.
+- That digging or laying ground leaves the ink alone and is one step of Undo, and what's shown during the drag.
 - That a friend's ink can't be edited, the ways that watching ends, and that other tabs don't disturb it.
 - That each of the eight scenes needs ink, and can be drawn on the page for three stars.
 - That stars are given only when a show is played to its end.

@@ -20,7 +20,7 @@ pub spec fn is_cut(before: [Feature], after: [Feature], from: Int, to: Int) -> B
     and after.filter(part => not part.is_ground()) == before.filter(piece => not piece.is_ground())
     and (every part in after { is_spared(part, from, to) })
     and (every part in after {
-      any piece in before { is_left_of(piece, part, from, to) }
+      any piece in before { is_remnant(part, piece, from, to) }
     })
     and every x: Int {
       if x < from or to <= x { has_ground(after, x) == has_ground(before, x) }
@@ -36,7 +36,7 @@ spec fn has_ground(lap: [Feature], x: Int) -> Bool {
 }
 
 // A part is the whole piece, or runs from one of the piece's own ends to the cut.
-spec fn is_left_of(piece: Feature, part: Feature, from: Int, to: Int) -> Bool {
+spec fn is_remnant(part: Feature, piece: Feature, from: Int, to: Int) -> Bool {
   if is_spared(piece, from, to) { return part == piece }
   (left, right, first, last) = (piece.left(), piece.right(), part.left(), part.right())
   part.kind() == piece.kind()

@@ -130,8 +130,12 @@ The tickets left some things open, and they're decided like this:
 
 ## What's proved
 
-The files named here are in site/src/rules, unless they have a folder. He moves one unit at a time, and
-a *column* is all that's solid at the next unit.
+The files named here are in site/src/rules, but for those under "The page". He moves one unit at a time.
+That's a *stride*, and a *column* is all that's solid at one unit.
+
+The proofs about saving cover one tab at a time, and stop short of the browser's storage: writing to it and
+reading it back are only tested. If two tabs save at the same moment, one's change can be lost, as when
+puzzle links are opened together (bug 1 in REVIEWS.md).
 
 **The belt** (belt.stet, line.stet)
 
@@ -141,16 +145,16 @@ a *column* is all that's solid at the next unit.
   all that it crosses, so it has no gap between columns.
 - The copies that are handed to the painter are those same lines, moved by whole belt lengths, and none
   that's in view is missing. Anywhere in view, he meets just what they take up.
-- Points that make a stroke on the first lap make one on any lap, and it's stored with its shape
-  unchanged, whole belt lengths away.
+- Points that make a stroke on the first lap make that same stroke on any other lap.
 - A line counts as gentle just when it isn't upright, and rises or falls by no more than 7 in 10.
 
 **The walker** (walker.stet, line.stet)
 
-- Each stride goes one of three ways. He walks onto, or lands on, a gentle surface that's in reach and
-  has headroom, and crumples there just if he has dropped more than 60. With nothing to stand on and
-  nothing in his way he drops, by 1 to 11 units, until he's out of the theater. Otherwise he's blocked,
-  by something that is right where his body would go.
+- Each stride goes one of three ways:
+  - If a gentle surface is in reach and has headroom, he walks onto it or lands on it. He crumples there
+    just if he has dropped more than 60.
+  - With nothing to stand on and nothing in his way, he drops by 1 to 11 units, until he's out of the theater.
+  - Otherwise he's blocked, by something that is right where his body would go.
 - No stride leaves anything solid between his feet and the top of his hat, lifts him by more than a
   step, or takes him through anything.
 - He follows a gentle line uphill or down wherever there's headroom. At the start of a steep line that
@@ -165,7 +169,9 @@ a *column* is all that's solid at the next unit.
 - Every stride of every lap follows that one rule, and the journey ends only where the rule stops him,
   at home, or at 479 of the last lap.
 - He's home just at the first spot, from 430 to 479 of the last lap, where he's standing no more than 6
-  above the ground. He overshoots just when he reaches 479 and isn't home there.
+  above the ground in that column. He overshoots just when he reaches 479 and isn't home there.
+- That's less than rule 7, since the ground in a column can be higher than his doorstep. Where a steep hill
+  comes down to 430, he can be home more than a step above it (bug 2 in REVIEWS.md).
 - Where he stops, he's found to have nothing beneath him just when no land or ink is there.
 
 **Ink** (belt.stet, line.stet, progress.stet, ticket.stet, sketch.stet)
@@ -185,22 +191,25 @@ a *column* is all that's solid at the next unit.
 **The Workshop** (plan.stet, cutting.stet, puzzle.stet, shelf.stet)
 
 - Every built scene keeps to the limits under Building, whether it was edited here or came from a link or
-  from storage, and a title and laps that keep to them are never refused. A ravine, or an edit of a
-  piece, changes no other lap. Which reason a refusal gives is only tested.
+  from storage. A title and laps are refused only if they break those limits, or have a cliff above the
+  doorstep at 430. Which reason a refusal gives is only tested.
+- Digging a ravine, or editing a piece, changes no other lap.
 - A ravine leaves no ground between its ends, and a new Ground or Hill leaves none there but itself.
   Outside that span there's ground just where there was. Every piece that's wholly outside it, or isn't
   ground, stays as it was.
 - What's left of a cut piece is of the same kind, keeps its outer end, has its cut end rounded as the rule
   says, and is no steeper.
 - A ravine is dug just when it lies from 0 to 480, is at least 6 wide, takes away some ground, and leaves
-  the scene within the limits. That new ground within the limits is never refused is only tested.
+  the scene within the limits. For a new Ground or Hill, it's only tested that an allowed one is accepted.
 - Moving or resizing a piece, or placing one that isn't ground, changes no other piece.
-- Every puzzle needs ink, and has an answer that fits its inkwell and earns three stars. That's checked,
-  by walking it, each time that one is made or read, and it's proved that there's no other way to get one.
+- Every puzzle needs ink, and has an answer that fits its inkwell and earns three stars. The page checks
+  that by walking each puzzle as it's made or read, and it's proved that no puzzle can skip the check.
 - A scene can be sent just when the rule under Sending says, and its puzzle has that land, that ink as its
-  answer, and that allowance and inkwell.
-- The shelf has at most 20 scenes. It refuses one just when it's full and that isn't a puzzle it already
-  has, and is then unchanged. A puzzle that it has keeps its ink and stars, and a new scene has neither.
+  answer, and that allowance and inkwell. That the link brings a friend the same puzzle is only tested.
+- The shelf has at most 20 scenes. It turns one away only when it's full, and is then unchanged. A new
+  scene has no ink and no stars.
+- A puzzle that's already on the shelf is never turned away, and keeps its ink and stars. That it's
+  recognized whatever order its pieces were placed in isn't proved.
 - Adding, editing, deleting or earning stars in one scene of the shelf leaves its others as they were. An
   edit is saved just when it began from the saved land and ink, and never changes a puzzle's land.
 - Your own scenes have no stars, and a puzzle's are never lowered.
@@ -215,16 +224,18 @@ a *column* is all that's solid at the next unit.
 - The functions that save land and ink, save stars, and add to the shelf change nothing while a link is
   being watched. Nothing else writes to storage, but for deleting a scene, opening one, and turning the
   music on or off. When the watching begins and ends is only tested.
-- A scene is deleted only after a question has been answered with a yes.
-- The function that labels a line writes one label, unless the line is gentle and takes less than 30 of
-  ink, and its words are the ones that report.stet gives for that line's slope. Working out the angle,
-  and putting it in words, are only tested.
+- Delete removes a scene only after a question has been answered with a yes. But a saved scene that can't
+  be read is dropped with no question, and no message.
+- Labeling a line writes one label, for that line's slope, or none if the line is gentle and takes less
+  than 30 of ink. That every line is labeled, and that the angle and its wording are right, are only tested.
 
 Otherwise the proofs stop at the edge of rules/. They don't say that the page hands the rules the right
-values, or what it paints with their answers. Nearly all are about calls that return. Reading a link to one
-of the eight scenes, and making a belt from saved numbers, are proved never to panic, short of trillions of
-strokes overflowing a sum. The rest, which includes reading a puzzle, is only tested not to. `stet prove` notes that two lemmas say nothing of coordinates so
-large that they overflow, which no stroke can have.
+values, or what it paints with their answers.
+
+Most of the code, including the reading of a puzzle, is only tested not to panic. Reading a link to one of
+the eight scenes, and making a belt from saved numbers, are proved never to, short of trillions of strokes.
+`stet prove` notes that two lemmas say nothing of coordinates so large that they overflow, which no stroke
+can have.
 
 ## What's checked as it runs
 

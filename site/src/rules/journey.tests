@@ -125,3 +125,14 @@ test "over the same land, every lap is walked the same way" (ends: List<(Across,
   expect journey.is_home() or journey.last_lap() == 0
   for x in 480..journey.path.size { expect journey.path[x] == journey.path[x - 480] }
 }
+
+test "a gentle ramp carries him from the top of a steep hill, and a steep one doesn't" {
+  land = Landscape([[:flat(0, 100, 100), :hill(100, 130, 100, 50), :flat(130, 480, 50)]])
+  for end in [(200, 50), (200, 97), (172, 50)] {
+    expect travel(land, inked([[(100, 100), end]])).is_home()
+  }
+
+  for stopped in [travel(land, inked([])), travel(land, inked([[(100, 100), (170, 50)]]))] {
+    expect stopped.end() == 100 and obstacle(stopped) == some(:ground)
+  }
+}

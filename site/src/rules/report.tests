@@ -109,3 +109,10 @@ test "a dark lantern at the very end of a lap is missed on that lap" {
   reports = lap_reports(played, walk(played, []), none)
   expect reports.map(report => report.summary) == ["Misses a lantern", "Clear"]
 }
+
+test "a steep prop under a downhill bridge does no harm, but by itself it's a steep way down" {
+  prop: List<(Int, Int)> = [(170, 100), (180, 70)]
+  expect verdict_on(1, [[(170, 100), (250, 94), (330, 100)], prop])
+    == "He gets home, with 3 of 3 lanterns lit."
+  expect verdict_on(1, [prop]) == "On lap 1, he stops at a line steeper than 35°."
+}

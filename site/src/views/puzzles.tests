@@ -283,3 +283,23 @@ test "a show goes on when another tab deletes its puzzle, and can then be kept a
   watcher.click("Keep this ink")
   expect watcher.is_visible("Ink 145 of 260") and shelf_titles(other) == ["Two Gaps"]
 }
+
+test "a scene whose answer is a ramp from the top of a steep hill can be sent, and opens" {
+  set_time_limit(3m)
+  tab = open_tab("/")
+  new_scene(tab)
+  turn_to_lap(tab, 3)
+  place(tab, "Ground", [("From", 130), ("To", 480), ("Height", 50)])
+  place(tab, "Hill", [("From", 100), ("To", 130), ("Left height", 100), ("Right height", 50)])
+  expect verdict(tab) == "On lap 3, he runs into a cliff."
+  tab.click("Ink")
+  for end in [(200.0, 50.0), (200.0, 97.0), (172.0, 50.0)] {
+    draw(tab, [(100.0, 100.0), end])
+    expect verdict(tab) == "He gets home." and tab.is_enabled("Send as a puzzle")
+    tab.click("Undo")
+  }
+
+  laps = "lap-g.0.480.100_lap-g.0.100.100-h.100.130.100.50-g.130.480.50"
+  tab.visit("/?puzzle=41_noon_{laps}_100.100.200.50")
+  expect tab.texts(css("h2")) == ["A"] and ink(tab) == "Ink 0 of 240"
+}

@@ -116,3 +116,12 @@ test "a steep prop under a downhill bridge does no harm, but by itself it's a st
     == "He gets home, with 3 of 3 lanterns lit."
   expect verdict_on(1, [prop]) == "On lap 1, he stops at a line steeper than 35°."
 }
+
+test "on a hill, steep ink does no harm underground or overhead, but stops him at his hat" {
+  expect verdict_on(8, scenes.all[7].answer + [[(50, 89), (60, 59)]])
+    == "He gets home, with 5 of 5 lanterns lit."
+  expect verdict_on(1, [bridge, [(107, 157), (112, 200)]])
+    == "He gets home, with 3 of 3 lanterns lit."
+  expect verdict_on(1, [bridge, [(107, 156), (112, 200)]])
+    == "On lap 3, he stops at a line steeper than 35°."
+}

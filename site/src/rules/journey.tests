@@ -136,3 +136,29 @@ test "a gentle ramp carries him from the top of a steep hill, and a steep one do
     expect stopped.end() == 100 and obstacle(stopped) == some(:ground)
   }
 }
+
+// He walks up a hill and down another, drops off a cliff onto a third, and is home.
+const downs: List<Feature> = [
+  :flat(0, 40, 100), :hill(40, 100, 100, 141), :hill(100, 160, 141, 100),
+  :hill(160, 260, 75, 20), :flat(260, 480, 20),
+]
+
+test "wherever he's walking or dropping, a steep stroke that just misses him changes nothing" {
+  land = Landscape([downs])
+  unhindered = travel(land, inked([]))
+  expect unhindered.is_home()
+  for x in 35..200 {
+    feet = unhindered.path[x].feet
+    (below, above) = ((feet - 1) / fine, feet.ceil_div(fine) + walker.height)
+    for lean in [-2, 0, 2] {
+      misses: List<List<(Int, Int)>> = [
+        [(x, below), (x + lean, below - 20)],
+        [(x, above), (x + lean, above + 20)],
+      ]
+      expect travel(land, inked(misses)) == unhindered
+      for y in [below + 2, above - 1] {
+        expect travel(land, inked([[(x, y), (x + lean, y + 20)]])).end() < x
+      }
+    }
+  }
+}

@@ -2,7 +2,7 @@
 import ./belt
 import ./feature { Feature }
 import ./line { Line, Point }
-import ./walker { Material, Piece, fine }
+import ./walker { Material, Piece, Walker, fine, stride }
 
 // The ground goes down, and gatehouses and crags go up, further than anyone can see or walk.
 const bedrock = -100
@@ -33,6 +33,26 @@ pub fn Block.piece_at(self, x: Int) -> Piece? {
     ..edge,
     bottom: min(@bottom * fine, edge.bottom),
     is_gentle: edge.is_gentle and @material != :brambles,
+  }
+}
+
+// A steep hill that stays under his feet makes no difference to a stride, unless it's his only way
+// on.
+pub proof fn passes_a_steep_hill_that_stays_under(
+  hill: Block,
+  x: Int,
+  piece: Piece,
+  column: [Piece],
+  before: Walker,
+  after: Walker,
+) {
+  require not line.is_walkable(hill.top) and hill.piece_at(x) == piece
+  require stride(before, column) == :on(after)
+  require line.is_under(hill.top, x - 1, before.feet) and line.is_under(hill.top, x, after.feet)
+  claim if line.is_only_way_on(hill.top, x, before, after) {
+    stride(before, column + [piece]) == :stopped(:blocked(piece))
+  } else {
+    stride(before, column + [piece]) == :on(after)
   }
 }
 

@@ -71,11 +71,15 @@ fn Line.height_at(self, x: Int) -> Int {
   @left.y * fine + ((x - @left.x) * @rise() * fine).floor_div(@run())
 }
 
+// The line's exact height at x, in hundredths, times its run.
+spec fn weighted_height(line: Line, x: Int) -> Int {
+  (line.left.y * (line.right.x - x) + line.right.y * (x - line.left.x)) * fine
+}
+
 // Whether a line that isn't upright is this many hundredths high at x, rounded down.
 pub spec fn is_height(line: Line, x: Int, height: Int) -> Bool {
   run = line.right.x - line.left.x
-  weighted = (line.left.y * (line.right.x - x) + line.right.y * (x - line.left.x)) * fine
-  height * run <= weighted < (height + 1) * run
+  height * run <= weighted_height(line, x) < (height + 1) * run
 }
 
 // The rule for slopes, as the player is given it.
@@ -134,4 +138,47 @@ pub proof fn stops_at_a_steep_line(line: Line, feet: Int, column: [Piece], next:
   })
 
   claim stride(Walker { feet }, column) is :stopped(:blocked(_))
+}
+
+// Whether all of the line that's at x is no higher than this, to the hundredth, and no lower. Both
+// are true where the line isn't.
+pub spec fn is_under(line: Line, x: Int, level: Int) -> Bool {
+  if not (line.left.x <= x <= line.right.x) { return true }
+  if line.left.x == line.right.x { return max(line.left.y, line.right.y) * fine <= level }
+  weighted_height(line, x) < (level + 1) * (line.right.x - line.left.x)
+}
+
+spec fn is_over(line: Line, x: Int, level: Int) -> Bool {
+  if not (line.left.x <= x <= line.right.x) { return true }
+  if line.left.x == line.right.x { return min(line.left.y, line.right.y) * fine >= level }
+  weighted_height(line, x) >= level * (line.right.x - line.left.x)
+}
+
+// Whether he stood on this line before his stride to x, and has nothing gentle to stand on after it.
+pub spec fn is_only_way_on(line: Line, x: Int, before: Walker, after: Walker) -> Bool {
+  line.left.x < x and is_height(line, x - 1, before.feet) and before.fallen == 0 and after.fallen > 0
+}
+
+// Take any stride that he would make without a steep line. He makes the very same one with it, just
+// if it stays over his hat, or stays under his feet and isn't his only way on.
+pub proof fn passes_a_steep_line_that_stays_clear(
+  line: Line,
+  x: Int,
+  piece: Piece,
+  column: [Piece],
+  before: Walker,
+  after: Walker,
+) {
+  spec hat = walker.height * fine
+  require not is_walkable(line) and line.piece_at(x, :ink) == piece
+  require stride(before, column) == :on(after)
+  require is_under(line, x - 1, before.feet) or is_over(line, x - 1, before.feet + hat)
+
+  spec stays_under = is_under(line, x - 1, before.feet) and is_under(line, x, after.feet)
+  spec stays_over = is_over(line, x - 1, before.feet + hat) and is_over(line, x, after.feet + hat)
+  claim if stays_over or (stays_under and not is_only_way_on(line, x, before, after)) {
+    stride(before, column + [piece]) == :on(after)
+  } else {
+    stride(before, column + [piece]) == :stopped(:blocked(piece))
+  }
 }

@@ -162,3 +162,9 @@ test "wherever he's walking or dropping, a steep stroke that just misses him cha
     }
   }
 }
+
+test "a steep hill that comes down to his garden doesn't raise his doorstep" {
+  land = Landscape([[:flat(0, 424, 106), :hill(424, 430, 106, 100), :flat(430, 480, 100)]])
+  expect travel(land, inked([[(400, 106), (479, 106)]])).is_home()
+  expect travel(land, inked([[(400, 106), (420, 107), (479, 107)]])).mishap == some(:overshot)
+}

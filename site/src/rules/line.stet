@@ -154,9 +154,13 @@ spec fn is_over(line: Line, x: Int, level: Int) -> Bool {
   weighted_height(line, x) >= level * (line.right.x - line.left.x)
 }
 
-// Whether he stood on this line before his stride to x, and has nothing gentle to stand on after it.
+// Whether he stood on this line before his stride to x, and has nothing gentle to stand on after
+// it.
 pub spec fn is_only_way_on(line: Line, x: Int, before: Walker, after: Walker) -> Bool {
-  line.left.x < x and is_height(line, x - 1, before.feet) and before.fallen == 0 and after.fallen > 0
+  line.left.x < x
+    and is_height(line, x - 1, before.feet)
+    and before.fallen == 0
+    and after.fallen > 0
 }
 
 // Take any stride that he would make without a steep line. He makes the very same one with it, just
@@ -170,6 +174,7 @@ pub proof fn passes_a_steep_line_that_stays_clear(
   after: Walker,
 ) {
   spec hat = walker.height * fine
+
   require not is_walkable(line) and line.piece_at(x, :ink) == piece
   require stride(before, column) == :on(after)
   require is_under(line, x - 1, before.feet) or is_over(line, x - 1, before.feet + hat)

@@ -303,3 +303,25 @@ test "a scene whose answer is a ramp from the top of a steep hill can be sent, a
   tab.visit("/?puzzle=41_noon_{laps}_100.100.200.50")
   expect tab.texts(css("h2")) == ["A"] and ink(tab) == "Ink 0 of 240"
 }
+
+test "a scene whose ink leaves him 11 above his doorstep can't be sent, and its link is refused" {
+  set_time_limit(3m)
+  tab = open_tab(
+    "/?puzzle=41_noon_lap-g.0.480.170"
+      + "_lap-g.0.407.170-h.424.430.130.100-g.430.480.100_430.111.479.111"
+  )
+  expect tab.is_visible("That link's puzzle is damaged, or breaks the Workshop's rules.")
+  expect tab.stored(:local, "shelf") is none
+
+  new_scene(tab)
+  tab.click("Remove the last lap")
+  reshape(tab, "Ground 0–480 at 100", "Height", 170)
+  turn_to_lap(tab, 2)
+  place(tab, "Ground", [("From", 0), ("To", 424), ("Height", 170)])
+  reshape(tab, "Ground 0–424 at 170", "To", 407)
+  place(tab, "Hill", [("From", 424), ("To", 430), ("Left height", 130), ("Right height", 100)])
+  tab.click("Ink")
+  draw(tab, [(479.0, 111.0), (430.0, 111.0)])
+  expect ink(tab) == "Ink 49 of 600" and verdict(tab) == "On lap 2, he passes over his cottage."
+  expect tab.is_disabled("Send as a puzzle")
+}

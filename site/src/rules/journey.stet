@@ -38,9 +38,11 @@ fn is_home_at(land: Landscape, x: Int, here: Walker) -> Bool {
   land.surface_at(x) is some(ground) and here.feet <= ground + walker.highest_step * fine
 }
 
-// The rule for being home, as the player is given it.
+// The rule for being home, as the player is given it. His doorstep is the ground at 479, which is
+// where the "Home" mark takes its height from.
 spec fn is_at_door(land: Landscape, x: Int, here: Walker) -> Bool {
-  430 <= x - 480 * (land.laps - 1) <= 479 and here.fallen == 0 and any piece in land.pieces_at(x) {
+  last_lap = 480 * (land.laps - 1)
+  430 <= x - last_lap <= 479 and here.fallen == 0 and any piece in land.pieces_at(last_lap + 479) {
     piece.material == :ground and here.feet - piece.top <= 6 * fine
   }
 }
@@ -72,12 +74,12 @@ pub fn travel(land: Landscape, inked: Belt) -> Journey {
   claim (result.mishap == some(:overshot))
     == (result.mishap is not none and result.path.size == 480 * land.laps)
 
-  // He's never home with a drop still to finish, or up in the sky.
+  // He's never home with a drop still to finish, or more than a step above his doorstep.
   claim if result.mishap is none {
     last = result.path[result.path.size - 1]
     last.fallen == 0
-      and land.surface_at(result.path.size - 1) is some(ground)
-      and last.feet - ground <= 6 * fine
+      and land.surface_at(480 * land.laps - 1) is some(doorstep)
+      and last.feet - doorstep <= 6 * fine
   }
 
   // Unless he's stopped before he sets out, no land and no copy of any line is ever inside his

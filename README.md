@@ -44,7 +44,9 @@ It's written in Stet, whose pages are experimental. It has been tried only in Ch
 The brief left some things open, and they're decided like this:
 
 - A steep line stops him whether it goes up or down, and any line between a step's height and the top
-  of his hat is a wall. Ink that's underground or overhead does no harm.
+  of his hat is a wall. Ink that's underground or overhead does no harm, on a hill as on the level.
+- A steep line or hill that stays under his feet stops him only if he's standing on it, and nothing gentle
+  carries him on. If he's already dropping, it stops him only by touching him.
 - A step is measured from his previous spot, so a slope's own rise counts toward it. A ramp that ends
   just 6 under a cliff's top stops him.
 - He keeps moving forward as he drops, so he can cross a small gap. If he hits something in the air,

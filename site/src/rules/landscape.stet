@@ -23,6 +23,7 @@ pub fn Block.piece_at(self, x: Int) -> Piece? {
   claim (result is not none) == (@top.left.x <= x <= @top.right.x)
   claim if result is some(piece) and @top.piece_at(x, @material) is some(outline) {
     piece.top == outline.top
+      and piece.behind == outline.behind
       and piece.bottom == min(@bottom * fine, outline.bottom)
       and piece.is_gentle == (line.is_walkable(@top) and @material != :brambles)
       and piece.material == @material

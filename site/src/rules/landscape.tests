@@ -19,7 +19,7 @@ test "each feature is solid from its first column to its last, on its own lap al
 test "a hill is held to the same slope as ink" {
   land = Landscape([[:hill(0, 100, 50, 120), :hill(200, 300, 121, 50)]])
   expect solids(land, 50) == [(:ground, -100, 85, true)]
-  expect solids(land, 201) == [(:ground, -100, 121, false)]
+  expect solids(land, 201) == [(:ground, -100, 120, false)]
 }
 
 test "the ground is the higher side of a cliff, and there's none under a lintel over a ravine" {

@@ -88,43 +88,47 @@ pub spec fn is_walkable(line: Line) -> Bool {
   run > 0 and -7 * run <= 10 * rise <= 7 * run
 }
 
-// What the line takes up in the column at x. A steep line fills all that it has crossed since the
-// column before, so that the walker can't slip through it between two strides.
+// What the line takes up in the column at x.
 pub fn Line.piece_at(self, x: Int, material: Material) -> Piece? {
   claim (result is not none) == (@left.x <= x <= @right.x)
   claim if result is some(piece) {
     piece.is_gentle == is_walkable(self) and piece.material == material
   }
 
-  // An upright line fills all of its height, and a gentle one is a surface with no thickness.
+  // An upright line fills all of its height, and any other is a surface with no thickness.
   claim if result is some(piece) {
     if @left.x == @right.x {
       piece.bottom == min(@left.y, @right.y) * fine and piece.top == max(@left.y, @right.y) * fine
-    } else if piece.is_gentle {
-      is_height(self, x, piece.top) and piece.bottom == piece.top
-    } else if @left.y < @right.y {
-      is_height(self, max(x - 1, @left.x), piece.bottom) and is_height(self, x, piece.top)
     } else {
-      is_height(self, max(x - 1, @left.x), piece.top) and is_height(self, x, piece.bottom)
+      is_height(self, x, piece.top) and piece.bottom == piece.top
+    }
+  }
+
+  // A steep line says where it has come from, so that he can't slip through it between two strides.
+  claim if result is some(piece) {
+    match piece.behind {
+      some(behind) => not piece.is_gentle and @left.x < x and is_height(self, x - 1, behind)
+      none => piece.is_gentle or @left.x == x
     }
   }
 
   if not (@left.x <= x <= @right.x) { return none }
   is_gentle = @is_gentle()
-  (near, far) = if @run() == 0 {
-    (@left.y * fine, @right.y * fine)
+  (bottom, top) = if @run() == 0 {
+    (min(@left.y, @right.y) * fine, max(@left.y, @right.y) * fine)
   } else {
-    (@height_at(if is_gentle { x } else { max(x - 1, @left.x) }), @height_at(x))
+    (@height_at(x), @height_at(x))
   }
 
-  Piece { bottom: min(near, far), top: max(near, far), is_gentle, material }
+  behind: Int? = if is_gentle or x == @left.x { none } else { @height_at(x - 1) }
+  Piece { bottom, top, is_gentle, material, behind }
 }
 
 // Wherever he stands on a gentle line, uphill or down, his next stride is along it if there's room.
 pub proof fn walks_a_gentle_line(line: Line, x: Int, feet: Int, column: [Piece], next: Piece) {
   require is_walkable(line) and line.left.x <= x < line.right.x and is_height(line, x, feet)
   require line.piece_at(x + 1, next.material) == next and column.has(next)
-  require walker.has_room(next.top, column)
+  require walker.has_way(Walker { feet }, next.top, column)
   claim stride(Walker { feet }, column) == :on(Walker { feet: next.top })
 }
 
@@ -134,7 +138,7 @@ pub proof fn stops_at_a_steep_line(line: Line, feet: Int, column: [Piece], next:
   require not is_walkable(line) and feet == line.left.y * fine
   require line.piece_at(line.left.x + 1, next.material) == next and column.has(next)
   require not column.any(other => {
-    other.is_gentle and next.top <= other.top <= feet + walker.highest_step * fine
+    other.is_gentle and max(next.top, feet - fine) <= other.top <= feet + walker.highest_step * fine
   })
 
   claim stride(Walker { feet }, column) is :stopped(:blocked(_))

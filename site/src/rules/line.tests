@@ -15,7 +15,8 @@ test "a gentle line is a thin surface from one end to the other" {
 
 test "a steep line leaves no gap between its columns" {
   steep = line(10, 100, 12, 0)
-  expect heights_at(steep, 11) == (5000, 10_000) and heights_at(steep, 12) == (0, 5000)
+  expect heights_at(steep, 11) == (5000, 5000) and heights_at(steep, 12) == (0, 0)
+  expect [10, 11, 12].map(x => steep.piece_at(x, :ink)?.behind) == [none, some(10_000), some(5000)]
   expect heights_at(line(5, 80, 5, 20), 5) == (2000, 8000)
 }
 

@@ -47,3 +47,13 @@ test "a copy of each of the eight scenes can be sent with its answer" {
   expect (sent[3].inkwell, sent[3].thrifty_ink) == (400, 200)
   expect (sent[7].inkwell, sent[7].thrifty_ink) == (600, 410)
 }
+
+test "a scene needs no ink if he drops past its steep hill without touching it" {
+  planned = plan.plan_of("Ledge", :noon, [
+    [:flat(0, 144, 156), :hill(144, 161, 148, 122), :flat(161, 480, 122)],
+    [:flat(0, 480, 122)],
+  ])
+  expect puzzle_of(planned, Belt(600)) fails Lack.needs_no_ink
+  expect not travel(planned.edited(:reshape(0, 1, :hill(144, 161, 150, 124))).land(), Belt(0))
+    .is_home()
+}

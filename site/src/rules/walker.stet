@@ -18,8 +18,11 @@ pub fn is_gentle(rise: Int, run: Int) -> Bool { run != 0 and rise.abs() * 10 <= 
 
 pub type Material = ink | ground | doorway | crag | brambles
 
-// What one solid thing takes up in a column that is one unit wide. He can stand on a gentle one.
-pub data Piece { bottom: Int, top: Int, is_gentle: Bool, material: Material } where bottom <= top
+// What one solid thing takes up in a column. He can stand on a gentle one. A steep slope could
+// cross him between two columns, so one that was in the column before has its height there as
+// `behind`.
+pub data Piece { bottom: Int, top: Int, is_gentle: Bool, material: Material, behind: Int? = none }
+  where bottom <= top and (behind is none or not is_gentle)
 
 // `fallen` is how far he has dropped since he last stood on something.
 pub data Walker { feet: Int, fallen: Int = 0 } where fallen >= 0
@@ -38,7 +41,13 @@ fn Walker.sink(self) -> Int {
   fine + min(@fallen / 12, 10 * fine)
 }
 
-fn Piece.is_in_the_way(self, feet: Int) -> Bool { @top > feet and @bottom < feet + height * fine }
+// Whether it meets him in a stride that takes his feet from one height to another.
+fn Piece.is_in_the_way(self, from: Int, to: Int) -> Bool {
+  is_under = @top <= to and (@behind else @top) <= max(from, to)
+  is_over =
+    @bottom >= to + height * fine and (@behind else @bottom) >= min(from, to) + height * fine
+  not (is_under or is_over)
+}
 
 // The highest gentle surface that is no more than a step above his feet.
 fn highest_footing(feet: Int, column: [Piece]) -> Int? {
@@ -55,13 +64,34 @@ pub spec fn has_room(feet: Int, column: [Piece]) -> Bool {
   every piece in column { clears(piece, feet) }
 }
 
+// It's clear of him where he ends up, and hasn't come from the other side of him to get there.
+spec fn is_passed(piece: Piece, walker: Walker, feet: Int) -> Bool {
+  clears(piece, feet)
+    and if piece.behind is some(behind) {
+      if piece.top <= feet {
+        behind <= walker.feet or behind <= feet
+      } else {
+        behind >= walker.feet + height * fine or behind >= feet + height * fine
+      }
+    }
+}
+
+pub spec fn has_way(walker: Walker, feet: Int, column: [Piece]) -> Bool {
+  every piece in column { is_passed(piece, walker, feet) }
+}
+
+// Whether it's a steep slope that starts right where he's standing.
+spec fn is_underfoot(piece: Piece, walker: Walker) -> Bool {
+  walker.fallen == 0 and piece.behind == walker.feet
+}
+
 // Whether he could step up onto it, or would come down on it, in this stride.
 spec fn is_in_reach(path: Piece, walker: Walker) -> Bool {
   path.is_gentle and walker.feet - walker.sink() <= path.top <= walker.feet + highest_step * fine
 }
 
 spec fn is_open_path(path: Piece, walker: Walker, column: [Piece]) -> Bool {
-  is_in_reach(path, walker) and has_room(path.top, column)
+  is_in_reach(path, walker) and has_way(walker, path.top, column)
 }
 
 // The claims below take the limits from their constants, so this holds those to README.md's.
@@ -70,12 +100,15 @@ claim (highest_step, longest_drop, height, steepest_degrees) == (6, 60, 36, 35)
 // Moves the walker one unit to the right, into a column that holds these pieces.
 pub fn stride(walker: Walker, column: [Piece]) -> Stride {
   spec unsupported = walker.feet - walker.sink()  // Where his feet go if nothing holds them up.
+  spec can_drop = has_way(walker, unsupported, column)
+    and not column.any(piece => is_in_reach(piece, walker) or is_underfoot(piece, walker))
 
   // He never ends a stride with anything solid between his feet and the top of his hat.
   claim if result is :on(next) { has_room(next.feet, column) }
 
   // He never rises by more than a step, and never passes through anything, going down or up.
   claim if result is :on(next) { next.feet <= walker.feet + highest_step * fine }
+  claim if result is :on(next) { has_way(walker, next.feet, column) }
   claim if result is :on(next) {
     every piece in column {
       (if piece.top <= walker.feet { piece.top <= next.feet })
@@ -108,8 +141,9 @@ pub fn stride(walker: Walker, column: [Piece]) -> Stride {
     }
   }
 
-  // With nothing to stand on and nothing in his way, he drops, until he is out of the theater.
-  claim if has_room(unsupported, column) and not column.any(path => is_in_reach(path, walker)) {
+  // With nothing to stand on, nothing in his way and no steep way down at his feet, he drops, until
+  // he is out of the theater.
+  claim if can_drop {
     if unsupported < -height * fine {
       result == :stopped(:lost)
     } else {
@@ -119,17 +153,17 @@ pub fn stride(walker: Walker, column: [Piece]) -> Stride {
 
   // He is blocked just when he can do neither.
   claim (result is :stopped(:blocked(_)))
-    == (not has_room(unsupported, column)
-      and not column.any(path => is_open_path(path, walker, column)))
+    == (not can_drop and not column.any(path => is_open_path(path, walker, column)))
 
-  // What is blamed for that is something that he can't step onto, right where his body would go.
+  // What is blamed for that is something that he can't step onto, right where his body would go,
+  // or else a steep way down that nothing gentle carries him over.
   claim if result is :stopped(:blocked(obstacle)) {
     column.has(obstacle)
       and not is_in_reach(obstacle, walker)
       and if column.any(path => is_in_reach(path, walker)) {
-        column.any(path => is_in_reach(path, walker) and not clears(obstacle, path.top))
+        column.any(path => is_in_reach(path, walker) and not is_passed(obstacle, walker, path.top))
       } else {
-        not clears(obstacle, unsupported)
+        not is_passed(obstacle, walker, unsupported) or is_underfoot(obstacle, walker)
       }
   }
 
@@ -145,12 +179,16 @@ pub fn stride(walker: Walker, column: [Piece]) -> Stride {
   footing = highest_footing(walker.feet, column)
   feet = max(sunk, footing else sunk)
   drop = walker.fallen + walker.feet - feet
+  is_carried = footing == some(feet)
 
-  if column.first_where(piece => piece.is_in_the_way(feet)) is some(obstacle) {
-    return :stopped(:blocked(obstacle))
-  }
+  // He'll step off an end, but not down a steep slope, even one that would stay under his feet.
+  is_stepping_off = walker.is_standing() and not is_carried
+  first_met = column.first_where(piece => {
+    piece.is_in_the_way(walker.feet, feet) or (is_stepping_off and piece.behind == walker.feet)
+  })
 
-  if footing != some(feet) {
+  if first_met is some(obstacle) { return :stopped(:blocked(obstacle)) }
+  if not is_carried {
     return if feet < pit { :stopped(:lost) } else { :on(Walker { feet, fallen: drop }) }
   }
 

@@ -4,6 +4,8 @@ fn slope(top: Int) -> Piece { Piece { bottom: top, top, is_gentle: true, materia
 
 fn wall(bottom: Int, top: Int) -> Piece { Piece { bottom, top, is_gentle: false, material: :ink } }
 
+fn steep(behind: Int, top: Int) -> Piece { Piece { ..wall(top, top), behind } }
+
 test "7 in 10 is gentle, uphill or down, and anything more is steep" {
   expect is_gentle(7, 10) and is_gentle(-7, 10) and is_gentle(7, -10) and is_gentle(0, 1)
   expect not is_gentle(71, 100) and not is_gentle(-71, 100) and not is_gentle(5, 0)
@@ -28,14 +30,26 @@ test "he stays on the steepest gentle slope going down" {
 }
 
 test "a steep line stops him, whether it goes up or down" {
-  up = wall(10_000, 10_080)
-  down = wall(9920, 10_000)
+  up = steep(10_000, 10_080)
+  down = steep(10_000, each(9920, 9900, 5000))
   expect stride(standing, [slope(10_000), up]) == :stopped(:blocked(up))
   expect stride(standing, [down]) == :stopped(:blocked(down))
 }
 
 test "a steep line that is buried doesn't trouble him" {
   expect stride(standing, [slope(10_000), wall(5000, 10_000)]) == :on(standing)
+}
+
+test "a gentle surface carries him over a steep way down, if it's in reach and above it" {
+  down = steep(10_000, 9800)
+  expect stride(standing, [down, slope(9900)]) == :on(Walker { feet: 9900 })
+  expect stride(standing, [down, slope(9899)]) == :stopped(:blocked(down))
+  expect stride(standing, [steep(10_000, 9920), slope(9900)]) is :stopped(:blocked(_))
+}
+
+test "a steep line stops him if it goes from over his hat to under his feet in one stride, or back" {
+  across = each(steep(13_600, 10_000), steep(10_000, 13_600))
+  expect stride(standing, [slope(10_000), across]) == :stopped(:blocked(across))
 }
 
 test "he drops off an end, faster and faster" {
@@ -66,5 +80,9 @@ test "what stops him is blamed, and not what he could step onto or pass under" {
 test "even at his fastest he can't drop through a steep line" {
   plunging = Walker { feet: 10_000, fallen: 25_000 }
   expect stride(plunging, []) == :on(Walker { feet: 8900, fallen: 26_100 })
-  expect stride(plunging, [wall(9950, 9990)]) == :stopped(:blocked(wall(9950, 9990)))
+  for met in [wall(9950, 9990), steep(9990, 9910), steep(9910, 9990)] {
+    expect stride(plunging, [met]) == :stopped(:blocked(met))
+  }
+
+  expect stride(plunging, [steep(10_000, 8900)]) == stride(plunging, [])
 }

@@ -34,7 +34,7 @@ It's written in Stet, whose pages are experimental. It has been tried only in Ch
    36 of headroom.
 5. A belt holds no more ink than its scene allows, even if it comes from a link or from storage.
 6. No ink is free. Every stroke takes at least 6, and no part of one is a dot, wherever it comes from.
-7. He's never home unless he's standing at his door, within a step of the ground.
+7. He's never home unless he's standing at his door, within a step of his doorstep.
 8. Watching a link never changes your ink or your stars, in any scene, until you choose to keep it.
 9. Every scene's penciled answer earns three stars.
 10. Every puzzle that opens, from a link or from storage, needs ink, and rule 9 holds of it.
@@ -53,8 +53,9 @@ The brief left some things open, and they're decided like this:
   the journey ends there. If that's land, and there's nothing beneath him, he falls into the ravine. Ink
   that he hits is always named as the cause.
 - He's home at the first spot, from 430 to 479 of the last lap, where he's standing no more than 6 above
-  the ground. Until then he walks on, under the usual limits. If he reaches 479 and isn't home there, he
-  passes over his cottage, and earns nothing. Stars that are already saved are kept.
+  his doorstep, which is the level ground that his cottage stands on. Until then he walks on, under the usual
+  limits. If he reaches 479 and isn't home there, he passes over his cottage, and earns nothing. Stars that
+  are already saved are kept.
 - Ink lies before the start too, so a stroke on the seam can stop him before he sets out.
 - The brush smooths away a flick within 9 of either end of a stroke, but keeps a corner that the stroke
   comes back to.
@@ -112,7 +113,7 @@ nothing, and says so.
 The tickets left some things open, and they're decided like this:
 
 - The ground at a cliff is its higher side, so higher ground that ends just at 430 of the last lap spoils
-  the doorstep, and is refused. He would otherwise be home on the cliff's top.
+  the doorstep, and is refused.
 - A title's characters are Unicode code points. Spaces at its ends are dropped as it's typed, and it can't
   be blank. A copy starts with its original's title and backdrop.
 - Only the last lap can be taken away, and only if the one before it has a doorstep.
@@ -171,9 +172,7 @@ puzzle links are opened together (bug 1 in REVIEWS.md).
 - Every stride of every lap follows that one rule, and the journey ends only where the rule stops him,
   at home, or at 479 of the last lap.
 - He's home just at the first spot, from 430 to 479 of the last lap, where he's standing no more than 6
-  above the ground in that column. He overshoots just when he reaches 479 and isn't home there.
-- That's less than rule 7, since the ground in a column can be higher than his doorstep. Where a steep hill
-  comes down to 430, he can be home more than a step above it (bug 2 in REVIEWS.md).
+  above his doorstep, the ground at 479. He overshoots just when he reaches 479 and isn't home there.
 - Where he stops, he's found to have nothing beneath him just when no land or ink is there.
 
 **Ink** (belt.stet, line.stet, progress.stet, ticket.stet, sketch.stet)

@@ -35,7 +35,8 @@ fn is_home_at(land: Landscape, x: Int, here: Walker) -> Bool {
   claim if x <= land.end() { result == is_at_door(land, x, here) }
 
   if x < land.home() or not here.is_standing() { return false }
-  land.surface_at(x) is some(ground) and here.feet <= ground + walker.highest_step * fine
+  land.surface_at(land.end()) is some(doorstep)
+    and here.feet <= doorstep + walker.highest_step * fine
 }
 
 // The rule for being home, as the player is given it. His doorstep is the ground at 479, which is

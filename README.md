@@ -144,24 +144,28 @@ puzzle links are opened together (bug 1 in REVIEWS.md).
 
 - Every line of every stroke is met at each whole number of belt lengths from where it was drawn, and
   no other ink is.
-- It's met at its true height, rounded down to a hundredth of a unit. An upright or steep line fills
-  all that it crosses, so it has no gap between columns.
+- It's met at its true height, rounded down to a hundredth of a unit. An upright line fills all of its
+  height, and a steep one is also met at its height in the column before, so it has no gap between columns.
 - The copies that are handed to the painter are those same lines, moved by whole belt lengths, and none
   that's in view is missing. Anywhere in view, he meets just what they take up.
 - Points that make a stroke on the first lap make that same stroke on any other lap.
 - A line counts as gentle just when it isn't upright, and rises or falls by no more than 7 in 10.
 
-**The walker** (walker.stet, line.stet)
+**The walker** (walker.stet, line.stet, landscape.stet)
 
 - Each stride goes one of three ways:
-  - If a gentle surface is in reach and has headroom, he walks onto it or lands on it. He crumples there
-    just if he has dropped more than 60.
-  - With nothing to stand on and nothing in his way, he drops by 1 to 11 units, until he's out of the theater.
-  - Otherwise he's blocked, by something that is right where his body would go.
+  - If a gentle surface is in reach and nothing is in his way to it, he walks onto it or lands on it. He
+    crumples there just if he has dropped more than 60.
+  - With nothing to stand on, nothing in his way, and no steep slope starting at his feet, he drops by 1 to 11
+    units, until he's out of the theater.
+  - Otherwise he's blocked, by that slope, or by something that his body would meet.
 - No stride leaves anything solid between his feet and the top of his hat, lifts him by more than a
   step, or takes him through anything.
-- He follows a gentle line uphill or down wherever there's headroom. At the start of a steep line that
+- He follows a gentle line uphill or down wherever nothing is in his way. At the start of a steep line that
   leans either way he stops, unless a gentle surface carries him over it.
+- A steep line that stays over his hat makes no difference to a stride. Nor does a steep line or hill that
+  stays under his feet, unless he's standing on it and nothing gentle carries him on. Any other steep line
+  stops him. These go by the line's own heights, at both ends of the stride.
 - The limits in these claims are rule 4's.
 
 **The journey** (journey.stet, landscape.stet)

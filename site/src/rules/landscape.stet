@@ -48,13 +48,20 @@ pub proof fn passes_a_steep_hill_that_stays_under(
   after: Walker,
 ) {
   require not line.is_walkable(hill.top) and hill.piece_at(x) == piece
-  require stride(before, column) == :on(after)
+  require column.size < Size.max_items() and stride(before, column) == :on(after)
   require line.is_under(hill.top, x - 1, before.feet) and line.is_under(hill.top, x, after.feet)
   claim if line.is_only_way_on(hill.top, x, before, after) {
     stride(before, column + [piece]) == :stopped(:blocked(piece))
   } else {
     stride(before, column + [piece]) == :on(after)
   }
+
+  if hill.left() < hill.right() { line.compares_by_height(hill.top, x, piece.top, after.feet) }
+  if piece.behind is some(behind) {
+    line.compares_by_height(hill.top, x - 1, behind, before.feet)
+  }
+
+  walker.stops_him_or_not(piece, column, before, after)
 }
 
 // The blocks and the lanterns are made from the features, and measured along the whole scroll.

@@ -180,7 +180,7 @@ pub proof fn passes_a_steep_line_that_stays_clear(
   spec hat = walker.height * fine
 
   require not is_walkable(line) and line.piece_at(x, :ink) == piece
-  require stride(before, column) == :on(after)
+  require column.size < Size.max_items() and stride(before, column) == :on(after)
   require is_under(line, x - 1, before.feet) or is_over(line, x - 1, before.feet + hat)
 
   spec stays_under = is_under(line, x - 1, before.feet) and is_under(line, x, after.feet)
@@ -190,4 +190,25 @@ pub proof fn passes_a_steep_line_that_stays_clear(
   } else {
     stride(before, column + [piece]) == :stopped(:blocked(piece))
   }
+
+  if line.left.x < line.right.x {
+    compares_by_height(line, x, piece.top, after.feet)
+    compares_by_height(line, x, piece.top, after.feet + hat)
+  }
+
+  if piece.behind is some(behind) {
+    compares_by_height(line, x - 1, behind, before.feet)
+    compares_by_height(line, x - 1, behind, before.feet + hat)
+  }
+
+  walker.stops_him_or_not(piece, column, before, after)
+}
+
+// A line that isn't upright is under or over a level just as its rounded height is.
+pub proof fn compares_by_height(line: Line, x: Int, height: Int, level: Int) {
+  require line.left.x <= x <= line.right.x and line.left.x < line.right.x
+  require is_height(line, x, height)
+  claim is_under(line, x, level) == (height <= level)
+    and is_over(line, x, level) == (height >= level)
+  claim is_height(line, x, level) == (height == level)
 }

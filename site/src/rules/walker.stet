@@ -194,3 +194,22 @@ pub fn stride(walker: Walker, column: [Piece]) -> Stride {
 
   if drop > longest_drop * fine { :stopped(:crumpled(feet, drop)) } else { :on(Walker { feet }) }
 }
+
+// One more thing that he can't stand on either stops him, or makes no difference to his stride.
+pub proof fn stops_him_or_not(piece: Piece, column: [Piece], before: Walker, after: Walker) {
+  require not piece.is_gentle
+  require column.size < Size.max_items() and stride(before, column) == :on(after)
+
+  spec both = column + [piece]
+  claim if is_passed(piece, before, after.feet)
+      and not (is_underfoot(piece, before) and after.fallen > 0) {
+    stride(before, both) == :on(after)
+  } else {
+    stride(before, both) == :stopped(:blocked(piece))
+  }
+
+  prove every other in column { both.has(other) }
+  prove every other in both { other == piece or column.has(other) }
+  prove both.has(piece)
+  prove highest_footing(before.feet, both) == highest_footing(before.feet, column)
+}

@@ -51,7 +51,7 @@ The brief left some things open, and they're decided like this:
   just 6 under a cliff's top stops him.
 - He keeps moving forward as he drops, so he can cross a small gap. If he hits something in the air,
   the journey ends there. If that's land, and there's nothing beneath him, he falls into the ravine. Ink
-  that he hits is always named as the cause.
+  that he hits is named as the cause, but if he hits land and ink at once, the land is named.
 - He's home at the first spot, from 430 to 479 of the last lap, where he's standing no more than 6 above
   his doorstep, which is the level ground that his cottage stands on. Until then he walks on, under the usual
   limits. If he reaches 479 and isn't home there, he passes over his cottage, and earns nothing. Stars that

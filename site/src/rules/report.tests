@@ -125,3 +125,9 @@ test "on a hill, steep ink does no harm underground or overhead, but stops him a
   expect verdict_on(1, [bridge, [(107, 156), (112, 200)]])
     == "On lap 3, he stops at a line steeper than 35°."
 }
+
+test "land is named when he hits land and ink at once" {
+  expect verdict_on(4, [[(250, 60), (250, 125)]]) == "On lap 1, he runs into a cliff."
+  expect verdict_on(4, [[(249, 60), (249, 125)]])
+    == "On lap 1, he stops at a line steeper than 35°."
+}

@@ -1,0 +1,115 @@
+// Puzzle links that are opened at the same moment.
+import test_tabs { BrowserTab, css, open_blank_tab, open_tab, role, wait }
+import ../helpers { shelf_titles, stock_shelf }
+
+with test_tabs
+
+const shelf_is_full = "The shelf is full, with 20 scenes. Delete one to make room."
+
+// This puzzle is titled "P0", "P1" and so on.
+fn link_to(number: Int) -> Text {
+  "/?puzzle=503{number}_morning_lap-g.0.100.100-g.180.480.100_lap-g.0.480.100_100.100.180.100"
+}
+
+// In a real browser each tab has its own copy of what's stored, and hears late of the others'
+// saves. So here each tab has a browser to itself, and the test passes the saves around.
+data Racer { tab: BrowserTab, link: Text, is_open: Bool = false, heard: Int = 0 }
+data Race { racers: List<Racer>, saves: List<Text> = [] }
+
+fn Race.new(stock: Int, puzzles: [Int]) -> Race {
+  var race = Race { racers: [] }
+  for i, number in puzzles {
+    tab = open_blank_tab(browser: "racer {i}")
+    stock_shelf(tab, stock)
+    tab.hide()
+    race.racers.push(Racer { tab, link: link_to(number) })
+  }
+
+  race
+}
+
+// The tab opens its link, or else hears of the next save. Once it has saved, it ignores any that
+// came before its own.
+fn Race.take_turn(edit self, index: Int) {
+  edit racer = @racers[index]
+  var before = racer.tab.stored(:local, "shelf")
+  if not racer.is_open {
+    racer.tab.visit(racer.link)
+    racer.is_open = true
+  } else if racer.heard < @saves.size {
+    before = @saves[racer.heard]
+    racer.tab.store(:local, "shelf", before)
+    racer.heard += 1
+  }
+
+  if racer.tab.stored(:local, "shelf") is some(after) and before != after {
+    @saves.push(after)
+    racer.heard = @saves.size
+  }
+}
+
+fn Race.is_over(self) -> Bool {
+  @racers.all(racer => racer.is_open and racer.heard == @saves.size)
+}
+
+// Every tab opens its link before it has heard of any other's.
+fn open_together(stock: Int, puzzles: [Int]) -> List<BrowserTab> {
+  var race = Race(stock, puzzles)
+  while not race.is_over() {
+    for i in 0..puzzles.size { race.take_turn(i) }
+  }
+
+  race.racers.map(racer => racer.tab)
+}
+
+// What the player finds on coming to a tab a minute later.
+fn shown_in(tabs: [BrowserTab]) -> List<Text> {
+  wait(1m)
+  tabs.map(tab => {
+    tab.show()
+    if tab.is_visible(shelf_is_full) { "full" } else { tab.texts(css("h2")).join("") }
+  })
+}
+
+fn stocked_titles(count: Int) -> List<Text> { List.filled_by(count, i => "No. {i + 1}") }
+
+test "two links, or five, are all shelved, each tab shows its own, and they outlast a reload" {
+  set_time_limit(3m)
+  puzzles = List.filled_by(each(2, 5), i => i)
+  (tabs, titles) = (open_together(0, puzzles), puzzles.map(number => "P{number}"))
+  expect shown_in(tabs) == titles
+  for tab in tabs {
+    tab.reload()
+    expect shelf_titles(tab).sorted() == titles
+  }
+}
+
+test "one link that's opened in two tabs is shelved once, and both show it" {
+  set_time_limit(2m)
+  tabs = open_together(0, [0, 0])
+  expect shown_in(tabs) == ["P0", "P0"] and tabs.all(tab => shelf_titles(tab) == ["P0"])
+}
+
+test "with room for one of two, the shelf keeps all that it had, and the other's tab says so" {
+  set_time_limit(2m)
+  tabs = open_together(19, [0, 1])
+  expect shown_in(tabs) == ["full", "P1"]
+  expect tabs.all(tab => shelf_titles(tab) == stocked_titles(19) + ["P1"])
+}
+
+test "a tab in the background still says why its link was refused, however late it's looked at" {
+  set_time_limit(2m)
+  (link, reason) = each(
+    (link_to(0), shelf_is_full),
+    (link_to(0) + "1", "That link's puzzle is damaged, or breaks the Workshop's rules."),
+    ("/?show=nowhere", "That link's show couldn't be read."),
+  )
+  tab = open_blank_tab()
+  stock_shelf(tab, 20)
+  tab.hide()
+  tab.visit(link)
+  expect tab.is_visible(reason)
+  wait(1m)
+  tab.show()
+  expect tab.is_visible(reason)
+}

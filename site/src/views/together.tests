@@ -1,4 +1,5 @@
 // Puzzle links that are opened at the same moment.
+import random
 import test_tabs { BrowserTab, css, open_blank_tab, open_tab, role, wait }
 import ../helpers { shelf_titles, stock_shelf }
 
@@ -52,9 +53,11 @@ fn Race.is_over(self) -> Bool {
   @racers.all(racer => racer.is_open and racer.heard == @saves.size)
 }
 
-// Every tab opens its link before it has heard of any other's.
-fn open_together(stock: Int, puzzles: [Int]) -> List<BrowserTab> {
+// The tabs take these turns, and then take turns in order. So if none are given, every tab opens
+// its link before it has heard of any other's.
+fn open_together(stock: Int, puzzles: [Int], turns: [Int] = []) -> List<BrowserTab> {
   var race = Race(stock, puzzles)
+  for i in turns { race.take_turn(i) }
   while not race.is_over() {
     for i in 0..puzzles.size { race.take_turn(i) }
   }
@@ -112,4 +115,16 @@ test "a tab in the background still says why its link was refused, however late 
   wait(1m)
   tab.show()
   expect tab.is_visible(reason)
+}
+
+test "in any order of saving and hearing, each tab shows its puzzle on the shelf or says why not" {
+  set_time_limit(5m)
+  var rng = random.new(each(0..12))
+  (stock, puzzles) = (16 + rng.below(4), List.filled_by(4, _ => rng.below(6)))
+  tabs = open_together(stock, puzzles, turns: List.filled_by(rng.below(16), _ => rng.below(4)))
+  (shown, titles) = (shown_in(tabs), shelf_titles(tabs[0]))
+  wanted = puzzles.map(number => "P{number}")
+  expect shown == wanted.map(title => if titles.has(title) { Text(title) } else { "full" })
+  expect titles[..stock] == stocked_titles(stock) and Set.of(titles).size == titles.size
+  if stock + Set.of(puzzles).size <= 20 { expect shown == wanted }
 }

@@ -40,6 +40,9 @@ It's written in Stet, whose pages are experimental. It has been tried only in Ch
 10. Every puzzle that opens, from a link or from storage, needs ink, and rule 9 holds of it.
 11. Building, opening or deleting one scene never changes another's land, ink or stars.
 12. The belt's rules and his limits are the same in every scene, and old links and saves still work.
+13. Nothing that stays under his feet or over his hat stops him, but for a steep way down with nothing gentle
+    to carry him over it.
+14. A puzzle that you open is on the shelf afterward, or the page tells you why it isn't.
 
 The brief left some things open, and they're decided like this:
 
@@ -108,7 +111,8 @@ be copied but not edited. A link that breaks any rule here is refused, and saves
 puzzle is watched like any other, and only "Keep this ink" shelves a puzzle that the watcher lacks.
 
 **The shelf** holds 20 scenes, which tabs share. Deleting one asks first. A full shelf adds nothing, drops
-nothing, and says so.
+nothing, and says so. Puzzle links that are opened together are each shelved once, while there's room, and
+each tab shows its own.
 
 The tickets left some things open, and they're decided like this:
 
@@ -127,7 +131,10 @@ The tickets left some things open, and they're decided like this:
   Ravine tool stays in hand after a dig, as there's no new piece to choose.
 - A lantern at 480 belongs to its own lap. With no lanterns, the verdict is just "He gets home."
 - Deleting a puzzle deletes its ink and stars. A tab whose scene is deleted by another goes to the shelf.
-- A saved scene whose land or answer is unreadable, or breaks a rule, is left off the shelf.
+- A saved scene whose land or answer is unreadable, or breaks a rule, is left off the shelf. That includes a
+  puzzle that an empty belt gets him through, or whose answer leaves him too high at his door.
+- Why a link was refused stays on the page until it's dismissed, since its tab may be in the background. A
+  puzzle that found the shelf full doesn't take room that's made later until "Try again" is pressed.
 - Opening or adding a scene ends a friend's show, but looking at the shelf or deleting from it doesn't. If
   there's no room for the show's puzzle, "Keep this ink" says so, and the watching goes on.
 
@@ -137,8 +144,9 @@ The files named here are in site/src/rules, but for those under "The page". He m
 That's a *stride*, and a *column* is all that's solid at one unit.
 
 The proofs about saving cover one tab at a time, and stop short of the browser's storage: writing to it and
-reading it back are only tested. If two tabs save at the same moment, one's change can be lost, as when
-puzzle links are opened together (bug 1 in REVIEWS.md).
+reading it back are only tested. A browser has no lock on that storage, so if two tabs save at the same moment,
+one's change can be lost. A tab puts back the puzzle that it has just shelved, as long as it stays open, but
+not an edit, a star or a deletion.
 
 **The belt** (belt.stet, line.stet)
 
@@ -217,6 +225,8 @@ puzzle links are opened together (bug 1 in REVIEWS.md).
   recognized whatever order its pieces were placed in isn't proved.
 - Adding, editing, deleting or earning stars in one scene of the shelf leaves its others as they were. An
   edit is saved just when it began from the saved land and ink, and never changes a puzzle's land.
+- Putting back an overwritten puzzle shelves it unless it's there already, its id has been deleted or is in
+  use, or the shelf is full, and changes no other scene. That a tab does so when it should is only tested.
 - Your own scenes have no stars, and a puzzle's are never lowered.
 
 **The light table** (tags.stet)
@@ -270,6 +280,8 @@ overflows.
 - That the Workshop's other edits do what they say, that he walks a copy as he walks its original, and what
   a drag, a finger or the nib makes of a piece or a ravine.
 - That digging or laying ground leaves the ink alone and is one step of Undo, and what's shown during the drag.
+- That links which are opened together are all shelved, or their tabs say why not. The test passes the tabs'
+  saves around late, in a dozen drawn orders.
 - That a friend's ink can't be edited, the ways that watching ends, and that other tabs don't disturb it.
 - That each of the eight scenes needs ink, and can be drawn on the page for three stars.
 - That stars are given only when a show is played to its end.

@@ -13,12 +13,13 @@ import ./views/sharing { Share, Watching }
 import ./views/theater { Theater }
 import ./views/workshop { BackToShelf, Workshop }
 
-// Land, ink and stars are saved only by the first three, which do nothing while a link is being
-// watched, and deleted only by the fourth, once the player has agreed.
+// Land, ink and stars are saved only by the first four, which do nothing while a link is being
+// watched, and deleted only by the fifth, once the player has agreed.
 claim never uses Storage.set except [
   studio.save,
   studio.award_stars,
   studio.shelve,
+  studio.look_after_newcomer,
   studio.delete,
   studio.open_scene,
   studio.open_shelved,

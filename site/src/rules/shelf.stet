@@ -37,7 +37,12 @@ pub fn Entry.work(self) -> Work {
   Work { plan: if @origin is :mine(planned) { planned } else { none }, inked: @inked }
 }
 
-pub type Shelf { pub readonly entries: Map<Text, Entry> = Map() }
+// The ids of deleted scenes are kept, so that a tab can tell a puzzle that was deleted from one
+// that was overwritten.
+pub type Shelf {
+  pub readonly entries: Map<Text, Entry> = Map(),
+  pub readonly deleted: List<Text> = [],
+}
   claim @entries.size <= 20
 
 pub fn Shelf.new() -> Shelf { Shelf {} }
@@ -71,7 +76,7 @@ pub fn Shelf.add(edit self, new_id: Str, origin: Origin) -> Text? {
   spec is_here = origin is :sent(_) and (any _, entry in old @entries { entry.origin == origin })
   claim (result is none) == (not is_here and old @entries.size == 20)
   claim if is_here or result is none { identical(self, old self) }
-  claim leaves_others_alone(old self, self, new_id)
+  claim leaves_others_alone(old self, self, new_id) and @deleted == old @deleted
   claim if result is some(id) {
     @entries.get(id) is some(entry)
       and entry.origin == origin
@@ -86,8 +91,27 @@ pub fn Shelf.add(edit self, new_id: Str, origin: Origin) -> Text? {
 
 pub fn Shelf.remove(edit self, id: Str) {
   claim not @entries.has(id) and leaves_others_alone(old self, self, id)
+  claim @deleted.has(id) and every other in old @deleted { @deleted.has(other) }
 
   @entries.retain((other, _) => other != id)
+  @deleted.push(id)
+}
+
+// Whether a puzzle that was shelved under this id is missing, though nobody deleted it. A browser
+// has no lock on its storage, so another tab may have saved the shelf as it was without it.
+pub fn Shelf.has_lost(self, id: Str, given: Puzzle) -> Bool {
+  @id_of(given) is none and not @deleted.has(id) and not @entries.has(id)
+}
+
+pub fn Shelf.restore(edit self, id: Str, given: Puzzle) {
+  spec was_here = any _, entry in old @entries { entry.origin == :sent(given) }
+  claim if was_here or old (@deleted.has(id) or @entries.has(id) or @entries.size == 20) {
+    identical(self, old self)
+  } else {
+    @entries.get(id)?.origin == some(:sent(given)) and leaves_others_alone(old self, self, id)
+  }
+
+  if @has_lost(id, given) { _ = @add(id, :sent(given)) }
 }
 
 // Returns false if the scene is no longer as it was when it was edited, or has been deleted, as
@@ -131,7 +155,7 @@ pub fn Shelf.award(edit self, id: Str, stars: Stars) {
 
 // Each scene is saved as plain figures, and read by itself. It has to pass the same tests as one
 // from a link, and one that doesn't is left out.
-data SavedShelf is Json { scenes: List<RawJson> = [] }
+data SavedShelf is Json { scenes: List<RawJson> = [], deleted: RawJson? }
 
 data SavedScene is Json {
   id: Text,
@@ -149,7 +173,7 @@ data SavedScene is Json {
 pub Shelf is Json {
   fn put_to(self, edit out: json.Out, levels: format.Levels) {
     scenes = @entries.map((id, entry) => json.encode_raw(saved_form(id, entry)))
-    SavedShelf { scenes }.put_to(edit out, levels)
+    SavedShelf { scenes, deleted: json.encode_raw(@deleted) }.put_to(edit out, levels)
   }
 
   fn get_from<I: format.Reader of json.In>(edit input: I, _: format.Levels) -> Shelf? {
@@ -176,15 +200,17 @@ fn saved_form(id: Str, entry: Entry) -> SavedScene {
 }
 
 fn read_save(text: Str) -> Shelf? {
+  whole = json.decode_saved<SavedShelf>(text) catch _ { return none }
   var entries = Map<Text, Entry>()
-  for written in (json.decode_saved<SavedShelf>(text) catch _ { return none }).scenes {
+  for written in whole.scenes {
     saved = json.decode_saved<SavedScene>(written.text()) catch _ { continue }
     if entries.size < capacity and not entries.has(saved.id) {
       entries[saved.id] = entry_from(saved) else continue
     }
   }
 
-  Shelf { entries }
+  deleted = if whole.deleted is some(ids) { json.try_decode<List<Text>>(ids.text()) } else { none }
+  Shelf { entries, deleted: deleted else [] }
 }
 
 fn entry_from(saved: SavedScene) -> Entry? {

@@ -84,3 +84,18 @@ test "unreadable ink or stars cost a scene nothing else" {
   expect damaged(`[40,250]]],"stars":2`, `[40,250]]],"stars":9`)[1] == "first 40 0"
   expect damaged(`"stars":0`, `"stars":3`) == listing(stocked())
 }
+
+test "a puzzle that was overwritten is put back, but not one that was deleted, even after a reload" {
+  :sent(given) = puzzle_like(2) else panic("it's a puzzle")
+  var shelf = stocked()
+  for id in ["third", "again"] { shelf.restore(id, given) }
+  expect listing(shelf) == listing(stocked()) + ["third 0 0"]
+  shelf.remove("third")
+  shelf = json.decode<Shelf>(json.encode(shelf))
+  shelf.restore("third", given)
+  expect listing(shelf) == listing(stocked())
+}
+
+test "a save with no list of deleted scenes, or an unreadable one, loses nothing" {
+  expect damaged(`,"deleted":[]`, each("", `,"deleted":7`, `,"deleted":[7]`)) == listing(stocked())
+}

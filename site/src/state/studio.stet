@@ -118,6 +118,20 @@ pub fn visit_shelf() {
 
 pub fn leave_shelf() { @is_at_shelf = false }
 
+// The puzzle that this tab last shelved, or tried to. Another tab that saves at the same moment can
+// overwrite it, so this one looks after it.
+data Newcomer { id: Text, puzzle: Puzzle, is_left_out: Bool = false }
+
+var newcomer: Newcomer? = none
+
+pub live left_out: Puzzle? = if @newcomer is some(held) and held.is_left_out {
+  held.puzzle
+} else {
+  none
+}
+
+pub fn forget_newcomer() { @newcomer = none }
+
 // Puts a scene on the shelf, unless it's a puzzle that's there already, and opens it. Returns false
 // if there's no room.
 pub fn shelve(added: Origin) -> Bool {
@@ -125,8 +139,35 @@ pub fn shelve(added: Origin) -> Bool {
 
   if @is_watching { return false }
   new_id = page.uuid()
-  open_shelved(@saved_shelf.change(it => it.add(new_id, added)) else return false)
+  id = @saved_shelf.change(it => it.add(new_id, added))
+  if added is :sent(given) {
+    @newcomer = Newcomer { id: id else new_id, puzzle: given, is_left_out: id is none }
+  }
+
+  open_shelved(id else return false)
   true
+}
+
+// An overwritten puzzle is put back if there's room. One that's been left out doesn't take room
+// that's made later, but a save that's heard late may turn out to have it, as may a tab with the
+// same link.
+fn look_after_newcomer() {
+  claim if old @is_watching { @saved_shelf.found == old @saved_shelf.found }
+
+  if @is_watching { return }
+  Newcomer { id, puzzle, is_left_out } = copy @newcomer else return
+  if not is_left_out and @shelved.has_lost(id, puzzle) and not @shelved.is_full() {
+    @saved_shelf.change(it => it.restore(id, puzzle))
+  }
+
+  if copy @shelved.id_of(puzzle) is some(found) {
+    @newcomer = Newcomer { id: found, puzzle }
+    if is_left_out or (@shelf_id == id and found != id) { open_shelved(found) }
+  } else if @shelved.has_lost(id, puzzle) {
+    @newcomer = Newcomer { id, puzzle, is_left_out: true }
+  } else {
+    forget_newcomer()
+  }
 }
 
 // A friend's show goes on meanwhile, so that room can be made to keep it.
@@ -178,6 +219,7 @@ pub fn keep_friends_ink() -> Bool {
 // Many scenes are saved together, so another tab's save may not concern this one. It never concerns
 // a friend's show.
 fn catch_up() {
+  look_after_newcomer()
   if @shelf_id is not none and @entry is none and not @is_watching {
     @is_at_shelf = true
     turn_to(none)

@@ -62,12 +62,14 @@ fn open_link() {
   }
 }
 
+// A link may be opened in the background, so the reason stays until it's dismissed.
+fn refuse_link(reason: Str) { toasts.show(reason, kind: :error, duration: 0s) }
+
+// If there's no room for it, the Workshop says so for as long as it's left out.
 fn open_puzzle(code: Str) {
-  sent = puzzle_link.read(code) else return toasts.show(
-    "That link's puzzle is damaged, or breaks the Workshop's rules.",
-    kind: :error,
-  )
-  if not studio.shelve(:sent(sent)) { workshop.say_shelf_is_full() }
+  sent = puzzle_link.read(code)
+    else return refuse_link("That link's puzzle is damaged, or breaks the Workshop's rules.")
+  _ = studio.shelve(:sent(sent))
 }
 
 fn open_show(code: Str) {
@@ -77,7 +79,7 @@ fn open_show(code: Str) {
   } else if puzzle_link.read_show(code) is some((played, inked)) {
     studio.watch_puzzle(played, inked)
   } else {
-    return toasts.show("That link's show couldn't be read.", kind: :error)
+    return refuse_link("That link's show couldn't be read.")
   }
 
   show.set_house_lights(is_up: false)

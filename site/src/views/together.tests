@@ -1,7 +1,7 @@
 // Puzzle links that are opened at the same moment.
 import random
 import test_tabs { BrowserTab, css, open_blank_tab, open_tab, role, wait }
-import ../helpers { shelf_titles, stock_shelf }
+import ../helpers { open_scene, shelf_titles, stock_shelf }
 
 with test_tabs
 
@@ -127,4 +127,36 @@ test "in any order of saving and hearing, each tab shows its puzzle on the shelf
   expect shown == wanted.map(title => if titles.has(title) { Text(title) } else { "full" })
   expect titles[..stock] == stocked_titles(stock) and Set.of(titles).size == titles.size
   if stock + Set.of(puzzles).size <= 20 { expect shown == wanted }
+}
+
+fn delete(tab: BrowserTab, title: Str) {
+  open_scene(tab, 9)
+  tab.click("Delete {title}")
+  tab.click(role(:button, "Delete"))
+}
+
+test "a puzzle that's deleted as soon as it's opened stays deleted, whichever tab deletes it" {
+  set_time_limit(2m)
+  tabs = [open_tab(link_to(0)), open_tab("/")]
+  delete(tabs[each(0, 1)], "P0")
+  expect tabs.all(tab => tab.is_visible("The shelf is bare") and not tab.is_visible(shelf_is_full))
+}
+
+test "a puzzle that was left out takes room that's made for it only when it's tried again" {
+  set_time_limit(2m)
+  tab = open_together(19, [0, 1])[0]
+  tab.show()
+  tab.click("Try again")
+  delete(tab, "No. 1")
+  expect shelf_titles(tab).size == 19 and tab.is_visible(shelf_is_full)
+  tab.click("Try again")
+  expect shown_in([tab]) == ["P0"] and shelf_titles(tab)[18..] == ["P1", "P0"]
+}
+
+test "a tab that was told of a full shelf takes that back if a later save has its puzzle" {
+  set_time_limit(2m)
+
+  // The first two tabs each add their puzzle to the next one's save. So the third hears of a full
+  // shelf with P1 and P0, and then of one with P2 and P1.
+  expect shown_in(open_together(18, [0, 1, 2])) == ["full", "P1", "P2"]
 }

@@ -21,11 +21,19 @@ pub fn visit() {
   studio.visit_shelf()
 }
 
-pub fn say_shelf_is_full() {
-  toasts.show(
-    "The shelf is full, with {shelf.capacity} scenes. Delete one to make room.",
-    kind: :error,
-  )
+const shelf_is_full = "The shelf is full, with {shelf.capacity} scenes. Delete one to make room."
+
+pub fn say_shelf_is_full() { toasts.show(shelf_is_full, kind: :error) }
+
+// The tab may be in the background, so this stays until it's dismissed, or the puzzle is shelved.
+task say_puzzle_is_left_out {
+  run while studio.left_out is not none
+
+  while await toasts.show_with_button(shelf_is_full, "Try again", kind: :error, duration: 0s) {
+    if copy studio.left_out is some(sent) { _ = studio.shelve(:sent(sent)) }
+  }
+
+  studio.forget_newcomer()
 }
 
 fn build(planned: Plan) {

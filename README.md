@@ -112,7 +112,7 @@ puzzle is watched like any other, and only "Keep this ink" shelves a puzzle that
 
 **The shelf** holds 20 scenes, which tabs share. Deleting one asks first. A full shelf adds nothing, drops
 nothing, and says so. Puzzle links that are opened together are each shelved once, while there's room, and
-each tab shows its own.
+each tab shows its own, even after a reload.
 
 The tickets left some things open, and they're decided like this:
 

@@ -18,13 +18,18 @@ live saved_shelf = storage.slot("shelf", Shelf(), on.outside_change: catch_up())
 live last_opened = storage.slot("scene", 0)
 live last_shelved = storage.slot("shelved-scene", "")  // It's empty after one of the eight.
 
+// The puzzle that this tab's link opened, until the tab turns to another scene.
+live last_linked = storage.slot("linked-puzzle", "", area: :session)
+
 pub live shelved: Shelf = @saved_shelf.value
 
 // Each tab has its own scene, so these only start from the saved one. A scene from the shelf is on
 // in place of the numbered one.
 pub var scene_index = @last_opened.value.clamp(0, scenes.all.size - 1)
 
-var shelf_id: Text? = if @shelved.entries.has(@last_shelved.value) {
+var shelf_id: Text? = if @shelved.entries.has(@last_linked.value) {
+  @last_linked.value
+} else if @shelved.entries.has(@last_shelved.value) {
   @last_shelved.value
 } else {
   none
@@ -93,11 +98,13 @@ pub fn open_scene(index: Int) {
   @scene_index = index
   @last_opened.set(index)
   @last_shelved.set("")
+  @last_linked.set("")
   turn_to(none)
 }
 
 pub fn open_shelved(id: Str) {
   @is_at_shelf = false
+  @last_linked.set(if @newcomer?.id == id { id } else { "" })
   if @shelf_id == id and not @is_watching { return }
   @last_shelved.set(id)
   turn_to(id)

@@ -160,3 +160,16 @@ test "a tab that was told of a full shelf takes that back if a later save has it
   // shelf with P1 and P0, and then of one with P2 and P1.
   expect shown_in(open_together(18, [0, 1, 2])) == ["full", "P1", "P2"]
 }
+
+test "a reloaded tab shows the puzzle that it opened, until it has turned to another scene" {
+  set_time_limit(2m)
+  tabs = [0, 1, 1, 2].map(number => open_tab(link_to(number)))
+  for tab in tabs { tab.reload() }
+  expect shown_in(tabs) == ["P0", "P1", "P1", "P2"]
+  open_scene(tabs[0], 2)
+  tabs[0].reload()
+  open_scene(tabs[1], 9)
+  tabs[1].click("Open P2")
+  tabs[1].reload()
+  expect shown_in(tabs[..2]) == ["The Doorway", "P2"]
+}

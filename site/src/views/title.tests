@@ -1,0 +1,64 @@
+// A title is saved or refused as it's left, which may be in the middle of a click or a stroke.
+import test_tabs { BrowserTab, css, open_tab }
+import ../helpers { copied_link, draw, new_scene, on_sheet, refusal }
+
+with test_tabs
+
+const too_long = "x".repeat(41)
+const bad_title = "A title needs 1 to 40 characters."
+
+fn ready_to_send(width: Int, height: Int) -> BrowserTab {
+  tab = open_tab("/")
+  tab.resize(width, height)
+  new_scene(tab)
+  tab.click("Ravine")
+  tab.click("Dig")
+  tab.click("Ink")
+  draw(tab, [(210.0, 100.0), (270.0, 100.0)])
+  tab
+}
+
+fn refuse_title(tab: BrowserTab) {
+  tab.type("Title", too_long)
+  tab.press("enter")
+  expect refusal(tab) == bad_title
+}
+
+// The pointer stays where it was aimed, whatever moves under it.
+fn click_middle(tab: BrowserTab, target: Str) {
+  tab.hover(target)
+  tab.pointer_down()
+  tab.pointer_up()
+}
+
+fn drag_as_aimed(tab: BrowserTab, from: (F64, F64), to: (F64, F64)) {
+  (sheet, whole) = (tab.bounding_box(css("#sheet")), tab.bounding_box(css("html")))
+  for i, (x, y) in [from, to] {
+    (across, down) = on_sheet(tab, x, y)
+    tab.point_at(css("html"), sheet.x - whole.x + across, sheet.y - whole.y + down)
+    if i == 0 { tab.pointer_down() }
+  }
+
+  tab.pointer_up()
+}
+
+test "a click on Send that mends a refused title copies the link" {
+  set_time_limit(2m)
+  tab = ready_to_send(1440, 1000)
+  refuse_title(tab)
+  tab.type("Title", "Fixed")
+  click_middle(tab, "Send as a puzzle")
+  expect copied_link(tab).starts_with("/?puzzle=4669786564_") and refusal(tab) == ""
+}
+
+test "a stroke that leaves the title starts where it's aimed, whether it mends it or it's refused" {
+  set_time_limit(2m)
+  tab = ready_to_send(800, 1200)
+  is_mended = each(true, false)
+  if is_mended { refuse_title(tab) }
+  tab.type("Title", if is_mended { "Fixed" } else { too_long })
+  drag_as_aimed(tab, (250.0, 200.0), (350.0, 200.0))
+  expect (tab.stored(:local, "shelf") else "").contains("[[250,200],[350,200]]")
+  expect tab.texts(css("h2")) == [if is_mended { "Fixed" } else { "Untitled" }]
+  expect refusal(tab) == if is_mended { "" } else { bad_title }
+}

@@ -1,6 +1,6 @@
 // A title is saved or refused as it's left, which may be in the middle of a click or a stroke.
-import test_tabs { BrowserTab, css, open_tab }
-import ../helpers { copied_link, draw, new_scene, on_sheet, refusal }
+import test_tabs { BoundingBox, BrowserTab, css, open_tab }
+import ../helpers { copied_link, crank_to_end, draw, new_scene, on_sheet, refusal }
 
 with test_tabs
 
@@ -61,4 +61,42 @@ test "a stroke that leaves the title starts where it's aimed, whether it mends i
   expect (tab.stored(:local, "shelf") else "").contains("[[250,200],[350,200]]")
   expect tab.texts(css("h2")) == [if is_mended { "Fixed" } else { "Untitled" }]
   expect refusal(tab) == if is_mended { "" } else { bad_title }
+}
+
+type Before = nothing | title_refused | laps_refused | piece_refused | show_over | show_playing
+
+fn bring_about(tab: BrowserTab, before: Before) {
+  match before {
+    :nothing => {}
+    :title_refused => refuse_title(tab)
+    :laps_refused => for _ in 0..2 { tab.click("Remove the last lap") }
+    :piece_refused => {
+      tab.click("Land")
+      tab.click("Dig")
+    }
+    :show_over => crank_to_end(tab)
+    :show_playing => if tab.is_visible("Play") { tab.click("Play") }
+  }
+}
+
+// All that can be aimed at: where each is, and what each button says.
+fn targets(tab: BrowserTab) -> (List<BoundingBox>, List<Text>) {
+  (tab.bounding_boxes(css("button, canvas, input, select")), tab.texts(css("button")))
+}
+
+test "leaving the title moves nothing that can be aimed at, whatever was typed or was showing" {
+  set_time_limit(4m)
+  tab = ready_to_send(each(320, 800, 1440), 1800)
+  tab.set_reduced_motion(true)
+  tab.set_frame_rate(2)
+  for before in Before.all {
+    for typed in ["W".repeat(40), too_long, "橋 Ǻ"] {
+      bring_about(tab, before)
+      tab.type("Title", typed)
+      aimed_at = targets(tab)
+      click_middle(tab, css("h1"))
+      expect (before, typed, targets(tab)) == (before, typed, aimed_at)
+      expect refusal(tab) == if typed == too_long { bad_title } else { "" }
+    }
+  }
 }

@@ -120,6 +120,9 @@ The tickets left some things open, and they're decided like this:
   the doorstep, and is refused.
 - A title's characters are Unicode code points. Spaces at its ends are dropped as it's typed, and it can't
   be blank. A copy starts with its original's title and backdrop.
+- A title is saved or refused on Enter, or as it's left, and that moves nothing on the page and doesn't stop the
+  show. So your own scene's heading keeps to one line while the lights are up, and other refusals go as the
+  typing starts. A title's refusal stays until the title, the lap or the scene changes, or another is shown.
 - Only the last lap can be taken away, and only if the one before it has a doorstep.
 - Two puzzles are the same if they have the same title, backdrop, pieces and answer. The order in which
   the pieces were placed doesn't count. Your own puzzle's link shelves it beside the scene that it's from.
@@ -282,6 +285,7 @@ overflows.
 - That digging or laying ground leaves the ink alone and is one step of Undo, and what's shown during the drag.
 - That links which are opened together are all shelved, or their tabs say why not. The test passes the tabs'
   saves around late, in a dozen drawn orders.
+- That leaving the title moves no button, field or canvas, at three widths.
 - That a friend's ink can't be edited, the ways that watching ends, and that other tabs don't disturb it.
 - That each of the eight scenes needs ink, and can be drawn on the page for three stars.
 - That stars are given only when a show is played to its end.

@@ -168,9 +168,12 @@ body { min-height: 100dvh; background: radial-gradient(ellipse at 40% 35%, #3322
 .bench { padding: 0.55rem 0.8rem 0.7rem; border: 1px solid #4a3826; border-radius: 8px; background: #261d22; outline: none }
 .bench label { gap: 0.15rem; font-size: 0.8rem; font-weight: normal; color: #cdbfb4 }
 .settings { display: flex; flex-wrap: wrap; align-items: end; gap: 0.5rem 0.8rem }
-.settings .title { flex: 1 1 11rem }
+.settings .title { position: relative; flex: 1 1 12.5rem }
 .settings .title input { width: 100%; font: bold 1.05rem var(--font-heading) }
 .refusal { width: 100%; margin: 0; padding: 0.3rem 0.7rem; border-radius: 6px; background: rgb(240 110 90 / 0.14); color: #ffc0b0; font: italic 1.05rem/1.3 var(--font-heading) }
+/* A press can save or refuse the title, so neither the heading nor the reason may change the page's height. */
+.house:not(.lights-down) .editable h2 { overflow-x: clip; text-overflow: ellipsis; white-space: nowrap; line-height: 1.15 }
+.title .refusal { position: absolute; top: -0.25rem; width: max-content; padding: 0 0.4rem; background: #422829; font-size: 0.9rem; line-height: 1.4rem; pointer-events: none }
 .stepper { display: flex; align-items: center; gap: 0.5rem; white-space: nowrap }
 
 .send { display: flex; align-items: center; gap: 0.5rem 1rem }

@@ -54,7 +54,7 @@ view Scene() {
   <div class="scene">
     <div class="heading">
       if not studio.is_numbered { <BackToShelf/> }
-      <div class="billing">
+      <div class="billing" class.editable={studio.is_own_scene}>
         <h2 dir="auto">{studio.scene.title}</h2>
         <p>{studio.scene.story}</p>
       </div>

@@ -24,11 +24,21 @@ pub live chosen: Feature? = @chosen_index.map(index => @pieces[index])
 // Why the last edit was refused, if it was. Each is shown beside the controls that it concerns.
 pub var piece_fault: Fault? = none
 pub var scene_fault: Fault? = none
+pub var title_fault: Fault? = none
 
-task forget_faults {
-  restart on studio.work, studio.is_at_shelf, @lap
+pub fn forget_faults() { (@piece_fault, @scene_fault) = (none, none) }
 
-  (@piece_fault, @scene_fault) = (none, none)
+task forget_old_faults {
+  restart on studio.own_plan?.laps, studio.scene.backdrop, studio.inked, studio.is_at_shelf, @lap
+
+  forget_faults()
+}
+
+// A title may be refused as a click or a stroke begins, so its reason outlasts that edit.
+task forget_title_fault {
+  restart on studio.scene.title, studio.is_at_shelf, @lap
+
+  @title_fault = none
 }
 
 pub fn work_on(is_land: Bool) {
@@ -63,8 +73,9 @@ pub fn turn_to_lap(next: Int) {
 // An edit that would break a limit changes nothing, and says why.
 pub fn make(change: Edit) {
   planned = copy studio.own_plan else return
-  (@piece_fault, @scene_fault) = (none, none)
+  forget_faults()
   edited = planned.edited(change) catch fault {
+    @title_fault = none
     is_to_piece = change is :place(_, _) | :reshape(_, _, _) | :remove(_, _) | :dig(_, _)
     if is_to_piece { @piece_fault = fault } else { @scene_fault = fault }
     return
@@ -72,6 +83,19 @@ pub fn make(change: Edit) {
 
   hand.set_plan(edited)
   if change is :place(_, piece) | :reshape(_, _, piece) { choose(piece) }
+}
+
+// A press anywhere can end the typing, so this mustn't move or change what was pressed. Unlike other
+// edits, it leaves the show alone.
+pub fn retitle(typed: Str) {
+  planned = copy studio.own_plan else return
+  @title_fault = none
+  edited = planned.edited(:retitle(typed)) catch fault {
+    @title_fault = fault
+    return
+  }
+
+  studio.set_plan(edited)
 }
 
 pub fn remove_chosen() {

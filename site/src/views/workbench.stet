@@ -14,10 +14,15 @@ pub view Settings() {
   live laps = studio.scene.land.laps
 
   <section class="bench settings" aria-label="The scene">
-    <label class="title">
-      "Title"
-      <input dir="auto" value={studio.scene.title} on.change={bench.make(:retitle(value))}/>
-    </label>
+    // Other refusals take up room, so they go as the typing starts, and not as a press ends it. On
+    // the field itself, `on.input` would put the saved title back after each key.
+    <div class="title" on.input={bench.forget_faults()}>
+      <label>
+        "Title"
+        <input dir="auto" value={studio.scene.title} on.change={bench.retitle(value)}/>
+      </label>
+      <Refusal fault={bench.title_fault}/>
+    </div>
     <label>
       "Backdrop"
       <select value={studio.scene.backdrop} on.change={bench.make(:repaint(value))}>

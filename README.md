@@ -59,6 +59,9 @@ The brief left some things open, and they're decided like this:
   his doorstep, which is the level ground that his cottage stands on. Until then he walks on, under the usual
   limits. If he reaches 479 and isn't home there, he passes over his cottage, and earns nothing. Stars that
   are already saved are kept.
+- A steep hill that he won't go down is "a cliff" in the verdict. An obstacle at the very start of a lap is
+  blamed on the lap before, which he's still on.
+- The eraser goes on erasing if it's swept beyond the light table's edge.
 - Ink lies before the start too, so a stroke on the seam can stop him before he sets out.
 - The brush smooths away a flick within 9 of either end of a stroke, but keeps a corner that the stroke
   comes back to.
@@ -132,14 +135,16 @@ The tickets left some things open, and they're decided like this:
   leave a part less than 6 wide, a thirteenth piece, no ground at the start, or no doorstep.
 - A ravine's From and To may be typed in either order. A click digs nothing, since it has no width. The
   Ravine tool stays in hand after a dig, as there's no new piece to choose.
-- A lantern at 480 belongs to its own lap. With no lanterns, the verdict is just "He gets home."
+- A lantern at 480 belongs to its own lap. With no lanterns, the verdict is just "He gets home." One that's
+  beyond the spot where he's home stays dark.
 - Deleting a puzzle deletes its ink and stars. A tab whose scene is deleted by another goes to the shelf.
-- A saved scene whose land or answer is unreadable, or breaks a rule, is left off the shelf. That includes a
-  puzzle that an empty belt gets him through, or whose answer leaves him too high at his door.
+- A saved scene whose land or answer is unreadable, or breaks a rule, is left off the shelf, with no message.
+  That includes a puzzle that needs no ink, or whose answer leaves him too high at his door.
 - Why a link was refused stays on the page until it's dismissed, since its tab may be in the background. A
   puzzle that found the shelf full doesn't take room that's made later until "Try again" is pressed.
-- Opening or adding a scene ends a friend's show, but looking at the shelf or deleting from it doesn't. If
-  there's no room for the show's puzzle, "Keep this ink" says so, and the watching goes on.
+- Opening or adding a scene ends a friend's show, even if a full shelf refuses it, but looking at the shelf or
+  deleting from it doesn't. If there's no room for the show's puzzle, "Keep this ink" says so, and the watching
+  goes on.
 
 ## What's proved
 
@@ -239,9 +244,9 @@ not an edit, a star or a deletion.
 
 **The page** (app.stet, state/studio.stet, paint/ink.stet)
 
-- The functions that save land and ink, save stars, and add to the shelf change nothing while a link is
-  being watched. Nothing else writes to storage, but for deleting a scene, opening one, and turning the
-  music on or off. When the watching begins and ends is only tested.
+- The functions that save land and ink, save stars, and add to the shelf or put back a puzzle change nothing
+  while a link is being watched. Nothing else writes to storage, but for deleting a scene, opening one, and
+  turning the music on or off. When the watching begins and ends is only tested.
 - Delete removes a scene only after a question has been answered with a yes. But a saved scene that can't
   be read is dropped with no question, and no message.
 - Labeling a line writes one label, for that line's slope, or none if the line is gentle and takes less

@@ -179,9 +179,9 @@ not an edit, a star or a deletion.
   step, or takes him through anything.
 - He follows a gentle line uphill or down wherever nothing is in his way. At the start of a steep line that
   leans either way he stops, unless a gentle surface carries him over it.
-- A steep line that stays over his hat makes no difference to a stride. Nor does a steep line or hill that
-  stays under his feet, unless he's standing on it and nothing gentle carries him on. Any other steep line
-  stops him. These go by the line's own heights, at both ends of the stride.
+- A stride that he could make without a steep line is unchanged by one that stays over his hat. So it is by
+  a steep line or hill that stays under his feet, unless he's standing on it and nothing gentle carries him
+  on. Any other steep line stops him. These go by the line's own heights, at both ends of the stride.
 - The limits in these claims are rule 4's.
 
 **The journey** (journey.stet, landscape.stet)

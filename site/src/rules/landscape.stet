@@ -61,6 +61,7 @@ pub proof fn passes_a_steep_hill_that_stays_under(
     line.compares_by_height(hill.top, x - 1, behind, before.feet)
   }
 
+  // In whole hundredths, this is just the rule for any piece that he can't stand on.
   walker.stops_him_or_not(piece, column, before, after)
 }
 

@@ -196,10 +196,7 @@ pub proof fn passes_a_steep_line_that_stays_clear(
     compares_by_height(line, x, piece.top, after.feet + hat)
   }
 
-  if piece.behind is some(behind) {
-    compares_by_height(line, x - 1, behind, before.feet)
-    compares_by_height(line, x - 1, behind, before.feet + hat)
-  }
+  if piece.behind is some(behind) { compares_by_height(line, x - 1, behind, before.feet) }
 
   walker.stops_him_or_not(piece, column, before, after)
 }

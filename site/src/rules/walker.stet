@@ -208,8 +208,6 @@ pub proof fn stops_him_or_not(piece: Piece, column: [Piece], before: Walker, aft
     stride(before, both) == :stopped(:blocked(piece))
   }
 
-  prove every other in column { both.has(other) }
-  prove every other in both { other == piece or column.has(other) }
   prove both.has(piece)
   prove highest_footing(before.feet, both) == highest_footing(before.feet, column)
 }

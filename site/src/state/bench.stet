@@ -85,8 +85,8 @@ pub fn make(change: Edit) {
   if change is :place(_, piece) | :reshape(_, _, piece) { choose(piece) }
 }
 
-// A press anywhere can end the typing, so this mustn't move or change what was pressed. Unlike other
-// edits, it leaves the show alone.
+// A press anywhere can end the typing, so this mustn't move or change what was pressed. Unlike
+// other edits, it leaves the show alone.
 pub fn retitle(typed: Str) {
   planned = copy studio.own_plan else return
   @title_fault = none

@@ -89,7 +89,7 @@ pub fn reshape(tab: BrowserTab, piece: Str, label: Str, figure: Int) {
   tab.press("enter")
 }
 
-// Builds the land of the ticket's "Two Gaps", and leaves its second lap in front.
+// Builds the land of "Two Gaps", from rules/samples.tests, and leaves its second lap in front.
 pub fn build_two_gaps(tab: BrowserTab) {
   new_scene(tab)
   tab.type("Title", "Two Gaps")
@@ -101,10 +101,6 @@ pub fn build_two_gaps(tab: BrowserTab) {
 
   place(tab, "Lantern", [("Along", 200), ("Height", 125)])
 }
-
-// The ticket's "Two Gaps", as it's written in a link.
-pub const two_gaps = "54776f2047617073_morning_lap-g.0.100.100-g.180.480.100"
-  + "_lap-g.0.150.100-g.223.480.100-l.200.125_lap-g.0.480.100_100.100.223.100"
 
 // The link that was last copied, without its host.
 pub fn copied_link(tab: BrowserTab) -> Text { "/?{(tab.copied() else "").cut('?').1 else ""}" }

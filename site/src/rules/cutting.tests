@@ -16,7 +16,7 @@ test "ground that only touches the span stays, and so does all that isn't ground
   expect Span(100, 200).cut_from(kept + [:flat(100, 200, 60)]) == kept
 }
 
-// The ticket's rule, worked out slowly: the height moves a unit at a time from the end that's kept,
+// A cut end's height, worked out slowly. It moves a unit at a time from the end that's kept,
 // for as long as it doesn't pass the hill's own.
 fn slow_height(piece: Feature, x: Int, kept_height: Int) -> Int {
   (left, right) = (piece.left(), piece.right())

@@ -2,16 +2,8 @@ import ./belt { Belt }
 import ./feature { Kind }
 import ./journey { travel }
 import ./line { Point }
-import ./progress { belt_from }
+import ./samples { belt_of, two_gaps }
 import ./scenes
-
-fn two_gaps() -> Plan {
-  plan_of("Two Gaps", :morning, [
-    [:flat(0, 100, 100), :flat(180, 480, 100)],
-    [:flat(0, 150, 100), :flat(223, 480, 100), :lantern(200, 125)],
-    [:flat(0, 480, 100)],
-  ])
-}
 
 fn fault_of(planned: Plan, change: Edit) -> Fault? {
   _ = planned.edited(change) catch fault { return fault }
@@ -116,7 +108,7 @@ test "a doorstep may be in pieces, but has no gap, no step, and no cliff over it
 
 test "he walks a copy of each scene just as he walks the scene" {
   for played in scenes.all {
-    answer = belt_from(played.answer, played) else panic("an answer fits")
+    answer = belt_of(played.answer, inkwell: played.inkwell)
     land = copy_of(played).land()
     expect land.lanterns == played.land.lanterns
     for inked in [answer, Belt(0)] { expect travel(land, inked) == travel(played.land, inked) }

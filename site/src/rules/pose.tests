@@ -1,7 +1,7 @@
 import ./belt { Belt }
 import ./feature { Feature }
 import ./landscape { Landscape }
-import ./line { Point }
+import ./samples { belt_of }
 
 fn pose_over(lap: List<Feature>, position: F64) -> Pose {
   (land, inked) = (Landscape([lap]), Belt(0))
@@ -33,9 +33,7 @@ test "if he hits a wall in the air, he slides down it to the floor" {
 test "if he overshoots he's left puzzled, on his ledge or on the ground that he was dropping to" {
   land = Landscape([[:flat(0, 480, 100)]])
   (ledge_end, rest) = each((479, 130.0), (470, 100.0))
-  ledge = [(300, 100), (400, 130), (ledge_end, 130)].map(((x, y)) => Point { x, y })
-  inked = Belt(999).with_strokes([belt.stroke_of(ledge) else panic("not a stroke")])
-    else panic("too much ink")
+  inked = belt_of([[(300, 100), (400, 130), (ledge_end, 130)]])
   walked = journey.travel(land, inked)
   ending = pose_at(walked, walked.floor_at_end(land, inked), show_length(walked))
   expect place(ending) == (479.0, rest, :puzzled)

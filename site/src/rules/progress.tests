@@ -1,9 +1,10 @@
 import ./journey
+import ./samples { belt_of }
 import ./scenes
 
 test "each scene's ink reads back from JSON as it was kept" {
   var progress = Progress()
-  belts = scenes.all.map(played => belt_from(played.answer, played) else panic("an answer fits"))
+  belts = scenes.all.map(played => belt_of(played.answer, inkwell: played.inkwell))
   for i, played in scenes.all { expect progress.keep(played, Belt(played.inkwell), belts[i]) }
   read_back = json.decode<Progress>(json.encode(progress))
   expect scenes.all.map(played => read_back.belt_for(played)) == belts

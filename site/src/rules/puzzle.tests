@@ -1,18 +1,8 @@
-import ./feature { Feature }
+import ./samples { belt_of, two_gaps }
 import ./scenes
 
-// The ticket's "Two Gaps", with its lantern at this height, and these pieces added to lap 3.
-fn two_gaps(lantern: Int = 125, extras: List<Feature> = []) -> Plan {
-  plan.plan_of("Two Gaps", :morning, [
-    [:flat(0, 100, 100), :flat(180, 480, 100)],
-    [:flat(0, 150, 100), :flat(223, 480, 100), :lantern(200, lantern)],
-    [Feature.flat(0, 480, 100)] + extras,
-  ])
-}
-
 fn bridged(planned: Plan, to: Int) -> Puzzle {
-  inked = belt_from([[(100, 100), (to, 100)]], planned.scene()) else panic("a bridge fits")
-  puzzle_of(planned, inked)
+  puzzle_of(planned, belt_of([[(100, 100), (to, 100)]], inkwell: 600))
 }
 
 test "a scene can be sent only if it needs ink, and its ink gets him home with every lantern lit" {

@@ -1,12 +1,12 @@
 import ./journey { travel }
+import ./samples { belt_of, two_gaps_code }
 import ./scenes
 
-const two_gaps = "54776f2047617073_morning_lap-g.0.100.100-g.180.480.100"
-  + "_lap-g.0.150.100-g.223.480.100-l.200.125_lap-g.0.480.100_100.100.223.100"
-
 test "a link holds the whole puzzle" {
-  sent = read(two_gaps) else panic("it's a puzzle")
-  expect sent.scene.title == "Two Gaps" and sent.scene.inkwell == 260 and code_of(sent) == two_gaps
+  sent = read(two_gaps_code) else panic("it's a puzzle")
+  expect sent.scene.title == "Two Gaps"
+    and sent.scene.inkwell == 260
+    and code_of(sent) == two_gaps_code
 }
 
 test "a copy of each scene arrives with its title, its backdrop, its pieces and its answer" {
@@ -43,16 +43,17 @@ test "a link that breaks a rule is refused" {
     ("223.100", "223.100_9.9.9.9"),
     ("223.100", "223.100_0.260.478.260"),
   )
-  expect two_gaps.contains(part) and read(two_gaps.replace(part, altered)) is none
+  expect two_gaps_code.contains(part) and read(two_gaps_code.replace(part, altered)) is none
 }
 
 test "the order of the pieces doesn't make another puzzle, but anything else does" {
-  reordered = two_gaps.replace("g.223.480.100-l.200.125", "l.200.125-g.223.480.100")
-  expect reordered != two_gaps and read(reordered) == read(two_gaps)
+  reordered = two_gaps_code.replace("g.223.480.100-l.200.125", "l.200.125-g.223.480.100")
+  expect reordered != two_gaps_code and read(reordered) == read(two_gaps_code)
   for (part, altered) in [
     ("7073_", "7074_"), ("morning", "noon"), ("125", "126"), ("_100.", "_99."),
   ] {
-    expect read(two_gaps.replace(part, altered)) is some(other) and other != read(two_gaps)
+    expect read(two_gaps_code.replace(part, altered)) is some(other)
+      and other != read(two_gaps_code)
   }
 }
 
@@ -62,21 +63,21 @@ test "with any figure altered or its end torn off, a link is refused or is a fai
   place: u8,
   figure: Figure,
 ) {
-  var words = two_gaps.split('.').list().map(word => Text(word))
+  var words = two_gaps_code.split('.').list().map(word => Text(word))
   words[Int(place) % words.size] = "{figure}"
-  for code in [words.join("."), Text(two_gaps.first_bytes(place))] {
+  for code in [words.join("."), Text(two_gaps_code.first_bytes(place))] {
     played = (read(code) else continue).scene
-    answer = belt_from(played.answer, played) else panic("the answer fits")
+    answer = belt_of(played.answer, inkwell: played.inkwell)
     expect played.stars(answer, travel(played.land, answer)) == 3
     expect not travel(played.land, Belt(played.inkwell)).is_home()
   }
 }
 
 test "a show of a puzzle reads back, unless its ink or its puzzle breaks a rule" {
-  code = two_gaps + "~90.100.235.100~20.200.-30.210"
+  code = two_gaps_code + "~90.100.235.100~20.200.-30.210"
   (played, inked) = read_show(code) else panic("it's a show")
-  expect played == read(two_gaps) and show_code(played, inked) == code
-  expect read_show(two_gaps + "~0.9.260.9") is not none
-    and read_show(two_gaps + "~0.9.261.9") is none
+  expect played == read(two_gaps_code) and show_code(played, inked) == code
+  expect read_show(two_gaps_code + "~0.9.260.9") is not none
+    and read_show(two_gaps_code + "~0.9.261.9") is none
   expect read_show(code.replace("l.200.125", "l.200.143")) is none and read_show(code + "~") is none
 }

@@ -1,12 +1,7 @@
-import ./belt { Belt }
 import ./landscape
 import ./line { Point }
+import ./samples { belt_of }
 import ./scenes
-
-fn belt_of(strokes: List<List<(Int, Int)>>) -> Belt {
-  drawn = Scene { ..scenes.all[0], answer: strokes }.answer_strokes()
-  Belt(999).with_strokes(drawn) else panic("too much ink")
-}
 
 fn walk(played: Scene, strokes: List<List<(Int, Int)>>) -> Journey {
   journey.travel(played.land, belt_of(strokes))

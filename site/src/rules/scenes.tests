@@ -3,11 +3,11 @@ import ./journey { Journey, travel }
 import ./line { Point }
 import ./pose
 import ./report
+import ./samples { belt_of }
 import ./tune
 
 fn attempt(played: Scene, strokes: List<List<(Int, Int)>>) -> (Belt, Journey) {
-  drawn = Scene { ..played, answer: strokes }.answer_strokes()
-  inked = Belt(played.inkwell).with_strokes(drawn) else panic("too much ink")
+  inked = belt_of(strokes, inkwell: played.inkwell)
   (inked, travel(played.land, inked))
 }
 

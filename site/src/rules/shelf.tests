@@ -1,3 +1,4 @@
+import ./samples { belt_of }
 import ./scenes
 
 fn puzzle_like(index: Int) -> Origin {
@@ -9,7 +10,7 @@ fn work_in(shelf: Shelf, id: Str) -> Work { shelf.entries.get(id)?.work() else p
 
 fn rule_line(edit shelf: Shelf, id: Str, length: Int) {
   before = work_in(shelf, id)
-  inked = progress.saved_belt([[(0, 250), (length, 250)]], before.inked.inkwell)
+  inked = belt_of([[(0, 250), (length, 250)]], inkwell: before.inked.inkwell)
   expect shelf.keep(id, before, Work { ..before, inked })
 }
 

@@ -1,11 +1,8 @@
+import ./samples { belt_of }
+
 type Path = List<(Int, Int)>
 
 fn point(at: (Int, Int)) -> Point { Point { x: at.0, y: at.1 } }
-
-fn belt_of(strokes: List<Path>, inkwell: Size = 500) -> Belt {
-  drawn = strokes.map(path => belt.stroke_of(path.map(point)) else panic("not a stroke"))
-  Belt(inkwell).with_strokes(drawn) else panic("too much ink")
-}
 
 // The land has one corner, at (170, 100).
 fn drag(tool: Tool, inked: Belt, path: Path) -> Belt {
@@ -45,9 +42,9 @@ test "nor does it for the brush, or for the line that follows a knot" {
 }
 
 test "a line stops where the ink runs out" {
-  expect drag(:ruler, belt_of([], 50), [(10, 10), (310, 410)]).ink_used() == 50
-  expect drag(:brush, belt_of([], 50), [(10, 10), (40, 10), (400, 10), (420, 10)])
-    == belt_of([[(10, 10), (60, 10)]], 50)
+  expect drag(:ruler, belt_of([], inkwell: 50), [(10, 10), (310, 410)]).ink_used() == 50
+  expect drag(:brush, belt_of([], inkwell: 50), [(10, 10), (40, 10), (400, 10), (420, 10)])
+    == belt_of([[(10, 10), (60, 10)]], inkwell: 50)
 }
 
 test "a line stops short of its own next copy, and at the belt's top" {
@@ -154,7 +151,8 @@ type Up = Int where 60 <= it <= 140
 type Lap = Int where -2 <= it <= 6
 
 test "a gesture on any copy has the same effect" (tool: Tool, path: List<(Across, Up)>, lap: Lap) {
-  inked = belt_of([[(200, 100), (300, 100)], [(440, 80), (480, 100), (520, 90)]])
+  // The inkwell is small enough for a long gesture to run dry.
+  inked = belt_of([[(200, 100), (300, 100)], [(440, 80), (480, 100), (520, 90)]], inkwell: 500)
   for press in [(200, 100), (250, 102), (500, 96)] {
     here: Path = [press] + path.map(((x, y)) => (Int(x), Int(y)))
     expect drag(tool, inked, here.map(((x, y)) => (x + 480 * lap, y))) == drag(tool, inked, here)
@@ -225,7 +223,7 @@ test "every tool that takes hold of a line reaches as far from it, whatever its 
 ) {
   (left, right) = (point((5, left_y)), point((485 - shortfall, right_y)))
   if left.distance_to(right) < 6.0 { return }  // That's too short to be a stroke.
-  inked = belt_of([[(left.x, left.y), (right.x, right.y)]], 999)
+  inked = belt_of([[(left.x, left.y), (right.x, right.y)]])
   copies = [-480, 0, 480].map(shift => Line(left, right).shifted(shift))
   for end in [left, right] {
     for dx in -9..=9 {

@@ -1,13 +1,10 @@
 import ./line { Point }
+import ./samples { belt_of }
 import ./sketch { Tool }
 
 test "every scene's answer reads back from its ticket" {
   for scene_index, played in scenes.all {
-    ticket = Ticket {
-      scene_index,
-      inked: belt_from(played.answer, played) else panic("an answer fits"),
-    }
-
+    ticket = Ticket { scene_index, inked: belt_of(played.answer, inkwell: played.inkwell) }
     expect read(ticket.code()) == ticket
   }
 }

@@ -2,13 +2,14 @@
 import test_tabs { BrowserTab, css, open_blank_tab, open_tab, role, wait }
 import ../helpers {
   best_stars, build_two_gaps, copied_link, crank_to_end, draw, ink, new_scene, open_scene, pieces,
-  place, reshape, shade, shelf_stars, shelf_titles, stock_shelf, turn_to_lap, two_gaps, verdict,
+  place, reshape, shade, shelf_stars, shelf_titles, stock_shelf, turn_to_lap, verdict,
 }
+import ../rules/samples { two_gaps_code }
 import ../rules/scenes
 
 with test_tabs
 
-const puzzle_link = "/?puzzle=" + two_gaps
+const puzzle_link = "/?puzzle=" + two_gaps_code
 const shelf_is_full = "The shelf is full, with 20 scenes. Delete one to make room."
 
 fn readiness(tab: BrowserTab) -> Text { tab.texts(css(".send p")).join("") }
@@ -48,7 +49,7 @@ test "a scene can be sent only once it needs ink, and its ink lights every lante
   tab.click("Undo")
   expect pieces(tab).last() == "Lantern 200 at 125" and ink(tab) == "Ink 123 of 600"
   tab.click("Share")
-  expect copied_link(tab) == "/?show={two_gaps}~100.100.223.100"
+  expect copied_link(tab) == "/?show={two_gaps_code}~100.100.223.100"
   wait(10s)  // The toasts go.
 
   turn_to_lap(tab, 3)
@@ -186,7 +187,7 @@ test "damage to one scene's ink and one puzzle's land costs the other scenes not
   expect ink(tab) == "Ink 160 of 320" and best_stars(tab, 1) == 3
 }
 
-const show_link = "/?show=" + two_gaps + "~90.100.235.100"
+const show_link = "/?show=" + two_gaps_code + "~90.100.235.100"
 
 fn is_watching(tab: BrowserTab) -> Bool { tab.is_visible("Keep this ink") }
 

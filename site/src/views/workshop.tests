@@ -1,7 +1,8 @@
 import test_tabs { css, open_tab, role }
 import ../helpers {
-  best_stars, crank_to_end, draw, ink, new_scene, open_scene, shelf_titles, two_gaps, verdict,
+  best_stars, crank_to_end, draw, ink, new_scene, open_scene, shelf_titles, verdict,
 }
+import ../rules/samples { two_gaps_code }
 
 with test_tabs
 
@@ -111,7 +112,7 @@ test "the Workshop fits each screen, and the light table holds still as its land
 
 test "clicking about the Workshop at random breaks nothing" {
   set_time_limit(3m)
-  tab = open_tab("/?puzzle={two_gaps}")
+  tab = open_tab("/?puzzle={two_gaps_code}")
   tab.set_frame_rate(2)
   new_scene(tab)
   tab.run_random_steps(60)

@@ -32,6 +32,14 @@ pub fn draw(tab: BrowserTab, path: [(F64, F64)]) {
   tab.pointer_up()
 }
 
+// Rules each line of these strokes by itself, with the tool that's in hand.
+pub fn rule(tab: BrowserTab, strokes: [List<(Int, Int)>]) {
+  for stroke in strokes {
+    ends = stroke.map(((x, y)) => (F64(x), F64(y)))
+    for i in 1..ends.size { draw(tab, ends[i - 1..i + 1]) }
+  }
+}
+
 // How dark the light table is at a point of the belt, on average over a few stripes.
 pub fn shade(tab: BrowserTab, x: F64, y: F64) -> Int {
   samples = List.filled_by(12, i => {
@@ -61,15 +69,50 @@ pub fn best_stars(tab: BrowserTab, number: Int) -> Int {
 pub fn open_scene(tab: BrowserTab, number: Int) { tab.click(css("[role=tab]:nth-child({number})")) }
 pub fn crank_to_end(tab: BrowserTab) { tab.press_in(css(".crank"), "end") }
 
+pub fn is_watching(tab: BrowserTab) -> Bool {
+  tab.screen().contains("This is a friend's show.")
+    and tab.is_visible("Keep this ink")
+    and tab.is_visible("Back to my ink")
+}
+
+pub const shelf_is_full = "The shelf is full, with 20 scenes. Delete one to make room."
+pub const bad_puzzle = "That link's puzzle is damaged, or breaks the Workshop's rules."
+pub const bad_title = "A title needs 1 to 40 characters."
+
 // The Workshop's tab comes after the eight scenes'.
+pub fn open_shelf(tab: BrowserTab) { open_scene(tab, 9) }
+
 pub fn shelf_titles(tab: BrowserTab) -> List<Text> {
-  open_scene(tab, 9)
+  open_shelf(tab)
   tab.texts(css(".shelf b"))
 }
 
 pub fn new_scene(tab: BrowserTab) {
-  open_scene(tab, 9)
+  open_shelf(tab)
   tab.click("New scene")
+}
+
+// `item` is as the menu has it, such as "1. The First Ravine".
+pub fn copy_one_of_eight(tab: BrowserTab, item: Str) {
+  open_shelf(tab)
+  tab.click("Copy one of the eight")
+  tab.click(item)
+}
+
+pub fn copy_shelved(tab: BrowserTab, title: Str) {
+  open_shelf(tab)
+  tab.click("Copy {title}")
+}
+
+pub fn delete_shelved(tab: BrowserTab, title: Str) {
+  open_shelf(tab)
+  tab.click("Delete {title}")
+  tab.click(role(:button, "Delete"))
+}
+
+pub fn enter_title(tab: BrowserTab, title: Str) {
+  tab.type("Title", title)
+  tab.press("enter")
 }
 
 pub fn refusal(tab: BrowserTab) -> Text { tab.texts(css(".refusal")).join("") }
@@ -89,6 +132,13 @@ pub fn reshape(tab: BrowserTab, piece: Str, label: Str, figure: Int) {
   tab.press("enter")
 }
 
+pub fn dig(tab: BrowserTab, from: Int, to: Int) {
+  tab.click("Ravine")
+  tab.type("From", "{from}")
+  tab.type("To", "{to}")
+  tab.click("Dig")
+}
+
 // Builds the land of "Two Gaps", from rules/samples.tests, and leaves its second lap in front.
 pub fn build_two_gaps(tab: BrowserTab) {
   new_scene(tab)
@@ -100,6 +150,11 @@ pub fn build_two_gaps(tab: BrowserTab) {
   }
 
   place(tab, "Lantern", [("Along", 200), ("Height", 125)])
+}
+
+// The link to a puzzle titled "P0", "P1" and so on, whose one ravine is from 100 to 180.
+pub fn link_to(number: Int) -> Text {
+  "/?puzzle=503{number}_morning_lap-g.0.100.100-g.180.480.100_lap-g.0.480.100_100.100.180.100"
 }
 
 // The link that was last copied, without its host.

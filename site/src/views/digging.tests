@@ -1,29 +1,16 @@
 // Digging ravines, and laying ground over other ground.
 import test_tabs { BrowserTab, css, open_blank_tab, open_tab, role }
 import ../helpers {
-  draw, ink, new_scene, on_sheet, open_scene, pieces, place, point_to, refusal, reshape, shade,
-  turn_to_lap, verdict,
+  copy_one_of_eight, dig, draw, ink, new_scene, on_sheet, pieces, place, point_to, refusal, reshape,
+  rule, shade, turn_to_lap, verdict,
 }
 
 with test_tabs
 
-fn dig(tab: BrowserTab, from: Int, to: Int) {
-  tab.click("Ravine")
-  tab.type("From", "{from}")
-  tab.type("To", "{to}")
-  tab.click("Dig")
-}
-
-fn ink_stroke(tab: BrowserTab, points: [(F64, F64)]) {
+fn ink_stroke(tab: BrowserTab, points: List<(Int, Int)>) {
   tab.click("Ink")
-  for i in 1..points.size { draw(tab, [points[i - 1], points[i]]) }
+  rule(tab, [points])
   tab.click("Land")
-}
-
-fn copy_scene(tab: BrowserTab, name: Str) {
-  open_scene(tab, 9)
-  tab.click("Copy one of the eight")
-  tab.click(name)
 }
 
 test "a hill is laid on a new lap in one drag, and one Undo takes it all back" {
@@ -131,7 +118,7 @@ test "two ravines make a scene that can be sent, and one that's refused adds not
   turn_to_lap(tab, 2)
   draw(tab, [(223.0, 200.0), (150.0, 200.0)])
   expect pieces(tab) == ["Ground 0–150 at 100", "Ground 223–480 at 100"]
-  ink_stroke(tab, [(100.0, 100.0), (223.0, 100.0)])
+  ink_stroke(tab, [(100, 100), (223, 100)])
   expect verdict(tab) == "He gets home." and tab.is_enabled("Send as a puzzle")
 
   turn_to_lap(tab, 1)
@@ -173,8 +160,8 @@ test "a ravine through a hill leaves both its ends, whichever way its figures ar
 test "a ravine through three pieces is one step of Undo, and outlasts a reload" {
   set_time_limit(2m)
   tab = open_tab("/")
-  copy_scene(tab, "1. The First Ravine")
-  ink_stroke(tab, [(170.0, 100.0), (330.0, 100.0)])
+  copy_one_of_eight(tab, "1. The First Ravine")
+  ink_stroke(tab, [(170, 100), (330, 100)])
   turn_to_lap(tab, 3)
   whole = pieces(tab)
   dig(tab, 100, 350)
@@ -198,8 +185,8 @@ test "a ravine through three pieces is one step of Undo, and outlasts a reload" 
 test "brambles, a lantern and the ink stay over a ravine that's dug beneath them" {
   set_time_limit(2m)
   tab = open_tab("/")
-  copy_scene(tab, "4. What Goes Up")
-  ink_stroke(tab, [(160.0, 60.0), (255.0, 125.0), (330.0, 103.0)])
+  copy_one_of_eight(tab, "4. What Goes Up")
+  ink_stroke(tab, [(160, 60), (255, 125), (330, 103)])
   turn_to_lap(tab, 2)
   dig(tab, 250, 320)
   expect pieces(tab) == [

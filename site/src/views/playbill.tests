@@ -1,5 +1,5 @@
 import test_tabs { BrowserTab, css, open_blank_tab, open_tab, wait }
-import ../helpers { best_stars, crank_to_end, draw, ink, open_scene, point_to, position }
+import ../helpers { best_stars, crank_to_end, draw, ink, open_scene, point_to, position, rule }
 
 with test_tabs
 
@@ -38,11 +38,7 @@ test "all eight scenes can be drawn by hand, for three stars each" {
   tab = open_tab("/")
   for index, played in scenes.all {
     expect tab.texts(css("h2")) == [played.title] and position(tab) == 0
-    for stroke in played.answer {
-      ends = stroke.map(((x, y)) => (F64(x), F64(y)))
-      for i in 1..ends.size { draw(tab, ends[i - 1..i + 1]) }
-    }
-
+    rule(tab, played.answer)
     crank_to_end(tab)
     expect tab.is_visible("Bravo!")
     if index < 7 { tab.click("Next scene") }

@@ -1,8 +1,10 @@
 // A scene's way from one player's Workshop to another's shelf.
 import test_tabs { BrowserTab, css, open_blank_tab, open_tab, role, wait }
 import ../helpers {
-  best_stars, build_two_gaps, copied_link, crank_to_end, draw, ink, new_scene, open_scene, pieces,
-  place, reshape, shade, shelf_stars, shelf_titles, stock_shelf, turn_to_lap, verdict,
+  bad_puzzle, best_stars, build_two_gaps, copied_link, copy_one_of_eight, copy_shelved,
+  crank_to_end, delete_shelved, draw, ink, is_watching, new_scene, open_scene, open_shelf, pieces,
+  place, reshape, rule, shade, shelf_is_full, shelf_stars, shelf_titles, stock_shelf, turn_to_lap,
+  verdict,
 }
 import ../rules/samples { two_gaps_code }
 import ../rules/scenes
@@ -10,7 +12,6 @@ import ../rules/scenes
 with test_tabs
 
 const puzzle_link = "/?puzzle=" + two_gaps_code
-const shelf_is_full = "The shelf is full, with 20 scenes. Delete one to make room."
 
 fn readiness(tab: BrowserTab) -> Text { tab.texts(css(".send p")).join("") }
 
@@ -96,8 +97,7 @@ test "a friend plays the puzzle from an empty belt, and keeps its ink and stars 
 
 test "a puzzle's land can be copied, without its answer" {
   tab = open_tab(puzzle_link)
-  open_scene(tab, 9)
-  tab.click("Copy Two Gaps")
+  copy_shelved(tab, "Two Gaps")
   expect ink(tab) == "Ink 0 of 600" and tab.is_disabled("Hint")
   reshape(tab, "Ground 0–100 at 100", "To", 180)
   tab.visit(puzzle_link)
@@ -109,16 +109,10 @@ test "a copy of scene 4 or 8, inked with its answer, arrives with its figures an
   (number, inkwell, allowance) = each((4, 400, 200), (8, 600, 410))
   (played, title) = (scenes.all[number - 1], "Łódź ~ 50% & <b>橋</b>")
   tab = open_tab("/")
-  open_scene(tab, 9)
-  tab.click("Copy one of the eight")
-  tab.click("{number}. {played.title}")
+  copy_one_of_eight(tab, "{number}. {played.title}")
   tab.type("Title", title)
   tab.click("Ink")
-  for stroke in played.answer {
-    ends = stroke.map(((x, y)) => (F64(x), F64(y)))
-    for i in 1..ends.size { draw(tab, ends[i - 1..i + 1]) }
-  }
-
+  rule(tab, played.answer)
   friend = open_tab(send(tab), browser: "friend")
   expect friend.texts(css("h2")) == [title] and ink(friend) == "Ink 0 of {inkwell}"
   expect friend.texts(css(".goals li")).last() == "☆ on {allowance} ink or less"
@@ -135,7 +129,7 @@ test "an altered link is refused, and saves nothing" {
     ("g.0.100.100", "g.0.181.100"),
   ] {
     tab.visit(puzzle_link.replace(part, altered))
-    expect tab.is_visible("That link's puzzle is damaged, or breaks the Workshop's rules.")
+    expect tab.is_visible(bad_puzzle)
     expect tab.stored(:local, "shelf") == saved
   }
 }
@@ -154,16 +148,14 @@ test "a full shelf turns away what's new, but still opens a puzzle that's on it"
   tab.visit(puzzle_link)
   expect tab.texts(css("h2")) == ["Two Gaps"] and tab.stored(:local, "shelf") == saved
 
-  open_scene(tab, 9)
-  tab.click("Delete No. 2")
-  tab.click(role(:button, "Delete"))
+  delete_shelved(tab, "No. 2")
   tab.click("New scene")
   expect shelf_titles(tab) == titles[..1] + titles[2..] + ["Untitled"]
 }
 
 test "a tab that missed the shelf's filling adds nothing, and drops nothing" {
   tab = open_tab("/")
-  open_scene(tab, 9)
+  open_shelf(tab)
   stock_shelf(tab, 20, is_heard: false)
   tab.click("New scene")
   expect tab.is_visible(shelf_is_full) and tab.count(css(".shelf li")) == 20
@@ -188,8 +180,6 @@ test "damage to one scene's ink and one puzzle's land costs the other scenes not
 }
 
 const show_link = "/?show=" + two_gaps_code + "~90.100.235.100"
-
-fn is_watching(tab: BrowserTab) -> Bool { tab.is_visible("Keep this ink") }
 
 test "Share on a puzzle copies a show, which leaves no trace on a player who only watches it" {
   set_time_limit(2m)
@@ -266,9 +256,7 @@ test "with a full shelf, a show can be watched, but not kept until there's room"
   expect tab.is_visible(shelf_is_full) and is_watching(tab)
   expect tab.stored(:local, "shelf") == saved and tab.stored(:local, "progress") is none
 
-  open_scene(tab, 9)
-  tab.click("Delete No. 1")
-  tab.click(role(:button, "Delete"))
+  delete_shelved(tab, "No. 1")
   tab.click("Keep this ink")
   expect tab.is_visible("Ink 145 of 260") and shelf_titles(tab).size == 20
 }
@@ -277,9 +265,7 @@ test "a show goes on when another tab deletes its puzzle, and can then be kept a
   set_time_limit(2m)
   other = open_tab(puzzle_link)
   watcher = open_tab(show_link)
-  open_scene(other, 9)
-  other.click("Delete Two Gaps")
-  other.click(role(:button, "Delete"))
+  delete_shelved(other, "Two Gaps")
   expect is_watching(watcher) and watcher.texts(css("h2")) == ["Two Gaps"]
   watcher.click("Keep this ink")
   expect watcher.is_visible("Ink 145 of 260") and shelf_titles(other) == ["Two Gaps"]
@@ -311,7 +297,7 @@ test "a scene whose ink leaves him 11 above his doorstep can't be sent, and its 
     "/?puzzle=41_noon_lap-g.0.480.170"
       + "_lap-g.0.407.170-h.424.430.130.100-g.430.480.100_430.111.479.111"
   )
-  expect tab.is_visible("That link's puzzle is damaged, or breaks the Workshop's rules.")
+  expect tab.is_visible(bad_puzzle)
   expect tab.stored(:local, "shelf") is none
 
   new_scene(tab)

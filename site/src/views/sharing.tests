@@ -1,5 +1,7 @@
 import test_tabs { BrowserTab, css, open_blank_tab, open_tab, role }
-import ../helpers { best_stars, crank_to_end, draw, ink, open_scene, position, verdict }
+import ../helpers {
+  best_stars, crank_to_end, draw, ink, is_watching, open_scene, position, verdict,
+}
 
 with test_tabs
 
@@ -33,12 +35,6 @@ fn watch_friend() -> BrowserTab {
   tab.store(:local, "progress", own_save)
   tab.visit(bridge_link)
   tab
-}
-
-fn is_watching(tab: BrowserTab) -> Bool {
-  tab.screen().contains("This is a friend's show.")
-    and tab.is_visible("Keep this ink")
-    and tab.is_visible("Back to my ink")
 }
 
 test "a link asks nothing, earns nothing, and can be studied and shared but not edited" {

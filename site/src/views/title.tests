@@ -1,11 +1,12 @@
 // A title is saved or refused as it's left, which may be in the middle of a click or a stroke.
 import test_tabs { BoundingBox, BrowserTab, css, open_tab }
-import ../helpers { copied_link, crank_to_end, draw, new_scene, on_sheet, refusal }
+import ../helpers {
+  bad_title, copied_link, crank_to_end, draw, enter_title, new_scene, on_sheet, refusal,
+}
 
 with test_tabs
 
 const too_long = "x".repeat(41)
-const bad_title = "A title needs 1 to 40 characters."
 
 fn ready_to_send(width: Int, height: Int) -> BrowserTab {
   tab = open_tab("/")
@@ -19,8 +20,7 @@ fn ready_to_send(width: Int, height: Int) -> BrowserTab {
 }
 
 fn refuse_title(tab: BrowserTab) {
-  tab.type("Title", too_long)
-  tab.press("enter")
+  enter_title(tab, too_long)
   expect refusal(tab) == bad_title
 }
 

@@ -1,16 +1,12 @@
 // Puzzle links that are opened at the same moment.
 import random
 import test_tabs { BrowserTab, css, open_blank_tab, open_tab, role, wait }
-import ../helpers { open_scene, shelf_titles, stock_shelf }
+import ../helpers {
+  bad_puzzle, delete_shelved, link_to, open_scene, open_shelf, shelf_is_full, shelf_titles,
+  stock_shelf,
+}
 
 with test_tabs
-
-const shelf_is_full = "The shelf is full, with 20 scenes. Delete one to make room."
-
-// This puzzle is titled "P0", "P1" and so on.
-fn link_to(number: Int) -> Text {
-  "/?puzzle=503{number}_morning_lap-g.0.100.100-g.180.480.100_lap-g.0.480.100_100.100.180.100"
-}
 
 // In a real browser each tab has its own copy of what's stored, and hears late of the others'
 // saves. So here each tab has a browser to itself, and the test passes the saves around.
@@ -104,7 +100,7 @@ test "a tab in the background still says why its link was refused, however late 
   set_time_limit(2m)
   (link, reason) = each(
     (link_to(0), shelf_is_full),
-    (link_to(0) + "1", "That link's puzzle is damaged, or breaks the Workshop's rules."),
+    (link_to(0) + "1", bad_puzzle),
     ("/?show=nowhere", "That link's show couldn't be read."),
   )
   tab = open_blank_tab()
@@ -129,16 +125,10 @@ test "in any order of saving and hearing, each tab shows its puzzle on the shelf
   if stock + Set.of(puzzles).size <= 20 { expect shown == wanted }
 }
 
-fn delete(tab: BrowserTab, title: Str) {
-  open_scene(tab, 9)
-  tab.click("Delete {title}")
-  tab.click(role(:button, "Delete"))
-}
-
 test "a puzzle that's deleted as soon as it's opened stays deleted, whichever tab deletes it" {
   set_time_limit(2m)
   tabs = [open_tab(link_to(0)), open_tab("/")]
-  delete(tabs[each(0, 1)], "P0")
+  delete_shelved(tabs[each(0, 1)], "P0")
   expect tabs.all(tab => tab.is_visible("The shelf is bare") and not tab.is_visible(shelf_is_full))
 }
 
@@ -147,7 +137,7 @@ test "a puzzle that was left out takes room that's made for it only when it's tr
   tab = open_together(19, [0, 1])[0]
   tab.show()
   tab.click("Try again")
-  delete(tab, "No. 1")
+  delete_shelved(tab, "No. 1")
   expect shelf_titles(tab).size == 19 and tab.is_visible(shelf_is_full)
   tab.click("Try again")
   expect shown_in([tab]) == ["P0"] and shelf_titles(tab)[18..] == ["P1", "P0"]
@@ -168,7 +158,7 @@ test "a reloaded tab shows the puzzle that it opened, until it has turned to ano
   expect shown_in(tabs) == ["P0", "P1", "P1", "P2"]
   open_scene(tabs[0], 2)
   tabs[0].reload()
-  open_scene(tabs[1], 9)
+  open_shelf(tabs[1])
   tabs[1].click("Open P2")
   tabs[1].reload()
   expect shown_in(tabs[..2]) == ["The Doorway", "P2"]

@@ -1,7 +1,7 @@
 import test_tabs { css, open_blank_tab, open_tab, role }
 import ../helpers {
-  build_two_gaps, crank_to_end, draw, ink, new_scene, on_sheet, on_stage, pieces, place, point_to,
-  position, refusal, reshape, turn_to_lap, verdict,
+  bad_title, build_two_gaps, copy_shelved, crank_to_end, draw, enter_title, ink, new_scene,
+  on_sheet, on_stage, pieces, place, point_to, position, refusal, reshape, turn_to_lap, verdict,
 }
 
 with test_tabs
@@ -68,9 +68,8 @@ test "an edit that would break a limit changes nothing, and says why" {
   reshape(tab, "Ground 0–480 at 100", "To", 470)
   expect refusal(tab)
     == "His cottage needs ground of one level height, from 430 to 480 of the last lap."
-  tab.type("Title", "x".repeat(41))
-  tab.press("enter")
-  expect refusal(tab) == "A title needs 1 to 40 characters." and tab.value("Title") == "Two Gaps"
+  enter_title(tab, "x".repeat(41))
+  expect refusal(tab) == bad_title and tab.value("Title") == "Two Gaps"
   expect tab.stored(:local, "shelf") == saved
 
   turn_to_lap(tab, 1)
@@ -124,8 +123,7 @@ test "changing a copy's land leaves the scene that it was copied from as it was"
   set_time_limit(2m)
   tab = open_tab("/")
   build_two_gaps(tab)
-  tab.click("Back to the shelf")
-  tab.click("Copy Two Gaps")
+  copy_shelved(tab, "Two Gaps")
   reshape(tab, "Ground 0–100 at 100", "To", 180)
   tab.click("Back to the shelf")
   tab.click(css(".shelf li:first-child .poster"))

@@ -1,6 +1,7 @@
 import test_tabs { css, open_tab, role }
 import ../helpers {
-  best_stars, crank_to_end, draw, ink, new_scene, open_scene, shelf_titles, verdict,
+  best_stars, copy_one_of_eight, copy_shelved, crank_to_end, delete_shelved, draw, enter_title, ink,
+  new_scene, open_scene, open_shelf, shelf_titles, verdict,
 }
 import ../rules/samples { two_gaps_code }
 
@@ -21,9 +22,7 @@ test "a copy has a scene's land but none of its ink, keeps its own, and earns no
   set_time_limit(2m)
   tab = open_tab("/")
   draw(tab, [(20.0, 200.0), (70.0, 200.0)])
-  open_scene(tab, 9)
-  tab.click("Copy one of the eight")
-  tab.click("1. The First Ravine")
+  copy_one_of_eight(tab, "1. The First Ravine")
   expect ink(tab) == "Ink 0 of 600" and verdict(tab) == "On lap 1, he falls into the ravine."
   expect tab.is_disabled("Undo") and tab.is_disabled("Hint")
   tab.click("Ink")
@@ -36,8 +35,7 @@ test "a copy has a scene's land but none of its ink, keeps its own, and earns no
   open_scene(tab, 1)
   tab.reload()
   expect ink(tab) == "Ink 50 of 320" and best_stars(tab, 1) == 0
-  open_scene(tab, 9)
-  tab.click("Copy The First Ravine")
+  copy_shelved(tab, "The First Ravine")
   expect ink(tab) == "Ink 0 of 600"
     and shelf_titles(tab) == ["The First Ravine", "The First Ravine"]
 }
@@ -49,8 +47,7 @@ test "deleting a scene asks first" {
   tab.click("Delete Untitled")
   tab.click("Keep it")
   expect shelf_titles(tab) == ["Untitled"]
-  tab.click("Delete Untitled")
-  tab.click(role(:button, "Delete"))
+  delete_shelved(tab, "Untitled")
   expect shelf_titles(tab) == []
   tab.reload()
   expect tab.texts(css("h2")) == ["The First Ravine"] and shelf_titles(tab) == []
@@ -59,7 +56,7 @@ test "deleting a scene asks first" {
 test "the keys don't reach the scene that waits behind the shelf" {
   tab = open_tab("/")
   draw(tab, [(20.0, 200.0), (70.0, 200.0)])
-  open_scene(tab, 9)
+  open_shelf(tab)
   for key in ["ctrl+z", "p"] { tab.press(key) }
   open_scene(tab, 1)
   expect ink(tab) == "Ink 50 of 320" and tab.is_visible("Play") and tab.is_enabled("Undo")
@@ -75,9 +72,7 @@ test "tabs share the shelf, and one whose scene is deleted goes there" {
   draw(second, [(20.0, 230.0), (50.0, 230.0)])
   expect ink(first) == "Ink 80 of 600" and first.is_disabled("Undo")
 
-  second.click("Back to the shelf")
-  second.click("Delete Untitled")
-  second.click(role(:button, "Delete"))
+  delete_shelved(second, "Untitled")
   expect first.is_visible("The shelf is bare")
 }
 
@@ -98,8 +93,7 @@ test "the Workshop fits each screen, and the light table holds still as its land
     tab = open_tab("/", browser: "{width} wide")
     tab.resize(width, 1600)
     new_scene(tab)
-    tab.type("Title", "W".repeat(40))
-    tab.press("enter")
+    enter_title(tab, "W".repeat(40))
     before = tab.bounding_box(css("#sheet"))
     draw(tab, [(480.0, 100.0), (100.0, 100.0)])
     expect verdict(tab) == "On lap 1, he falls into the ravine."

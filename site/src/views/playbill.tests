@@ -33,6 +33,18 @@ test "a show that fails earns nothing, and a link's ink earns stars once it's ke
   expect best_stars(tab, 1) == 3
 }
 
+test "a dark lantern leaves one star, which stays when the R key or the Home key rewinds" {
+  tab = open_tab("/?show=ravine~170.70.225.70.270.100.330.100")
+  tab.click("Keep this ink")
+  for key in ["r", "home"] {
+    crank_to_end(tab)
+    expect tab.is_visible("Home at last") and tab.is_visible("He left a lantern dark.")
+    expect best_stars(tab, 1) == 1 and position(tab) != 0
+    tab.press_in(css(".crank"), key)
+    expect position(tab) == 0 and best_stars(tab, 1) == 1
+  }
+}
+
 test "all eight scenes can be drawn by hand, for three stars each" {
   set_time_limit(3m)
   tab = open_tab("/")

@@ -2,9 +2,9 @@
 import test_tabs { BrowserTab, css, open_blank_tab, open_tab, role, wait }
 import ../helpers {
   bad_puzzle, best_stars, build_two_gaps, copied_link, copy_one_of_eight, copy_shelved,
-  crank_to_end, delete_shelved, draw, ink, is_watching, new_scene, open_scene, open_shelf, pieces,
-  place, reshape, rule, shade, shelf_is_full, shelf_stars, shelf_titles, stock_shelf, turn_to_lap,
-  verdict,
+  crank_to_end, delete_shelved, dig, draw, ink, is_watching, link_to, new_scene, open_scene,
+  open_shelf, pieces, place, reshape, rule, shade, shelf_is_full, shelf_stars, shelf_titles,
+  stock_shelf, turn_to_lap, verdict,
 }
 import ../rules/samples { two_gaps_code }
 import ../rules/scenes
@@ -14,6 +14,13 @@ with test_tabs
 const puzzle_link = "/?puzzle=" + two_gaps_code
 
 fn readiness(tab: BrowserTab) -> Text { tab.texts(css(".send p")).join("") }
+
+fn hint(tab: BrowserTab) -> Text {
+  tab.click("Hint")
+  given = tab.texts(css("dialog p")).join("")
+  tab.click("Back to the belt")
+  given
+}
 
 fn bridge(tab: BrowserTab, from: F64, to: F64) {
   if tab.is_enabled("Wipe the belt") { tab.click("Wipe the belt") }
@@ -61,6 +68,25 @@ test "a scene can be sent only once it needs ink, and its ink lights every lante
   expect send(tab) == gatehouse_link
 }
 
+test "a lantern beyond the spot where he's home stays dark, and keeps the scene from being sent" {
+  set_time_limit(2m)
+  tab = open_tab("/")
+  new_scene(tab)
+  dig(tab, 100, 180)
+  tab.click("Ink")
+  bridge(tab, 100.0, 180.0)
+  tab.click("Land")
+  turn_to_lap(tab, 3)
+  place(tab, "Lantern", [("Along", 431), ("Height", 125)])
+  expect verdict(tab) == "He gets home, with 0 of 1 lanterns lit."
+  expect tab.texts(css(".summary")) == ["Clear", "Clear", "Misses a lantern"]
+  expect readiness(tab).contains("a lantern stays dark") and tab.is_disabled("Send as a puzzle")
+
+  reshape(tab, "Lantern 431 at 125", "Along", 430)
+  expect verdict(tab) == "He gets home, with 1 of 1 lanterns lit."
+  expect readiness(tab).starts_with("Ready to send.") and tab.is_enabled("Send as a puzzle")
+}
+
 const gatehouse_link = puzzle_link.replace("g.0.480.100", "g.0.480.100-d.300.350.136")
 
 test "a friend plays the puzzle from an empty belt, and keeps its ink and stars apart from the eight's" {
@@ -93,6 +119,38 @@ test "a friend plays the puzzle from an empty belt, and keeps its ink and stars 
   tab.visit(puzzle_link)
   expect ink(tab) == "Ink 123 of 260"
   expect shelf_titles(tab) == ["Two Gaps", "Two Gaps"] and shelf_stars(tab) == [3, 0]
+}
+
+test "a player's own link shelves the puzzle beside the scene that it was sent from" {
+  set_time_limit(2m)
+  tab = open_tab("/")
+  new_scene(tab)
+  tab.type("Title", "  Gap  ")
+  dig(tab, 100, 180)
+  tab.click("Ink")
+  rule(tab, [[(100, 100), (140, 100)], [(140, 100), (180, 100)]])
+  link = send(tab)
+  expect link.starts_with("/?puzzle=476170_")
+
+  tab.visit(link)
+  expect tab.texts(css("h2")) == ["Gap"] and ink(tab) == "Ink 0 of 160"
+  expect hint(tab) == "Its maker got him home with 2 strokes."
+  expect shelf_titles(tab) == ["Gap", "Gap"]
+  expect tab.texts(css(".shelf small")) == ["Your own scene", "A friend's puzzle"]
+  tab.click(css(".shelf li:first-child .poster"))
+  expect ink(tab) == "Ink 80 of 600"
+}
+
+test "a puzzle that's deleted and opened again has lost its ink and its stars" {
+  set_time_limit(2m)
+  tab = open_tab(link_to(0))
+  bridge(tab, 100.0, 180.0)
+  crank_to_end(tab)
+  tab.click("To the shelf")
+  expect tab.texts(css(".shelf b")) == ["P0"] and shelf_stars(tab) == [3]
+  delete_shelved(tab, "P0")
+  tab.visit(link_to(0))
+  expect ink(tab) == "Ink 0 of 160" and shelf_titles(tab) == ["P0"] and shelf_stars(tab) == [0]
 }
 
 test "a puzzle's land can be copied, without its answer" {
@@ -199,6 +257,16 @@ test "Share on a puzzle copies a show, which leaves no trace on a player who onl
   expect shelf_titles(third) == [] and third.stored(:local, "shelf") is none
   if each(true, false) { third.click("Back to my ink") } else { third.reload() }
   expect third.texts(css("h2")) == ["The Doorway"] and third.is_visible("Ink 0 of 320")
+}
+
+test "a show of a puzzle can be studied, and a scene's tab ends it without shelving the puzzle" {
+  tab = open_tab(link_to(0).replace("puzzle=", "show=") + "~100.100.180.100")
+  tab.click("Lights up")
+  expect is_watching(tab) and verdict(tab) == "He gets home." and ink(tab) == "Ink 80 of 160"
+  expect hint(tab) == "Its maker got him home with 1 stroke."
+  open_scene(tab, 1)
+  expect tab.texts(css("h2")) == ["The First Ravine"] and not is_watching(tab)
+  expect shelf_titles(tab) == []
 }
 
 test "keeping a show's ink shelves its puzzle with no stars, and the puzzle's link leads there" {

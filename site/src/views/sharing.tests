@@ -1,6 +1,7 @@
-import test_tabs { BrowserTab, css, open_blank_tab, open_tab, role }
+import test_tabs { BrowserTab, css, open_blank_tab, open_tab, role, wait }
 import ../helpers {
-  best_stars, crank_to_end, draw, ink, is_watching, open_scene, position, verdict,
+  best_stars, crank_to_end, draw, ink, is_watching, open_scene, open_shelf, position, shelf_is_full,
+  shelf_titles, stock_shelf, verdict,
 }
 
 with test_tabs
@@ -73,6 +74,21 @@ test "each way out of a friend's show leads to the player's own ink, rewound" {
 
   expect tab.is_visible("Ink 50 of 320") and not is_watching(tab) and position(tab) == 0
   expect tab.stored(:local, "progress") == own_save
+}
+
+test "a look at the shelf doesn't end a friend's show, but a new scene does, even if it's refused" {
+  set_time_limit(2m)
+  tab = watch_friend()
+  stock_shelf(tab, 20)
+  tab.visit(bridge_link)
+  open_shelf(tab)
+  expect is_watching(tab)
+  tab.click("New scene")
+  expect tab.is_visible(shelf_is_full) and shelf_titles(tab).size == 20 and not is_watching(tab)
+  wait(10s)  // The toast goes.
+  open_scene(tab, 1)
+  tab.click("Lights up")
+  expect ink(tab) == "Ink 50 of 320"
 }
 
 test "a link replaces the player's own ink only if they agree, and that can be undone" {

@@ -1,7 +1,8 @@
 // A title is saved or refused as it's left, which may be in the middle of a click or a stroke.
 import test_tabs { BoundingBox, BrowserTab, css, open_tab }
 import ../helpers {
-  bad_title, copied_link, crank_to_end, draw, enter_title, new_scene, on_sheet, refusal,
+  bad_title, copied_link, crank_to_end, dig, draw, enter_title, new_scene, on_sheet, pieces,
+  refusal, turn_to_lap,
 }
 
 with test_tabs
@@ -61,6 +62,20 @@ test "a stroke that leaves the title starts where it's aimed, whether it mends i
   expect (tab.stored(:local, "shelf") else "").contains("[[250,200],[350,200]]")
   expect tab.texts(css("h2")) == [if is_mended { "Fixed" } else { "Untitled" }]
   expect refusal(tab) == if is_mended { "" } else { bad_title }
+}
+
+test "a title's refusal outlasts an edit, but not another refusal or a turn to another lap" {
+  set_time_limit(2m)
+  tab = open_tab("/")
+  new_scene(tab)
+  refuse_title(tab)
+  dig(tab, 100, 180)
+  expect pieces(tab).size == 2 and refusal(tab) == bad_title
+  dig(tab, 300, 305)
+  expect refusal(tab) == "A ravine has to be at least 6 wide."
+  refuse_title(tab)
+  turn_to_lap(tab, 2)
+  expect refusal(tab) == ""
 }
 
 type Before = nothing | title_refused | laps_refused | piece_refused | show_over | show_playing

@@ -119,6 +119,21 @@ test "Undo goes back through land and ink in the order that they were changed" {
   expect pieces(tab).last() == "Lantern 200 at 143" and ink(tab) == "Ink 123 of 600"
 }
 
+test "a title and a backdrop are each a step of Undo" {
+  tab = open_tab("/")
+  new_scene(tab)
+  enter_title(tab, "Gap")
+  tab.type(css("select"), "night")
+  expect tab.value(css("select")) == "night"
+  tab.click("Undo")
+  expect tab.texts(css("h2")) == ["Gap"] and tab.value(css("select")) == "morning"
+  tab.click("Undo")
+  expect tab.texts(css("h2")) == ["Untitled"] and tab.is_disabled("Undo")
+  tab.click("Redo")
+  tab.reload()
+  expect tab.texts(css("h2")) == ["Gap"] and tab.value(css("select")) == "morning"
+}
+
 test "changing a copy's land leaves the scene that it was copied from as it was" {
   set_time_limit(2m)
   tab = open_tab("/")

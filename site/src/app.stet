@@ -2,6 +2,7 @@ import widgets/dialog
 import widgets/tabs
 import widgets/toasts
 import widgets/tooltips
+import ./state/bookmark
 import ./state/music_box
 import ./state/show
 import ./state/studio
@@ -21,8 +22,8 @@ claim never uses Storage.set except [
   studio.shelve,
   studio.look_after_newcomer,
   studio.delete,
-  studio.open_scene,
-  studio.open_shelved,
+  bookmark.mark,
+  bookmark.mark_if_linked,
   music_box.toggle,
 ]
 
@@ -53,7 +54,7 @@ view Page() {
 view Scene() {
   <div class="scene">
     <div class="heading">
-      if not studio.is_numbered { <BackToShelf/> }
+      if studio.current is not :numbered(_) { <BackToShelf/> }
       <div class="billing" class.editable={studio.is_own_scene}>
         <h2 dir="auto">{studio.scene.title}</h2>
         <p>{studio.scene.story}</p>

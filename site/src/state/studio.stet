@@ -2,6 +2,7 @@
 import page
 import storage
 import extra/undo { History }
+import ./bookmark { Place }
 import ./hand
 import ../rules/belt { Belt }
 import ../rules/journey { travel }
@@ -15,25 +16,12 @@ live saved =
   storage.slot("progress", Progress(), from_text: progress.read_save, on.outside_change: catch_up())
 
 live saved_shelf = storage.slot("shelf", Shelf(), on.outside_change: catch_up())
-live last_opened = storage.slot("scene", 0)
-live last_shelved = storage.slot("shelved-scene", "")  // It's empty after one of the eight.
-
-// The puzzle that this tab's link opened, until the tab turns to another scene.
-live last_linked = storage.slot("linked-puzzle", "", area: :session)
 
 pub live shelved: Shelf = @saved_shelf.value
 
-// Each tab has its own scene, so these only start from the saved one. A scene from the shelf is on
-// in place of the numbered one.
-pub var scene_index = @last_opened.value.clamp(0, scenes.all.size - 1)
-
-var shelf_id: Text? = if @shelved.entries.has(@last_linked.value) {
-  @last_linked.value
-} else if @shelved.entries.has(@last_shelved.value) {
-  @last_shelved.value
-} else {
-  none
-}
+// Each tab has its own scene, so these only start from the bookmark.
+var chosen: Place = bookmark.last_place(@shelved)
+var last_index = bookmark.last_index()  // This stands in for a chosen scene that's been deleted.
 
 // While the shelf is shown, the scene waits behind it.
 pub var is_at_shelf = false
@@ -46,19 +34,32 @@ pub live is_watching = @friends_ink is not none
 // shelf.
 var friends_puzzle: Puzzle? = none
 
-live open_id: Text? = if @friends_puzzle is some(sent) { @shelved.id_of(sent) } else { @shelf_id }
-live entry: Entry? = if @open_id is some(id) { @shelved.entries.get(id) } else { none }
-pub live origin: Origin? = if @friends_puzzle is some(sent) { :sent(sent) } else { @entry?.origin }
-pub live is_numbered = @origin is none
+// Only a friend's show can put on a puzzle that isn't on the shelf.
+pub type Current = numbered(index: Int) | shelved(id: Text, entry: Entry) | unshelved(Puzzle)
 
-pub live scene = @origin?.scene() else scenes.all[@scene_index]
-pub live own_plan: Plan? = @entry?.work().plan
+// The scene that is on. A friend's puzzle that's being watched takes the chosen one's place.
+pub live current: Current = match (@friends_puzzle, @chosen) {
+  (some(sent), _) if @shelved.id_of(sent) is some(id) => on_shelf(id) else :unshelved(sent)
+  (some(sent), _) => :unshelved(sent)
+  (none, :shelved(id)) => on_shelf(id) else :numbered(@last_index)
+  (none, :numbered(index)) => :numbered(index)
+}
+
+fn on_shelf(id: Str) -> Current? { :shelved(id, try @shelved.entries.get(id)) }
+
+pub live scene = match @current {
+  :numbered(index) => scenes.all[index]
+  :shelved(_, entry) => entry.origin.scene()
+  :unshelved(sent) => sent.scene
+}
+
+pub live own_plan: Plan? = if @current is :shelved(_, entry) { entry.work().plan } else { none }
 pub live is_own_scene = @own_plan is not none
 
-pub live own_ink = if @is_numbered {
-  @saved.value.belt_for(@scene)
-} else {
-  @entry?.inked else Belt(@scene.inkwell)
+pub live own_ink = match @current {
+  :numbered(index) => @saved.value.belt_for(scenes.all[index])
+  :shelved(_, entry) => entry.inked
+  :unshelved(sent) => Belt(sent.scene.inkwell)
 }
 
 pub live inked = @friends_ink else @own_ink
@@ -94,24 +95,22 @@ pub fn toggle_answer() { @is_answer_shown = not @is_answer_shown }
 
 pub fn open_scene(index: Int) {
   @is_at_shelf = false
-  if index == @scene_index and @is_numbered { return }
-  @scene_index = index
-  @last_opened.set(index)
-  @last_shelved.set("")
-  @last_linked.set("")
-  turn_to(none)
+  if @current == :numbered(index) { return }
+  bookmark.mark(:numbered(index))
+  turn_to(:numbered(index))
 }
 
 pub fn open_shelved(id: Str) {
   @is_at_shelf = false
-  @last_linked.set(if @newcomer?.id == id { id } else { "" })
-  if @shelf_id == id and not @is_watching { return }
-  @last_shelved.set(id)
-  turn_to(id)
+  bookmark.mark_if_linked(id, is_linked: @newcomer?.id == id)
+  if @chosen == :shelved(id) and not @is_watching { return }
+  bookmark.mark(:shelved(id))
+  turn_to(:shelved(id))
 }
 
-fn turn_to(id: Text?) {
-  @shelf_id = id
+fn turn_to(place: Place) {
+  @chosen = place
+  if place is :numbered(index) { @last_index = index }
   @chosen_lap = none
   @is_answer_shown = false
   (@friends_ink, @friends_puzzle) = (none, none)
@@ -169,7 +168,7 @@ fn look_after_newcomer() {
 
   if copy @shelved.id_of(puzzle) is some(found) {
     @newcomer = Newcomer { id: found, puzzle }
-    if is_left_out or (@shelf_id == id and found != id) { open_shelved(found) }
+    if is_left_out or (@chosen == :shelved(id) and found != id) { open_shelved(found) }
   } else if @shelved.has_lost(id, puzzle) {
     @newcomer = Newcomer { id, puzzle, is_left_out: true }
   } else {
@@ -208,7 +207,7 @@ pub fn stop_watching() {
     @friends_ink = none
     start_afresh()
   } else {
-    turn_to(if @open_id is none { copy @shelf_id } else { copy @open_id })
+    turn_to(if @current is :shelved(id, _) { :shelved(id) } else { copy @chosen })
     catch_up()
   }
 }
@@ -216,7 +215,7 @@ pub fn stop_watching() {
 // Returns false if the shelf has no room for the show's puzzle.
 pub fn keep_friends_ink() -> Bool {
   (kept, played) = (copy @friends_ink else return true, copy @friends_puzzle)
-  if played is not none and @entry is none and @shelved.is_full() { return false }
+  if @current is :unshelved(_) and @shelved.is_full() { return false }
   stop_watching()
   if played is some(sent) and not shelve(:sent(sent)) { return false }
   set_ink(kept)
@@ -227,9 +226,9 @@ pub fn keep_friends_ink() -> Bool {
 // a friend's show.
 fn catch_up() {
   look_after_newcomer()
-  if @shelf_id is not none and @entry is none and not @is_watching {
+  if @chosen is :shelved(id) and not @shelved.entries.has(id) and not @is_watching {
     @is_at_shelf = true
-    turn_to(none)
+    turn_to(:numbered(@last_index))
   } else if @work != @last_known {
     start_afresh()
   }
@@ -268,10 +267,11 @@ fn save(changed: Work) {
   }
 
   if @is_watching { return }
-  (played, before) = (copy @scene, copy @work)
-  is_kept = match copy @shelf_id {
-    some(id) => @saved_shelf.change(it => it.keep(id, before, changed))
-    none => @saved.change(it => it.keep(played, before.inked, changed.inked))
+  before = copy @work
+  is_kept = match copy @current {
+    :numbered(index) => @saved.change(it => it.keep(scenes.all[index], before.inked, changed.inked))
+    :shelved(id, _) => @saved_shelf.change(it => it.keep(id, before, changed))
+    :unshelved(_) => false
   }
 
   if is_kept { @last_known = changed } else { start_afresh() }
@@ -283,11 +283,13 @@ pub fn award_stars() {
     @saved.found == old @saved.found and @saved_shelf.found == old @saved_shelf.found
   }
 
-  if @is_watching or @is_own_scene { return }
-  (id, earned) = (copy @scene.id, @stars)
-  if earned <= (@entry?.stars else @best_stars[@scene_index]) { return }
-  match copy @shelf_id {
-    some(puzzle_id) => @saved_shelf.change(it => it.award(puzzle_id, earned))
-    none => @saved.change(it => it.award(id, earned))
+  if @is_watching { return }
+  earned = @stars
+  match copy @current {
+    :numbered(index) if earned > @best_stars[index] =>
+      @saved.change(it => it.award(scenes.all[index].id, earned))
+    :shelved(id, entry) if entry.origin is :sent(_) and earned > entry.stars =>
+      @saved_shelf.change(it => it.award(id, earned))
+    else => {}
   }
 }

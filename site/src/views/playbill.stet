@@ -23,7 +23,11 @@ pub view SceneTabs() {
     aria-label="Scenes"
     items={tab_indexes}
     selected={
-      if studio.is_numbered and not studio.is_at_shelf { studio.scene_index } else { workshop_tab }
+      if studio.current is :numbered(index) and not studio.is_at_shelf {
+        index
+      } else {
+        workshop_tab
+      }
     }
     on.select={if value == workshop_tab { workshop.visit() } else { go_to(value) }}
   >
@@ -69,7 +73,6 @@ view Goal(is_met: Bool, children: view()) {
 
 // The card that comes down over the stage once he has been cranked all the way home.
 pub view CurtainCall() {
-  live next = studio.scene_index + 1
   live remark = match studio.stars {
     _ if studio.is_watching => "These stars are your friend's."
     _ if studio.is_own_scene => "Your own scenes earn no stars."
@@ -85,16 +88,22 @@ pub view CurtainCall() {
         if studio.stars == 3 and not studio.is_own_scene { "Bravo!" } else { "Home at last" }
       </h3>
       <p>{@remark}</p>
-      if not studio.is_numbered {
-        <button class="primary" on.click={workshop.visit()}>
-          "To the shelf"<Icon name={icons.arrow_right}/>
-        </button>
-      } else if @next < scenes.all.size {
-        <button class="primary" on.click={go_to(@next)}>
-          "Next scene"<Icon name={icons.arrow_right}/>
-        </button>
-      } else {
-        <p><b>"The end. You have {studio.best_stars.sum()} of {3 * scenes.all.size} stars."</b></p>
+      match studio.current {
+        :numbered(index) if index + 1 < scenes.all.size => {
+          <button class="primary" on.click={go_to(index + 1)}>
+            "Next scene"<Icon name={icons.arrow_right}/>
+          </button>
+        }
+        :numbered(_) => {
+          <p>
+            <b>"The end. You have {studio.best_stars.sum()} of {3 * scenes.all.size} stars."</b>
+          </p>
+        }
+        else => {
+          <button class="primary" on.click={workshop.visit()}>
+            "To the shelf"<Icon name={icons.arrow_right}/>
+          </button>
+        }
       }
     </div>
   }

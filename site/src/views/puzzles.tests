@@ -315,6 +315,17 @@ test "watching over a scene of one's own gives no way to edit it" {
   expect ink(tab) == "Ink 0 of 600" and tab.stored(:local, "shelf") == saved
 }
 
+test "if their own scene is deleted during a show, the player goes back to their last of the eight" {
+  set_time_limit(2m)
+  tab = open_tab("/")
+  open_scene(tab, 2)
+  new_scene(tab)
+  tab.visit(show_link)
+  delete_shelved(tab, "Untitled")
+  tab.click("Back to my ink")
+  expect tab.texts(css("h2")) == ["The Doorway"] and ink(tab) == "Ink 0 of 320"
+}
+
 test "with a full shelf, a show can be watched, but not kept until there's room" {
   set_time_limit(2m)
   tab = open_tab(show_link)

@@ -8,6 +8,7 @@ import ./workshop
 import ../rules/puzzle { Lack, Puzzle, puzzle_of }
 import ../rules/puzzle_link
 import ../rules/report
+import ../rules/shelf { Entry }
 import ../rules/ticket { Ticket }
 import ../state/show
 import ../state/studio
@@ -33,11 +34,13 @@ action copy_link(query: Text, subject: Text) {
 }
 
 fn share_show() {
-  code = match (studio.origin, @readiness) {
-    (some(:sent(played)), _) | (_, some(:ready(played))) =>
-      puzzle_link.show_code(played, studio.inked)
+  code = match (studio.current, @readiness) {
+    (:numbered(scene_index), _) => Ticket { scene_index, inked: studio.inked }.code()
+    (:shelved(_, Entry { origin: :sent(played), .. }), _)
+      | (:unshelved(played), _)
+      | (_, some(:ready(played))) => puzzle_link.show_code(played, studio.inked)
     (_, some(:lacking(lack))) => return toasts.show(report.what_lacks(lack), kind: :error)
-    else => Ticket { scene_index: studio.scene_index, inked: studio.inked }.code()
+    (_, none) => panic("a scene of one's own is either ready or lacking")
   }
 
   copy_link("show={code}", if studio.is_watching { "your friend's show" } else { "your show" })

@@ -4,6 +4,7 @@ import widgets/toasts
 import widgets/tooltips
 import ./state/bookmark
 import ./state/music_box
+import ./state/saves
 import ./state/show
 import ./state/studio
 import ./views/help { Help, Hint }
@@ -17,17 +18,19 @@ import ./views/workshop { BackToShelf, Workshop }
 // Land, ink and stars are saved only by the first four, which do nothing while a link is being
 // watched, and deleted only by the fifth, once the player has agreed.
 claim never uses Storage.set except [
-  studio.save,
-  studio.award_stars,
-  studio.shelve,
-  studio.look_after_newcomer,
-  studio.delete,
+  saves.keep,
+  saves.award,
+  saves.add,
+  saves.restore,
+  saves.delete,
   bookmark.mark,
   bookmark.mark_if_linked,
   music_box.toggle,
 ]
 
-claim before studio.delete(_) { dialog.confirm returned true }
+claim before saves.delete(_) { dialog.confirm returned true }
+
+task arrive { studio.resume() }
 
 view Page() {
   <main

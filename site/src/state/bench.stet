@@ -1,4 +1,5 @@
 // The workbench: whether it's the land or the ink that's being worked on, and which piece.
+import ./edits
 import ./hand
 import ./studio
 import ../rules/feature { Feature }
@@ -95,7 +96,7 @@ pub fn retitle(typed: Str) {
     return
   }
 
-  studio.set_plan(edited)
+  edits.set_plan(edited)
 }
 
 pub fn remove_chosen() {

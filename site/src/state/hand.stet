@@ -1,5 +1,6 @@
 // The tool in the player's hand, and the gesture that it's in the middle of.
 import ./bench
+import ./edits
 import ./show
 import ./studio
 import ../rules/belt { Belt }
@@ -83,7 +84,7 @@ pub fn release(pointer: Int) {
   }
 
   finished = copy @inked
-  change_work(() => studio.set_ink(finished))
+  change_work(() => edits.set_ink(finished))
 }
 
 pub fn interrupt(pointer: Int) {
@@ -97,14 +98,12 @@ pub fn let_go_and_rewind() {
   show.rewind()
 }
 
-pub fn undo() { change_work(() => studio.undo()) }
-pub fn redo() { change_work(() => studio.redo()) }
+pub fn undo() { change_work(() => edits.undo()) }
+pub fn redo() { change_work(() => edits.redo()) }
 
-pub fn wipe() {
-  change_work(() => studio.set_ink(Belt(studio.scene.inkwell)))
-}
+pub fn wipe() { change_work(() => edits.set_ink(Belt(studio.scene.inkwell))) }
 
-pub fn set_plan(edited: Plan) { change_work(() => studio.set_plan(edited)) }
+pub fn set_plan(edited: Plan) { change_work(() => edits.set_plan(edited)) }
 
 // The scroll stays where it was, unless the walker can no longer get that far.
 fn change_work(change: fn()) {

@@ -1,5 +1,6 @@
 // Where the crank is, and the motor that turns it for those who'd rather watch.
 import ./music_box
+import ./saves
 import ./studio
 import ../rules/line { nearest }
 import ../rules/pose
@@ -25,7 +26,7 @@ fn wind_by(units: F64) {
   music_box.play(tune.notes_between(studio.scene.land, studio.walked, from, nearest(@position)))
   if @is_over {
     pause()
-    studio.award_stars()
+    saves.award(copy studio.current, studio.stars)
   }
 }
 
@@ -45,7 +46,10 @@ pub fn stop_at(scrolled: F64) {
   @position = pose.scrolled_at(studio.walked, scrolled)
 }
 
-pub fn rewind() { stop_at(0.0) }
+pub fn rewind() {
+  pause()
+  @position = 0.0
+}
 
 pub fn play_or_pause() {
   if @is_over { rewind() }

@@ -4,6 +4,7 @@ import widgets/tabs
 import ./workshop
 import ../rules/scenes
 import ../state/hand
+import ../state/saves
 import ../state/show
 import ../state/studio
 
@@ -41,7 +42,7 @@ pub view SceneTabs() {
         <span class="ticket" data-tip={scenes.all[index].title}>
           <span class="sr-only">"Scene "</span>
           "{index + 1}"
-          <Stars count={studio.best_stars[index]}/>
+          <Stars count={saves.best_stars[index]}/>
         </span>
       }
     }
@@ -96,7 +97,7 @@ pub view CurtainCall() {
         }
         :numbered(_) => {
           <p>
-            <b>"The end. You have {studio.best_stars.sum()} of {3 * scenes.all.size} stars."</b>
+            <b>"The end. You have {saves.best_stars.sum()} of {3 * scenes.all.size} stars."</b>
           </p>
         }
         else => {

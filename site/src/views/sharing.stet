@@ -10,6 +10,7 @@ import ../rules/puzzle_link
 import ../rules/report
 import ../rules/shelf { Entry }
 import ../rules/ticket { Ticket }
+import ../state/saves
 import ../state/show
 import ../state/studio
 
@@ -91,7 +92,7 @@ fn open_show(code: Str) {
 action keep_ink() {
   skip if running
 
-  studio.reread_saves()
+  saves.reread()
   if not studio.own_ink.strokes.is_empty() and studio.own_ink != studio.inked {
     is_wanted = await dialog.confirm(
       "Put the link's ink on your belt?",

@@ -3,6 +3,7 @@ import icons { Icon }
 import ./workbench { LandOrInk, LandTools }
 import ../rules/sketch { Tool }
 import ../state/bench
+import ../state/edits
 import ../state/hand
 import ../state/studio
 
@@ -55,7 +56,7 @@ pub view Toolbar() {
         class="ghost icon"
         aria-label="Undo"
         data-tip="Undo"
-        disabled={not studio.can_undo}
+        disabled={not edits.can_undo}
         on.click={hand.undo()}
       >
         <Icon name={icons.undo_2}/>
@@ -64,7 +65,7 @@ pub view Toolbar() {
         class="ghost icon"
         aria-label="Redo"
         data-tip="Redo"
-        disabled={not studio.can_redo}
+        disabled={not edits.can_redo}
         on.click={hand.redo()}
       >
         <Icon name={icons.redo_2}/>

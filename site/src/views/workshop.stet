@@ -12,6 +12,7 @@ import ../rules/scenes
 import ../rules/shelf { Entry }
 import ../state/bench
 import ../state/hand
+import ../state/saves
 import ../state/show
 import ../state/studio
 
@@ -58,11 +59,11 @@ action ask_to_delete(id: Text, title: Text) {
     decline: "Keep it",
     is_destructive: true,
   )
-  if is_wanted { studio.delete(id) }
+  if is_wanted { saves.delete(id) }
 }
 
 pub view Workshop() {
-  live entries = studio.shelved.entries
+  live entries = saves.shelved.entries
 
   <section class="workshop" aria-label="The Workshop" tabindex="-1">
     <header>

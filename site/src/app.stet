@@ -3,6 +3,7 @@ import widgets/tabs
 import widgets/toasts
 import widgets/tooltips
 import ./state/bookmark
+import ./state/friends_show
 import ./state/music_box
 import ./state/saves
 import ./state/show
@@ -36,7 +37,7 @@ view Page() {
   <main
     class="house dark"
     class.lights-down={not show.are_lights_up}
-    class.is-watching={studio.is_watching}
+    class.is-watching={friends_show.is_on}
     on.keydown={help.press_key(event)}
   >
     <header class="masthead">

@@ -1,5 +1,6 @@
 // Saves each edit to the land or the ink of the scene that is on, and keeps them for Undo.
 import extra/undo { History }
+import ./friends_show
 import ./hand
 import ./saves
 import ./studio
@@ -13,7 +14,7 @@ var history = History<Work>.new()
 pub live can_undo = @history.can_undo()
 pub live can_redo = @history.can_redo()
 
-tested claim if studio.is_watching { not (@can_undo or @can_redo or hand.is_busy) }
+tested claim if friends_show.is_on { not (@can_undo or @can_redo or hand.is_busy) }
 
 pub fn set_ink(changed: Belt) { set_work(Work { ..studio.work, inked: changed }) }
 pub fn set_plan(changed: Plan) { set_work(Work { ..studio.work, plan: changed }) }

@@ -1,6 +1,7 @@
 // The tool in the player's hand, and the gesture that it's in the middle of.
 import ./bench
 import ./edits
+import ./friends_show
 import ./show
 import ./studio
 import ../rules/belt { Belt }
@@ -51,7 +52,7 @@ pub fn pick_up(chosen: Tool) {
 
 // A pointer that `is_exact` doesn't slip, so no magnet pulls the land that it shapes.
 pub fn press(pointer: Int, at: Point, reach: F64, is_exact: Bool = false) {
-  if @is_busy or studio.is_watching or not show.are_lights_up { return }
+  if @is_busy or friends_show.is_on or not show.are_lights_up { return }
   motion = begin_motion(at, reach, is_exact) else return
   show.pause()
   @gesture = Gesture { pointer, motion }

@@ -2,6 +2,7 @@
 // Nothing else writes to them.
 import storage
 import ./edits
+import ./friends_show
 import ./studio { Current }
 import ../rules/belt { Belt }
 import ../rules/progress { Progress }
@@ -41,12 +42,12 @@ pub fn ink_in(current: Current) -> Belt {
 
 // Returns false if the edit is dropped, as it is when what's saved is no longer `before`.
 pub fn keep(current: Current, before: Work, edited: Work) -> Bool {
-  claim if old studio.is_watching {
+  claim if old friends_show.is_on {
     @saved_progress.found == old @saved_progress.found
       and @saved_shelf.found == old @saved_shelf.found
   }
 
-  if studio.is_watching { return false }
+  if friends_show.is_on { return false }
   match current {
     :numbered(index) =>
       @saved_progress.change(it => it.keep(scenes.all[index], before.inked, edited.inked))
@@ -57,12 +58,12 @@ pub fn keep(current: Current, before: Work, edited: Work) -> Bool {
 
 // Nothing is written unless the stars are the scene's best, and one's own scenes earn none.
 pub fn award(current: Current, earned: Stars) {
-  claim if old studio.is_watching {
+  claim if old friends_show.is_on {
     @saved_progress.found == old @saved_progress.found
       and @saved_shelf.found == old @saved_shelf.found
   }
 
-  if studio.is_watching { return }
+  if friends_show.is_on { return }
   match current {
     :numbered(index) if earned > @best_stars[index] =>
       @saved_progress.change(it => it.award(scenes.all[index].id, earned))
@@ -75,16 +76,16 @@ pub fn award(current: Current, earned: Stars) {
 // Returns the scene's id, which is an old one for a puzzle that's already on the shelf. It's none
 // if the scene is turned away.
 pub fn add(new_id: Str, added: Origin) -> Text? {
-  claim if old studio.is_watching { @saved_shelf.found == old @saved_shelf.found }
+  claim if old friends_show.is_on { @saved_shelf.found == old @saved_shelf.found }
 
-  if studio.is_watching { return none }
+  if friends_show.is_on { return none }
   @saved_shelf.change(it => it.add(new_id, added))
 }
 
 pub fn restore(id: Str, given: Puzzle) {
-  claim if old studio.is_watching { @saved_shelf.found == old @saved_shelf.found }
+  claim if old friends_show.is_on { @saved_shelf.found == old @saved_shelf.found }
 
-  if studio.is_watching { return }
+  if friends_show.is_on { return }
   @saved_shelf.change(it => it.restore(id, given))
 }
 

@@ -2,8 +2,8 @@
 import page
 import ./bookmark { Place }
 import ./edits
+import ./friends_show
 import ./saves
-import ../rules/belt { Belt }
 import ../rules/journey { travel }
 import ../rules/plan { Plan }
 import ../rules/puzzle { Puzzle }
@@ -11,25 +11,17 @@ import ../rules/scenes
 import ../rules/shelf { Entry, Origin, Work }
 
 // Each tab has its own scene, so these only start from the bookmark, in `resume`.
-var chosen = Place.numbered(0)
+pub var chosen = Place.numbered(0)
 var last_index = 0  // This stands in for a chosen scene that's been deleted.
 
 // While the shelf is shown, the scene waits behind it.
 pub var is_at_shelf = false
 
-// A link's ink is shown in place of the player's own, which is left alone meanwhile.
-var friends_ink: Belt? = none
-pub live is_watching = @friends_ink is not none
-
-// If that's the show of a puzzle, it's on in place of the player's scene, and may not be on the
-// shelf.
-var friends_puzzle: Puzzle? = none
-
 // Only a friend's show can put on a puzzle that isn't on the shelf.
 pub type Current = numbered(index: Int) | shelved(id: Text, entry: Entry) | unshelved(Puzzle)
 
 // The scene that is on. A friend's puzzle that's being watched takes the chosen one's place.
-pub live current: Current = match (@friends_puzzle, @chosen) {
+pub live current: Current = match (friends_show.puzzle, @chosen) {
   (some(sent), _) if saves.shelved.id_of(sent) is some(id) => on_shelf(id) else :unshelved(sent)
   (some(sent), _) => :unshelved(sent)
   (none, :shelved(id)) => on_shelf(id) else :numbered(@last_index)
@@ -48,7 +40,7 @@ pub live own_plan: Plan? = if @current is :shelved(_, entry) { entry.work().plan
 pub live is_own_scene = @own_plan is not none
 
 pub live own_ink = saves.ink_in(@current)
-pub live inked = @friends_ink else @own_ink
+pub live inked = friends_show.inked else @own_ink
 pub live work = Work { plan: @own_plan, inked: @inked }
 pub live walked = travel(@scene.land, @inked)
 pub live stars = @scene.stars(@inked, @walked)
@@ -85,17 +77,17 @@ pub fn open_scene(index: Int) {
 pub fn open_shelved(id: Str) {
   @is_at_shelf = false
   bookmark.mark_if_linked(id, is_linked: @newcomer?.id == id)
-  if @chosen == :shelved(id) and not @is_watching { return }
+  if @chosen == :shelved(id) and not friends_show.is_on { return }
   bookmark.mark(:shelved(id))
   turn_to(:shelved(id))
 }
 
-fn turn_to(place: Place) {
+pub fn turn_to(place: Place) {
   @chosen = place
   if place is :numbered(index) { @last_index = index }
   @chosen_lap = none
   @is_answer_shown = false
-  (@friends_ink, @friends_puzzle) = (none, none)
+  friends_show.forget()
   edits.start_afresh()
 }
 
@@ -152,44 +144,10 @@ pub fn look_after_newcomer() {
   }
 }
 
-pub fn watch(sent: Belt) {
-  @friends_ink = sent
-  edits.start_afresh()
-}
-
-pub fn watch_puzzle(played: Puzzle, sent: Belt) {
-  if saves.shelved.id_of(played) is some(id) { open_shelved(copy id) }
-  @friends_puzzle = played
-  watch(sent)
-}
-
-// A player who lacks the show's puzzle goes back to their last scene.
-pub fn stop_watching() {
-  if not @is_watching { return }
-  saves.reread()
-  if @friends_puzzle is none {
-    @friends_ink = none
-    edits.start_afresh()
-  } else {
-    turn_to(if @current is :shelved(id, _) { :shelved(id) } else { copy @chosen })
-    saves.catch_up()
-  }
-}
-
-// Returns false if the shelf has no room for the show's puzzle.
-pub fn keep_friends_ink() -> Bool {
-  (kept, played) = (copy @friends_ink else return true, copy @friends_puzzle)
-  if @current is :unshelved(_) and saves.shelved.is_full() { return false }
-  stop_watching()
-  if played is some(sent) and not shelve(:sent(sent)) { return false }
-  edits.set_ink(kept)
-  true
-}
-
 // A tab whose scene has been deleted goes to the shelf, though not in the middle of a friend's
 // show.
 pub fn leave_if_deleted() {
-  if @chosen is :shelved(id) and not saves.shelved.entries.has(id) and not @is_watching {
+  if @chosen is :shelved(id) and not saves.shelved.entries.has(id) and not friends_show.is_on {
     @is_at_shelf = true
     turn_to(:numbered(@last_index))
   }

@@ -11,6 +11,7 @@ import ../rules/feature { Feature }
 import ../rules/report
 import ../rules/walker
 import ../state/bench
+import ../state/friends_show
 import ../state/hand
 import ../state/nib
 import ../state/studio
@@ -30,7 +31,7 @@ pub view LightTable() {
           }
         </p>
       }
-      if hand.inked.strokes.is_empty() and not studio.is_watching and not bench.is_shaping {
+      if hand.inked.strokes.is_empty() and not friends_show.is_on and not bench.is_shaping {
         <p class="advice">
           "Here are all {studio.scene.land.laps} laps, stacked behind your belt."
           <br/>
@@ -90,7 +91,7 @@ pub view Verdict() {
   <div class="outlook">
     if not studio.is_own_scene { <Goals/> }
     <p class="verdict" class.is-home={hand.rehearsal.is_home()} role="status">
-      {report.verdict(hand.scene, hand.rehearsal, hand.floor, is_watching: studio.is_watching)}
+      {report.verdict(hand.scene, hand.rehearsal, hand.floor, is_watching: friends_show.is_on)}
     </p>
     <Inkwell/>
   </div>

@@ -3,6 +3,7 @@ import icons { Icon }
 import widgets/tabs
 import ./workshop
 import ../rules/scenes
+import ../state/friends_show
 import ../state/hand
 import ../state/saves
 import ../state/show
@@ -75,7 +76,7 @@ view Goal(is_met: Bool, children: view()) {
 // The card that comes down over the stage once he has been cranked all the way home.
 pub view CurtainCall() {
   live remark = match studio.stars {
-    _ if studio.is_watching => "These stars are your friend's."
+    _ if friends_show.is_on => "These stars are your friend's."
     _ if studio.is_own_scene => "Your own scenes earn no stars."
     3 => "Every lantern lit, and no ink wasted."
     2 => "Could you do it on {studio.scene.thrifty_ink} ink?"

@@ -10,6 +10,7 @@ import ../rules/puzzle_link
 import ../rules/report
 import ../rules/shelf { Entry }
 import ../rules/ticket { Ticket }
+import ../state/friends_show
 import ../state/saves
 import ../state/show
 import ../state/studio
@@ -44,7 +45,7 @@ fn share_show() {
     (_, none) => panic("a scene of one's own is either ready or lacking")
   }
 
-  copy_link("show={code}", if studio.is_watching { "your friend's show" } else { "your show" })
+  copy_link("show={code}", if friends_show.is_on { "your friend's show" } else { "your show" })
 }
 
 fn send_puzzle() {
@@ -78,10 +79,9 @@ fn open_puzzle(code: Str) {
 
 fn open_show(code: Str) {
   if ticket.read(code) is some(sent) {
-    studio.open_scene(sent.scene_index)
-    studio.watch(sent.inked)
+    friends_show.watch_scene(sent.scene_index, sent.inked)
   } else if puzzle_link.read_show(code) is some((played, inked)) {
-    studio.watch_puzzle(played, inked)
+    friends_show.watch_puzzle(played, inked)
   } else {
     return refuse_link("That link's show couldn't be read.")
   }
@@ -104,19 +104,19 @@ action keep_ink() {
     if not is_wanted { return }
   }
 
-  if not studio.keep_friends_ink() { return workshop.say_shelf_is_full() }
+  if not friends_show.keep_ink() { return workshop.say_shelf_is_full() }
   studio.leave_shelf()
   show.set_house_lights(is_up: true)
 }
 
 fn go_back() {
-  studio.stop_watching()
+  friends_show.stop()
   studio.leave_shelf()
   show.set_house_lights(is_up: true)
 }
 
 pub view Watching() {
-  if studio.is_watching {
+  if friends_show.is_on {
     <div class="row watching">
       <p role="status">"This is a friend's show. Watching it leaves your ink and stars alone."</p>
       <div class="row">

@@ -4,6 +4,7 @@ import ./workbench { LandOrInk, LandTools }
 import ../rules/sketch { Tool }
 import ../state/bench
 import ../state/edits
+import ../state/friends_show
 import ../state/hand
 import ../state/studio
 
@@ -74,7 +75,7 @@ pub view Toolbar() {
         class="ghost icon"
         aria-label="Wipe the belt"
         data-tip="Wipe the belt"
-        disabled={studio.is_watching or studio.inked.strokes.is_empty()}
+        disabled={friends_show.is_on or studio.inked.strokes.is_empty()}
         on.click={hand.wipe()}
       >
         <Icon name={icons.trash_2}/>

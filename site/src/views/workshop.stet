@@ -11,6 +11,7 @@ import ../rules/plan { Plan }
 import ../rules/scenes
 import ../rules/shelf { Entry }
 import ../state/bench
+import ../state/friends_show
 import ../state/hand
 import ../state/saves
 import ../state/show
@@ -38,7 +39,7 @@ task say_puzzle_is_left_out {
 }
 
 fn build(planned: Plan) {
-  studio.stop_watching()
+  friends_show.stop()
   if not studio.shelve(:mine(planned)) { return say_shelf_is_full() }
   bench.start_building()
   show.set_house_lights(is_up: true)

@@ -6,6 +6,7 @@ import ./line { Line }
 import ./plan { Fault }
 import ./puzzle { Lack }
 import ./scene { Scene }
+import ./shelf
 import ./walker { Mishap, Piece, fine }
 
 pub type Outcome = clear | stopped | unreached
@@ -123,3 +124,5 @@ pub table what_lacks(lack: Lack) -> Str {
   :not_home     => "This scene can't be sent until your ink gets him home."
   :dark_lantern => "This scene can't be sent while a lantern stays dark."
 }
+
+pub const shelf_is_full = "The shelf is full, with {shelf.capacity} scenes. Delete one to make room."

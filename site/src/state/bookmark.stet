@@ -1,5 +1,6 @@
 // Remembers which scene to open when the page is next loaded.
 import storage
+import ./newcomer
 import ../rules/scenes
 import ../rules/shelf { Shelf }
 
@@ -36,7 +37,6 @@ pub fn mark(place: Place) {
   }
 }
 
-// The tab goes on marking its link's puzzle only if that's the shelved scene that it's opening.
-pub fn mark_if_linked(id: Str, is_linked: Bool) {
-  @linked_id.set(if is_linked { id } else { no_id })
-}
+// Opening the puzzle that this tab shelved marks it as the tab's own, and opening any other shelved
+// scene takes that mark away.
+pub fn mark_if_linked(id: Str) { @linked_id.set(if newcomer.id == id { id } else { no_id }) }

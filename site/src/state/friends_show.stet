@@ -1,5 +1,6 @@
 // A friend's show, which is watched in place of the player's own ink, and leaves that alone.
 import ./edits
+import ./newcomer
 import ./saves
 import ./studio
 import ../rules/belt { Belt }
@@ -49,7 +50,7 @@ pub fn keep_ink() -> Bool {
   kept = copy @watched else return true
   if studio.current is :unshelved(_) and saves.shelved.is_full() { return false }
   stop()
-  if kept.puzzle is some(sent) and not studio.shelve(:sent(sent)) { return false }
+  if kept.puzzle is some(sent) and not newcomer.shelve(sent) { return false }
   edits.set_ink(kept.inked)
   true
 }

@@ -3,6 +3,7 @@
 import storage
 import ./edits
 import ./friends_show
+import ./newcomer
 import ./studio { Current }
 import ../rules/belt { Belt }
 import ../rules/progress { Progress }
@@ -21,7 +22,7 @@ pub live best_stars = scenes.all.map(played => @saved_progress.value.stars_for(p
 
 // Many scenes are saved together, so each of these looks at whether a change concerns it.
 pub fn catch_up() {
-  studio.look_after_newcomer()
+  newcomer.look_after()
   studio.leave_if_deleted()
   edits.forget_if_stale()
 }

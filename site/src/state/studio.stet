@@ -8,7 +8,7 @@ import ../rules/journey { travel }
 import ../rules/plan { Plan }
 import ../rules/puzzle { Puzzle }
 import ../rules/scenes
-import ../rules/shelf { Entry, Origin, Work }
+import ../rules/shelf { Entry, Work }
 
 // Each tab has its own scene, so these only start from the bookmark, in `resume`.
 pub var chosen = Place.numbered(0)
@@ -76,7 +76,7 @@ pub fn open_scene(index: Int) {
 
 pub fn open_shelved(id: Str) {
   @is_at_shelf = false
-  bookmark.mark_if_linked(id, is_linked: @newcomer?.id == id)
+  bookmark.mark_if_linked(id)
   if @chosen == :shelved(id) and not friends_show.is_on { return }
   bookmark.mark(:shelved(id))
   turn_to(:shelved(id))
@@ -98,50 +98,10 @@ pub fn visit_shelf() {
 
 pub fn leave_shelf() { @is_at_shelf = false }
 
-// The puzzle that this tab last shelved, or tried to. Another tab that saves at the same moment can
-// overwrite it, so this one looks after it.
-data Newcomer { id: Text, puzzle: Puzzle, is_left_out: Bool = false }
-
-var newcomer: Newcomer? = none
-
-pub live left_out: Puzzle? = if @newcomer is some(held) and held.is_left_out {
-  held.puzzle
-} else {
-  none
-}
-
-pub fn forget_newcomer() { @newcomer = none }
-
-// Puts a scene on the shelf, unless it's a puzzle that's there already, and opens it. Returns false
-// if there's no room.
-pub fn shelve(added: Origin) -> Bool {
-  new_id = page.uuid()
-  id = saves.add(new_id, added)
-  if added is :sent(given) {
-    @newcomer = Newcomer { id: id else new_id, puzzle: given, is_left_out: id is none }
-  }
-
-  open_shelved(id else return false)
+// Puts a scene of the player's own on the shelf, and opens it. Returns false if there's no room.
+pub fn open_new(planned: Plan) -> Bool {
+  open_shelved(saves.add(page.uuid(), :mine(planned)) else return false)
   true
-}
-
-// An overwritten puzzle is put back if there's room. One that's been left out doesn't take room
-// that's made later, but a save that's heard late may turn out to have it, as may a tab with the
-// same link.
-pub fn look_after_newcomer() {
-  Newcomer { id, puzzle, is_left_out } = copy @newcomer else return
-  if not is_left_out and saves.shelved.has_lost(id, puzzle) and not saves.shelved.is_full() {
-    saves.restore(id, puzzle)
-  }
-
-  if copy saves.shelved.id_of(puzzle) is some(found) {
-    @newcomer = Newcomer { id: found, puzzle }
-    if is_left_out or (@chosen == :shelved(id) and found != id) { open_shelved(found) }
-  } else if saves.shelved.has_lost(id, puzzle) {
-    @newcomer = Newcomer { id, puzzle, is_left_out: true }
-  } else {
-    forget_newcomer()
-  }
 }
 
 // A tab whose scene has been deleted goes to the shelf, though not in the middle of a friend's

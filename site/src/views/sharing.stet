@@ -11,6 +11,7 @@ import ../rules/report
 import ../rules/shelf { Entry }
 import ../rules/ticket { Ticket }
 import ../state/friends_show
+import ../state/newcomer
 import ../state/saves
 import ../state/show
 import ../state/studio
@@ -74,7 +75,7 @@ fn refuse_link(reason: Str) { toasts.show(reason, kind: :error, duration: 0s) }
 fn open_puzzle(code: Str) {
   sent = puzzle_link.read(code)
     else return refuse_link("That link's puzzle is damaged, or breaks the Workshop's rules.")
-  _ = studio.shelve(:sent(sent))
+  _ = newcomer.shelve(sent)
 }
 
 fn open_show(code: Str) {

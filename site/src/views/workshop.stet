@@ -8,6 +8,7 @@ import ./playbill { Stars }
 import ../paint/stage
 import ../rules/journey { travel }
 import ../rules/plan { Plan }
+import ../rules/report
 import ../rules/scenes
 import ../rules/shelf { Entry }
 import ../state/bench
@@ -23,24 +24,11 @@ pub fn visit() {
   studio.visit_shelf()
 }
 
-const shelf_is_full = "The shelf is full, with {shelf.capacity} scenes. Delete one to make room."
-
-pub fn say_shelf_is_full() { toasts.show(shelf_is_full, kind: :error) }
-
-// The tab may be in the background, so this stays until it's dismissed, or the puzzle is shelved.
-task say_puzzle_is_left_out {
-  run while studio.left_out is not none
-
-  while await toasts.show_with_button(shelf_is_full, "Try again", kind: :error, duration: 0s) {
-    if copy studio.left_out is some(sent) { _ = studio.shelve(:sent(sent)) }
-  }
-
-  studio.forget_newcomer()
-}
+pub fn say_shelf_is_full() { toasts.show(report.shelf_is_full, kind: :error) }
 
 fn build(planned: Plan) {
   friends_show.stop()
-  if not studio.shelve(:mine(planned)) { return say_shelf_is_full() }
+  if not studio.open_new(planned) { return say_shelf_is_full() }
   bench.start_building()
   show.set_house_lights(is_up: true)
 }

@@ -4,6 +4,7 @@ import widgets/toasts
 import widgets/tooltips
 import ./state/bookmark
 import ./state/friends_show
+import ./state/links
 import ./state/music_box
 import ./state/saves
 import ./state/show
@@ -31,7 +32,11 @@ claim never uses Storage.set except [
 
 claim before saves.delete(_) { dialog.confirm returned true }
 
-task arrive { studio.resume() }
+// This runs before anything is drawn.
+task arrive {
+  studio.resume()
+  links.open_address()
+}
 
 view Page() {
   <main

@@ -125,4 +125,5 @@ pub table what_lacks(lack: Lack) -> Str {
   :dark_lantern => "This scene can't be sent while a lantern stays dark."
 }
 
-pub const shelf_is_full = "The shelf is full, with {shelf.capacity} scenes. Delete one to make room."
+pub const shelf_is_full =
+  "The shelf is full, with {shelf.capacity} scenes. Delete one to make room."

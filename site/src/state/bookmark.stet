@@ -39,4 +39,6 @@ pub fn mark(place: Place) {
 
 // Opening the puzzle that this tab shelved marks it as the tab's own, and opening any other shelved
 // scene takes that mark away.
-pub fn mark_if_linked(id: Str) { @linked_id.set(if newcomer.id == id { id } else { no_id }) }
+pub fn mark_if_linked(id: Str) {
+  @linked_id.set(if newcomer.id == id { id } else { no_id })
+}

@@ -40,7 +40,9 @@ pub fn stop() {
     forget()
     edits.start_afresh()
   } else {
-    studio.turn_to(if studio.current is :shelved(id, _) { :shelved(id) } else { copy studio.chosen })
+    studio.turn_to(
+      if studio.current is :shelved(id, _) { :shelved(id) } else { copy studio.chosen }
+    )
     saves.catch_up()
   }
 }

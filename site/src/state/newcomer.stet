@@ -47,7 +47,12 @@ pub fn look_after() {
 task say_it_is_left_out {
   run while @left_out is not none
 
-  while await toasts.show_with_button(report.shelf_is_full, "Try again", kind: :error, duration: 0s) {
+  while await toasts.show_with_button(
+    report.shelf_is_full,
+    "Try again",
+    kind: :error,
+    duration: 0s,
+  ) {
     if copy @left_out is some(sent) { _ = shelve(sent) }
   }
 

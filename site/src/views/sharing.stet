@@ -1,7 +1,6 @@
-// Sends a show or a puzzle to a friend, and opens one that a friend has sent.
+// Sends a show or a puzzle to a friend, and offers to keep a friend's ink.
 import browser
 import icons { Icon }
-import router
 import widgets/dialog
 import widgets/toasts
 import ./workshop
@@ -11,7 +10,6 @@ import ../rules/report
 import ../rules/shelf { Entry }
 import ../rules/ticket { Ticket }
 import ../state/friends_show
-import ../state/newcomer
 import ../state/saves
 import ../state/show
 import ../state/studio
@@ -55,41 +53,6 @@ fn send_puzzle() {
   }
 }
 
-fn open_link() {
-  (show_code, puzzle_code) = (copy router.query("show"), copy router.query("puzzle"))
-  if show_code is none and puzzle_code is none { return }
-
-  // Otherwise a reload would open the link again.
-  router.replace("?")
-  if show_code is some(code) {
-    open_show(code)
-  } else if puzzle_code is some(code) {
-    open_puzzle(code)
-  }
-}
-
-// A link may be opened in the background, so the reason stays until it's dismissed.
-fn refuse_link(reason: Str) { toasts.show(reason, kind: :error, duration: 0s) }
-
-// If there's no room for it, the Workshop says so for as long as it's left out.
-fn open_puzzle(code: Str) {
-  sent = puzzle_link.read(code)
-    else return refuse_link("That link's puzzle is damaged, or breaks the Workshop's rules.")
-  _ = newcomer.shelve(sent)
-}
-
-fn open_show(code: Str) {
-  if ticket.read(code) is some(sent) {
-    friends_show.watch_scene(sent.scene_index, sent.inked)
-  } else if puzzle_link.read_show(code) is some((played, inked)) {
-    friends_show.watch_puzzle(played, inked)
-  } else {
-    return refuse_link("That link's show couldn't be read.")
-  }
-
-  show.set_house_lights(is_up: false)
-}
-
 action keep_ink() {
   skip if running
 
@@ -129,8 +92,6 @@ pub view Watching() {
 }
 
 pub view Share() {
-  task on_arrival { open_link() }
-
   <button
     class="ghost"
     disabled={studio.is_at_shelf or studio.inked.strokes.is_empty()}

@@ -3,7 +3,8 @@ import ./edits
 import ./hand
 import ./studio
 import ../rules/feature { Feature }
-import ../rules/plan { Edit, Fault }
+import ../rules/plan { Edit }
+import ../rules/refusals { Cue, Refusals, Subject }
 import ../rules/shaping { LandTool }
 
 var prefers_land = false
@@ -22,24 +23,25 @@ var choice: (Int, Feature)? = none
 pub live chosen_index: Int? = @pieces.find_where(piece => @choice == some((@lap, piece)))
 pub live chosen: Feature? = @chosen_index.map(index => @pieces[index])
 
-// Why the last edit was refused, if it was. Each is shown beside the controls that it concerns.
-pub var piece_fault: Fault? = none
-pub var scene_fault: Fault? = none
-pub var title_fault: Fault? = none
+// The bench only says what has happened. rules/refusals.stet decides what then shows.
+pub var refusals = Refusals {}
 
-pub fn forget_faults() { (@piece_fault, @scene_fault) = (none, none) }
+pub fn tell(cue: Cue) { @refusals.hear(cue) }
 
-task forget_old_faults {
-  restart on studio.own_plan?.laps, studio.scene.backdrop, studio.inked, studio.is_at_shelf, @lap
-
-  forget_faults()
+live subject = Subject {
+  plan: studio.own_plan,
+  inked: studio.inked,
+  lap: @lap,
+  is_at_shelf: studio.is_at_shelf,
 }
 
-// A title may be refused as a click or a stroke begins, so its reason outlasts that edit.
-task forget_title_fault {
-  restart on studio.scene.title, studio.is_at_shelf, @lap
+var last_subject: Subject? = none
 
-  @title_fault = none
+task follow_subject {
+  restart on @subject
+
+  if copy @last_subject is some(before) { tell(:changed(before, @subject)) }
+  @last_subject = @subject
 }
 
 pub fn work_on(is_land: Bool) {
@@ -56,13 +58,13 @@ pub fn pick_up(next: LandTool) {
   hand.cancel()
   @tool = next
   @choice = none
-  @piece_fault = none
+  tell(:tool_or_piece_chosen)
 }
 
 pub fn choose(piece: Feature) {
   @tool = :arrange
   @choice = (@lap, piece)
-  @piece_fault = none
+  tell(:tool_or_piece_chosen)
 }
 
 pub fn turn_to_lap(next: Int) {
@@ -74,29 +76,12 @@ pub fn turn_to_lap(next: Int) {
 // An edit that would break a limit changes nothing, and says why.
 pub fn make(change: Edit) {
   planned = copy studio.own_plan else return
-  forget_faults()
-  edited = planned.edited(change) catch fault {
-    @title_fault = none
-    is_to_piece = change is :place(_, _) | :reshape(_, _, _) | :remove(_, _) | :dig(_, _)
-    if is_to_piece { @piece_fault = fault } else { @scene_fault = fault }
-    return
-  }
+  edited = planned.edited(change) catch fault { return tell(:refused(change, fault)) }
+  tell(:made(change))
 
-  hand.set_plan(edited)
+  // Any press can end the typing of a title, so that edit leaves the gesture and the show alone.
+  if change is :retitle(_) { edits.set_plan(edited) } else { hand.set_plan(edited) }
   if change is :place(_, piece) | :reshape(_, _, piece) { choose(piece) }
-}
-
-// A press anywhere can end the typing, so this mustn't move or change what was pressed. Unlike
-// other edits, it leaves the show alone.
-pub fn retitle(typed: Str) {
-  planned = copy studio.own_plan else return
-  @title_fault = none
-  edited = planned.edited(:retitle(typed)) catch fault {
-    @title_fault = fault
-    return
-  }
-
-  edits.set_plan(edited)
 }
 
 pub fn remove_chosen() {

@@ -4,7 +4,8 @@ import ../paint/tracing { lap_color }
 import ../rules/cutting { Span }
 import ../rules/feature { Feature, Kind }
 import ../rules/line { Point }
-import ../rules/plan { Fault }
+import ../rules/plan
+import ../rules/refusals { Spot }
 import ../rules/report { name_of }
 import ../rules/scene { Backdrop }
 import ../state/bench
@@ -14,14 +15,13 @@ pub view Settings() {
   live laps = studio.scene.land.laps
 
   <section class="bench settings" aria-label="The scene">
-    // Other refusals take up room, so they go as the typing starts, and not as a press ends it. On
-    // the field itself, `on.input` would put the saved title back after each key.
-    <div class="title" on.input={bench.forget_faults()}>
+    // On the field itself, `on.input` would put the saved title back after each key.
+    <div class="title" on.input={bench.tell(:typing_title)}>
       <label>
         "Title"
-        <input dir="auto" value={studio.scene.title} on.change={bench.retitle(value)}/>
+        <input dir="auto" value={studio.scene.title} on.change={bench.make(:retitle(value))}/>
       </label>
-      <Refusal fault={bench.title_fault}/>
+      <Refusal spot={:title}/>
     </div>
     <label>
       "Backdrop"
@@ -52,12 +52,12 @@ pub view Settings() {
         <Icon name={icons.plus}/>
       </button>
     </div>
-    <Refusal fault={bench.scene_fault}/>
+    <Refusal spot={:settings}/>
   </section>
 }
 
-view Refusal(fault: Fault?) {
-  if fault is some(broken) {
+view Refusal(spot: Spot) {
+  if bench.refusals.at(spot) is some(broken) {
     <p class="refusal" role="alert">{report.reason_for(broken)}</p>
   }
 }
@@ -131,7 +131,7 @@ pub view Pieces() {
         "Drag a piece or its ends, or choose it to type its figures. Missing ground is a ravine."
       </p>
     }
-    <Refusal fault={bench.piece_fault}/>
+    <Refusal spot={:pieces}/>
     <div class="row chips">
       for index, piece in bench.pieces key index {
         <button

@@ -1,4 +1,5 @@
 import ./feature { Feature }
+import ./notation { Drawing }
 import ./samples { belt_of }
 
 fn obstacle(journey: Journey) -> walker.Material? {
@@ -111,7 +112,7 @@ type Up = Int where 60 <= it <= 160
 
 test "over the same land, every lap is walked the same way" (ends: List<(Across, Up, Across, Up)>) {
   // No belt can hold a stroke that is 5 long or shorter.
-  strokes: List<List<(Int, Int)>> = ends
+  strokes: Drawing = ends
     .filter(((x1, y1, x2, y2)) => (x2 - x1).pow(2) + (y2 - y1).pow(2) > 25)
     .map(((x1, y1, x2, y2)) => [(x1, y1), (x2, y2)])
   journey = travel(Landscape([meadow, meadow, meadow]), belt_of(strokes[..min(strokes.size, 5)]))
@@ -144,10 +145,7 @@ test "wherever he's walking or dropping, a steep stroke that just misses him cha
     feet = unhindered.path[x].feet
     (below, above) = ((feet - 1) / fine, feet.ceil_div(fine) + walker.height)
     for lean in [-2, 0, 2] {
-      misses: List<List<(Int, Int)>> = [
-        [(x, below), (x + lean, below - 20)],
-        [(x, above), (x + lean, above + 20)],
-      ]
+      misses: Drawing = [[(x, below), (x + lean, below - 20)], [(x, above), (x + lean, above + 20)]]
       expect travel(land, belt_of(misses)) == unhindered
       for y in [below + 2, above - 1] {
         expect travel(land, belt_of([[(x, y), (x + lean, y + 20)]])).end() < x

@@ -1,11 +1,9 @@
 // What is kept between visits: each scene's ink, and the most stars that it has earned.
 import format
 import json { Json, RawJson }
-import ./belt { Belt, Stroke }
-import ./line { Point }
+import ./belt { Belt }
+import ./notation { Drawing, drawing_of, saved_belt, strokes_read_back }
 import ./scene { Scene, Stars }
-
-pub type Drawing = List<List<(Int, Int)>>
 
 // Whatever is saved here can be read, so that one bad count can't make the whole save unreadable.
 data SavedStars { count: Stars = 0 }
@@ -53,42 +51,6 @@ spec fn saved_ink(progress: Progress, id: Str) -> Drawing {
   progress.scenes.get(id)?.strokes else []
 }
 
-pub fn drawing_of(inked: Belt) -> Drawing {
-  inked.strokes.map(stroke => stroke.points.map(point => (point.x, point.y)))
-}
-
-fn stroke_from(points: [(Int, Int)]) -> Stroke? {
-  belt.stroke_of(points.map(((x, y)) => Point { x, y }))
-}
-
-// A drawing from outside may have been tampered with, so it has to pass the same tests as fresh
-// ink.
-pub fn belt_from(drawing: Drawing, played: Scene) -> Belt? {
-  claim if result is some(inked) {
-    inked.inkwell == played.inkwell and drawing_of(inked) == drawing
-  }
-
-  // Any belt that fits the scene is let in, just as it was.
-  claim every inked: Belt {
-    if inked.inkwell == played.inkwell and drawing_of(inked) == drawing { result == inked }
-  } by {
-    strokes_read_back(inked, drawing)
-  }
-
-  strokes = drawing.filter_map(points => stroke_from(points))
-  if strokes.size < drawing.size { return none }
-  Belt(played.inkwell).with_strokes(strokes)
-}
-
-proof fn strokes_read_back(inked: Belt, drawing: Drawing) {
-  require drawing_of(inked) == drawing
-  claim drawing.filter_map(points => stroke_from(points)) == inked.strokes
-
-  prove every i, stroke in inked.strokes {
-    drawing[i].map(((x, y)) => Point { x, y }) == stroke.points
-  }
-}
-
 pub fn Progress.belt_for(self, played: Scene) -> Belt {
   claim never panics except [prelude.Slice.sum]  // As for a link, in ticket.stet.
   claim result.inkwell == played.inkwell
@@ -102,11 +64,6 @@ pub fn Progress.belt_for(self, played: Scene) -> Belt {
 
   work = @scenes.get(played.id) else return Belt(played.inkwell)
   saved_belt(work.strokes, played.inkwell)
-}
-
-// Links once let dots in, so a bad stroke may have been saved among the player's own.
-pub fn saved_belt(drawing: Drawing, inkwell: Size) -> Belt {
-  Belt(inkwell).with_strokes(drawing.filter_map(points => stroke_from(points))) else Belt(inkwell)
 }
 
 pub fn Progress.stars_for(self, id: Str) -> Stars { @scenes.get(id)?.stars.count else 0 }

@@ -1,8 +1,8 @@
 // A built scene and the ink that solves it, which together can be sent to a friend.
 import ./belt { Belt }
 import ./journey { travel }
+import ./notation { Drawing, belt_from, drawing_of }
 import ./plan { Plan }
-import ./progress { Drawing, belt_from, drawing_of }
 import ./scene { Scene }
 
 pub type Puzzle { pub readonly plan: Plan, pub readonly scene: Scene, answer: Belt }
@@ -68,5 +68,5 @@ pub fn puzzle_of(planned: Plan, inked: Belt) -> Puzzle fails Lack {
 // A puzzle from outside may have been tampered with, so it has to pass the same tests as one that's
 // sent from here.
 pub fn puzzle_from(planned: Plan, answer: Drawing) -> Puzzle? {
-  some(puzzle_of(planned, try belt_from(answer, planned.scene()))) catch _ { none }
+  some(puzzle_of(planned, try belt_from(answer, plan.inkwell))) catch _ { none }
 }

@@ -2,11 +2,10 @@
 import codec
 import ./belt { Belt }
 import ./feature { Feature }
+import ./notation { Drawing, read_points, write_points }
 import ./plan { Lap, plan_of }
-import ./progress { Drawing, belt_from, drawing_of }
 import ./puzzle { Puzzle, puzzle_from }
 import ./scene { Backdrop }
-import ./ticket { read_points, write_points }
 
 // As in "4869_noon_lap-g.0.90.100-g.150.480.100_lap-g.0.480.100_90.100.150.100": the title in hex,
 // the backdrop, each lap with its pieces, and each stroke of the answer. None of it needs escaping.
@@ -75,16 +74,14 @@ fn read_piece(text: Str) -> Feature? {
 
 // A show is written as a ticket is, with the whole puzzle in place of a scene's name.
 pub fn show_code(played: Puzzle, inked: Belt) -> Text {
-  ([code_of(played)] + drawing_of(inked).map(points => write_points(points))).join("~")
+  notation.write_show(code_of(played), inked)
 }
 
 pub fn read_show(code: Str) -> (Puzzle, Belt)? {
   claim if result is some((played, inked)) { inked.inkwell == played.scene.inkwell }
 
-  parts = code.split('~').list()
-  played = try read(parts[0])
-  var drawing: Drawing = []
-  for part in parts[1..] { drawing.push(try read_points(part)) }
-  inked = try belt_from(drawing, played.scene)
+  (puzzle_code, drawing) = try notation.read_show(code)
+  played = try read(puzzle_code)
+  inked = try notation.belt_from(drawing, played.scene.inkwell)
   (played, inked)
 }

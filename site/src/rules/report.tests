@@ -1,19 +1,20 @@
 import ./landscape
 import ./line { Point }
+import ./notation { Drawing }
 import ./samples { belt_of }
 import ./scenes
 
-fn walk(played: Scene, strokes: List<List<(Int, Int)>>) -> Journey {
+fn walk(played: Scene, strokes: Drawing) -> Journey {
   journey.travel(played.land, belt_of(strokes))
 }
 
-fn verdict_on(number: Int, strokes: List<List<(Int, Int)>>) -> Text {
+fn verdict_on(number: Int, strokes: Drawing) -> Text {
   played = scenes.all[number - 1]
   walked = walk(played, strokes)
   verdict(played, walked, walked.floor_at_end(played.land, belt_of(strokes)))
 }
 
-fn summaries(strokes: List<List<(Int, Int)>>) -> List<Text> {
+fn summaries(strokes: Drawing) -> List<Text> {
   walked = walk(scenes.all[0], strokes)
   floor = walked.floor_at_end(scenes.all[0].land, belt_of(strokes))
   lap_reports(scenes.all[0], walked, floor).map(report => report.summary)
@@ -40,11 +41,7 @@ test "each lap is reported by itself" {
 
 test "at the seam, the lap that's named is the one that he's still on" {
   // The upright is over his hat at the start, and the ramp lifts him into it a lap later.
-  strokes: List<List<(Int, Int)>> = [
-    [(170, 100), (330, 100)],
-    [(440, 100), (479, 120)],
-    [(0, 140), (0, 170)],
-  ]
+  strokes: Drawing = [[(170, 100), (330, 100)], [(440, 100), (479, 120)], [(0, 140), (0, 170)]]
   expect walk(scenes.all[0], strokes).end() == 479
   expect summaries(strokes) == ["Too steep", "Not reached", "Not reached"]
 }
@@ -65,7 +62,7 @@ test "from above his roof, he has to come down to his door" {
 }
 
 test "he overshoots if he's still dropping at the end of the last lap" {
-  strokes: List<List<(Int, Int)>> = [bridge, [(320, 140), (470, 140)]]
+  strokes: Drawing = [bridge, [(320, 140), (470, 140)]]
   walked = walk(scenes.all[0], strokes)
   expect walked.end() == 960 + 479 and not walked.path[walked.end()].is_standing()
   expect verdict_on(1, strokes) == "On lap 3, he passes over his cottage."

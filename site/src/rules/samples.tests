@@ -1,17 +1,12 @@
 // Belts and scenes that several files' tests work with.
 import ./belt { Belt }
 import ./feature { Feature }
-import ./line { Point }
+import ./notation { Drawing, belt_from }
 import ./plan { Plan }
-import ./progress { Drawing }
 
 // Unless it's given an inkwell, the belt has more ink than any test needs.
 pub fn belt_of(drawing: Drawing, inkwell: Size = 9999) -> Belt {
-  strokes = drawing.map(points => {
-    belt.stroke_of(points.map(((x, y)) => Point { x, y })) else panic("not a stroke")
-  })
-
-  Belt(inkwell).with_strokes(strokes) else panic("too much ink")
+  belt_from(drawing, inkwell) else panic("these aren't strokes, or they take too much ink")
 }
 
 // "Two Gaps" has a ravine on each of its first two laps, and one bridge from 100 to 223 crosses

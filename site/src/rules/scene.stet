@@ -3,7 +3,7 @@ import json { Json }
 import ./belt { Belt, Stroke }
 import ./journey { Journey }
 import ./landscape { Landscape }
-import ./line { Point }
+import ./notation { Drawing, stroke_from }
 
 pub type Backdrop = morning | noon | shore | autumn | canyon | dusk | winter | night
 Backdrop is Json
@@ -19,14 +19,11 @@ pub data Scene {
   inkwell: Size,
   thrifty_ink: Int,
   land: Landscape,
-  answer: List<List<(Int, Int)>>,  // One way to earn all three stars.
+  answer: Drawing,  // One way to earn all three stars.
 }
 
 pub fn Scene.answer_strokes(self) -> List<Stroke> {
-  @answer.map(points => {
-    belt.stroke_of(points.map(((x, y)) => Point { x, y }))
-      else panic("an answer is made of strokes")
-  })
+  @answer.map(points => stroke_from(points) else panic("an answer is made of strokes"))
 }
 
 pub fn Scene.lanterns_lit(self, walked: Journey) -> Int {

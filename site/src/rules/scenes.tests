@@ -1,22 +1,23 @@
 import ./belt { Belt }
 import ./journey { Journey, travel }
 import ./line { Point }
+import ./notation { Drawing }
 import ./pose
 import ./report
 import ./samples { belt_of }
 import ./tune
 
-fn attempt(played: Scene, strokes: List<List<(Int, Int)>>) -> (Belt, Journey) {
+fn attempt(played: Scene, strokes: Drawing) -> (Belt, Journey) {
   inked = belt_of(strokes, inkwell: played.inkwell)
   (inked, travel(played.land, inked))
 }
 
-fn stars_for(played: Scene, strokes: List<List<(Int, Int)>>) -> Int {
+fn stars_for(played: Scene, strokes: Drawing) -> Int {
   (inked, walked) = attempt(played, strokes)
   played.stars(inked, walked)
 }
 
-fn lap_reached(played: Scene, strokes: List<List<(Int, Int)>>) -> Int? {
+fn lap_reached(played: Scene, strokes: Drawing) -> Int? {
   (_, walked) = attempt(played, strokes)
   if walked.is_home() { none } else { walked.last_lap() + 1 }
 }

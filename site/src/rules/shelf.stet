@@ -2,8 +2,9 @@
 import format
 import json { Json, RawJson }
 import ./belt { Belt }
+import ./notation { Drawing, drawing_of, saved_belt }
 import ./plan { Lap, Plan, plan_of }
-import ./progress { Drawing, drawing_of }
+import ./progress
 import ./puzzle { Puzzle, puzzle_from }
 import ./scene { Backdrop, Scene, Stars }
 
@@ -221,7 +222,7 @@ fn entry_from(saved: SavedScene) -> Entry? {
     :mine(planned)
   }
 
-  inked = progress.saved_belt(progress.readable_strokes(saved.strokes), origin.inkwell())
+  inked = saved_belt(progress.readable_strokes(saved.strokes), origin.inkwell())
   stars = if saved.is_puzzle and saved.stars is some(count) {
     json.try_decode<Stars>(count.text())
   } else {

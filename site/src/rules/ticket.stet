@@ -1,16 +1,12 @@
 // A show, written out so that it can be sent to a friend in a link.
 import ./belt { Belt }
-import ./progress { Drawing, belt_from, drawing_of }
+import ./notation
 import ./scenes
 
 pub data Ticket { scene_index: Int, inked: Belt }
 
-// As in "ravine~170.100.330.100", with a "~" before each stroke. None of it needs escaping in a
-// link.
-pub fn Ticket.code(self) -> Text {
-  strokes = drawing_of(@inked).map(points => write_points(points))
-  ([scenes.all[@scene_index].id] + strokes).join("~")
-}
+// As in "ravine~170.100.330.100".
+pub fn Ticket.code(self) -> Text { notation.write_show(scenes.all[@scene_index].id, @inked) }
 
 pub fn read(code: Str) -> Ticket? {
   // It would take trillions of strokes for their ink to overflow a sum.
@@ -20,21 +16,7 @@ pub fn read(code: Str) -> Ticket? {
       and sent.inked.inkwell == scenes.all[sent.scene_index].inkwell
   }
 
-  parts = code.split('~').list()
-  scene_index = try scenes.all.find_where(played => played.id == parts[0])
-  var drawing: Drawing = []
-  for part in parts[1..] { drawing.push(try read_points(part)) }
-  Ticket { scene_index, inked: try belt_from(drawing, scenes.all[scene_index]) }
-}
-
-pub fn write_points(points: [(Int, Int)]) -> Text { points.map(((x, y)) => "{x}.{y}").join(".") }
-
-pub fn read_points(text: Str) -> List<(Int, Int)>? {
-  var points = List<(Int, Int)>()
-  for pair in text.split('.').list().chunks(2) {
-    [x, y] = pair else return none
-    points.push((try x.to_int(), try y.to_int()))
-  }
-
-  points
+  (id, drawing) = try notation.read_show(code)
+  scene_index = try scenes.all.find_where(played => played.id == id)
+  Ticket { scene_index, inked: try notation.belt_from(drawing, scenes.all[scene_index].inkwell) }
 }

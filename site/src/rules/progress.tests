@@ -16,18 +16,20 @@ test "a dot that was saved from a link is left out, and the player's own strokes
   expect drawing_of(saved.belt_for(scenes.all[0])) == [[(170, 100), (330, 100)]]
 }
 
+fn read(text: Str) -> Progress { read_save(text) else panic("the save is lost") }
+
 // The second scene's count is `written`, which should read as `stars`.
 fn check_saved_count(written: Str, stars: Int) {
   works = [("ravine", "2"), ("doorway", written), ("seam", "1")].map(((id, count)) => {
     "\"{id}\":\{\"stars\":{count},\"strokes\":[[[0,9],[50,9]]]}"
   })
 
-  var progress = json.decode_saved<Progress>("\{\"scenes\":\{{works.join(",")}}}")
+  var progress = read("\{\"scenes\":\{{works.join(",")}}}")
   expect scenes.all[..3].map(played => Int(progress.stars_for(played.id))) == [2, stars, 1]
 
   // It doesn't stand in the way of new stars, or spoil the next save.
   progress.award("doorway", 1)
-  saved = json.decode_saved<Progress>(json.encode(progress))
+  saved = read(json.encode(progress))
   expect scenes.all[..3].map(played => Int(saved.stars_for(played.id))) == [2, max(stars, 1), 1]
   expect scenes.all[..3].all(played => saved.belt_for(played).ink_used() == 50)
 }
@@ -45,15 +47,14 @@ test "so does a count that no Int can hold, or that isn't a number" {
 
 test "stars are saved as a plain number, which may be left out" {
   saved = `{"scenes":{"ravine":{"strokes":[],"stars":3}}}`
-  expect json.encode(json.decode_saved<Progress>(saved)) == saved
-  expect json.decode_saved<Progress>(`{"scenes":{"ravine":{}}}`).stars_for("ravine") == 0
+  expect json.encode(read(saved)) == saved
+  expect read(`{"scenes":{"ravine":{}}}`).stars_for("ravine") == 0
 }
 
 // The save of three scenes, with `written` as all of the second's.
 fn read_with_second(written: Str) -> Progress {
   sound = `{"strokes":[[[0,9],[50,9]]],"stars":2}`
-  text = "\{\"scenes\":\{\"ravine\":{sound},\"doorway\":{written},\"seam\":{sound}}}"
-  read_save(text) else panic("the save is lost")
+  read("\{\"scenes\":\{\"ravine\":{sound},\"doorway\":{written},\"seam\":{sound}}}")
 }
 
 test "anything unreadable in one scene's save costs the others nothing" {
@@ -76,11 +77,8 @@ test "a sound save reads just as it was written, whole or a part at a time" (
   count: Stars,
 ) {
   saved = Progress {
-    scenes: Map.of(
-      ["seam"],
-      id => (Text(id), Work { strokes: drawing, stars: SavedStars { count } }),
-    ),
+    scenes: Map.of(["seam"], id => (Text(id), Attempt { strokes: drawing, stars: count })),
   }
 
-  expect read_save(json.encode(saved)) == saved and salvage(json.encode(saved)) == saved
+  expect read_save(json.encode(saved)) == saved and read_damaged(json.encode(saved)) == saved
 }

@@ -4,8 +4,8 @@ import json { Json, RawJson }
 import ./belt { Belt }
 import ./notation { Drawing, drawing_of, saved_belt }
 import ./plan { Lap, Plan, plan_of }
-import ./progress
 import ./puzzle { Puzzle, puzzle_from }
+import ./salvage
 import ./scene { Backdrop, Scene, Stars }
 
 pub const capacity = 20
@@ -222,12 +222,6 @@ fn entry_from(saved: SavedScene) -> Entry? {
     :mine(planned)
   }
 
-  inked = saved_belt(progress.readable_strokes(saved.strokes), origin.inkwell())
-  stars = if saved.is_puzzle and saved.stars is some(count) {
-    json.try_decode<Stars>(count.text())
-  } else {
-    none
-  }
-
-  Entry { origin, inked, stars: stars else 0 }
+  inked = saved_belt(salvage.strokes_in(saved.strokes), origin.inkwell())
+  Entry { origin, inked, stars: if saved.is_puzzle { salvage.stars_in(saved.stars) } else { 0 } }
 }

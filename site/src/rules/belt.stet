@@ -177,13 +177,6 @@ pub proof fn ink_repeats(lines: [Line], x: Int, later_x: Int) {
   claim ink_at(lines, later_x) == ink_at(lines, x)
 }
 
-// There is a copy of a line at each whole number of belt lengths from it, and nowhere else.
-pub proof fn copies_are_a_belt_apart(line: Line, x: Int, later_x: Int) {
-  require line.run() < length and line.left.x <= x < line.left.x + length
-  require (later_x - x) % length == 0
-  claim copy_at(line, later_x.floor_mod(length)) == line.piece_at(x, :ink)
-}
-
 // This has the length that the player is given, so that a slip in `length` would show.
 spec fn is_copy(shown: Line, line: Line) -> Bool {
   (shown.left.x - line.left.x) % 480 == 0

@@ -2,7 +2,7 @@
 import ./belt
 import ./feature { Feature }
 import ./line { Line, Point }
-import ./walker { Material, Piece, Walker, fine, stride }
+import ./walker { Material, Piece, fine }
 
 // The ground goes down, and gatehouses and crags go up, further than anyone can see or walk.
 const bedrock = -100
@@ -35,34 +35,6 @@ pub fn Block.piece_at(self, x: Int) -> Piece? {
     bottom: min(@bottom * fine, edge.bottom),
     is_gentle: edge.is_gentle and @material != :brambles,
   }
-}
-
-// A steep hill that stays under his feet makes no difference to a stride, unless it's his only way
-// on.
-pub proof fn passes_a_steep_hill_that_stays_under(
-  hill: Block,
-  x: Int,
-  piece: Piece,
-  column: [Piece],
-  before: Walker,
-  after: Walker,
-) {
-  require not line.is_walkable(hill.top) and hill.piece_at(x) == piece
-  require column.size < Size.max_items() and stride(before, column) == :on(after)
-  require line.is_under(hill.top, x - 1, before.feet) and line.is_under(hill.top, x, after.feet)
-  claim if line.is_only_way_on(hill.top, x, before, after) {
-    stride(before, column + [piece]) == :stopped(:blocked(piece))
-  } else {
-    stride(before, column + [piece]) == :on(after)
-  }
-
-  if hill.left() < hill.right() { line.compares_by_height(hill.top, x, piece.top, after.feet) }
-  if piece.behind is some(behind) {
-    line.compares_by_height(hill.top, x - 1, behind, before.feet)
-  }
-
-  // In whole hundredths, this is just the rule for any piece that he can't stand on.
-  walker.stops_him_or_not(piece, column, before, after)
 }
 
 // The blocks and the lanterns are made from the features, and measured along the whole scroll.

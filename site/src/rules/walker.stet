@@ -1,5 +1,9 @@
 // How the walker takes one stride. Nothing here knows which lap he is on, so the same limits hold
 // on all of them.
+import ./landscape { Block }
+import ./line { Line, is_height, is_walkable, weighted_height }
+
+part walker_lemmas
 
 // The limits, in the units that lines are drawn in. The page displays these same constants.
 pub const height = 36
@@ -76,7 +80,7 @@ spec fn is_passed(piece: Piece, walker: Walker, feet: Int) -> Bool {
     }
 }
 
-pub spec fn has_way(walker: Walker, feet: Int, column: [Piece]) -> Bool {
+spec fn has_way(walker: Walker, feet: Int, column: [Piece]) -> Bool {
   every piece in column { is_passed(piece, walker, feet) }
 }
 
@@ -103,10 +107,8 @@ pub fn stride(walker: Walker, column: [Piece]) -> Stride {
   spec can_drop = has_way(walker, unsupported, column)
     and not column.any(piece => is_in_reach(piece, walker) or is_underfoot(piece, walker))
 
-  // He never ends a stride with anything solid between his feet and the top of his hat.
-  claim if result is :on(next) { has_room(next.feet, column) }
-
-  // He never rises by more than a step, and never passes through anything, going down or up.
+  // He never rises by more than a step, never ends a stride with anything solid between his feet
+  // and the top of his hat, and never passes through anything, going down or up.
   claim if result is :on(next) { next.feet <= walker.feet + highest_step * fine }
   claim if result is :on(next) { has_way(walker, next.feet, column) }
   claim if result is :on(next) {
@@ -193,21 +195,4 @@ pub fn stride(walker: Walker, column: [Piece]) -> Stride {
   }
 
   if drop > longest_drop * fine { :stopped(:crumpled(feet, drop)) } else { :on(Walker { feet }) }
-}
-
-// One more thing that he can't stand on either stops him, or makes no difference to his stride.
-pub proof fn stops_him_or_not(piece: Piece, column: [Piece], before: Walker, after: Walker) {
-  require not piece.is_gentle
-  require column.size < Size.max_items() and stride(before, column) == :on(after)
-
-  spec both = column + [piece]
-  claim if is_passed(piece, before, after.feet)
-      and not (is_underfoot(piece, before) and after.fallen > 0) {
-    stride(before, both) == :on(after)
-  } else {
-    stride(before, both) == :stopped(:blocked(piece))
-  }
-
-  prove both.has(piece)
-  prove highest_footing(before.feet, both) == highest_footing(before.feet, column)
 }

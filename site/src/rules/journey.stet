@@ -8,8 +8,9 @@ import ./walker { Mishap, Piece, Walker, fine, stride }
 // He lights a lantern that passes between his feet and this far above his hat.
 const lantern_reach = 6
 
-// `path[x]` is where he is at each x. If there's no mishap, he got home.
-pub data Journey { path: List<Walker>, mishap: Mishap? } where path.size > 0
+// `path[x]` is where he is at each x. If there's no mishap, he got home. `floor` is the height, in
+// hundredths, of whatever is under him where he stops, and is none over a ravine.
+pub data Journey { path: List<Walker>, mishap: Mishap?, floor: Int? } where path.size > 0
 
 fn column(land: Landscape, lines: [Line], x: Int) -> List<Piece> {
   // He meets all of the land and all of the ink that is there, and nothing else.
@@ -92,24 +93,34 @@ pub fn travel(land: Landscape, inked: Belt) -> Journey {
     }
   }
 
+  // He's found to have nothing beneath him where he stops just when no land or ink is there.
+  claim (result.floor is none) == column(land, inked.lines(), result.end())
+    .all(piece => piece.top > result.path[result.end()].feet)
+
   lines = inked.lines()
   start = set_down(land)
   var path: List<Walker> = match stride(start, column(land, lines, 0)) {
     :on(first) => [first]
-    :stopped(mishap) => return Journey { path: [start], mishap }
+    :stopped(mishap) => return ended(land, lines, [start], mishap)
   }
 
   while not is_home_at(land, path.size - 1, path[path.size - 1]) {
     invariant path.size <= 480 * land.laps
 
-    if path.size > land.end() { return Journey { path, mishap: :overshot } }
+    if path.size > land.end() { return ended(land, lines, path, :overshot) }
     match stride(path[path.size - 1], column(land, lines, path.size)) {
       :on(next) => path.push(next)
-      :stopped(mishap) => return Journey { path, mishap }
+      :stopped(mishap) => return ended(land, lines, path, mishap)
     }
   }
 
-  Journey { path, mishap: none }
+  ended(land, lines, path, none)
+}
+
+fn ended(land: Landscape, lines: [Line], take path: List<Walker>, mishap: Mishap?) -> Journey {
+  (x, feet) = (path.size - 1, path[path.size - 1].feet)
+  floor = column(land, lines, x).map(piece => piece.top).filter(top => top <= feet).max()
+  Journey { path, mishap, floor }
 }
 
 pub fn Journey.is_home(self) -> Bool { @mishap is none }
@@ -127,13 +138,4 @@ pub fn Journey.lights(self, lantern: Point) -> Bool {
 
   feet = (@path.get(lantern.x) else return false).feet
   feet <= lantern.y * fine <= feet + (walker.height + lantern_reach) * fine
-}
-
-// The height, in hundredths, of whatever is under him where he stops. It's none over a ravine.
-pub fn Journey.floor_at_end(self, land: Landscape, inked: Belt) -> Int? {
-  claim (result is none)
-    == column(land, inked.lines(), @end()).all(piece => piece.top > @path[@end()].feet)
-
-  feet = @path[@end()].feet
-  column(land, inked.lines(), @end()).map(piece => piece.top).filter(top => top <= feet).max()
 }

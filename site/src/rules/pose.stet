@@ -18,8 +18,7 @@ pub fn show_length(walked: Journey) -> F64 { F64(walked.end()) + finale }
 // How far the scroll has moved when the crank is at `position`.
 pub fn scrolled_at(walked: Journey, position: F64) -> F64 { position.clamp(0.0, F64(walked.end())) }
 
-// `floor` is what he comes to rest on if he's stopped in the air.
-pub fn pose_at(walked: Journey, floor: Int?, position: F64) -> Pose {
+pub fn pose_at(walked: Journey, position: F64) -> Pose {
   end = F64(walked.end())
   if position <= end { return on_path(walked, position) }
   last = on_path(walked, end)
@@ -29,12 +28,15 @@ pub fn pose_at(walked: Journey, floor: Int?, position: F64) -> Pose {
     :lost => Pose { ..last, beat: position }
     :crumpled(landing, _) => Pose { ..last, y: in_units(landing), manner: :flattened, beat: time }
     :overshot => {
-      if last.manner == :falling { return slide_down(last, floor, time) }
+      if last.manner == :falling { return slide_down(last, walked.floor, time) }
       Pose { ..last, manner: :puzzled, beat: time }
     }
     :blocked(_) => {
       back = end - recoil * min(time * 6.0, 1.0)
-      if last.manner == :falling { return slide_down(Pose { ..last, x: back }, floor, time) }
+      if last.manner == :falling {
+        return slide_down(Pose { ..last, x: back }, walked.floor, time)
+      }
+
       step_back = on_path(walked, back)
       Pose {
         ..if step_back.manner == :walking { step_back } else { last },
@@ -55,6 +57,7 @@ fn on_path(walked: Journey, position: F64) -> Pose {
   Pose { x, y, manner: if here.is_standing() { :walking } else { :falling }, beat: x }
 }
 
+// If he's stopped in the air, he comes to rest on the floor.
 fn slide_down(from: Pose, floor: Int?, time: F64) -> Pose {
   rest = floor.map(in_units) else -60.0
   y = from.y - 900.0 * time * time

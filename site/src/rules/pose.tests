@@ -4,9 +4,8 @@ import ./landscape { Landscape }
 import ./samples { belt_of }
 
 fn pose_over(lap: List<Feature>, position: F64) -> Pose {
-  (land, inked) = (Landscape([lap]), Belt(0))
-  walked = journey.travel(land, inked)
-  pose_at(walked, walked.floor_at_end(land, inked), min(position, show_length(walked)))
+  walked = journey.travel(Landscape([lap]), Belt(0))
+  pose_at(walked, min(position, show_length(walked)))
 }
 
 fn place(pose: Pose) -> (F64, F64, Manner) { (pose.x, pose.y.round_to(3), pose.manner) }
@@ -35,6 +34,6 @@ test "if he overshoots he's left puzzled, on his ledge or on the ground that he 
   (ledge_end, rest) = each((479, 130.0), (470, 100.0))
   inked = belt_of([[(300, 100), (400, 130), (ledge_end, 130)]])
   walked = journey.travel(land, inked)
-  ending = pose_at(walked, walked.floor_at_end(land, inked), show_length(walked))
+  ending = pose_at(walked, show_length(walked))
   expect place(ending) == (479.0, rest, :puzzled)
 }

@@ -13,8 +13,7 @@ pub type Outcome = clear | stopped | unreached
 
 pub data LapReport { lap: Int, outcome: Outcome, summary: Text }
 
-// `floor` is whatever is under him where he stops. With none, land that he hits only turns him down
-// into the ravine.
+// With no floor under him, land that he hits only turns him down into the ravine.
 fn as_seen(mishap: Mishap, floor: Int?) -> Mishap {
   if mishap is :blocked(piece) and piece.material != :ink and floor is none {
     :lost
@@ -23,17 +22,17 @@ fn as_seen(mishap: Mishap, floor: Int?) -> Mishap {
   }
 }
 
-pub fn lap_reports(played: Scene, walked: Journey, floor: Int?) -> List<LapReport> {
-  List.filled_by(played.land.laps, lap => lap_report(played, walked, floor, lap))
+pub fn lap_reports(played: Scene, walked: Journey) -> List<LapReport> {
+  List.filled_by(played.land.laps, lap => lap_report(played, walked, lap))
 }
 
-fn lap_report(played: Scene, walked: Journey, floor: Int?, lap: Int) -> LapReport {
+fn lap_report(played: Scene, walked: Journey, lap: Int) -> LapReport {
   if lap > walked.last_lap() {
     return LapReport { lap, outcome: :unreached, summary: "Not reached" }
   }
 
   if lap == walked.last_lap() and walked.mishap is some(mishap) {
-    return LapReport { lap, outcome: :stopped, summary: in_brief(as_seen(mishap, floor)) }
+    return LapReport { lap, outcome: :stopped, summary: in_brief(as_seen(mishap, walked.floor)) }
   }
 
   is_missed = played.land.lanterns_on(lap).any(at => not walked.lights(at))
@@ -51,9 +50,9 @@ fn in_brief(mishap: Mishap) -> Text {
 
 fn is_steep_ink(piece: Piece) -> Bool { piece.material == :ink and not piece.is_gentle }
 
-pub fn verdict(played: Scene, walked: Journey, floor: Int?, is_watching: Bool = false) -> Text {
+pub fn verdict(played: Scene, walked: Journey, is_watching: Bool = false) -> Text {
   if walked.mishap is some(mishap) {
-    return "On lap {walked.last_lap() + 1}, {in_full(as_seen(mishap, floor), is_watching)}."
+    return "On lap {walked.last_lap() + 1}, {in_full(as_seen(mishap, walked.floor), is_watching)}."
   }
 
   if played.land.lanterns.is_empty() { return "He gets home." }

@@ -10,14 +10,11 @@ fn walk(played: Scene, strokes: Drawing) -> Journey {
 
 fn verdict_on(number: Int, strokes: Drawing) -> Text {
   played = scenes.all[number - 1]
-  walked = walk(played, strokes)
-  verdict(played, walked, walked.floor_at_end(played.land, belt_of(strokes)))
+  verdict(played, walk(played, strokes))
 }
 
 fn summaries(strokes: Drawing) -> List<Text> {
-  walked = walk(scenes.all[0], strokes)
-  floor = walked.floor_at_end(scenes.all[0].land, belt_of(strokes))
-  lap_reports(scenes.all[0], walked, floor).map(report => report.summary)
+  lap_reports(scenes.all[0], walk(scenes.all[0], strokes)).map(report => report.summary)
 }
 
 test "the verdict names the lap and the cause" {
@@ -98,7 +95,7 @@ test "ink that's under him saves him from the ravine, and ink that he drops agai
 test "a dark lantern at the very end of a lap is missed on that lap" {
   land = landscape.Landscape([[:flat(0, 480, 100), :lantern(480, 200)], [:flat(0, 480, 100)]])
   played = Scene { ..scenes.all[0], land }
-  reports = lap_reports(played, walk(played, []), none)
+  reports = lap_reports(played, walk(played, []))
   expect reports.map(report => report.summary) == ["Misses a lantern", "Clear"]
 }
 

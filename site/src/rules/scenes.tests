@@ -64,12 +64,11 @@ test "coming down to his door earns stars, and passing over it earns none" {
 // Whatever stops him, the words have to match the picture. But ink that he hits is still named.
 fn check_fall_is_reported(played: Scene, inked: Belt) {
   walked = travel(played.land, inked)
-  floor = walked.floor_at_end(played.land, inked)
-  ending = pose.pose_at(walked, floor, pose.show_length(walked))
+  ending = pose.pose_at(walked, pose.show_length(walked))
   hits_ink = walked.mishap is some(:blocked(piece)) and piece.material == :ink
   is_lost = ending.y < 0.0 and not hits_ink
-  expect report.verdict(played, walked, floor).ends_with("he falls into the ravine.") == is_lost
-  expect report.lap_reports(played, walked, floor).any(lap => lap.summary == "Falls in") == is_lost
+  expect report.verdict(played, walked).ends_with("he falls into the ravine.") == is_lost
+  expect report.lap_reports(played, walked).any(lap => lap.summary == "Falls in") == is_lost
 }
 
 test "with any stroke cut short, he's said to fall in just when he's shown sinking out of sight" {
@@ -103,13 +102,12 @@ test "with any more ink, a scene plays to an ending that it reports" (
 
   inked = Belt(9999).with_strokes(played.answer_strokes() + extra) else panic("too much ink")
   walked = travel(played.land, inked)
-  floor = walked.floor_at_end(played.land, inked)
-  outcomes = report.lap_reports(played, walked, floor).map(lap => lap.outcome)
+  outcomes = report.lap_reports(played, walked).map(lap => lap.outcome)
   expect outcomes.count(outcome => outcome == :stopped) == if walked.is_home() { 0 } else { 1 }
-  expect report.verdict(played, walked, floor).starts_with("He gets home") == walked.is_home()
+  expect report.verdict(played, walked).starts_with("He gets home") == walked.is_home()
   expect not tune.notes_between(played.land, walked, walked.end() - 1, walked.end()).is_empty()
 
-  ending = pose.pose_at(walked, floor, pose.show_length(walked))
+  ending = pose.pose_at(walked, pose.show_length(walked))
   expect (ending.manner == :cheering) == walked.is_home()
   check_fall_is_reported(played, inked)
 }

@@ -42,8 +42,7 @@ pub live pieces: List<Feature> = @planned.map(edited => edited.laps[bench.lap]) 
 pub live scene = @planned?.scene() else studio.scene
 pub live inked: Belt = @inking?.proposed else studio.inked
 pub live rehearsal = travel(@scene.land, @inked)
-pub live floor = @rehearsal.floor_at_end(@scene.land, @inked)
-pub live ending = pose.pose_at(@rehearsal, @floor, pose.show_length(@rehearsal))
+pub live ending = pose.pose_at(@rehearsal, pose.show_length(@rehearsal))
 
 pub fn pick_up(chosen: Tool) {
   bench.work_on(is_land: false)

@@ -17,8 +17,7 @@ pub var are_lights_up = true
 pub live length = pose.show_length(studio.walked)
 pub live is_over = @position >= @length
 pub live scrolled = pose.scrolled_at(studio.walked, @position)
-live floor = studio.walked.floor_at_end(studio.scene.land, studio.inked)
-pub live posed = pose.pose_at(studio.walked, @floor, @position)
+pub live posed = pose.pose_at(studio.walked, @position)
 
 fn wind_by(units: F64) {
   from = nearest(@position)

@@ -10,7 +10,7 @@ import ../state/show
 
 pub view Laps() {
   <section class="laps" aria-label="Laps">
-    for report in lap_reports(hand.scene, hand.rehearsal, hand.floor) key report.lap {
+    for report in lap_reports(hand.scene, hand.rehearsal) key report.lap {
       <LapCard report={report}/>
     }
   </section>

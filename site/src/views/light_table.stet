@@ -91,7 +91,7 @@ pub view Verdict() {
   <div class="outlook">
     if not studio.is_own_scene { <Goals/> }
     <p class="verdict" class.is-home={hand.rehearsal.is_home()} role="status">
-      {report.verdict(hand.scene, hand.rehearsal, hand.floor, is_watching: friends_show.is_on)}
+      {report.verdict(hand.scene, hand.rehearsal, is_watching: friends_show.is_on)}
     </p>
     <Inkwell/>
   </div>

@@ -3,21 +3,14 @@ import ./pen { Pen, spot }
 import ./tracing { lap_color, margin, rim }
 import ../rules/belt
 import ../rules/cutting { Span }
-import ../rules/feature { Feature }
+import ../rules/piece { Piece }
 import ../rules/report
 
 const refused = "#e0281c"
 
 // Every piece has handles at its ends, and the one that's `held` is picked out with its figures,
 // as is a ravine that's being dragged.
-pub fn paint(
-  pen: Pen,
-  lap: Int,
-  pieces: [Feature],
-  held: Feature?,
-  ravine: Span?,
-  is_refused: Bool,
-) {
+pub fn paint(pen: Pen, lap: Int, pieces: [Piece], held: Piece?, ravine: Span?, is_refused: Bool) {
   pen.at(margin, rim, () => {
     for piece in pieces {
       if piece.kind() != :lantern { paint_handles(pen, piece, lap_color(lap), 2.6) }
@@ -29,14 +22,14 @@ pub fn paint(
   })
 }
 
-fn paint_handles(pen: Pen, piece: Feature, color: Str, size: F64) {
+fn paint_handles(pen: Pen, piece: Piece, color: Str, size: F64) {
   for (x, y) in [spot(piece.left()), spot(piece.right())] {
     pen.box(x - size, y - size, 2.0 * size, 2.0 * size, color, radius: 1.0)
     pen.box(x - size + 1.2, y - size + 1.2, 2.0 * size - 2.4, 2.0 * size - 2.4, "#ffffff")
   }
 }
 
-fn paint_held(pen: Pen, piece: Feature, color: Str) {
+fn paint_held(pen: Pen, piece: Piece, color: Str) {
   (left, right) = (spot(piece.left()), spot(piece.right()))
   if piece.kind() == :lantern {
     pen.ring(left.0, left.1, 12.0, color, 2.5)

@@ -32,7 +32,7 @@ pub fn paint_behind(pen: Pen, land: Landscape, left: F64, right: F64) {
   }
 
   door = land.home() + 24
-  pen.at(F64(door), F64(land.ground_at(door) else 0), () => paint_cottage(pen))
+  pen.at(F64(door), F64(land.ground_in_units(door) else 0), () => paint_cottage(pen))
 }
 
 // The lowest ground under a gatehouse or a crag, or the stage's floor if it stands over a ravine.

@@ -137,8 +137,8 @@ fn paint_edges(pen: Pen, land: Landscape, block: Block, lap: Int) {
   match block.material {
     :brambles => paint_brambles(pen, block, color)
     :ground => {
-      before = min(F64(land.ground_at(block.left() - 1) else 0), left.1)
-      after = min(F64(land.ground_at(block.right() + 1) else 0), right.1)
+      before = min(F64(land.ground_in_units(block.left() - 1) else 0), left.1)
+      after = min(F64(land.ground_in_units(block.right() + 1) else 0), right.1)
       pen.line([(left.0, before), left, right, (right.0, after)], color, 1.8)
     }
     :doorway | :crag | :ink => {

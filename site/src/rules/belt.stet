@@ -1,7 +1,7 @@
 // The transparent belt, and the ink on it. A stroke is kept once, and its copies are worked out
 // from it wherever they're needed, so there is no copy that an edit could miss.
 import ./line { Line, Point }
-import ./walker { Piece }
+import ./walker { Solid }
 
 pub const length = 480
 pub const height = 270
@@ -15,7 +15,7 @@ fn is_on_belt(point: Point) -> Bool {
   -2 * length <= point.x <= 3 * length and 0 <= point.y <= height
 }
 
-// No straight piece of a stroke is a dot, or long enough to reach its own next copy. This holds
+// No line of a stroke is a dot, or long enough to reach its own next copy. This holds
 // however the stroke came to be, so a link or a saved belt has only what could have been drawn.
 pub type Stroke { pub readonly points: List<Point> }
   claim 2 <= @points.size <= most_points and @points.all(is_on_belt)
@@ -145,20 +145,20 @@ pub fn Belt.lines(self) -> List<Line> {
 }
 
 // What these lines and all their copies take up in the column at x, anywhere along the scroll.
-pub fn ink_at(lines: [Line], x: Int) -> List<Piece> {
+pub fn ink_at(lines: [Line], x: Int) -> List<Solid> {
   // Every line that fits the belt is there on every lap, whatever its slope, and nothing else is.
   claim every line in lines {
     every spot in line.left.x..=line.right.x {
       if line.run() < length and (x - spot) % length == 0 {
-        line.piece_at(spot, :ink) is some(piece) and result.has(piece)
+        line.solid_at(spot, :ink) is some(solid) and result.has(solid)
       }
     }
   }
 
-  claim every piece in result {
+  claim every solid in result {
     any line in lines {
       any spot in line.left.x..=line.right.x {
-        (x - spot) % length == 0 and line.piece_at(spot, :ink) == piece
+        (x - spot) % length == 0 and line.solid_at(spot, :ink) == solid
       }
     }
   }
@@ -167,8 +167,8 @@ pub fn ink_at(lines: [Line], x: Int) -> List<Piece> {
   lines.filter_map(line => copy_at(line, on_belt))
 }
 
-fn copy_at(line: Line, x: Int) -> Piece? {
-  line.piece_at(line.left.x + (x - line.left.x).floor_mod(length), :ink)
+fn copy_at(line: Line, x: Int) -> Solid? {
+  line.solid_at(line.left.x + (x - line.left.x).floor_mod(length), :ink)
 }
 
 // The ink that the walker meets is the same on every lap.
@@ -216,31 +216,31 @@ fn copies_of(line: Line, left: Int, right: Int) -> List<Line> {
 }
 
 // Anywhere in view, the ink that he meets is just what the painted copies take up there.
-pub proof fn he_meets_what_is_painted(inked: Belt, left: Int, right: Int, x: i32, piece: Piece) {
+pub proof fn he_meets_what_is_painted(inked: Belt, left: Int, right: Int, x: i32, solid: Solid) {
   require left <= x <= right
 
   spec lines = inked.lines()
   spec painted = copies_between(lines, left, right)
-  claim ink_at(lines, x).has(piece) == painted.any(shown => shown.piece_at(x, :ink) == piece)
+  claim ink_at(lines, x).has(solid) == painted.any(shown => shown.solid_at(x, :ink) == solid)
 
   // Whatever he meets is on a painted copy.
   prove every line in lines {
     every spot in line.left.x..=line.right.x {
-      if (x - spot) % length == 0 and line.piece_at(spot, :ink) == piece {
-        painted.any(shown => shown.piece_at(x, :ink) == piece)
+      if (x - spot) % length == 0 and line.solid_at(spot, :ink) == solid {
+        painted.any(shown => shown.solid_at(x, :ink) == solid)
       }
     }
   } by {
     prove painted.has(line.shifted(x - spot))
-    prove line.shifted(x - spot).piece_at(x, :ink) == piece
+    prove line.shifted(x - spot).solid_at(x, :ink) == solid
   }
 
   // And he meets every painted copy.
   prove every shown in painted {
     every line in lines {
-      if is_copy(shown, line) and shown.piece_at(x, :ink) == piece { ink_at(lines, x).has(piece) }
+      if is_copy(shown, line) and shown.solid_at(x, :ink) == solid { ink_at(lines, x).has(solid) }
     }
   } by {
-    prove line.piece_at(x - shown.left.x + line.left.x, :ink) == piece
+    prove line.solid_at(x - shown.left.x + line.left.x, :ink) == solid
   }
 }

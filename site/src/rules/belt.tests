@@ -18,7 +18,7 @@ test "a stroke over the seam comes round at the start of every lap" {
 test "the ink matches copies laid out by hand" (x: Across, y: Up, run: Run, end_y: Up, at: Across) {
   copies =
     List.filled_by(9, i => Line(point(x + (i - 4) * 480, y), point(x + run + (i - 4) * 480, end_y)))
-  expect ink_at([copies[4]], at) == copies.filter_map(line => line.piece_at(at, :ink))
+  expect ink_at([copies[4]], at) == copies.filter_map(line => line.solid_at(at, :ink))
 }
 
 test "an upright line is met once on every lap, even at the seam" {
@@ -26,7 +26,7 @@ test "an upright line is met once on every lap, even at the seam" {
     lines = [Line(point(x, 90), point(x, 130))]
     met = List.filled_by(1440, at => at).filter(at => not ink_at(lines, at).is_empty())
     expect met == [x % 480, x % 480 + 480, x % 480 + 960]
-    expect ink_at(lines, met[2]).map(piece => (piece.bottom, piece.top)) == [(9000, 13_000)]
+    expect ink_at(lines, met[2]).map(solid => (solid.bottom, solid.top)) == [(9000, 13_000)]
   }
 }
 

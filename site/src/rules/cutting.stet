@@ -1,6 +1,6 @@
 // Cuts a stretch out of a lap's ground, to leave a ravine or to make room for new ground.
-import ./feature { Feature }
 import ./line { Point }
+import ./piece { Piece }
 
 // A stretch of a lap, which is the same whichever end it was measured from.
 pub type Span { pub readonly from: Int, pub readonly to: Int }
@@ -13,7 +13,7 @@ pub fn Span.new(one: Int, other: Int) -> Span {
 }
 
 // What a cut has to do to a lap, in the player's terms.
-pub spec fn is_cut(before: [Feature], after: [Feature], from: Int, to: Int) -> Bool {
+pub spec fn is_cut(before: [Piece], after: [Piece], from: Int, to: Int) -> Bool {
   (every piece in before {
     if is_spared(piece, from, to) { after.has(piece) }
   })
@@ -27,16 +27,16 @@ pub spec fn is_cut(before: [Feature], after: [Feature], from: Int, to: Int) -> B
     }
 }
 
-pub spec fn is_spared(piece: Feature, from: Int, to: Int) -> Bool {
+pub spec fn is_spared(piece: Piece, from: Int, to: Int) -> Bool {
   not piece.is_ground() or piece.right().x <= from or to <= piece.left().x
 }
 
-spec fn has_ground(lap: [Feature], x: Int) -> Bool {
+spec fn has_ground(lap: [Piece], x: Int) -> Bool {
   any piece in lap { piece.is_ground() and piece.left().x <= x < piece.right().x }
 }
 
 // A part is the whole piece, or runs from one of the piece's own ends to the cut.
-spec fn is_remnant(part: Feature, piece: Feature, from: Int, to: Int) -> Bool {
+spec fn is_remnant(part: Piece, piece: Piece, from: Int, to: Int) -> Bool {
   if is_spared(piece, from, to) { return part == piece }
   (left, right, first, last) = (piece.left(), piece.right(), part.left(), part.right())
   part.kind() == piece.kind()
@@ -55,21 +55,21 @@ spec fn is_rounded(kept: Point, lost: Point, end: Point) -> Bool {
   }
 }
 
-spec fn is_no_steeper(part: Feature, piece: Feature) -> Bool {
+spec fn is_no_steeper(part: Piece, piece: Piece) -> Bool {
   (part.right().y - part.left().y).abs() * (piece.right().x - piece.left().x)
     <= (piece.right().y - piece.left().y).abs() * (part.right().x - part.left().x)
 }
 
 // Ground that only touches an end of the span isn't cut.
-pub fn Span.cuts(self, piece: Feature) -> Bool {
+pub fn Span.cuts(self, piece: Piece) -> Bool {
   piece.is_ground() and piece.left().x < @to and @from < piece.right().x
 }
 
 // The lap without its ground in the span. The parts of a piece take that piece's place in the list.
-pub fn Span.cut_from(self, lap: [Feature]) -> List<Feature> {
+pub fn Span.cut_from(self, lap: [Piece]) -> List<Piece> {
   claim is_cut(lap, result, @from, @to)
 
-  var rest = List<Feature>()
+  var rest = List<Piece>()
   for i, piece in lap {
     invariant is_cut(lap[..i], rest, @from, @to)
 
@@ -79,7 +79,7 @@ pub fn Span.cut_from(self, lap: [Feature]) -> List<Feature> {
   rest
 }
 
-fn Span.remains_of(self, piece: Feature) -> List<Feature> {
+fn Span.remains_of(self, piece: Piece) -> List<Piece> {
   claim is_cut([piece], result, @from, @to)
 
   // A hill that he could walk never leaves a part that stops him.
@@ -87,7 +87,7 @@ fn Span.remains_of(self, piece: Feature) -> List<Feature> {
 
   if not @cuts(piece) { return [piece] }
   (kind, left, right) = (piece.kind(), piece.left(), piece.right())
-  var parts = List<Feature>()
+  var parts = List<Piece>()
   if left.x < @from { parts.push(kind.between(left, cut_end(left, right, @from))) }
   if @to < right.x { parts.push(kind.between(cut_end(right, left, @to), right)) }
   parts

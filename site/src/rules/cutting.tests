@@ -8,7 +8,7 @@ test "a hill's cut end is rounded toward the height of that part's other end" {
 }
 
 test "ground that only touches the span stays, and so does all that isn't ground" {
-  kept: List<Feature> = [
+  kept: List<Piece> = [
     :flat(0, 100, 90), :hill(200, 300, 90, 120), :doorway(90, 130, 150), :crag(120, 180, 170),
     :brambles(150, 260, 90), :lantern(150, 120),
   ]
@@ -18,7 +18,7 @@ test "ground that only touches the span stays, and so does all that isn't ground
 
 // A cut end's height, worked out slowly. It moves a unit at a time from the end that's kept,
 // for as long as it doesn't pass the hill's own.
-fn slow_height(piece: Feature, x: Int, kept_height: Int) -> Int {
+fn slow_height(piece: Piece, x: Int, kept_height: Int) -> Int {
   (left, right) = (piece.left(), piece.right())
   run = right.x - left.x
   exact = left.y * (right.x - x) + right.y * (x - left.x)  // This is `run` times the height.
@@ -29,7 +29,7 @@ fn slow_height(piece: Feature, x: Int, kept_height: Int) -> Int {
 }
 
 // Goes along the piece a unit at a time, and makes a part of each run of units outside the span.
-fn slow_remains(piece: Feature, from: Int, to: Int) -> List<Feature> {
+fn slow_remains(piece: Piece, from: Int, to: Int) -> List<Piece> {
   (left, right) = (piece.left(), piece.right())
   var runs = List<(Int, Int)>()
   for x in left.x..right.x {
@@ -49,7 +49,7 @@ type Height = Int where 20 <= it <= 230
 
 test "a cut matches a slow model" (a: Along, b: Along, c: Along, d: Along, y: Height, z: Height) {
   if a == b or c == d { return }
-  pieces: List<Feature> = [:flat(min(a, b), max(a, b), y), :hill(min(a, b), max(a, b), y, z)]
+  pieces: List<Piece> = [:flat(min(a, b), max(a, b), y), :hill(min(a, b), max(a, b), y, z)]
   for piece in pieces {
     expect Span(c, d).cut_from([piece]) == slow_remains(piece, min(c, d), max(c, d))
   }

@@ -3,7 +3,7 @@
 import ./belt { Belt }
 import ./landscape { Landscape }
 import ./line { Line, Point }
-import ./walker { Mishap, Piece, Walker, fine, stride }
+import ./walker { Mishap, Solid, Walker, fine, stride }
 
 // He lights a lantern that passes between his feet and this far above his hat.
 const lantern_reach = 6
@@ -12,31 +12,31 @@ const lantern_reach = 6
 // hundredths, of whatever is under him where he stops, and is none over a ravine.
 pub data Journey { path: List<Walker>, mishap: Mishap?, floor: Int? } where path.size > 0
 
-fn column(land: Landscape, lines: [Line], x: Int) -> List<Piece> {
+fn column(land: Landscape, lines: [Line], x: Int) -> List<Solid> {
   // He meets all of the land and all of the ink that is there, and nothing else.
-  claim every piece: Piece {
-    result.has(piece) == (land.pieces_at(x).has(piece) or belt.ink_at(lines, x).has(piece))
+  claim every solid: Solid {
+    result.has(solid) == (land.solids_at(x).has(solid) or belt.ink_at(lines, x).has(solid))
   }
 
-  land.pieces_at(x) + belt.ink_at(lines, x)
+  land.solids_at(x) + belt.ink_at(lines, x)
 }
 
 // He is set down standing on the highest ground at the start of the scroll.
 fn set_down(land: Landscape) -> Walker {
   claim result.fallen == 0
-  claim any piece in land.pieces_at(0) { piece.material == :ground and piece.top == result.feet }
-  claim every piece in land.pieces_at(0) {
-    if piece.material == :ground { piece.top <= result.feet }
+  claim any solid in land.solids_at(0) { solid.material == :ground and solid.top == result.feet }
+  claim every solid in land.solids_at(0) {
+    if solid.material == :ground { solid.top <= result.feet }
   }
 
-  Walker { feet: land.surface_at(0) else panic("every landscape starts on the ground") }
+  Walker { feet: land.ground_in_hundredths(0) else panic("every landscape starts on the ground") }
 }
 
 fn is_home_at(land: Landscape, x: Int, here: Walker) -> Bool {
   claim if x <= land.end() { result == is_at_door(land, x, here) }
 
   if x < land.home() or not here.is_standing() { return false }
-  land.surface_at(land.end()) is some(doorstep)
+  land.ground_in_hundredths(land.end()) is some(doorstep)
     and here.feet <= doorstep + walker.highest_step * fine
 }
 
@@ -44,8 +44,8 @@ fn is_home_at(land: Landscape, x: Int, here: Walker) -> Bool {
 // where the "Home" mark takes its height from.
 spec fn is_at_door(land: Landscape, x: Int, here: Walker) -> Bool {
   last_lap = 480 * (land.laps - 1)
-  430 <= x - last_lap <= 479 and here.fallen == 0 and any piece in land.pieces_at(last_lap + 479) {
-    piece.material == :ground and here.feet - piece.top <= 6 * fine
+  430 <= x - last_lap <= 479 and here.fallen == 0 and any solid in land.solids_at(last_lap + 479) {
+    solid.material == :ground and here.feet - solid.top <= 6 * fine
   }
 }
 
@@ -80,7 +80,7 @@ pub fn travel(land: Landscape, inked: Belt) -> Journey {
   claim if result.mishap is none {
     last = result.path[result.path.size - 1]
     last.fallen == 0
-      and land.surface_at(480 * land.laps - 1) is some(doorstep)
+      and land.ground_in_hundredths(480 * land.laps - 1) is some(doorstep)
       and last.feet - doorstep <= 6 * fine
   }
 
@@ -88,14 +88,14 @@ pub fn travel(land: Landscape, inked: Belt) -> Journey {
   // body.
   claim if result.path.size > 1 or result.mishap is none {
     every x, here in result.path {
-      walker.has_room(here.feet, land.pieces_at(x))
+      walker.has_room(here.feet, land.solids_at(x))
         and walker.has_room(here.feet, belt.ink_at(inked.lines(), x))
     }
   }
 
   // He's found to have nothing beneath him where he stops just when no land or ink is there.
   claim (result.floor is none) == column(land, inked.lines(), result.end())
-    .all(piece => piece.top > result.path[result.end()].feet)
+    .all(solid => solid.top > result.path[result.end()].feet)
 
   lines = inked.lines()
   start = set_down(land)
@@ -119,7 +119,7 @@ pub fn travel(land: Landscape, inked: Belt) -> Journey {
 
 fn ended(land: Landscape, lines: [Line], take path: List<Walker>, mishap: Mishap?) -> Journey {
   (x, feet) = (path.size - 1, path[path.size - 1].feet)
-  floor = column(land, lines, x).map(piece => piece.top).filter(top => top <= feet).max()
+  floor = column(land, lines, x).map(solid => solid.top).filter(top => top <= feet).max()
   Journey { path, mishap, floor }
 }
 

@@ -1,13 +1,13 @@
-import ./feature { Feature }
 import ./notation { Drawing }
+import ./piece { Piece }
 import ./samples { belt_of }
 
 fn obstacle(journey: Journey) -> walker.Material? {
-  if journey.mishap is some(:blocked(piece)) { piece.material } else { none }
+  if journey.mishap is some(:blocked(solid)) { solid.material } else { none }
 }
 
-const meadow: List<Feature> = [:flat(0, 480, 100)]
-const ravine: List<Feature> = [:flat(0, 100, 100), :flat(300, 480, 100)]
+const meadow: List<Piece> = [:flat(0, 480, 100)]
+const ravine: List<Piece> = [:flat(0, 100, 100), :flat(300, 480, 100)]
 
 test "on open ground he walks all the way home" {
   journey = travel(Landscape([meadow, meadow]), belt_of([]))
@@ -132,7 +132,7 @@ test "a gentle ramp carries him from the top of a steep hill, and a steep one do
 }
 
 // He walks up a hill and down another, drops off a cliff onto a third, and is home.
-const downs: List<Feature> = [
+const downs: List<Piece> = [
   :flat(0, 40, 100), :hill(40, 100, 100, 141), :hill(100, 160, 141, 100),
   :hill(160, 260, 75, 20), :flat(260, 480, 20),
 ]

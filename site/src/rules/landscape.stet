@@ -1,8 +1,8 @@
 // The long painted scroll that passes behind the belt.
 import ./belt
-import ./feature { Feature }
 import ./line { Line, Point }
-import ./walker { Material, Piece, fine }
+import ./piece { Piece }
+import ./walker { Material, Solid, fine }
 
 // The ground goes down, and gatehouses and crags go up, further than anyone can see or walk.
 const bedrock = -100
@@ -18,44 +18,44 @@ pub data Block { top: Line, bottom: Int, material: Material }
 pub fn Block.left(self) -> Int { @top.left.x }
 pub fn Block.right(self) -> Int { @top.right.x }
 
-pub fn Block.piece_at(self, x: Int) -> Piece? {
+pub fn Block.solid_at(self, x: Int) -> Solid? {
   // It's solid all the way from its bottom to its top edge, and he can't stand on brambles.
   claim (result is not none) == (@top.left.x <= x <= @top.right.x)
-  claim if result is some(piece) and @top.piece_at(x, @material) is some(outline) {
-    piece.top == outline.top
-      and piece.behind == outline.behind
-      and piece.bottom == min(@bottom * fine, outline.bottom)
-      and piece.is_gentle == (line.is_walkable(@top) and @material != :brambles)
-      and piece.material == @material
+  claim if result is some(solid) and @top.solid_at(x, @material) is some(outline) {
+    solid.top == outline.top
+      and solid.behind == outline.behind
+      and solid.bottom == min(@bottom * fine, outline.bottom)
+      and solid.is_gentle == (line.is_walkable(@top) and @material != :brambles)
+      and solid.material == @material
   }
 
-  edge = try @top.piece_at(x, @material)
-  Piece {
+  edge = try @top.solid_at(x, @material)
+  Solid {
     ..edge,
     bottom: min(@bottom * fine, edge.bottom),
     is_gentle: edge.is_gentle and @material != :brambles,
   }
 }
 
-// The blocks and the lanterns are made from the features, and measured along the whole scroll.
+// The blocks and the lanterns are made from the pieces, and measured along the whole scroll.
 pub data Landscape {
   laps: Int,
-  features: List<List<Feature>>,
+  pieces: List<List<Piece>>,
   blocks: List<Block> = [],
   lanterns: List<Point> = [],
 } where laps > 0
 
-pub fn Landscape.new(laps: [List<Feature>]) -> Landscape {
-  var landscape = Landscape { laps: laps.size, features: laps }
-  for lap, features in laps {
-    for feature in features { landscape.add(feature, lap * belt.length) }
+pub fn Landscape.new(laps: [List<Piece>]) -> Landscape {
+  var landscape = Landscape { laps: laps.size, pieces: laps }
+  for lap, pieces in laps {
+    for piece in pieces { landscape.add(piece, lap * belt.length) }
   }
 
   landscape
 }
 
-fn Landscape.add(edit self, feature: Feature, start: Int) {
-  (from, to, from_height, to_height, bottom, material) = match feature {
+fn Landscape.add(edit self, piece: Piece, start: Int) {
+  (from, to, from_height, to_height, bottom, material) = match piece {
     :flat(a, b, height) => (a, b, height, height, bedrock, Material.ground)
     :hill(a, b, first, last) => (a, b, first, last, bedrock, Material.ground)
     :doorway(a, b, lintel) => (a, b, sky, sky, lintel, Material.doorway)
@@ -72,7 +72,7 @@ fn Landscape.add(edit self, feature: Feature, start: Int) {
 
 // A lantern at the very end of a lap still belongs to that lap, and not to the next.
 pub fn Landscape.lanterns_on(self, lap: Int) -> List<Point> {
-  @features[lap]
+  @pieces[lap]
     .filter(piece => piece.kind() == :lantern)
     .map(piece => piece.left().moved(lap * belt.length, 0))
 }
@@ -81,27 +81,28 @@ pub fn Landscape.lanterns_on(self, lap: Int) -> List<Point> {
 pub fn Landscape.home(self) -> Int { @laps * belt.length - garden }
 pub fn Landscape.end(self) -> Int { @laps * belt.length - 1 }
 
-pub fn Landscape.pieces_at(self, x: Int) -> List<Piece> {
+pub fn Landscape.solids_at(self, x: Int) -> List<Solid> {
   claim every block in @blocks {
-    if block.piece_at(x) is some(piece) { result.has(piece) }
+    if block.solid_at(x) is some(solid) { result.has(solid) }
   }
 
-  claim every piece in result { @blocks.any(block => block.piece_at(x) == piece) }
+  claim every solid in result { @blocks.any(block => block.solid_at(x) == solid) }
 
-  @blocks.filter_map(block => block.piece_at(x))
+  @blocks.filter_map(block => block.solid_at(x))
 }
 
-// The height of the ground at x, in hundredths. It's none over a ravine.
-pub fn Landscape.surface_at(self, x: Int) -> Int? {
-  @pieces_at(x).filter(piece => piece.material == :ground).map(piece => piece.top).max()
+// The height of the ground at x. It's none over a ravine.
+pub fn Landscape.ground_in_hundredths(self, x: Int) -> Int? {
+  @solids_at(x).filter(solid => solid.material == :ground).map(solid => solid.top).max()
 }
 
-// The same, in whole units.
-pub fn Landscape.ground_at(self, x: Int) -> Int? { @surface_at(x).map(top => top / fine) }
+pub fn Landscape.ground_in_units(self, x: Int) -> Int? {
+  @ground_in_hundredths(x).map(top => top / fine)
+}
 
 // The height of the level ground that his cottage stands on.
 pub fn Landscape.doorstep(self) -> Int {
-  @ground_at(@end()) else panic("every cottage stands on level ground")
+  @ground_in_units(@end()) else panic("every cottage stands on level ground")
 }
 
 // The ends of each stretch of ground, which is where a line is most often wanted.

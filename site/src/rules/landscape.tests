@@ -1,10 +1,10 @@
-// Each piece's material, bottom and top in whole units, and whether he can stand on it.
+// Each solid's material, bottom and top in whole units, and whether he can stand on it.
 fn solids(land: Landscape, x: Int) -> List<(Material, Int, Int, Bool)> {
-  land.pieces_at(x)
-    .map(piece => (piece.material, piece.bottom / fine, piece.top / fine, piece.is_gentle))
+  land.solids_at(x)
+    .map(solid => (solid.material, solid.bottom / fine, solid.top / fine, solid.is_gentle))
 }
 
-test "each feature is solid from its first column to its last, on its own lap alone" {
+test "each piece is solid from its first column to its last, on its own lap alone" {
   land = Landscape([
     [],
     [:flat(10, 20, 90), :doorway(50, 60, 140), :crag(70, 80, 150), :brambles(90, 99, 70)],
@@ -24,6 +24,6 @@ test "a hill is held to the same slope as ink" {
 
 test "the ground is the higher side of a cliff, and there's none under a lintel over a ravine" {
   land = Landscape([[:flat(0, 100, 60), :flat(100, 200, 125), :doorway(150, 250, 170)]])
-  expect [99, 100, 160].map(x => land.ground_at(x) else 0) == [60, 125, 125]
-  expect land.ground_at(201) is none
+  expect [99, 100, 160].map(x => land.ground_in_units(x) else 0) == [60, 125, 125]
+  expect land.ground_in_units(201) is none
 }

@@ -1,5 +1,5 @@
 // Points and straight lines. x runs along the scroll, and y is the height above the stage's floor.
-import ./walker { Material, Piece, fine }
+import ./walker { Material, Solid, fine }
 
 pub data Point { x: Int, y: Int }
 
@@ -89,26 +89,26 @@ pub spec fn is_walkable(line: Line) -> Bool {
 }
 
 // What the line takes up in the column at x.
-pub fn Line.piece_at(self, x: Int, material: Material) -> Piece? {
+pub fn Line.solid_at(self, x: Int, material: Material) -> Solid? {
   claim (result is not none) == (@left.x <= x <= @right.x)
-  claim if result is some(piece) {
-    piece.is_gentle == is_walkable(self) and piece.material == material
+  claim if result is some(solid) {
+    solid.is_gentle == is_walkable(self) and solid.material == material
   }
 
   // An upright line fills all of its height, and any other is a surface with no thickness.
-  claim if result is some(piece) {
+  claim if result is some(solid) {
     if @left.x == @right.x {
-      piece.bottom == min(@left.y, @right.y) * fine and piece.top == max(@left.y, @right.y) * fine
+      solid.bottom == min(@left.y, @right.y) * fine and solid.top == max(@left.y, @right.y) * fine
     } else {
-      is_height(self, x, piece.top) and piece.bottom == piece.top
+      is_height(self, x, solid.top) and solid.bottom == solid.top
     }
   }
 
   // A steep line says where it has come from, so that he can't slip through it between two strides.
-  claim if result is some(piece) {
-    match piece.behind {
-      some(behind) => not piece.is_gentle and @left.x < x and is_height(self, x - 1, behind)
-      none => piece.is_gentle or @left.x == x
+  claim if result is some(solid) {
+    match solid.behind {
+      some(behind) => not solid.is_gentle and @left.x < x and is_height(self, x - 1, behind)
+      none => solid.is_gentle or @left.x == x
     }
   }
 
@@ -121,5 +121,5 @@ pub fn Line.piece_at(self, x: Int, material: Material) -> Piece? {
   }
 
   behind: Int? = if is_gentle or x == @left.x { none } else { @height_at(x - 1) }
-  Piece { bottom, top, is_gentle, material, behind }
+  Solid { bottom, top, is_gentle, material, behind }
 }

@@ -3,7 +3,7 @@ fn line(x1: Int, y1: Int, x2: Int, y2: Int) -> Line {
 }
 
 fn heights_at(drawn: Line, x: Int) -> (Int, Int)? {
-  drawn.piece_at(x, :ink).map(piece => (piece.bottom, piece.top))
+  drawn.solid_at(x, :ink).map(solid => (solid.bottom, solid.top))
 }
 
 test "a gentle line is a thin surface from one end to the other" {
@@ -16,7 +16,7 @@ test "a gentle line is a thin surface from one end to the other" {
 test "a steep line leaves no gap between its columns" {
   steep = line(10, 100, 12, 0)
   expect heights_at(steep, 11) == (5000, 5000) and heights_at(steep, 12) == (0, 0)
-  expect [10, 11, 12].map(x => steep.piece_at(x, :ink)?.behind) == [none, some(10_000), some(5000)]
+  expect [10, 11, 12].map(x => steep.solid_at(x, :ink)?.behind) == [none, some(10_000), some(5000)]
   expect heights_at(line(5, 80, 5, 20), 5) == (2000, 8000)
 }
 

@@ -3,8 +3,8 @@
 import unicode
 import ./belt
 import ./cutting { Span, is_cut, is_spared }
-import ./feature { Feature }
 import ./landscape { Landscape }
+import ./piece { Piece }
 import ./scene { Backdrop, Scene }
 
 pub const longest_title = 40
@@ -17,7 +17,7 @@ pub const narrowest = 6
 pub const inkwell = 600
 pub const doorstep_start = belt.length - landscape.garden
 
-pub type Lap = List<Feature>
+pub type Lap = List<Piece>
 
 pub type Plan {
   pub readonly title: Text,
@@ -36,7 +36,7 @@ spec fn keeps_to_limits(title: Str, laps: [Lap]) -> Bool {
     and ends_in_a_doorstep(laps[laps.size - 1])
 }
 
-spec fn is_sound(lap: [Feature]) -> Bool {
+spec fn is_sound(lap: [Piece]) -> Bool {
   lap.size <= 12 and lap.all(piece => fits(piece)) and every i, a in lap {
     every j in 0..i {
       if a.is_ground() and lap[j].is_ground() {
@@ -46,7 +46,7 @@ spec fn is_sound(lap: [Feature]) -> Bool {
   }
 }
 
-spec fn fits(piece: Feature) -> Bool {
+spec fn fits(piece: Piece) -> Bool {
   match piece {
     :lantern(x, y) => 0 <= x <= 480 and 20 <= y <= 230
     :hill(from, to, a, b) =>
@@ -58,7 +58,7 @@ spec fn fits(piece: Feature) -> Bool {
 }
 
 // The ground at a cliff is its higher side, so none that ends at 430 may be above the doorstep.
-spec fn ends_in_a_doorstep(lap: [Feature]) -> Bool {
+spec fn ends_in_a_doorstep(lap: [Piece]) -> Bool {
   any last in lap {
     height = last.right().y
     last.is_ground()
@@ -111,7 +111,7 @@ pub fn plan_of(title: Str, backdrop: Backdrop, take laps: List<Lap>) -> Plan fai
   Plan { title, backdrop, laps }
 }
 
-fn check_lap(lap: [Feature]) fails Fault {
+fn check_lap(lap: [Piece]) fails Fault {
   claim succeeds == is_sound(lap)
 
   if lap.size > most_pieces { fail Fault.crowded }
@@ -121,7 +121,7 @@ fn check_lap(lap: [Feature]) fails Fault {
   }
 }
 
-fn check_piece(piece: Feature) fails Fault {
+fn check_piece(piece: Piece) fails Fault {
   claim succeeds == fits(piece)
 
   (left, right) = (piece.left(), piece.right())
@@ -130,20 +130,20 @@ fn check_piece(piece: Feature) fails Fault {
   if piece.kind() != :lantern and right.x - left.x < narrowest { fail Fault.narrow }
 }
 
-fn overlap(a: Feature, b: Feature) -> Bool {
+fn overlap(a: Piece, b: Piece) -> Bool {
   a.is_ground() and b.is_ground() and a.left().x < b.right().x and b.left().x < a.right().x
 }
 
 // The height of the ground that begins at x, and of that which ends there.
-fn ground_from(lap: [Feature], x: Int) -> Int? {
+fn ground_from(lap: [Piece], x: Int) -> Int? {
   lap.first_where(piece => piece.is_ground() and piece.left().x == x)?.left().y
 }
 
-fn ground_up_to(lap: [Feature], x: Int) -> Int? {
+fn ground_up_to(lap: [Piece], x: Int) -> Int? {
   lap.first_where(piece => piece.is_ground() and piece.right().x == x)?.right().y
 }
 
-fn has_doorstep(lap: [Feature]) -> Bool {
+fn has_doorstep(lap: [Piece]) -> Bool {
   proved require is_sound(lap)
   claim result == ends_in_a_doorstep(lap)
 
@@ -155,7 +155,7 @@ fn has_doorstep(lap: [Feature]) -> Bool {
   (ground_up_to(lap, doorstep_start) else height) <= height
 }
 
-fn is_level_at(piece: Feature, x: Int, height: Int) -> Bool {
+fn is_level_at(piece: Piece, x: Int, height: Int) -> Bool {
   (left, right) = (piece.left(), piece.right())
   piece.is_ground() and left.x <= x < right.x and left.y == height and right.y == height
 }
@@ -170,11 +170,11 @@ pub fn Plan.new() -> Plan {
 
 // The ground that runs on before and after a scene is left behind.
 pub fn copy_of(original: Scene) -> Plan {
-  laps = original.land.features.map(lap => lap.filter_map(within_lap))
+  laps = original.land.pieces.map(lap => lap.filter_map(within_lap))
   plan_of(original.title, original.backdrop, laps) catch _ { panic("every scene is sound") }
 }
 
-fn within_lap(piece: Feature) -> Feature? {
+fn within_lap(piece: Piece) -> Piece? {
   :flat(from, to, height) = piece else return piece
   if to <= 0 or from >= belt.length { return none }
   :flat(max(from, 0), min(to, belt.length), height)
@@ -213,16 +213,16 @@ pub type Edit =
   | repaint(Backdrop)
   | add_lap
   | remove_lap
-  | place(lap: Int, piece: Feature)
-  | reshape(lap: Int, index: Int, piece: Feature)
+  | place(lap: Int, piece: Piece)
+  | reshape(lap: Int, index: Int, piece: Piece)
   | remove(lap: Int, index: Int)
   | dig(lap: Int, ravine: Span)
 
-spec fn is_ravine(lap: [Feature], from: Int, to: Int) -> Bool {
+spec fn is_ravine(lap: [Piece], from: Int, to: Int) -> Bool {
   0 <= from and from + 6 <= to <= 480 and any piece in lap { not is_spared(piece, from, to) }
 }
 
-spec fn is_placed(before: [Feature], after: [Feature], piece: Feature) -> Bool {
+spec fn is_placed(before: [Piece], after: [Piece], piece: Piece) -> Bool {
   if after.last() != piece { return false }
   others = after[..after.size - 1]
   if piece.is_ground() {
@@ -277,7 +277,7 @@ pub fn Plan.edited(self, change: Edit) -> Plan fails Fault {
 }
 
 // New ground replaces whatever ground was between its ends.
-fn with_piece(lap: [Feature], piece: Feature) -> Lap fails Fault {
+fn with_piece(lap: [Piece], piece: Piece) -> Lap fails Fault {
   claim if succeeds { is_placed(lap, result, piece) }
 
   if not piece.is_ground() { return lap + [piece] }
@@ -285,7 +285,7 @@ fn with_piece(lap: [Feature], piece: Feature) -> Lap fails Fault {
   without_ground(lap, Span(piece.left().x, piece.right().x)) + [piece]
 }
 
-fn with_ravine(lap: [Feature], ravine: Span) -> Lap fails Fault {
+fn with_ravine(lap: [Piece], ravine: Span) -> Lap fails Fault {
   if ravine.from < 0 or ravine.to > belt.length { fail Fault.ravine_off_the_lap }
   if ravine.to - ravine.from < narrowest { fail Fault.narrow_ravine }
   if not lap.any(piece => ravine.cuts(piece)) { fail Fault.nothing_to_dig }
@@ -293,7 +293,7 @@ fn with_ravine(lap: [Feature], ravine: Span) -> Lap fails Fault {
 }
 
 // A part that's left too narrow has a reason of its own, since it isn't what the player drew.
-fn without_ground(lap: [Feature], span: Span) -> Lap fails Fault {
+fn without_ground(lap: [Piece], span: Span) -> Lap fails Fault {
   rest = span.cut_from(lap)
   if rest.any(piece => piece.is_ground() and piece.right().x - piece.left().x < narrowest) {
     fail Fault.sliver

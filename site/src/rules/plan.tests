@@ -1,7 +1,7 @@
 import ./belt { Belt }
-import ./feature { Kind }
 import ./journey { travel }
 import ./line { Point }
+import ./piece { Kind }
 import ./samples { belt_of, two_gaps }
 import ./scenes
 

@@ -1,9 +1,9 @@
 import ./belt { Belt }
-import ./feature { Feature }
 import ./landscape { Landscape }
+import ./piece { Piece }
 import ./samples { belt_of }
 
-fn pose_over(lap: List<Feature>, position: F64) -> Pose {
+fn pose_over(lap: List<Piece>, position: F64) -> Pose {
   walked = journey.travel(Landscape([lap]), Belt(0))
   pose_at(walked, min(position, show_length(walked)))
 }

@@ -1,8 +1,8 @@
 // A puzzle, or a show of one, written out whole so that it can be sent in a link.
 import codec
 import ./belt { Belt }
-import ./feature { Feature }
 import ./notation { Drawing, read_points, write_points }
+import ./piece { Piece }
 import ./plan { Lap, plan_of }
 import ./puzzle { Puzzle, puzzle_from }
 import ./scene { Backdrop }
@@ -15,7 +15,7 @@ pub fn code_of(sent: Puzzle) -> Text {
   (heading + laps + sent.scene.answer.map(points => write_points(points))).join("_")
 }
 
-fn write_piece(piece: Feature) -> Text {
+fn write_piece(piece: Piece) -> Text {
   match piece {
     :flat(from, to, height) => "g.{from}.{to}.{height}"
     :hill(from, to, first, last) => "h.{from}.{to}.{first}.{last}"
@@ -50,14 +50,14 @@ pub fn read(code: Str) -> Puzzle? {
 fn read_lap(text: Str) -> Lap? {
   words = text.split('-').list()
   if words[0] != "lap" { return none }
-  var pieces = List<Feature>()
+  var pieces = List<Piece>()
   for word in words[1..] { pieces.push(try read_piece(word)) }
   pieces.sorted_by(piece => {
     (Int(piece.kind()), piece.left().x, piece.left().y, piece.right().x, piece.right().y)
   })
 }
 
-fn read_piece(text: Str) -> Feature? {
+fn read_piece(text: Str) -> Piece? {
   words = text.split('.').list()
   var figures = List<Int>()
   for word in words[1..] { figures.push(try word.to_int()) }

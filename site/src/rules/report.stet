@@ -1,13 +1,13 @@
 // Says in words how a journey goes, how steep a line is, and what the Workshop makes of a scene.
 import ./belt
-import ./feature { Feature, Kind }
 import ./journey { Journey }
 import ./line { Line }
+import ./piece { Piece, Kind }
 import ./plan { Fault }
 import ./puzzle { Lack }
 import ./scene { Scene }
 import ./shelf
-import ./walker { Mishap, Piece, fine }
+import ./walker { Mishap, Solid, fine }
 
 pub type Outcome = clear | stopped | unreached
 
@@ -15,7 +15,7 @@ pub data LapReport { lap: Int, outcome: Outcome, summary: Text }
 
 // With no floor under him, land that he hits only turns him down into the ravine.
 fn as_seen(mishap: Mishap, floor: Int?) -> Mishap {
-  if mishap is :blocked(piece) and piece.material != :ink and floor is none {
+  if mishap is :blocked(solid) and solid.material != :ink and floor is none {
     :lost
   } else {
     mishap
@@ -44,11 +44,11 @@ fn in_brief(mishap: Mishap) -> Text {
     :lost => "Falls in"
     :overshot => "Overshoots"
     :crumpled(_, _) => "Drops too far"
-    :blocked(piece) => if is_steep_ink(piece) { "Too steep" } else { "Blocked" }
+    :blocked(solid) => if is_steep_ink(solid) { "Too steep" } else { "Blocked" }
   }
 }
 
-fn is_steep_ink(piece: Piece) -> Bool { piece.material == :ink and not piece.is_gentle }
+fn is_steep_ink(solid: Solid) -> Bool { solid.material == :ink and not solid.is_gentle }
 
 pub fn verdict(played: Scene, walked: Journey, is_watching: Bool = false) -> Text {
   if walked.mishap is some(mishap) {
@@ -64,8 +64,8 @@ fn in_full(mishap: Mishap, is_watching: Bool) -> Text {
     :lost => "he falls into the ravine"
     :overshot => "he passes over his cottage"
     :crumpled(_, drop) => "he drops {drop.ceil_div(fine)}, and crumples"
-    :blocked(piece) => match piece.material {
-      :ink if not piece.is_gentle => "he stops at a line steeper than {walker.steepest_degrees}°"
+    :blocked(solid) => match solid.material {
+      :ink if not solid.is_gentle => "he stops at a line steeper than {walker.steepest_degrees}°"
       :ink if is_watching => "the ink is across his way"
       :ink => "your ink is across his way"
       :ground => "he runs into a cliff"
@@ -89,7 +89,7 @@ pub table name_of(kind: Kind) -> Str {
   :lantern  => "Lantern"
 }
 
-pub fn describe(piece: Feature) -> Text {
+pub fn describe(piece: Piece) -> Text {
   (name, left, right) = (name_of(piece.kind()), piece.left(), piece.right())
   match piece.kind() {
     :lantern => "{name} {left.x} at {left.y}"

@@ -1,7 +1,7 @@
 // Belts and scenes that several files' tests work with.
 import ./belt { Belt }
-import ./feature { Feature }
 import ./notation { Drawing, belt_from }
+import ./piece { Piece }
 import ./plan { Plan }
 
 // Unless it's given an inkwell, the belt has more ink than any test needs.
@@ -11,11 +11,11 @@ pub fn belt_of(drawing: Drawing, inkwell: Size = 9999) -> Belt {
 
 // "Two Gaps" has a ravine on each of its first two laps, and one bridge from 100 to 223 crosses
 // both. Its lantern hangs at this height, and these pieces are added to lap 3.
-pub fn two_gaps(lantern: Int = 125, extras: List<Feature> = []) -> Plan {
+pub fn two_gaps(lantern: Int = 125, extras: List<Piece> = []) -> Plan {
   plan.plan_of("Two Gaps", :morning, [
     [:flat(0, 100, 100), :flat(180, 480, 100)],
     [:flat(0, 150, 100), :flat(223, 480, 100), :lantern(200, lantern)],
-    [Feature.flat(0, 480, 100)] + extras,
+    [Piece.flat(0, 480, 100)] + extras,
   ])
 }
 

@@ -1,4 +1,4 @@
-// One puzzle, and how an attempt at it is judged.
+// One scene, and how an attempt at it is judged.
 import json { Json }
 import ./belt { Belt, Stroke }
 import ./journey { Journey }

@@ -32,9 +32,11 @@ test "no scene can be walked without ink" {
 
 test "every cottage stands on level ground, as the light table's mark takes for granted" {
   for played in all {
-    ground = played.land.surface_at(played.land.home())
+    ground = played.land.ground_in_hundredths(played.land.home())
     expect ground is not none
-    for x in played.land.home()..=played.land.end() { expect played.land.surface_at(x) == ground }
+    for x in played.land.home()..=played.land.end() {
+      expect played.land.ground_in_hundredths(x) == ground
+    }
   }
 }
 
@@ -65,7 +67,7 @@ test "coming down to his door earns stars, and passing over it earns none" {
 fn check_fall_is_reported(played: Scene, inked: Belt) {
   walked = travel(played.land, inked)
   ending = pose.pose_at(walked, pose.show_length(walked))
-  hits_ink = walked.mishap is some(:blocked(piece)) and piece.material == :ink
+  hits_ink = walked.mishap is some(:blocked(solid)) and solid.material == :ink
   is_lost = ending.y < 0.0 and not hits_ink
   expect report.verdict(played, walked).ends_with("he falls into the ravine.") == is_lost
   expect report.lap_reports(played, walked).any(lap => lap.summary == "Falls in") == is_lost

@@ -2,9 +2,9 @@
 // plan may refuse.
 import ./belt
 import ./cutting { Span }
-import ./feature { Feature, Kind }
 import ./landscape
 import ./line { Line, Point }
+import ./piece { Piece, Kind }
 import ./plan { Edit, Plan }
 
 // How far a piece that's placed with a click reaches to each side, and how far such a hill rises.
@@ -14,7 +14,7 @@ const usual_rise = 25
 pub type LandTool = arrange | place(Kind) | dig
 
 type Part = left_end | right_end | whole
-type Hold = fresh(Kind) | placed(index: Int, before: Feature, part: Part) | ravine
+type Hold = fresh(Kind) | placed(index: Int, before: Piece, part: Part) | ravine
 
 pub type Shaping {
   lap: Int,
@@ -67,7 +67,7 @@ fn magnets_of(planned: Plan, lap: Int, held: Int?) -> List<Point> {
   magnets
 }
 
-fn piece_at(pieces: [Feature], chosen: Int?, press: Point, reach: Int) -> Int? {
+fn piece_at(pieces: [Piece], chosen: Int?, press: Point, reach: Int) -> Int? {
   List
     .filled_by(pieces.size, index => index)
     .filter(index => gap_to(pieces[index], press) <= reach)
@@ -80,7 +80,7 @@ fn piece_at(pieces: [Feature], chosen: Int?, press: Point, reach: Int) -> Int? {
 }
 
 // How far the point is from all that the piece fills, along the lap or up it.
-fn gap_to(piece: Feature, point: Point) -> Int {
+fn gap_to(piece: Piece, point: Point) -> Int {
   (left, right) = (piece.left(), piece.right())
   x = point.x.clamp(left.x, right.x)
   y = match piece.kind() {
@@ -94,7 +94,7 @@ fn gap_to(piece: Feature, point: Point) -> Int {
 }
 
 // However narrow a piece is, it has a middle to move it by.
-fn part_at(piece: Feature, press: Point, reach: Int) -> Part {
+fn part_at(piece: Piece, press: Point, reach: Int) -> Part {
   if piece.kind() == :lantern { return :whole }
   (left, right) = (piece.left().x, piece.right().x)
   grip = min(reach, (right - left) / 4)
@@ -125,7 +125,7 @@ fn Shaping.dug(self) -> Span {
   Span(@settled_along(@press.x), @settled_along(last.x))
 }
 
-fn Shaping.drawn(self, kind: Kind) -> Feature {
+fn Shaping.drawn(self, kind: Kind) -> Piece {
   if kind == :lantern { return kind.between(@pointer, @pointer) }
   (first, last) = if @is_dragging {
     (@press, if kind == :hill { @pointer } else { Point { ..@pointer, y: @press.y } })
@@ -137,7 +137,7 @@ fn Shaping.drawn(self, kind: Kind) -> Feature {
   kind.between(edge.left, edge.right)
 }
 
-fn Shaping.carried(self, before: Feature, dx: Int, dy: Int) -> Feature {
+fn Shaping.carried(self, before: Piece, dx: Int, dy: Int) -> Piece {
   (kind, left, right) = (before.kind(), before.left().moved(dx, dy), before.right().moved(dx, dy))
 
   // The piece keeps its shape, so a magnet pulls on its right end only if none has its left.
@@ -151,7 +151,7 @@ fn Shaping.carried(self, before: Feature, dx: Int, dy: Int) -> Feature {
 }
 
 // The end of a level piece only slides along, and the end of a hill goes up and down too.
-fn Shaping.resized(self, before: Feature, part: Part, dx: Int, dy: Int) -> Feature {
+fn Shaping.resized(self, before: Piece, part: Part, dx: Int, dy: Int) -> Piece {
   (kind, left, right) = (before.kind(), before.left(), before.right())
   end = if part == :left_end { left } else { right }
   settled = @settled(kind, end.moved(dx, dy))

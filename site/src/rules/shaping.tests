@@ -22,8 +22,8 @@ fn drag(
   shaping.proposed()
 }
 
-fn placing(piece: Feature) -> Edit? { :place(1, piece) }
-fn making(index: Int, piece: Feature) -> Edit? { :reshape(1, index, piece) }
+fn placing(piece: Piece) -> Edit? { :place(1, piece) }
+fn making(index: Int, piece: Piece) -> Edit? { :reshape(1, index, piece) }
 
 test "a drag places a piece from either end, and a click places one of a usual size" {
   expect drag([(260, 160), (220, 180)], tool: :place(:crag)) == placing(:crag(220, 260, 160))

@@ -1,4 +1,4 @@
-import ./feature { Feature }
+import ./piece { Piece }
 import ./scenes
 
 fn spots(land: Landscape, lap: Int) -> List<(Int, Int)> {
@@ -18,7 +18,7 @@ test "the numbers that lay on the Home mark in scenes 1 and 8 stand just before 
 
 test "a number with no room before the mark goes under it, or over it near the floor" {
   for (height, expected) in [(100, 76), (20, 34)] {
-    lap: List<Feature> = [:flat(430, 480, height)]
+    lap: List<Piece> = [:flat(430, 480, height)]
     expect spots(Landscape([lap, lap]), 0) == [(442, expected)]
   }
 }

@@ -22,17 +22,17 @@ pub fn is_gentle(rise: Int, run: Int) -> Bool { run != 0 and rise.abs() * 10 <= 
 
 pub type Material = ink | ground | doorway | crag | brambles
 
-// What one solid thing takes up in a column. He can stand on a gentle one. A steep slope could
+// What one line or block takes up in a column. He can stand on a gentle one. A steep slope could
 // cross him between two columns, so one that was in the column before has its height there as
 // `behind`.
-pub data Piece { bottom: Int, top: Int, is_gentle: Bool, material: Material, behind: Int? = none }
+pub data Solid { bottom: Int, top: Int, is_gentle: Bool, material: Material, behind: Int? = none }
   where bottom <= top and (behind is none or not is_gentle)
 
 // `fallen` is how far he has dropped since he last stood on something.
 pub data Walker { feet: Int, fallen: Int = 0 } where fallen >= 0
 
 // No stride ends in `overshot`. A journey does, if he gets past his door without being home.
-pub type Mishap = blocked(by: Piece) | crumpled(landing: Int, drop: Int) | lost | overshot
+pub type Mishap = blocked(by: Solid) | crumpled(landing: Int, drop: Int) | lost | overshot
 pub type Stride = on(Walker) | stopped(Mishap)
 
 pub fn Walker.is_standing(self) -> Bool { @fallen == 0 }
@@ -46,7 +46,7 @@ fn Walker.sink(self) -> Int {
 }
 
 // Whether it meets him in a stride that takes his feet from one height to another.
-fn Piece.is_in_the_way(self, from: Int, to: Int) -> Bool {
+fn Solid.is_in_the_way(self, from: Int, to: Int) -> Bool {
   is_under = @top <= to and (@behind else @top) <= max(from, to)
   is_over =
     @bottom >= to + height * fine and (@behind else @bottom) >= min(from, to) + height * fine
@@ -54,25 +54,25 @@ fn Piece.is_in_the_way(self, from: Int, to: Int) -> Bool {
 }
 
 // The highest gentle surface that is no more than a step above his feet.
-fn highest_footing(feet: Int, column: [Piece]) -> Int? {
+fn highest_footing(feet: Int, column: [Solid]) -> Int? {
   reach = feet + highest_step * fine
-  column.filter(piece => piece.is_gentle and piece.top <= reach).max_by(piece => piece.top)?.top
+  column.filter(solid => solid.is_gentle and solid.top <= reach).max_by(solid => solid.top)?.top
 }
 
 // The claims have their own words for all this, so that one slip can't change them and the code.
-spec fn clears(piece: Piece, feet: Int) -> Bool {
-  piece.top <= feet or piece.bottom >= feet + height * fine
+spec fn clears(solid: Solid, feet: Int) -> Bool {
+  solid.top <= feet or solid.bottom >= feet + height * fine
 }
 
-pub spec fn has_room(feet: Int, column: [Piece]) -> Bool {
-  every piece in column { clears(piece, feet) }
+pub spec fn has_room(feet: Int, column: [Solid]) -> Bool {
+  every solid in column { clears(solid, feet) }
 }
 
 // It's clear of him where he ends up, and hasn't come from the other side of him to get there.
-spec fn is_passed(piece: Piece, walker: Walker, feet: Int) -> Bool {
-  clears(piece, feet)
-    and if piece.behind is some(behind) {
-      if piece.top <= feet {
+spec fn is_passed(solid: Solid, walker: Walker, feet: Int) -> Bool {
+  clears(solid, feet)
+    and if solid.behind is some(behind) {
+      if solid.top <= feet {
         behind <= walker.feet or behind <= feet
       } else {
         behind >= walker.feet + height * fine or behind >= feet + height * fine
@@ -80,49 +80,49 @@ spec fn is_passed(piece: Piece, walker: Walker, feet: Int) -> Bool {
     }
 }
 
-spec fn has_way(walker: Walker, feet: Int, column: [Piece]) -> Bool {
-  every piece in column { is_passed(piece, walker, feet) }
+spec fn has_way(walker: Walker, feet: Int, column: [Solid]) -> Bool {
+  every solid in column { is_passed(solid, walker, feet) }
 }
 
 // Whether it's a steep slope that starts right where he's standing.
-spec fn is_underfoot(piece: Piece, walker: Walker) -> Bool {
-  walker.fallen == 0 and piece.behind == walker.feet
+spec fn is_underfoot(solid: Solid, walker: Walker) -> Bool {
+  walker.fallen == 0 and solid.behind == walker.feet
 }
 
 // Whether he could step up onto it, or would come down on it, in this stride.
-spec fn is_in_reach(path: Piece, walker: Walker) -> Bool {
+spec fn is_in_reach(path: Solid, walker: Walker) -> Bool {
   path.is_gentle and walker.feet - walker.sink() <= path.top <= walker.feet + highest_step * fine
 }
 
-spec fn is_open_path(path: Piece, walker: Walker, column: [Piece]) -> Bool {
+spec fn is_open_path(path: Solid, walker: Walker, column: [Solid]) -> Bool {
   is_in_reach(path, walker) and has_way(walker, path.top, column)
 }
 
 // The claims below take the limits from their constants, so this holds those to README.md's.
 claim (highest_step, longest_drop, height, steepest_degrees) == (6, 60, 36, 35)
 
-// Moves the walker one unit to the right, into a column that holds these pieces.
-pub fn stride(walker: Walker, column: [Piece]) -> Stride {
+// Moves the walker one unit to the right, into a column that holds these solids.
+pub fn stride(walker: Walker, column: [Solid]) -> Stride {
   spec unsupported = walker.feet - walker.sink()  // Where his feet go if nothing holds them up.
   spec can_drop = has_way(walker, unsupported, column)
-    and not column.any(piece => is_in_reach(piece, walker) or is_underfoot(piece, walker))
+    and not column.any(solid => is_in_reach(solid, walker) or is_underfoot(solid, walker))
 
   // He never rises by more than a step, never ends a stride with anything solid between his feet
   // and the top of his hat, and never passes through anything, going down or up.
   claim if result is :on(next) { next.feet <= walker.feet + highest_step * fine }
   claim if result is :on(next) { has_way(walker, next.feet, column) }
   claim if result is :on(next) {
-    every piece in column {
-      (if piece.top <= walker.feet { piece.top <= next.feet })
-        and (if piece.bottom >= walker.feet + height * fine {
-          piece.bottom >= next.feet + height * fine
+    every solid in column {
+      (if solid.top <= walker.feet { solid.top <= next.feet })
+        and (if solid.bottom >= walker.feet + height * fine {
+          solid.bottom >= next.feet + height * fine
         })
     }
   }
 
   // He stands only on a gentle surface, which he reached by no more than the longest drop.
   claim if result is :on(next) and next.fallen == 0 {
-    column.any(piece => piece.is_gentle and piece.top == next.feet)
+    column.any(solid => solid.is_gentle and solid.top == next.feet)
       and walker.fallen + walker.feet - next.feet <= longest_drop * fine
   }
 
@@ -185,8 +185,8 @@ pub fn stride(walker: Walker, column: [Piece]) -> Stride {
 
   // He'll step off an end, but not down a steep slope, even one that would stay under his feet.
   is_stepping_off = walker.is_standing() and not is_carried
-  first_met = column.first_where(piece => {
-    piece.is_in_the_way(walker.feet, feet) or (is_stepping_off and piece.behind == walker.feet)
+  first_met = column.first_where(solid => {
+    solid.is_in_the_way(walker.feet, feet) or (is_stepping_off and solid.behind == walker.feet)
   })
 
   if first_met is some(obstacle) { return :stopped(:blocked(obstacle)) }

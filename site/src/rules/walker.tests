@@ -1,10 +1,10 @@
 const standing = Walker { feet: 10_000 }
 
-fn slope(top: Int) -> Piece { Piece { bottom: top, top, is_gentle: true, material: :ink } }
+fn slope(top: Int) -> Solid { Solid { bottom: top, top, is_gentle: true, material: :ink } }
 
-fn wall(bottom: Int, top: Int) -> Piece { Piece { bottom, top, is_gentle: false, material: :ink } }
+fn wall(bottom: Int, top: Int) -> Solid { Solid { bottom, top, is_gentle: false, material: :ink } }
 
-fn steep(behind: Int, top: Int) -> Piece { Piece { ..wall(top, top), behind } }
+fn steep(behind: Int, top: Int) -> Solid { Solid { ..wall(top, top), behind } }
 
 test "7 in 10 is gentle, uphill or down, and anything more is steep" {
   expect is_gentle(7, 10) and is_gentle(-7, 10) and is_gentle(7, -10) and is_gentle(0, 1)

@@ -2,7 +2,7 @@
 import ./edits
 import ./hand
 import ./studio
-import ../rules/feature { Feature }
+import ../rules/piece { Piece }
 import ../rules/plan { Edit }
 import ../rules/refusals { Cue, Refusals, Subject }
 import ../rules/shaping { LandTool }
@@ -13,15 +13,15 @@ pub live is_shaping = @prefers_land and studio.is_own_scene
 // Land is shaped a lap at a time, so one is then always in front.
 pub live lap = studio.lap_in_front else 0
 pub live lap_in_front: Int? = if @is_shaping { @lap } else { studio.lap_in_front }
-pub live pieces: List<Feature> = studio.own_plan.map(planned => planned.laps[@lap]) else []
+pub live pieces: List<Piece> = studio.own_plan.map(planned => planned.laps[@lap]) else []
 
 pub var tool = LandTool.arrange
 
 // The chosen piece is known by its lap and its figures, so that an Undo or another tab's edit can't
 // pass the choice to another piece.
-var choice: (Int, Feature)? = none
+var choice: (Int, Piece)? = none
 pub live chosen_index: Int? = @pieces.find_where(piece => @choice == some((@lap, piece)))
-pub live chosen: Feature? = @chosen_index.map(index => @pieces[index])
+pub live chosen: Piece? = @chosen_index.map(index => @pieces[index])
 
 // The bench only says what has happened. rules/refusals.stet decides what then shows.
 pub var refusals = Refusals {}
@@ -61,7 +61,7 @@ pub fn pick_up(next: LandTool) {
   tell(:tool_or_piece_chosen)
 }
 
-pub fn choose(piece: Feature) {
+pub fn choose(piece: Piece) {
   @tool = :arrange
   @choice = (@lap, piece)
   tell(:tool_or_piece_chosen)

@@ -5,9 +5,9 @@ import ./friends_show
 import ./show
 import ./studio
 import ../rules/belt { Belt }
-import ../rules/feature { Feature }
 import ../rules/journey { travel }
 import ../rules/line { Point, nearest }
+import ../rules/piece { Piece }
 import ../rules/plan { Edit, Plan }
 import ../rules/pose
 import ../rules/shaping { Shaping }
@@ -35,7 +35,7 @@ live planned: Plan? = if @proposed is some(change) and studio.own_plan is some(b
 }
 
 pub live is_refused = @building is not none and @planned is none
-pub live pieces: List<Feature> = @planned.map(edited => edited.laps[bench.lap]) else bench.pieces
+pub live pieces: List<Piece> = @planned.map(edited => edited.laps[bench.lap]) else bench.pieces
 
 // The scene and the belt as they would be if the gesture ended now, and how the journey would then
 // go.

@@ -7,7 +7,7 @@ import ./easel { Easel, Surface }
 import ../paint/handles
 import ../paint/tracing
 import ../rules/cutting { Span }
-import ../rules/feature { Feature }
+import ../rules/piece { Piece }
 import ../rules/report
 import ../rules/walker
 import ../state/bench
@@ -47,7 +47,7 @@ pub view LightTable() {
 view Sheet() {
   var surface: Surface? = none
   live penciled = if studio.is_answer_shown { studio.scene.answer_strokes() } else { [] }
-  live held: Feature? = match hand.proposed {
+  live held: Piece? = match hand.proposed {
     some(:place(_, piece) | :reshape(_, _, piece)) => piece
     else => bench.chosen
   }

@@ -2,8 +2,8 @@
 import icons { Icon }
 import ../paint/tracing { lap_color }
 import ../rules/cutting { Span }
-import ../rules/feature { Feature, Kind }
 import ../rules/line { Point }
+import ../rules/piece { Piece, Kind }
 import ../rules/plan
 import ../rules/refusals { Spot }
 import ../rules/report { name_of }
@@ -121,7 +121,7 @@ pub view Pieces() {
       <small>"{bench.pieces.size} of {plan.most_pieces} pieces"</small>
     </div>
     if bench.tool is :place(kind) {
-      <Figures key={kind.name} piece={feature.sample(kind)} index={none}/>
+      <Figures key={kind.name} piece={piece.sample(kind)} index={none}/>
     } else if bench.tool == :dig {
       <RavineFigures/>
     } else if bench.chosen is some(piece) {
@@ -155,7 +155,7 @@ table height_label(kind: Kind) -> Str {
 }
 
 // The figures of the piece at `index`, or with none, of one that's yet to be placed.
-view Figures(piece: Feature, index: Int?) {
+view Figures(piece: Piece, index: Int?) {
   var from: Int? = none
   var to: Int? = none
   var height: Int? = none

@@ -1,8 +1,8 @@
-// What a lap is made of, which the page calls its pieces. Each x is measured from that lap's start.
+// The pieces that a lap is made of. Each x is measured from that lap's start.
 import json { Json }
 import ./line { Point }
 
-pub type Feature =
+pub type Piece =
   | flat(from: Int, to: Int, height: Int)
   | hill(from: Int, to: Int, from_height: Int, to_height: Int)
   | doorway(from: Int, to: Int, lintel: Int)
@@ -10,11 +10,11 @@ pub type Feature =
   | brambles(from: Int, to: Int, roots: Int)
   | lantern(x: Int, y: Int)
 
-Feature is Json
+Piece is Json
 
 pub type Kind = flat | hill | doorway | crag | brambles | lantern
 
-pub fn Feature.kind(self) -> Kind {
+pub fn Piece.kind(self) -> Kind {
   match self {
     :flat(_, _, _) => :flat
     :hill(_, _, _, _) => :hill
@@ -25,17 +25,17 @@ pub fn Feature.kind(self) -> Kind {
   }
 }
 
-pub fn Feature.is_ground(self) -> Bool { self is :flat(_, _, _) | :hill(_, _, _, _) }
+pub fn Piece.is_ground(self) -> Bool { self is :flat(_, _, _) | :hill(_, _, _, _) }
 
 // The ends of the edge that its figures give: the top of ground, or the bottom of anything else.
-pub fn Feature.left(self) -> Point {
+pub fn Piece.left(self) -> Point {
   match self {
     :flat(x, _, y) | :doorway(x, _, y) | :crag(x, _, y) | :brambles(x, _, y) => Point { x, y }
     :hill(x, _, y, _) | :lantern(x, y) => Point { x, y }
   }
 }
 
-pub fn Feature.right(self) -> Point {
+pub fn Piece.right(self) -> Point {
   match self {
     :flat(_, x, y) | :doorway(_, x, y) | :crag(_, x, y) | :brambles(_, x, y) => Point { x, y }
     :hill(_, x, _, y) | :lantern(x, y) => Point { x, y }
@@ -43,7 +43,7 @@ pub fn Feature.right(self) -> Point {
 }
 
 // Only a hill takes its second height from `right`, and a lantern takes nothing from it.
-pub fn Kind.between(self, left: Point, right: Point) -> Feature {
+pub fn Kind.between(self, left: Point, right: Point) -> Piece {
   match self {
     :flat => :flat(left.x, right.x, left.y)
     :hill => :hill(left.x, right.x, left.y, right.y)
@@ -55,7 +55,7 @@ pub fn Kind.between(self, left: Point, right: Point) -> Feature {
 }
 
 // A piece to start from, which suits level ground at 100.
-pub table sample(kind: Kind) -> Feature {
+pub table sample(kind: Kind) -> Piece {
   :flat     => :flat(210, 270, 100)
   :hill     => :hill(210, 270, 100, 130)
   :doorway  => :doorway(210, 270, 150)

@@ -1,6 +1,6 @@
 // Puzzle links that are opened at the same moment.
 import random
-import test_tabs { BrowserTab, css, open_blank_tab, open_tab, role, wait }
+import test_tabs { BrowserTab, css, open_blank_tab, open_tab, wait }
 import ../helpers {
   bad_puzzle, delete_shelved, link_to, open_scene, open_shelf, shelf_is_full, shelf_titles,
   stock_shelf,

@@ -1,4 +1,4 @@
-import test_tabs { css, open_tab, role }
+import test_tabs { css, open_tab }
 import ../helpers {
   best_stars, copy_one_of_eight, copy_shelved, crank_to_end, delete_shelved, draw, enter_title, ink,
   new_scene, open_scene, open_shelf, shelf_titles, verdict,
